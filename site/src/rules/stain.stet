@@ -1,0 +1,87 @@
+// One helping of indigo, from one dip or one contact, and how the air turns it from green to blue.
+import ./shape { Cell, Shape }
+
+// The seconds of air that fresh dye needs.
+pub const seconds_to_blue = 12
+
+pub type Side = outside | lining
+
+// A dip soaks right through. A mark lies on the side that was touched, and `contact` is its number
+// in the family's record of who did what.
+pub type Source = dip | mark(contact: Int, side: Side)
+
+// `wet[n]` holds the cells that would still be green after n more seconds of air.
+pub type Stain { pub readonly shape: Shape, pub readonly source: Source, wet: List<Shape> }
+  claim @wet.size <= seconds_to_blue
+  claim every cell: Cell {
+    if @is_green(cell) { @shape.has(cell) }
+  }
+
+pub fn Stain.new(shape: Shape, source: Source) -> Stain {
+  claim identical(result.shape, shape) and result.source == source
+  claim every cell: Cell { result.is_green(cell) == shape.has(cell) }
+
+  Stain { shape, source, wet: List.filled(seconds_to_blue, shape) }
+}
+
+pub fn Stain.is_green_after(self, seconds: Int, cell: Cell) -> Bool {
+  0 <= seconds < @wet.size and @wet[seconds].has(cell)
+}
+
+pub fn Stain.is_green(self, cell: Cell) -> Bool { @is_green_after(0, cell) }
+pub fn Stain.is_blue(self, cell: Cell) -> Bool { @shape.has(cell) and not @is_green(cell) }
+
+pub fn Stain.is_on(self, side: Side) -> Bool {
+  match @source {
+    :dip => true
+    :mark(_, touched) => touched == side
+  }
+}
+
+pub fn Stain.green(self) -> Shape {
+  claim every cell: Cell { result.has(cell) == @is_green(cell) }
+
+  @wet.first() else Shape.empty()
+}
+
+// The stain after one second in which the air reaches only the `exposed` cells.
+pub fn Stain.aired(self, exposed: Shape) -> Stain {
+  claim is_same_or_bluer(self, result)
+  claim every cell: Cell {
+    every seconds in 0..seconds_to_blue {
+      result.is_green_after(seconds, cell)
+        == (@is_green_after(seconds, cell)
+          and (not exposed.has(cell) or @is_green_after(seconds + 1, cell)))
+    }
+  }
+
+  var wet = List.filled_by(@wet.size, n => {
+    finished = exposed.minus(@wet.get(n + 1) else Shape.empty())
+    @wet[n].minus(finished)
+  })
+
+  if wet.last() is some(last) and last.is_empty() { _ = wet.pop() }
+  Stain { shape: @shape, source: @source, wet }
+}
+
+// The stain hasn't moved, and whatever of it was blue still is.
+pub spec fn is_same_or_bluer(was: Stain, now: Stain) -> Bool {
+  identical(now.shape, was.shape) and now.source == was.source and every cell: Cell {
+    if was.is_blue(cell) { now.is_blue(cell) }
+  }
+}
+
+// A part of a stain that has all had the same amount of air. It's blue if no seconds are left.
+pub data Patch { shape: Shape, seconds_left: Int }
+
+// Splits the stain up by color, with the bluest part first.
+pub fn Stain.patches(self) -> List<Patch> {
+  var patches = List<Patch>(), rest = @shape
+  for seconds_left, greener in @wet {
+    patches.push(Patch { shape: rest.minus(greener), seconds_left })
+    rest = greener
+  }
+
+  patches.push(Patch { shape: rest, seconds_left: @wet.size })
+  patches.filter(patch => not patch.shape.is_empty())
+}
