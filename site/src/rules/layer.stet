@@ -1,0 +1,116 @@
+// One animal's fur or one garment, with all the dye that it has ever taken.
+import ./cast { Thing }
+import ./shape { Cell, Shape }
+import ./stain { Side, Source, Stain, is_same_or_bluer, seconds_to_blue }
+
+// Lace is simply a fabric with cells missing. `front` is the part of a coat that flies open in a
+// hug.
+pub data Cut { fabric: Shape, front: Shape }
+
+pub type Layer {
+  pub readonly thing: Thing,
+  pub readonly cut: Cut,
+  pub readonly stains: List<Stain>,
+}
+  // Bracelets never take any dye.
+  claim if @thing.material() == :brass { @stains.is_empty() }
+  claim every method { keeps_blue(old self, self) }
+
+// Blue is there for good: no stain is removed or moved, and none of it goes back to green.
+pub spec fn keeps_blue(was: Layer, now: Layer) -> Bool {
+  now.thing == was.thing
+    and identical(now.cut, was.cut)
+    and now.stains.size >= was.stains.size
+    and every i in 0..was.stains.size { is_same_or_bluer(was.stains[i], now.stains[i]) }
+}
+
+pub fn Layer.new(thing: Thing, cut: Cut) -> Layer { Layer { thing, cut, stains: [] } }
+
+// How many coats of blue show at a cell. The more there are, the deeper it's drawn.
+pub fn Layer.shade(self, side: Side, cell: Cell) -> Int {
+  @stains.count(stain => stain.is_on(side) and stain.is_blue(cell))
+}
+
+// Only green cloth can print.
+pub fn Layer.can_print(self, side: Side, cell: Cell) -> Bool {
+  @thing.material() == :cloth and @stains.any(stain => stain.is_on(side) and stain.is_green(cell))
+}
+
+// All that would print on something that touched this side.
+pub fn Layer.ink(self, side: Side) -> Shape {
+  claim every cell: Cell { result.has(cell) == @can_print(side, cell) }
+
+  var ink = Shape.empty()
+  if @thing.material() != :cloth { return ink }
+  for stain in @stains {
+    if stain.is_on(side) { ink = ink.plus(stain.green()) }
+  }
+
+  ink
+}
+
+// Puts fresh, green dye on the fabric that lies in `area`.
+pub fn Layer.dye(edit self, area: Shape, source: Source) {
+  claim @stains.size <= old @stains.size + 1
+  claim every i in old @stains.size..@stains.size { @stains[i].source == source }
+  claim every cell: Cell {
+    (@stains.size > old @stains.size and @stains[old @stains.size].is_green(cell))
+      == (area.has(cell) and @cut.fabric.has(cell) and @thing.material() != :brass)
+  }
+
+  shape = area.within(@cut.fabric)
+  if @thing.material() == :brass or shape.is_empty() { return }
+  @stains.push(Stain(shape, source))
+}
+
+// Gives the `exposed` cells one second of air.
+pub fn Layer.air(edit self, exposed: Shape) {
+  // Hidden cloth stays as it was.
+  claim every cell: Cell {
+    every side: Side {
+      exposed.has(cell) or @can_print(side, cell) == (old self).can_print(side, cell)
+    }
+  }
+
+  @stains = @stains.map(stain => stain.aired(exposed))
+}
+
+// Gives the `exposed` cells all the air that dye ever needs.
+pub fn Layer.air_fully(edit self, exposed: Shape) {
+  claim @stains.size == old @stains.size
+  claim every stain in @stains {
+    every cell: Cell {
+      if exposed.has(cell) { not stain.is_green(cell) }
+    }
+  }
+
+  for seconds in 0..seconds_to_blue {
+    invariant @stains.size == old @stains.size and keeps_blue(old self, self)
+    invariant every stain in @stains {
+      every cell: Cell {
+        if exposed.has(cell) { not stain.is_green_after(seconds_to_blue - seconds, cell) }
+      }
+    }
+
+    @air(exposed)
+  }
+}
+
+// Another dip and airing always deepens the shade, whatever has happened to the cloth before.
+pub proof fn another_dip_deepens(
+  was: Layer,
+  dipped: Shape,
+  exposed: Shape,
+  side: Side,
+  cell: Cell,
+) {
+  require was.thing.material() == :cloth and was.cut.fabric.has(cell)
+  require dipped.has(cell) and exposed.has(cell)
+  claim dipped_and_aired(was, dipped, exposed).shade(side, cell) > was.shade(side, cell)
+}
+
+fn dipped_and_aired(take layer: Layer, dipped: Shape, exposed: Shape) -> Layer {
+  layer.dye(dipped, :dip)
+  layer.air_fully(exposed)
+  layer
+}

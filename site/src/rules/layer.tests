@@ -1,0 +1,32 @@
+fn swatch(thing: Thing) -> Layer {
+  Layer(thing, Cut { fabric: Shape.of([1, 2, 3]), front: Shape.empty() })
+}
+
+test "each dip adds a coat where it reached, and none off the fabric" {
+  everywhere = Shape.of([1, 2, 3, 4])
+  var vest = dipped_and_aired(swatch(:garment(:vest)), Shape.of([1, 2, 4]), everywhere)
+  for _ in 0..20 { vest = dipped_and_aired(vest, Shape.of([1]), everywhere) }
+  expect everywhere.cells().map(cell => vest.shade(:outside, cell)) == [21, 1, 0, 0]
+}
+
+test "cloth prints while it's green, and not once it's blue" {
+  var vest = swatch(:garment(:vest))
+  vest.dye(Shape.of([1, 2]), :dip)
+  expect vest.ink(:outside).cells() == [1, 2] and vest.ink(:lining).cells() == [1, 2]
+  vest.air_fully(Shape.of([1]))
+  expect vest.ink(:outside).cells() == [2]
+}
+
+test "a mark prints only from the side that it's on" {
+  var coat = swatch(:garment(:overcoat))
+  coat.dye(Shape.of([1]), :mark(0, :lining))
+  expect coat.ink(:lining).cells() == [1] and coat.ink(:outside).is_empty()
+}
+
+test "fur takes dye but doesn't print, and bracelets take none" {
+  var fur = swatch(:fur(:goat)), bracelets = swatch(:garment(:bracelets))
+  fur.dye(Shape.of([1]), :mark(0, :outside))
+  bracelets.dye(Shape.of([1]), :dip)
+  expect fur.stains.size == 1 and fur.ink(:outside).is_empty()
+  expect bracelets.stains.is_empty()
+}
