@@ -1,0 +1,153 @@
+// A dressed animal: which of its layers the air reaches, and what they print on when they touch.
+import ./cast { Animal, Garment, Thing }
+import ./layer { Layer }
+import ./shape { Cell, Shape }
+import ./stain { Side }
+
+// The layers run from the fur outward. While `is_open`, the front of every coat is out of the way.
+pub data Figure { animal: Animal, layers: List<Layer>, is_open: Bool = false }
+
+// Dye that's passing from one thing to a side of another.
+pub data Print { from: Thing, onto: Thing, side: Side, shape: Shape }
+
+// A cell of one animal, and the cell of another that's pressed against it.
+pub data Touch { here: Cell, there: Cell }
+
+pub spec fn Figure.covers(self, at: Int, cell: Cell) -> Bool {
+  0 <= at < @layers.size
+    and @layers[at].cut.fabric.has(cell)
+    and not (@is_open and @layers[at].cut.front.has(cell))
+}
+
+// At this cell, the layer is the outermost one.
+pub spec fn Figure.shows(self, at: Int, cell: Cell) -> Bool {
+  @covers(at, cell) and every over in at + 1..@layers.size { not @covers(over, cell) }
+}
+
+// At this cell, the two layers have nothing between them.
+spec fn Figure.meet(self, inner: Int, outer: Int, cell: Cell) -> Bool {
+  @covers(inner, cell)
+    and @covers(outer, cell)
+    and every between in inner + 1..outer { not @covers(between, cell) }
+}
+
+fn Figure.cover(self, at: Int) -> Shape {
+  require 0 <= at < @layers.size
+  claim every cell: Cell { result.has(cell) == @covers(at, cell) }
+
+  cut = @layers[at].cut
+  if @is_open { cut.fabric.minus(cut.front) } else { cut.fabric }
+}
+
+// All that's covered by any layer in `from..to`.
+fn Figure.cover_of(self, from: Int, to: Int) -> Shape {
+  require 0 <= from <= to <= @layers.size
+  claim every cell: Cell {
+    result.has(cell) == any at in from..to { @covers(at, cell) }
+  }
+
+  var covered = Shape.empty()
+  for at in from..to { covered = covered.plus(@cover(at)) }
+  covered
+}
+
+// The part of a layer that the air, the eye and the relatives can reach.
+pub fn Figure.showing(self, at: Int) -> Shape {
+  require 0 <= at < @layers.size
+  claim every cell: Cell { result.has(cell) == @shows(at, cell) }
+
+  @cover(at).minus(@cover_of(at + 1, @layers.size))
+}
+
+// What two layers of one outfit print on each other in `area`: inward, and then outward.
+fn Figure.rub_pair(self, inner: Int, outer: Int, area: Shape) -> (Print, Print) {
+  require 0 <= inner < outer < @layers.size
+  claim (result.0.from, result.0.onto) == (@layers[outer].thing, @layers[inner].thing)
+  claim (result.1.from, result.1.onto) == (@layers[inner].thing, @layers[outer].thing)
+  claim every cell: Cell {
+    is_touching = area.has(cell) and @meet(inner, outer, cell)
+    result.0.shape.has(cell) == (is_touching and @layers[outer].can_print(:lining, cell))
+      and result.1.shape.has(cell) == (is_touching and @layers[inner].can_print(:outside, cell))
+  }
+
+  (under, over) = (@layers[inner], @layers[outer])
+  touching = area.within(@cover(inner)).within(@cover(outer)).minus(@cover_of(inner + 1, outer))
+  inward = touching.within(over.ink(:lining))
+  outward = touching.within(under.ink(:outside))
+  (
+    Print { from: over.thing, onto: under.thing, side: :outside, shape: inward },
+    Print { from: under.thing, onto: over.thing, side: :lining, shape: outward },
+  )
+}
+
+// What prints when the layers under `seam` have just met those from `seam` outward, in `area`. That
+// happens when a garment is put on, and when one is pulled out from between two others.
+pub fn Figure.rub(self, seam: Int, area: Shape) -> List<Print> {
+  require 0 <= seam <= @layers.size
+
+  var prints = List<Print>()
+  for inner in 0..seam {
+    for outer in seam..@layers.size {
+      (inward, outward) = @rub_pair(inner, outer, area)
+      prints.extend([inward, outward])
+    }
+  }
+
+  prints
+}
+
+// What one layer of `giver` prints on each of this animal's layers, when the two are pressed
+// together.
+pub fn Figure.pressed_by(self, giver: Figure, from: Int, touches: [Touch]) -> List<Print> {
+  require 0 <= from < giver.layers.size
+  claim result.size == @layers.size
+  claim every at, print in result {
+    (print.from, print.onto) == (giver.layers[from].thing, @layers[at].thing)
+  }
+
+  claim every at, print in result {
+    every cell: Cell {
+      is_inked = any touch in touches {
+        touch.here == cell
+          and giver.shows(from, touch.there)
+          and giver.layers[from].can_print(:outside, touch.there)
+      }
+
+      print.shape.has(cell) == (is_inked and @shows(at, cell))
+    }
+  }
+
+  cloth = giver.layers[from]
+  ink = carry(giver.showing(from).within(cloth.ink(:outside)), touches)
+  List.filled_by(@layers.size, at => {
+    shape = ink.within(@showing(at))
+    Print { from: cloth.thing, onto: @layers[at].thing, side: :outside, shape }
+  })
+}
+
+// The cells here that touch `ink` there.
+fn carry(ink: Shape, touches: [Touch]) -> Shape {
+  claim every cell: Cell {
+    result.has(cell) == any touch in touches { touch.here == cell and ink.has(touch.there) }
+  }
+
+  Shape.of(touches.filter(touch => ink.has(touch.there)).map(touch => touch.here))
+}
+
+// Whatever lies under a bracelet, or under a thread of lace, is safe from any relative.
+pub proof fn covered_is_safe(
+  figure: Figure,
+  giver: Figure,
+  from: Int,
+  touches: [Touch],
+  under: Int,
+  shield: Int,
+  cell: Cell,
+) {
+  require 0 <= from < giver.layers.size and 0 <= under < shield and figure.covers(shield, cell)
+  claim not figure.pressed_by(giver, from, touches)[under].shape.has(cell)
+}
+
+pub fn Figure.garments(self) -> List<Garment> {
+  @layers.filter_map(layer => if layer.thing is :garment(garment) { some(garment) } else { none })
+}
