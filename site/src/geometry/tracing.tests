@@ -1,0 +1,16 @@
+import ../rules/shape { Cell, cell_count }
+
+test "an outline encloses exactly its shape's cells" (part: Part, speckles: List<u8>) {
+  // The speckles are crowded into a corner of the part, so that they touch and make holes.
+  cells = speckles.filter_map(n => part.cell(part.left + n % 6, part.top + n / 6 % 6))
+  shape = Shape.of(cells)
+  expect part.fill(outline(shape, part)) == shape
+}
+
+test "every cell is on just one part, and is found again from its middle" (cell: Cell) {
+  parts = Part.all.filter(part => part.has(cell))
+  expect parts.size == 1
+  expect parts[0].cell_at(parts[0].middle_of(cell)) == cell
+}
+
+expect Part.all.sum(part => part.whole().cells().size) == cell_count
