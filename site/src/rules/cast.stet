@@ -59,3 +59,10 @@ pub fn Thing.material(self) -> Material {
     :garment(_) => :cloth
   }
 }
+
+pub fn Thing.name(self) -> Str {
+  match self {
+    :fur(animal) => animal.name
+    :garment(garment) => garment.name
+  }
+}

@@ -1,0 +1,78 @@
+// Draws one part of one layer, with its dye.
+import ../geometry/pen { Line }
+import ../geometry/sheet { Part }
+import ../geometry/tracing
+import ../patterns/patterns
+import ../rules/layer { Layer }
+import ../rules/shape { Shape }
+import ../rules/stain { Side, Stain }
+
+pub const ink: Literal = "#26213a"
+pub const red: Literal = "#ee5a4f"
+
+// Dye is multiplied into what's under it, so each coat of this blue is deeper than the last.
+table dye_color(seconds_left: Int) -> Literal {
+  0     => "#6b93d8"
+  1..=3 => "#27a88a"
+  4..=8 => "#3dba5c"
+  else  => "#86d12f"
+}
+
+pub view Cloth(layer: Layer, part: Part, side: Side = :outside) {
+  live thing = layer.thing
+  live panel = patterns.panel(@thing, part)
+
+  <g data-thing={@thing.name()}>
+    for i, piece in @panel.behind key i {
+      <path d={pen.loops_svg(piece.loops())} fill={piece.color} stroke={ink} stroke-width="5"/>
+    }
+    for i, piece in @panel.pieces key i {
+      <path d={pen.loops_svg(piece.loops())} fill={piece.color} fill-rule="evenodd"/>
+    }
+    if not @panel.pieces.is_empty() {
+      for i, stain in layer.stains key i {
+        if stain.is_on(side) { <Dye stain={stain} part={part}/> }
+      }
+    }
+    <g fill="none" stroke={ink} pointer-events="none">
+      for i, piece in @panel.pieces key i {
+        <path d={pen.loops_svg([piece.outline])} stroke-width="5"/>
+        if not piece.holes.is_empty() { <path d={pen.loops_svg(piece.holes)} stroke-width="1.3"/> }
+      }
+      <Doodle strokes={@panel.seams} color={ink}/>
+      <Doodle strokes={@panel.trim} color={red}/>
+    </g>
+  </g>
+}
+
+view Dye(stain: Stain, part: Part) {
+  live patches = stain.patches()
+  live mark: Int? = if stain.source is :mark(number, _) { number } else { none }
+
+  <g class="dye" data-mark={@mark} pointer-events={if @mark is none { "none" } else { "auto" }}>
+    for i, patch in @patches key i {
+      <Patch shape={patch.shape} part={part} seconds_left={patch.seconds_left}/>
+    }
+  </g>
+}
+
+view Patch(shape: Shape, part: Part, seconds_left: Int) {
+  live outline = pen.loops_svg(tracing.outline(shape, part))
+
+  if not @outline.is_empty() {
+    <path
+      class={if seconds_left == 0 { "blue" } else { "green" }}
+      d={@outline}
+      fill={dye_color(seconds_left)}
+      fill-rule="evenodd"
+    />
+  }
+}
+
+pub view Doodle(strokes: [Line], color: Literal = ink, width: F64 = 3.5) {
+  live data = pen.strokes_svg(strokes.map(pen.wobbly))
+
+  if not strokes.is_empty() {
+    <path d={@data} fill="none" stroke={color} stroke-width={width}/>
+  }
+}
