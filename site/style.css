@@ -4,3 +4,4 @@
 @palette { color: #2a5bd7 }
 
 svg { stroke-linecap: round; stroke-linejoin: round }
+.thumbnail { display: inline; width: 8rem }

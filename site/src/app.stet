@@ -2,6 +2,7 @@ import ./patterns/patterns
 import ./rules/cast { Animal }
 import ./rules/figure { Figure }
 import ./rules/pose
+import ./views/cloth
 import ./views/doll { Doll }
 
 view Page() {
@@ -15,5 +16,8 @@ view Page() {
         />
       }
     </svg>
+    for garment in cast.Garment.all {
+      <cloth.Thumbnail layer={patterns.cut_out(:garment(garment))}/>
+    }
   </main>
 }

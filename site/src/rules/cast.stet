@@ -66,3 +66,5 @@ pub fn Thing.name(self) -> Str {
     :garment(garment) => garment.name
   }
 }
+
+pub fn Thing.is_coat(self) -> Bool { self is :garment(garment) and garment.shelf == :coats }

@@ -45,6 +45,24 @@ pub view Cloth(layer: Layer, part: Part, side: Side = :outside) {
   </g>
 }
 
+// A whole garment, with nobody in it.
+pub view Flat(layer: Layer, side: Side = :outside) {
+  live thing = layer.thing
+  live places = patterns.laid_flat(@thing).reversed()
+
+  for (part, place) in @places key part {
+    <g transform={place.svg()} data-part={part.name}>
+      <Cloth layer={layer} part={part} side={side}/>
+    </g>
+  }
+}
+
+pub view Thumbnail(layer: Layer, side: Side = :outside) {
+  <svg class="thumbnail" viewBox="0 0 {patterns.flat_size} {patterns.flat_size}" aria-hidden="true">
+    <Flat layer={layer} side={side}/>
+  </svg>
+}
+
 view Dye(stain: Stain, part: Part) {
   live patches = stain.patches()
   live mark: Int? = if stain.source is :mark(number, _) { number } else { none }
