@@ -47,6 +47,8 @@ pub table Garment | title: Str    | shelf: Shelf {
   boa             | "feather boa" | :trimmings
 }
 
+pub fn Garment.is_hat(self) -> Bool { @shelf == :hats or self == :lace_cap }
+
 // Anything that dye can meet.
 pub type Thing = fur(Animal) | garment(Garment)
 
@@ -68,3 +70,24 @@ pub fn Thing.name(self) -> Str {
 }
 
 pub fn Thing.is_coat(self) -> Bool { self is :garment(garment) and garment.shelf == :coats }
+
+pub const thing_count = Animal.all.size + Garment.all.size
+
+// Things are numbered with the furs first.
+pub fn Thing.index(self) -> Int {
+  match self {
+    :fur(animal) => Int(animal)
+    :garment(garment) => Animal.all.size + Int(garment)
+  }
+}
+
+pub fn Thing.at(index: Int) -> Thing {
+  require 0 <= index < thing_count
+  claim result.index() == index
+
+  if index < Animal.all.size {
+    :fur(Animal.all[index])
+  } else {
+    :garment(Garment.all[index - Animal.all.size])
+  }
+}

@@ -148,8 +148,4 @@ pub proof fn covered_is_safe(
   claim not figure.pressed_by(giver, from, touches)[under].shape.has(cell)
 }
 
-pub fn Figure.garments(self) -> List<Garment> {
-  @layers.filter_map(layer => if layer.thing is :garment(garment) { some(garment) } else { none })
-}
-
 pub fn Figure.silhouette(self) -> Shape { @cover_of(0, @layers.size) }

@@ -31,6 +31,8 @@ pub fn Layer.shade(self, side: Side, cell: Cell) -> Int {
   @stains.count(stain => stain.is_on(side) and stain.is_blue(cell))
 }
 
+pub fn Layer.is_wet(self) -> Bool { @stains.any(stain => stain.is_wet()) }
+
 // Only green cloth can print.
 pub fn Layer.can_print(self, side: Side, cell: Cell) -> Bool {
   @thing.material() == :cloth and @stains.any(stain => stain.is_on(side) and stain.is_green(cell))

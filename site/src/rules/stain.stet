@@ -31,6 +31,8 @@ pub fn Stain.is_green_after(self, seconds: Int, cell: Cell) -> Bool {
 pub fn Stain.is_green(self, cell: Cell) -> Bool { @is_green_after(0, cell) }
 pub fn Stain.is_blue(self, cell: Cell) -> Bool { @shape.has(cell) and not @is_green(cell) }
 
+pub fn Stain.is_wet(self) -> Bool { @wet.first() is some(green) and not green.is_empty() }
+
 pub fn Stain.is_on(self, side: Side) -> Bool {
   match @source {
     :dip => true

@@ -1,0 +1,182 @@
+// The whole family and their wardrobe: who wears what, and every mark with the contact that made
+// it.
+import ../geometry/sheet { Part }
+import ../patterns/patterns
+import ./cast { Animal, Garment, Thing, thing_count }
+import ./figure { Figure, Print }
+import ./grudges { Antic, direction }
+import ./layer { Layer, keeps_blue }
+import ./pose { Cutout, cutout }
+import ./shape { Shape }
+
+// The ways in which two things come to touch.
+pub type Deed =
+  | put_on(Garment)
+  | pulled_out(Garment)
+  | blown_on(hat: Garment, sneezer: Animal)
+  | antic(Antic)
+
+// The figures are those who took part, as they looked just before, from back to front.
+pub data Scene { deed: Deed, figures: List<Figure> }
+pub data Mark { print: Print, scene: Frozen<Scene> }
+
+data Worn { garment: Garment, by: Animal }
+
+// There's a layer for each thing. `worn` is in the order that the clothes went on.
+pub type Family { layers: List<Layer>, worn: List<Worn>, pub readonly marks: List<Mark> }
+  claim @layers.size == thing_count
+  claim every i, layer in @layers { is_on_record(layer, i, @marks) }
+  // Nothing that anyone does takes any blue away, or changes the story of a mark.
+  claim every method { keeps_history(old self, self) }
+
+spec fn keeps_history(was: Family, now: Family) -> Bool {
+  now.marks.size >= was.marks.size
+    and every i in 0..was.marks.size { identical(now.marks[i], was.marks[i]) }
+    and every i in 0..thing_count { keeps_blue(was.layers[i], now.layers[i]) }
+}
+
+// Any dye that didn't come from the vat has a contact to replay, with just its shape and place.
+spec fn is_on_record(layer: Layer, index: Int, marks: [Mark]) -> Bool {
+  every stain in layer.stains {
+    if stain.source is :mark(number, side) {
+      0 <= number < marks.size
+        and marks[number].print.onto.index() == index
+        and marks[number].print.side == side
+        and every cell: shape.Cell {
+          stain.shape.has(cell)
+            == (marks[number].print.shape.has(cell) and layer.cut.fabric.has(cell))
+        }
+    }
+  }
+}
+
+pub fn Family.new() -> Family {
+  layers = List.filled_by(thing_count, index => patterns.cut_out(Thing.at(index)))
+  Family { layers, worn: [], marks: [] }
+}
+
+pub fn Family.layer(self, thing: Thing) -> Layer { @layers[thing.index()] }
+
+pub fn Family.wearer(self, garment: Garment) -> Animal? {
+  @worn.first_where(worn => worn.garment == garment)?.by
+}
+
+// What an animal has on, from the inside out.
+pub fn Family.outfit(self, animal: Animal) -> List<Garment> {
+  @worn.filter(worn => worn.by == animal).map(worn => worn.garment)
+}
+
+pub fn Family.figure(self, animal: Animal) -> Figure {
+  clothes = @outfit(animal).map(garment => @layer(:garment(garment)))
+  Figure { animal, layers: [@layer(:fur(animal))] + clothes }
+}
+
+pub fn Family.dunk(edit self, garment: Garment, area: Shape) {
+  @take_off(garment)
+  @layers[Thing.garment(garment).index()].dye(area, :dip)
+}
+
+// A garment goes on over everything else.
+pub fn Family.put_on(edit self, garment: Garment, animal: Animal) {
+  @take_off(garment)
+  @wear(garment, animal, :put_on(garment))
+}
+
+fn Family.wear(edit self, garment: Garment, animal: Animal, deed: Deed) {
+  @worn.push(Worn { garment, by: animal })
+  figure = @figure(animal)
+  prints = figure.rub(figure.layers.size - 1, @layer(:garment(garment)).cut.fabric)
+  @stamp(prints, Scene { deed, figures: [figure] })
+}
+
+// The layers that the garment kept apart now meet.
+pub fn Family.take_off(edit self, garment: Garment) {
+  animal = @wearer(garment) else return
+  depth = @outfit(animal).find(garment) else panic("a garment isn't in its wearer's outfit")
+  @worn.retain(worn => worn.garment != garment)
+  figure = @figure(animal)
+  prints = figure.rub(depth + 1, @layer(:garment(garment)).cut.fabric)
+  @stamp(prints, Scene { deed: :pulled_out(garment), figures: [figure] })
+}
+
+// Everyone starts with their outermost layer, so nothing new touches.
+pub fn Family.undress(edit self) { @worn.clear() }
+
+// Gives everything that isn't hidden one second of air.
+pub fn Family.air(edit self) {
+  for index in 0..thing_count { @air_one(Thing.at(index)) }
+}
+
+fn Family.air_one(edit self, thing: Thing) {
+  if not @layers[thing.index()].is_wet() { return }
+  exposed = @exposed(thing)
+  @layers[thing.index()].air(exposed)
+}
+
+// The part of a thing that no other layer hides.
+pub fn Family.exposed(self, thing: Thing) -> Shape {
+  owner = match thing {
+    :fur(animal) => animal
+    :garment(garment) => @wearer(garment) else return @layer(thing).cut.fabric
+  }
+
+  figure = @figure(owner)
+  at = figure.layers.find_where(layer => layer.thing == thing)
+  figure.showing(at else panic("a thing isn't in its owner's figure"))
+}
+
+// Two animals meet, and each prints on the other.
+pub fn Family.collide(edit self, antic: Antic) {
+  grudge = antic.grudge
+  actor = Figure { ..@figure(grudge.actor), is_open: grudge.move == :hug }
+  target = @figure(grudge.target)
+  prints = press(antic, actor, target) + press(antic, target, actor)
+  @stamp(prints, Scene { deed: :antic(antic), figures: [target, actor] })
+}
+
+fn press(antic: Antic, giver: Figure, taker: Figure) -> List<Print> {
+  if not giver.layers.any(layer => layer.is_wet()) { return [] }
+  touches = posed(taker, antic).touches(posed(giver, antic))
+  var prints = List<Print>()
+  for from in 0..giver.layers.size { prints.append(taker.pressed_by(giver, from, touches)) }
+  prints
+}
+
+fn posed(figure: Figure, antic: Antic) -> Cutout { cutout(figure, antic.pose(figure.animal)) }
+
+// A sneeze goes into the elbow, and right through every layer of that sleeve.
+pub fn Family.sneeze(edit self, sneezer: Animal) {
+  for layer in @figure(sneezer).layers { @blow_through_sleeve(layer.thing) }
+  flights = @hat_flights(sneezer)
+  @worn.retain(worn => not worn.garment.is_hat())
+  for flight in flights {
+    if flight.to is some(animal) { @wear(flight.hat, animal, :blown_on(flight.hat, sneezer)) }
+  }
+}
+
+fn Family.blow_through_sleeve(edit self, thing: Thing) {
+  @layers[thing.index()].air_fully(Part.right_arm.whole())
+}
+
+pub data Flight { hat: Garment, from: Animal, to: Animal? }
+
+// Every hat is blown one head further from the sneezer, or off the end of the row.
+pub fn Family.hat_flights(self, sneezer: Animal) -> List<Flight> {
+  @worn.filter(worn => worn.garment.is_hat()).map(worn => {
+    to = Animal.all.get(Int(worn.by) + direction(sneezer, worn.by))
+    Flight { hat: worn.garment, from: worn.by, to }
+  })
+}
+
+fn Family.stamp(edit self, prints: [Print], take scene: Scene) {
+  shared = Frozen.of(scene)
+  for print in prints {
+    if print.shape.is_empty() or print.onto.material() == :brass { continue }
+    @record(Mark { print, scene: shared })
+  }
+}
+
+fn Family.record(edit self, take mark: Mark) {
+  @layers[mark.print.onto.index()].dye(mark.print.shape, :mark(@marks.size, mark.print.side))
+  @marks.push(mark)
+}
