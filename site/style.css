@@ -1,7 +1,65 @@
 @import "stet/look";
 
-/* The build works out the page's colors from this one. `stet doc PAGE-PARTS.look` has the other settings, and the classes. */
-@palette { color: #2a5bd7 }
+@palette { color: #2c4aa0 }
 
-svg { stroke-linecap: round; stroke-linejoin: round }
-.thumbnail { display: inline; width: 8rem }
+:root {
+  --ink: #26213a;
+  --indigo: #2c4aa0;
+  --green: #a5e054;
+  --yellow: #ffd54d;
+  --red: #d23a30;
+  --paper: #fffaf0;
+  --felt-tip: 4px solid var(--ink);
+  --wonky: 22px 10px 26px 12px / 12px 24px 10px 22px;
+  --font-sans: "Chalkboard SE", "Comic Sans MS", "Comic Neue", ui-rounded, "Liberation Sans", sans-serif;
+}
+
+body { background: var(--paper); color: var(--ink) }
+
+main {
+  display: grid;
+  grid-template: "top top" auto "stage side" auto "wardrobe side" 1fr / minmax(0, 1fr) 19.5rem;
+  gap: .6rem .9rem;
+  max-width: 96rem;
+  margin: auto;
+  padding: .6rem 1rem 1rem;
+  background: none;
+  color: var(--ink);
+}
+
+main > header { grid-area: top; display: flex; flex-wrap: wrap; gap: .5rem; align-items: center }
+h1 { margin-right: auto; max-width: 100%; color: var(--indigo); font-size: 2.6rem }
+h2 { color: var(--indigo); font-size: 1.6rem }
+
+svg { display: block; stroke-linecap: round; stroke-linejoin: round }
+.lettering { max-width: 100% }
+.thumbnail { width: 3.2rem; height: 3.2rem }
+
+button {
+  height: auto;
+  min-height: 2.5rem;
+  border: 3px solid var(--ink);
+  border-radius: 14px 8px 16px 9px / 9px 15px 8px 14px;
+  background: white;
+  box-shadow: 0 2px 0 var(--ink);
+  color: var(--ink);
+  font-weight: 700;
+  cursor: pointer;
+}
+
+button:hover:enabled { filter: brightness(.96) }
+button:active:enabled { translate: 0 2px; box-shadow: none }
+button:disabled { opacity: .45; cursor: default }
+button[aria-pressed=true], button.sunny { background: var(--yellow) }
+button.go { background: var(--green); font-size: 1.15rem }
+
+.dye path { mix-blend-mode: multiply; transition: fill .7s }
+
+@media (max-width: 56rem) {
+  main { grid-template: "top" "stage" "wardrobe" "side" / minmax(0, 1fr); padding-inline: .5rem }
+  main > header button { padding-inline: .5rem; font-size: .8rem }
+}
+
+@media (prefers-reduced-motion: reduce) {
+  * { animation: none !important; transition: none !important }
+}

@@ -33,6 +33,9 @@ pub fn Layer.shade(self, side: Side, cell: Cell) -> Int {
 
 pub fn Layer.is_wet(self) -> Bool { @stains.any(stain => stain.is_wet()) }
 
+// How much more air the greenest part needs.
+pub fn Layer.seconds_left(self) -> Int { @stains.map(stain => stain.seconds_left()).max() else 0 }
+
 // Only green cloth can print.
 pub fn Layer.can_print(self, side: Side, cell: Cell) -> Bool {
   @thing.material() == :cloth and @stains.any(stain => stain.is_on(side) and stain.is_green(cell))

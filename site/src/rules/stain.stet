@@ -33,6 +33,8 @@ pub fn Stain.is_blue(self, cell: Cell) -> Bool { @shape.has(cell) and not @is_gr
 
 pub fn Stain.is_wet(self) -> Bool { @wet.first() is some(green) and not green.is_empty() }
 
+pub fn Stain.seconds_left(self) -> Int { @wet.count(green => not green.is_empty()) }
+
 pub fn Stain.is_on(self, side: Side) -> Bool {
   match @source {
     :dip => true

@@ -1,0 +1,53 @@
+import test_tabs { css, wait }
+import ../helpers { dye_in, open_game }
+
+with test_tabs
+
+test "the vest comes out green, turns blue, and takes a second coat" {
+  tab = open_game()
+  expect tab.is_visible("The vest: not dyed yet")
+  tab.click("Dunk it!")
+  expect tab.is_visible("The vest: green for 12 more seconds")
+  wait(10s)
+  expect dye_in(tab, "#vat") == (1, 0)
+  wait(3s)
+  expect tab.is_visible("The vest: blue for good") and dye_in(tab, "#vat") == (0, 1)
+  tab.click("Dip half")
+  wait(1s)
+  expect dye_in(tab, "#vat") == (1, 1)
+  wait(12s)
+  expect dye_in(tab, "#vat") == (0, 2)
+}
+
+test "a touch ties the cloth at that spot, and another undoes it" {
+  tab = open_game()
+  tab.click("Untie")
+  expect tab.count(css(".tie")) == 0 and tab.is_disabled("Untie")
+  tab.click("Knot")
+  tab.point_at(css("#vat"), 90.0, 150.0)
+  tab.pointer_down()
+  tab.pointer_up()
+  (vat, knot) = (tab.bounding_box(css("#vat")), tab.bounding_box(css(".tie")))
+  expect ((knot.x + knot.width / 2.0 - vat.x) / vat.width).is_near(120.0 / 300.0, 0.02)
+  expect ((knot.y + knot.height / 2.0 - vat.y) / vat.height).is_near(158.0 / 336.0, 0.02)
+  tab.pointer_down()
+  tab.pointer_up()
+  expect tab.count(css(".tie")) == 0
+}
+
+test "picking another garment in mid-dunk dyes only the first" {
+  tab = open_game()
+  tab.click("Dunk it!")
+  tab.click("socks")
+  wait(1s)
+  expect tab.is_visible("The socks: not dyed yet") and dye_in(tab, "#vat") == (0, 0)
+  expect dye_in(tab, ".hanger [data-thing=vest]") == (1, 0)
+}
+
+test "bracelets come out of the vat clean" {
+  tab = open_game()
+  tab.click("bracelets")
+  tab.click("Dunk it!")
+  wait(1s)
+  expect tab.is_visible("The bracelets: dye slides right off") and dye_in(tab, "#vat") == (0, 0)
+}

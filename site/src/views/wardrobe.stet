@@ -1,0 +1,29 @@
+// The shelves of clothes.
+import ../game
+import ../rules/cast { Garment, Shelf }
+import ./cloth { Thumbnail }
+
+pub view Wardrobe() {
+  <section class="wardrobe" aria-label="Wardrobe">
+    for shelf in Shelf.all {
+      <div class="shelf shelf-{shelf.name}" role="group" aria-label={shelf.title}>
+        for garment in Garment.all.filter(garment => garment.shelf == shelf) {
+          <Hanger garment={garment}/>
+        }
+      </div>
+    }
+  </section>
+}
+
+view Hanger(garment: Garment) {
+  live layer = game.family.layer(:garment(garment))
+
+  <button
+    class="hanger"
+    aria-pressed={game.held?.garment == garment}
+    on.click={game.pick_up(garment)}
+  >
+    <Thumbnail layer={@layer}/>
+    {garment.title}
+  </button>
+}
