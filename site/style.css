@@ -14,7 +14,8 @@
   --font-sans: "Chalkboard SE", "Comic Sans MS", "Comic Neue", ui-rounded, "Liberation Sans", sans-serif;
 }
 
-body { background: var(--paper); color: var(--ink) }
+html, body { background: var(--paper); color: var(--ink) }
+h1, h2, h3, p { margin: 0 }
 
 main {
   display: grid;
@@ -54,6 +55,7 @@ button[aria-pressed=true], button.sunny { background: var(--yellow) }
 button.go { background: var(--green); font-size: 1.15rem }
 
 .dye path { mix-blend-mode: multiply; transition: fill .7s }
+.frozen svg * { animation-play-state: paused !important }
 
 @media (max-width: 56rem) {
   main { grid-template: "top" "stage" "wardrobe" "side" / minmax(0, 1fr); padding-inline: .5rem }

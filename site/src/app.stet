@@ -1,23 +1,24 @@
 // A dressing-up game in which the clothes are wet with indigo.
 import widgets/tooltips
 import ./game
-import ./rules/cast { Animal }
-import ./rules/pose
 import ./views/bench { Bench }
-import ./views/doll { Doll }
 import ./views/lettering { Lettering }
+import ./views/stage { Stage }
 import ./views/wardrobe { Wardrobe }
 
 view Page() {
-  <main class="light">
+  <main class="light" class.frozen={game.is_frozen}>
     <header>
       <h1><Lettering text="Nobody Touch the Goat"/></h1>
+      <button
+        aria-pressed={game.is_frozen}
+        data-tip="Nobody moves and nothing dries"
+        on.click={game.toggle_freeze()}
+      >
+        "Freeze!"
+      </button>
     </header>
-    <svg viewBox="0 0 {pose.stage_width} {pose.stage_height}" role="img" aria-label="The family">
-      for animal in Animal.all {
-        <Doll figure={game.family.figure(animal)} pose={pose.at_rest(animal)}/>
-      }
-    </svg>
+    <Stage/>
     <Wardrobe/>
     <Bench/>
     <tooltips.Tooltips/>

@@ -1,19 +1,18 @@
 // The page's state, and everything that a player or the clock can do to it.
 import ./geometry/plane { Point }
+import ./rules/arrival { half_dressed, tied_all_over }
 import ./rules/bundle { Bundle, Depth, Tie, Tool }
 import ./rules/cast { Animal, Garment }
-import ./rules/family { Family }
 
-pub var family = Family()
+pub var family = half_dressed()
 
 // What's hanging over the vat. It starts as a vest that's pegged with stars, and ready to dunk.
 pub var held: Bundle? = tied_all_over(:vest, :star)
 
-fn tied_all_over(garment: Garment, tool: Tool) -> Bundle {
-  var tied = Bundle { garment }
-  tied.scatter(tool)
-  tied
-}
+// While this is true, nobody moves and nothing dries.
+pub var is_frozen = false
+
+pub fn toggle_freeze() { @is_frozen = not @is_frozen }
 
 // Takes a garment to the vat, from the wardrobe or from whoever is wearing it.
 pub fn pick_up(garment: Garment) {
@@ -38,7 +37,15 @@ pub fn dunk(depth: Depth) {
   if @held is some(held) { @family.dunk(held.garment, held.soaked(depth)) }
 }
 
+pub fn dress(animal: Animal) {
+  garment = @held?.garment else return
+  @family.put_on(garment, animal)
+  @held = none
+}
+
 task let_time_pass {
+  run while not @is_frozen
+
   var last_frame = await Window.next_frame(), unaired = 0.0
   loop {
     now = await Window.next_frame()

@@ -26,3 +26,8 @@
 
 .condition { min-height: 1.3rem; font-size: .88rem; text-align: center }
 .buttons { display: grid; grid-template-columns: 2fr 1fr; gap: .5rem }
+
+.wearers { display: grid; grid-template-columns: repeat(5, minmax(0, 4rem)); justify-content: center; gap: .2rem .3rem }
+.wearers span { grid-column: 1 / -1; font-size: .88rem; text-align: center }
+.wearers button { padding: .1rem }
+.wearers :global(svg) { width: 100%; height: auto }

@@ -3,9 +3,11 @@ import ../game
 import ../geometry/pen
 import ../geometry/plane { Point }
 import ../rules/bundle { Bundle, Depth, Tool }
+import ../rules/cast { Animal }
 import ../rules/layer { Layer }
 import ../words
 import ./cloth { Flat }
+import ./doll { Mugshot }
 import ./vat { Vat, TieOn }
 
 // The picture has this much room to the left of the garment's square, and above it.
@@ -61,7 +63,23 @@ pub view Bench() {
       <button class="go" disabled={@is_empty} on.click={dunk(:whole)}>"Dunk it!"</button>
       <button disabled={@is_empty} on.click={dunk(:half)}>"Dip half"</button>
     </div>
+    <div class="wearers" role="group" aria-label="Put it on">
+      <span>"Then put it on…"</span>
+      for animal in Animal.all { <Wearer animal={animal}/> }
+    </div>
   </section>
+}
+
+view Wearer(animal: Animal) {
+  live fur = game.family.layer(:fur(animal))
+
+  <button
+    aria-label="Put it on {animal.title}"
+    disabled={game.held is none}
+    on.click={game.dress(animal)}
+  >
+    <Mugshot fur={@fur}/>
+  </button>
 }
 
 view Tools() {

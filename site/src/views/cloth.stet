@@ -6,6 +6,7 @@ import ../patterns/patterns
 import ../rules/layer { Layer }
 import ../rules/shape { Shape }
 import ../rules/stain { Side, Stain }
+import ./drips { Drips }
 
 pub const ink: Literal = "#26213a"
 pub const red: Literal = "#ee5a4f"
@@ -42,6 +43,9 @@ pub view Cloth(layer: Layer, part: Part, side: Side = :outside) {
       <Doodle strokes={@panel.seams} color={ink}/>
       <Doodle strokes={@panel.trim} color={red}/>
     </g>
+    if layer.is_wet() and not @panel.pieces.is_empty() {
+      <Drips wet={layer.ink(side)} part={part}/>
+    }
   </g>
 }
 

@@ -1,6 +1,7 @@
 // Draws a dressed animal in a pose.
 import ../geometry/sheet { Part }
 import ../rules/figure { Figure }
+import ../rules/layer { Layer }
 import ../rules/pose { Pose }
 import ./cloth { Cloth }
 import ./face { Face, Mood }
@@ -18,4 +19,12 @@ pub view Doll(figure: Figure, pose: Pose, mood: Mood = :calm, gaze: F64 = 0.0) {
       </g>
     }
   </g>
+}
+
+// Just an animal's head, for a button.
+pub view Mugshot(fur: Layer) {
+  <svg viewBox="-84 -156 168 180" aria-hidden="true">
+    <Cloth layer={fur} part={:head}/>
+    <Face mood={:calm} gaze={0.0}/>
+  </svg>
 }

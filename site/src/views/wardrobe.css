@@ -28,6 +28,7 @@
   font-weight: 400;
 }
 
+.hanger.worn :global(.thumbnail) { opacity: .35 }
 .hanger:hover { background: #fff8; rotate: -3deg }
 .hanger[aria-pressed=true] { background: var(--yellow); font-weight: 700 }
 

@@ -16,11 +16,16 @@ pub view Wardrobe() {
 }
 
 view Hanger(garment: Garment) {
+  live wearer = game.family.wearer(garment)
   live layer = game.family.layer(:garment(garment))
 
   <button
     class="hanger"
     aria-pressed={game.held?.garment == garment}
+    class.worn={@wearer is not none}
+    data-tip={@wearer.map(animal => "{animal.title} has this on")}
+    draggable="true"
+    on.dragstart={game.pick_up(garment)}
     on.click={game.pick_up(garment)}
   >
     <Thumbnail layer={@layer}/>

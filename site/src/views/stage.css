@@ -1,0 +1,25 @@
+.stage { grid-area: stage }
+
+.frame {
+  position: relative;
+  container-type: inline-size;
+  overflow: hidden;
+  border: var(--felt-tip);
+  border-radius: var(--wonky);
+  user-select: none;
+}
+
+#stage { width: 100% }
+.sitter { cursor: pointer }
+
+.cards { display: grid; grid-template-columns: repeat(5, minmax(0, 1fr)); gap: .2rem }
+.name-card { display: flex; flex-direction: column; align-items: center; outline: none }
+
+.outfit { display: flex; flex-wrap: wrap; justify-content: center; gap: 2px; min-height: 2.1rem; text-align: center }
+.outfit button { min-height: 0; padding: 1px; border-width: 2px; box-shadow: none }
+.outfit button.wet { background: var(--green) }
+.outfit :global(.thumbnail) { width: 1.7rem; height: 1.7rem }
+
+@media (max-width: 56rem) {
+  .outfit small { font-size: .6rem; line-height: 1.1 }
+}
