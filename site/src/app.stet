@@ -2,6 +2,7 @@
 import widgets/tooltips
 import ./game
 import ./views/bench { Bench }
+import ./views/doll { OpenCoatClip }
 import ./views/lettering { Lettering }
 import ./views/stage { Stage }
 import ./views/wardrobe { Wardrobe }
@@ -21,6 +22,7 @@ view Page() {
     <Stage/>
     <Wardrobe/>
     <Bench/>
+    <OpenCoatClip/>
     <tooltips.Tooltips/>
   </main>
 }

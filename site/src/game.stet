@@ -3,8 +3,14 @@ import ./geometry/plane { Point }
 import ./rules/arrival { half_dressed, tied_all_over }
 import ./rules/bundle { Bundle, Depth, Tie, Tool }
 import ./rules/cast { Animal, Garment }
+import ./rules/director { Director }
+import ./rules/grudges { Act }
 
 pub var family = half_dressed()
+var director = Director(Random.below(1_000_000))
+
+pub live playing = @director.playing
+pub live poked = @director.poked
 
 // What's hanging over the vat. It starts as a vest that's pegged with stars, and ready to dunk.
 pub var held: Bundle? = tied_all_over(:vest, :star)
@@ -17,6 +23,7 @@ pub fn toggle_freeze() { @is_frozen = not @is_frozen }
 // Takes a garment to the vat, from the wardrobe or from whoever is wearing it.
 pub fn pick_up(garment: Garment) {
   if @held?.garment == garment { return }
+  @director.break_it_up()
   @family.take_off(garment)
   @held = Bundle { garment }
 }
@@ -39,8 +46,22 @@ pub fn dunk(depth: Depth) {
 
 pub fn dress(animal: Animal) {
   garment = @held?.garment else return
+  @director.break_it_up()
   @family.put_on(garment, animal)
   @held = none
+}
+
+pub fn poke(animal: Animal) { @director.poke(animal) }
+
+pub fn touch(animal: Animal) {
+  if @held is none { poke(animal) } else { dress(animal) }
+}
+
+fn make_contact(act: Act) {
+  match act {
+    :antic(antic) => @family.collide(antic)
+    :sneeze(sneezer) => @family.sneeze(sneezer)
+  }
 }
 
 task let_time_pass {
@@ -51,8 +72,10 @@ task let_time_pass {
     now = await Window.next_frame()
 
     // A hidden tab gets no frames, so a long gap counts as a short one.
-    unaired += min(now - last_frame, 500.0) / 1000.0
+    seconds = min(now - last_frame, 500.0) / 1000.0
     last_frame = now
+    if @director.advance(seconds) is some(act) { make_contact(act) }
+    unaired += seconds
     if unaired >= 1.0 {
       unaired -= 1.0
       @family.air()

@@ -46,6 +46,10 @@ pub fn Act.actor(self) -> Animal {
   }
 }
 
+pub fn Act.involves(self, animal: Animal) -> Bool {
+  @actor() == animal or (self is :antic(antic) and antic.grudge.target == animal)
+}
+
 // The poses at the moment of contact, for an actor who comes from the left to a target at 0.
 table actor_pose(move: Move) -> Pose {
   :hug   => Pose { x: -6.0, lean: -6.0, nod: -28.0, left_arm: 105.0, right_arm: 88.0 }

@@ -23,3 +23,20 @@
 @media (max-width: 56rem) {
   .outfit small { font-size: .6rem; line-height: 1.1 }
 }
+
+/* Those who aren't in an act sway and blink, each to their own beat. */
+.fidgeting :global([data-part=head]) { animation: sway 3.1s var(--beat) ease-in-out infinite alternate }
+.fidgeting :global([data-part$=arm]) { animation: sway 1.3s var(--beat) ease-in-out infinite alternate }
+.fidgeting :global(.eye) { transform-origin: 0 -57px; animation: blink 4.3s var(--beat) infinite }
+
+@keyframes sway {
+  from { rotate: -4deg }
+  to { rotate: 4deg }
+}
+
+@keyframes blink {
+  0%, 94%, 100% { scale: 1 1 }
+  97% { scale: 1 .1 }
+}
+
+.name { min-height: 1.6rem; max-width: 100%; padding: 0 .3rem; border: 0; background: none; box-shadow: none; font-size: 1.15rem }

@@ -1,13 +1,15 @@
 // The family, lined up for their portrait, and a card under each with what they have on.
 import ../game
 import ../rules/cast { Animal, Garment }
-import ../rules/pose { at_rest, stage_height, stage_width }
+import ../rules/pose { stage_height, stage_width }
 import ./backdrop { Backdrop }
 import ./cloth { Thumbnail }
-import ./doll { Doll }
 import ./lettering { Lettering }
+import ./performer { Performer, Speech, back_to_front }
 
 pub view Stage() {
+  live order = back_to_front(game.playing)
+
   <section class="stage" aria-label="The family">
     <div class="frame">
       <svg
@@ -17,8 +19,9 @@ pub view Stage() {
         aria-label="Five animals in a row"
       >
         <Backdrop/>
-        for animal in Animal.all { <Sitter animal={animal}/> }
+        for animal in @order { <Sitter animal={animal}/> }
       </svg>
+      if game.playing is some(playing) { <Speech playing={playing}/> }
     </div>
     <div class="cards">
       for animal in Animal.all { <Card animal={animal}/> }
@@ -31,11 +34,17 @@ view Sitter(animal: Animal) {
 
   <g
     class="sitter"
-    on.click={game.dress(animal)}
+    class.fidgeting={not (game.playing?.act.involves(animal) else false)}
+    style.--beat="{Int(animal) * -900}ms"
+    on.click={game.touch(animal)}
     on.dragover.prevent={}
     on.drop.prevent={game.dress(animal)}
   >
-    <Doll figure={@figure} pose={at_rest(animal)}/>
+    <Performer
+      figure={@figure}
+      playing={game.playing}
+      resting_mood={if game.poked == animal { :startled } else { :calm }}
+    />
   </g>
 }
 
@@ -43,7 +52,14 @@ view Card(animal: Animal) {
   live outfit = game.family.outfit(animal)
 
   <div class="name-card" role="group" aria-label={animal.title} tabindex="-1">
-    <Lettering text={animal.title}/>
+    <button
+      class="name"
+      aria-label="Poke {animal.title}"
+      data-tip="Poke"
+      on.click={game.poke(animal)}
+    >
+      <Lettering text={animal.title}/>
+    </button>
     <div class="outfit">
       for garment in @outfit { <Worn garment={garment}/> }
       if @outfit.is_empty() { <small>{animal.about}</small> }

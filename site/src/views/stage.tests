@@ -1,4 +1,4 @@
-import test_tabs { css, wait }
+import test_tabs { becomes_true, css, wait }
 import ../helpers { dye_in, on_stage, open_game, outfit, put_on, smuggle_vest }
 
 with test_tabs
@@ -40,4 +40,25 @@ test "nothing dries during a freeze" {
   tab.click("Freeze!")
   wait(13s)
   expect tab.is_visible("The vest: blue for good")
+}
+
+test "left alone, the goat hugs his aunt, and the smuggled vest prints on her" {
+  tab = open_game()
+  smuggle_vest(tab)
+  wait(16s)
+  expect dye_in(tab, on_stage("sheep")) == (0, 0)
+  expect becomes_true(10s, () => tab.is_visible("Sorry I ate your wedding hat!"))
+  wait(2s)
+  expect dye_in(tab, "#stage [data-part=trunk] [data-thing=sheep]") == (1, 0)
+}
+
+test "touching the goat with empty hands sets him off, and blue clothes leave nothing" {
+  tab = open_game()
+  tab.click("Dunk it!")
+  wait(15s)
+  tab.click("Put it on Gordon")
+  tab.click(css("#stage [data-animal=goat]"))
+  wait(2s)
+  expect tab.has_text(css(".noise"), "SQUISH!")
+  expect tab.count(css("[data-mark]")) == 0
 }

@@ -1,0 +1,105 @@
+// Decides who fidgets next, and keeps the time of each act.
+import random { Rng }
+import ./cast { Animal }
+import ./grudges { Act, Antic, Grudge, Sway }
+import ./pose { Pose, at_rest }
+
+// An act is an approach, a squeeze and a retreat. These are the seconds at which each ends.
+pub const contact_time = 1.5
+pub const release_time = 2.4
+pub const end_time = 3.5
+
+const rest_time = 3.5
+
+pub data Playing { act: Act, seconds: F64 = 0.0 }
+
+// This rises from 0 to 1, stays there for the squeeze, and falls again.
+pub fn Playing.closeness(self) -> F64 {
+  linear = min(@seconds / contact_time, (end_time - @seconds) / (end_time - release_time))
+  t = linear.clamp(0.0, 1.0)
+  t * t * (3.0 - 2.0 * t)
+}
+
+pub fn Playing.is_squeezing(self) -> Bool { contact_time <= @seconds < release_time }
+
+pub fn Playing.pose(self, animal: Animal) -> Pose {
+  (rest, peak) = (at_rest(animal), @act.pose(animal))
+  closeness = @closeness()
+
+  // They trot over first, and strike the pose at the last moment.
+  var pose = rest.toward(peak, closeness.powi(4))
+  pose.x = rest.toward(peak, closeness).x
+  strides = ((peak.x - rest.x).abs() / 70.0).floor()
+  pose.hop += 12.0 * (180.0 * strides * closeness).to_radians().sin().abs()
+  pose
+}
+
+// A hugger's coat flies open.
+pub fn Playing.opens_coat(self, animal: Animal) -> Bool {
+  @act is :antic(antic)
+    and antic.grudge.move == :hug
+    and antic.grudge.actor == animal
+    and @closeness() > 0.5
+}
+
+pub type Director {
+  pub readonly playing: Playing? = none,
+  pub readonly poked: Animal? = none,
+  rested: F64 = 0.0,
+  turns: Int = 0,
+  pokes: Map<Animal, Int> = Map(),
+  rng: Rng,
+}
+
+pub fn Director.new(seed: Int) -> Director { Director { rng: random.new(seed) } }
+
+// A poked animal goes next.
+pub fn Director.poke(edit self, animal: Animal) { @poked = animal }
+
+// Ends a squeeze early, so that clothes that are changed during it aren't pressed on anyone.
+pub fn Director.break_it_up(edit self) {
+  if edit @playing is some(playing) and playing.is_squeezing() { playing.seconds = release_time }
+}
+
+// Moves time on, and gives the act that has just made contact, if there is one.
+pub fn Director.advance(edit self, seconds: F64) -> Act? {
+  if @playing is some(was) {
+    now = Playing { act: was.act, seconds: was.seconds + seconds }
+    has_met = was.seconds < contact_time <= now.seconds
+    @playing = if now.seconds < end_time { now } else { none }
+    return if has_met { now.act } else { none }
+  }
+
+  @rested += seconds
+  if @next_act() is some(act) {
+    @playing = Playing { act }
+    @rested = 0.0
+  }
+
+  none
+}
+
+fn Director.next_act(edit self) -> Act? {
+  grudge = try @next_grudge()
+  sway = Sway.of(@rng.below(5) - 2) else panic("a sway is out of range")
+  Act.antic(Antic { grudge, sway })
+}
+
+fn Director.next_grudge(edit self) -> Grudge? {
+  if @poked.take() is some(animal) {
+    theirs = Grudge.all.filter(grudge => grudge.actor == animal)
+    so_far = @pokes.get(animal) else 0
+    @pokes[animal] = so_far + 1
+    return theirs[so_far % theirs.size]
+  }
+
+  if @rested < rest_time { return none }
+  @turns += 1
+
+  // Whoever is waiting for the goat to hug his aunt never has to wait long.
+  if @turns % 4 == 3 {
+    Grudge.wedding_hat
+  } else {
+    @rng.choice(Grudge.all.filter(grudge => grudge != :wedding_hat))
+  }
+}

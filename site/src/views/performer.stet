@@ -1,0 +1,76 @@
+// An animal who is playing its part in an act, and the words that go with it.
+import ../rules/cast { Animal }
+import ../rules/director { Playing, contact_time }
+import ../rules/figure { Figure }
+import ../rules/grudges { direction }
+import ../rules/pose { at_rest, stage_width }
+import ./doll { Doll }
+import ./face { Mood }
+import ./lettering { Lettering }
+
+// Whoever is acting stands in front of the rest.
+pub fn back_to_front(playing: Playing?) -> List<Animal> {
+  Animal.all.sorted_by(animal => playing?.act.actor() == animal)
+}
+
+fn mood(playing: Playing, animal: Animal) -> Mood {
+  has_met = playing.seconds >= contact_time
+  match playing.act {
+    :sneeze(sneezer) if sneezer == animal => :sneezy
+    :sneeze(_) if has_met => :startled
+    :antic(antic) if antic.grudge.actor == animal => if has_met or animal == :goat {
+      :gleeful
+    } else {
+      :cross
+    }
+    :antic(antic) if antic.grudge.target == animal => if has_met and not playing.is_squeezing() {
+      :cross
+    } else {
+      :startled
+    }
+    else => :calm
+  }
+}
+
+// Everyone watches the actor, who watches the target.
+fn gaze(playing: Playing, animal: Animal) -> F64 {
+  watched = match playing.act {
+    :antic(antic) if antic.grudge.actor == animal => antic.grudge.target
+    else => playing.act.actor()
+  }
+
+  F64(direction(animal, watched))
+}
+
+pub view Performer(figure: Figure, playing: Playing?, resting_mood: Mood = :calm) {
+  live animal = figure.animal
+
+  <Doll
+    figure={figure}
+    pose={playing?.pose(@animal) else at_rest(@animal)}
+    mood={playing.map(now => mood(now, @animal)) else resting_mood}
+    gaze={playing.map(now => gaze(now, @animal)) else 0.0}
+    is_open={playing?.opens_coat(@animal) else false}
+  />
+}
+
+fn percent_across(animal: Animal) -> F64 { 100.0 * at_rest(animal).x / stage_width }
+
+pub view Speech(playing: Playing) {
+  (line, noise, scene) = match playing.act {
+    :antic(antic) => (antic.grudge.reason, antic.grudge.move.noise, antic.grudge.target)
+    :sneeze(sneezer) => ("Ah… aah… feathers…", "ACHOO!", sneezer)
+  }
+
+  if playing.is_squeezing() {
+    <p class="noise" style.left="{percent_across(scene).clamp(16.0, 84.0)}%">
+      <Lettering text={noise}/>
+    </p>
+  }
+  <p
+    class="speech"
+    style.left="{(100.0 * playing.pose(playing.act.actor()).x / stage_width).clamp(19.0, 81.0)}%"
+  >
+    {line}
+  </p>
+}
