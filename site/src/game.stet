@@ -74,6 +74,7 @@ task let_time_pass {
     // A hidden tab gets no frames, so a long gap counts as a short one.
     seconds = min(now - last_frame, 500.0) / 1000.0
     last_frame = now
+    @director.follow_boa(@family.wearer(:boa))
     if @director.advance(seconds) is some(act) { make_contact(act) }
     unaired += seconds
     if unaired >= 1.0 {

@@ -22,6 +22,13 @@ pub fn Playing.closeness(self) -> F64 {
 
 pub fn Playing.is_squeezing(self) -> Bool { contact_time <= @seconds < release_time }
 
+pub fn Playing.is_blowing(self) -> Bool { @act is :sneeze(_) and @is_squeezing() }
+
+// An antic prints as the squeeze begins, and a sneeze when the hats come down.
+fn Playing.has_landed(self) -> Bool {
+  @seconds >= (if @act is :sneeze(_) { release_time } else { contact_time })
+}
+
 pub fn Playing.pose(self, animal: Animal) -> Pose {
   (rest, peak) = (at_rest(animal), @act.pose(animal))
   closeness = @closeness()
@@ -45,6 +52,8 @@ pub fn Playing.opens_coat(self, animal: Animal) -> Bool {
 pub type Director {
   pub readonly playing: Playing? = none,
   pub readonly poked: Animal? = none,
+  boa_wearer: Animal? = none,
+  tickled: Animal? = none,
   rested: F64 = 0.0,
   turns: Int = 0,
   pokes: Map<Animal, Int> = Map(),
@@ -58,16 +67,31 @@ pub fn Director.poke(edit self, animal: Animal) { @poked = animal }
 
 // Ends a squeeze early, so that clothes that are changed during it aren't pressed on anyone.
 pub fn Director.break_it_up(edit self) {
-  if edit @playing is some(playing) and playing.is_squeezing() { playing.seconds = release_time }
+  if edit @playing is some(playing) and playing.is_squeezing() and playing.has_landed() {
+    playing.seconds = (release_time + end_time) / 2.0
+  }
+}
+
+// The boa tickles whoever has just been given it, and goes on doing so now and then.
+pub fn Director.follow_boa(edit self, wearer: Animal?) {
+  if wearer != @boa_wearer { @tickled = wearer }
+  @boa_wearer = wearer
+}
+
+// It also tickles anyone whom an antic brings up against it.
+fn Director.brush_feathers(edit self, grudge: Grudge) {
+  if @boa_wearer == grudge.actor { @tickled = grudge.target }
+  if @boa_wearer == grudge.target { @tickled = grudge.actor }
 }
 
 // Moves time on, and gives the act that has just made contact, if there is one.
 pub fn Director.advance(edit self, seconds: F64) -> Act? {
   if @playing is some(was) {
     now = Playing { act: was.act, seconds: was.seconds + seconds }
-    has_met = was.seconds < contact_time <= now.seconds
     @playing = if now.seconds < end_time { now } else { none }
-    return if has_met { now.act } else { none }
+    if was.has_landed() or not now.has_landed() { return none }
+    if now.act is :antic(antic) { @brush_feathers(antic.grudge) }
+    return now.act
   }
 
   @rested += seconds
@@ -80,26 +104,26 @@ pub fn Director.advance(edit self, seconds: F64) -> Act? {
 }
 
 fn Director.next_act(edit self) -> Act? {
-  grudge = try @next_grudge()
-  sway = Sway.of(@rng.below(5) - 2) else panic("a sway is out of range")
-  Act.antic(Antic { grudge, sway })
-}
-
-fn Director.next_grudge(edit self) -> Grudge? {
-  if @poked.take() is some(animal) {
-    theirs = Grudge.all.filter(grudge => grudge.actor == animal)
-    so_far = @pokes.get(animal) else 0
-    @pokes[animal] = so_far + 1
-    return theirs[so_far % theirs.size]
-  }
-
+  if @tickled.take() is some(animal) { return Act.sneeze(animal) }
+  if @poked.take() is some(animal) { return @retaliation(animal) }
   if @rested < rest_time { return none }
   @turns += 1
 
   // Whoever is waiting for the goat to hug his aunt never has to wait long.
-  if @turns % 4 == 3 {
-    Grudge.wedding_hat
-  } else {
-    @rng.choice(Grudge.all.filter(grudge => grudge != :wedding_hat))
-  }
+  if @turns % 4 == 3 { return @antic(:wedding_hat) }
+  if @turns % 4 == 0 and @boa_wearer is some(animal) { return Act.sneeze(animal) }
+  grudge = try @rng.choice(Grudge.all.filter(other => other != :wedding_hat))
+  @antic(grudge)
+}
+
+// Each poke brings out the animal's next grudge.
+fn Director.retaliation(edit self, animal: Animal) -> Act {
+  theirs = Grudge.all.filter(grudge => grudge.actor == animal)
+  so_far = @pokes.get(animal) else 0
+  @pokes[animal] = so_far + 1
+  @antic(theirs[so_far % theirs.size])
+}
+
+fn Director.antic(edit self, grudge: Grudge) -> Act {
+  :antic(Antic { grudge, sway: @rng.below(5) - 2 })
 }

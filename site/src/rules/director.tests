@@ -33,3 +33,17 @@ test "a squeeze is drawn in just the poses that are printed from" (antic: Antic,
     expect gap.length() < 0.001
   }
 }
+
+test "the boa makes its wearer sneeze, and then whoever they hug" {
+  var director = Director(1)
+  director.follow_boa(:goat)
+  director.poke(:goat)
+  expect run(edit director, 12) is [:sneeze(:goat), :antic(_), :sneeze(:sheep)]
+}
+
+test "nobody sneezes once the boa is off" {
+  var director = Director(1)
+  director.follow_boa(:goat)
+  director.follow_boa(none)
+  expect run(edit director, 120).all(act => act is :antic(_))
+}

@@ -14,12 +14,14 @@ pub view Doll(
   mood: Mood = :calm,
   gaze: F64 = 0.0,
   is_open: Bool = false,
+  is_hatless: Bool = false,
 ) {
   <g class="doll" data-animal={figure.animal.name}>
     for part in Part.all {
       <g transform={pose.place(figure.animal, part).svg()}>
         <g data-part={part.name}>
           for layer in figure.layers key layer.thing.name() {
+            if is_hatless and layer.thing is :garment(garment) and garment.is_hat() { continue }
             is_parted = is_open and part == :trunk and layer.thing.is_coat()
             <g clip-path={if is_parted { "url(#open-coat)" } else { "none" }}>
               <Cloth layer={layer} part={part}/>

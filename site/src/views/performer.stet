@@ -50,6 +50,7 @@ pub view Performer(figure: Figure, playing: Playing?, resting_mood: Mood = :calm
     pose={playing?.pose(@animal) else at_rest(@animal)}
     mood={playing.map(now => mood(now, @animal)) else resting_mood}
     gaze={playing.map(now => gaze(now, @animal)) else 0.0}
+    is_hatless={playing?.is_blowing() else false}
     is_open={playing?.opens_coat(@animal) else false}
   />
 }

@@ -4,6 +4,7 @@ import ../rules/cast { Animal, Garment }
 import ../rules/pose { stage_height, stage_width }
 import ./backdrop { Backdrop }
 import ./cloth { Thumbnail }
+import ./flying_hats { FlyingHats }
 import ./lettering { Lettering }
 import ./performer { Performer, Speech, back_to_front }
 
@@ -20,6 +21,7 @@ pub view Stage() {
       >
         <Backdrop/>
         for animal in @order { <Sitter animal={animal}/> }
+        <FlyingHats family={game.family} playing={game.playing}/>
       </svg>
       if game.playing is some(playing) { <Speech playing={playing}/> }
     </div>

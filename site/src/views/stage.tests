@@ -62,3 +62,19 @@ test "touching the goat with empty hands sets him off, and blue clothes leave no
   expect tab.has_text(css(".noise"), "SQUISH!")
   expect tab.count(css("[data-mark]")) == 0
 }
+
+test "the boa sets off a sneeze, which blows the hats along and blues one sleeve" {
+  tab = open_game()
+  put_on(tab, "jumper", "Gordon", is_dunked: true)
+  put_on(tab, "feather boa", "Gordon")
+  expect becomes_true(3s, () => tab.count(css(".flying")) == 2)
+  expect tab.count(css(".doll [data-thing=top_hat]")) == 0
+
+  // Rummaging in the wardrobe doesn't stop a sneeze halfway.
+  tab.click("socks")
+  wait(2s)
+  expect outfit(tab, "Granny Bray") == ["frock", "top hat"]
+  expect outfit(tab, "Little Pip") == ["tutu", "sun hat"]
+  expect dye_in(tab, "#stage [data-part=right_arm] [data-thing=jumper]") == (0, 1)
+  expect dye_in(tab, "#stage [data-part=left_arm] [data-thing=jumper]") == (1, 0)
+}
