@@ -54,6 +54,12 @@ button:disabled { opacity: .45; cursor: default }
 button[aria-pressed=true], button.sunny { background: var(--yellow) }
 button.go { background: var(--green); font-size: 1.15rem }
 
+dialog { padding: 1rem; border: var(--felt-tip); border-radius: var(--wonky); background: var(--paper); color: var(--ink) }
+
+/* A touch goes through the vat's dye to any mark under it, and through a picture to its button. */
+.dye:not([data-mark]), .thumbnail, button svg { pointer-events: none }
+.dye[data-mark] { cursor: help }
+.dye[data-mark]:hover { stroke: var(--red); stroke-width: 2 }
 .dye path { mix-blend-mode: multiply; transition: fill .7s }
 .frozen svg * { animation-play-state: paused !important }
 

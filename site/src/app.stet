@@ -4,10 +4,13 @@ import ./game
 import ./views/bench { Bench }
 import ./views/doll { OpenCoatClip }
 import ./views/lettering { Lettering }
+import ./views/replay { Replay }
 import ./views/stage { Stage }
 import ./views/wardrobe { Wardrobe }
 
 view Page() {
+  live replayed = game.replaying.map(number => game.family.marks[number])
+
   <main class="light" class.frozen={game.is_frozen}>
     <header>
       <h1><Lettering text="Nobody Touch the Goat"/></h1>
@@ -22,6 +25,7 @@ view Page() {
     <Stage/>
     <Wardrobe/>
     <Bench/>
+    if @replayed is some(mark) { <Replay key={mark.number} mark={mark}/> }
     <OpenCoatClip/>
     <tooltips.Tooltips/>
   </main>

@@ -18,6 +18,11 @@ pub var held: Bundle? = tied_all_over(:vest, :star)
 // While this is true, nobody moves and nothing dries.
 pub var is_frozen = false
 
+// The number of the mark whose replay is showing. Time stops for that too.
+pub var replaying: Int? = none
+
+pub fn replay(mark: Int) { @replaying = mark }
+pub fn end_replay() { @replaying = none }
 pub fn toggle_freeze() { @is_frozen = not @is_frozen }
 
 // Takes a garment to the vat, from the wardrobe or from whoever is wearing it.
@@ -65,7 +70,7 @@ fn make_contact(act: Act) {
 }
 
 task let_time_pass {
-  run while not @is_frozen
+  run while not @is_frozen and @replaying is none
 
   var last_frame = await Window.next_frame(), unaired = 0.0
   loop {

@@ -1,12 +1,12 @@
 // Who is in the family, and what is in their wardrobe.
 
 // They stand in this order, from left to right.
-pub table Animal | title: Str    | about: Str {
-  donkey         | "Granny Bray" | "Forgets nothing."
-  pig            | "Uncle Boris" | "Means well, loudly."
-  goat           | "Gordon"      | "The goat. A hugger."
-  sheep          | "Aunt Maud"   | "Has never had a stain."
-  rabbit         | "Little Pip"  | "Small, and keeping a list."
+pub table Animal | title: Str    | whose: Str | about: Str {
+  donkey         | "Granny Bray" | "her"      | "Forgets nothing."
+  pig            | "Uncle Boris" | "his"      | "Means well, loudly."
+  goat           | "Gordon"      | "his"      | "The goat. A hugger."
+  sheep          | "Aunt Maud"   | "her"      | "Has never had a stain."
+  rabbit         | "Little Pip"  | "her"      | "Small, and keeping a list."
 }
 
 pub table Shelf | title: Str {

@@ -14,8 +14,8 @@ const rest_time = 3.5
 pub data Playing { act: Act, seconds: F64 = 0.0 }
 
 // This rises from 0 to 1, stays there for the squeeze, and falls again.
-pub fn Playing.closeness(self) -> F64 {
-  linear = min(@seconds / contact_time, (end_time - @seconds) / (end_time - release_time))
+pub fn closeness(seconds: F64) -> F64 {
+  linear = min(seconds / contact_time, (end_time - seconds) / (end_time - release_time))
   t = linear.clamp(0.0, 1.0)
   t * t * (3.0 - 2.0 * t)
 }
@@ -31,13 +31,13 @@ fn Playing.has_landed(self) -> Bool {
 
 pub fn Playing.pose(self, animal: Animal) -> Pose {
   (rest, peak) = (at_rest(animal), @act.pose(animal))
-  closeness = @closeness()
+  progress = closeness(@seconds)
 
   // They trot over first, and strike the pose at the last moment.
-  var pose = rest.toward(peak, closeness.powi(4))
-  pose.x = rest.toward(peak, closeness).x
+  var pose = rest.toward(peak, progress.powi(4))
+  pose.x = rest.toward(peak, progress).x
   strides = ((peak.x - rest.x).abs() / 70.0).floor()
-  pose.hop += 12.0 * (180.0 * strides * closeness).to_radians().sin().abs()
+  pose.hop += 12.0 * (180.0 * strides * progress).to_radians().sin().abs()
   pose
 }
 
@@ -46,7 +46,7 @@ pub fn Playing.opens_coat(self, animal: Animal) -> Bool {
   @act is :antic(antic)
     and antic.grudge.move == :hug
     and antic.grudge.actor == animal
-    and @closeness() > 0.5
+    and closeness(@seconds) > 0.5
 }
 
 pub type Director {

@@ -18,7 +18,7 @@ pub type Deed =
 
 // The figures are those who took part, as they looked just before, from back to front.
 pub data Scene { deed: Deed, figures: List<Figure> }
-pub data Mark { print: Print, scene: Frozen<Scene> }
+pub data Mark { key number: Int, print: Print, scene: Frozen<Scene> }
 
 data Worn { garment: Garment, by: Animal }
 
@@ -172,7 +172,7 @@ fn Family.stamp(edit self, prints: [Print], take scene: Scene) {
   shared = Frozen.of(scene)
   for print in prints {
     if print.shape.is_empty() or print.onto.material() == :brass { continue }
-    @record(Mark { print, scene: shared })
+    @record(Mark { number: @marks.size, print, scene: shared })
   }
 }
 

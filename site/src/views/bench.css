@@ -12,7 +12,7 @@
 #vat { width: 100%; max-width: 20rem; margin: auto; cursor: crosshair }
 #vat text { fill: var(--ink); font-size: 17px }
 
-.hanging { transition: translate .35s ease-in-out }
+.hanging { pointer-events: none; transition: translate .35s ease-in-out }
 .sinking.depth-whole { translate: 0 256px }
 .sinking.depth-half { translate: 0 140px }
 

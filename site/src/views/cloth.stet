@@ -1,4 +1,5 @@
 // Draws one part of one layer, with its dye.
+import ../game
 import ../geometry/pen { Line }
 import ../geometry/sheet { Part }
 import ../geometry/tracing
@@ -7,6 +8,7 @@ import ../rules/layer { Layer }
 import ../rules/shape { Shape }
 import ../rules/stain { Side, Stain }
 import ./drips { Drips }
+import ./face { Face }
 
 pub const ink: Literal = "#26213a"
 pub const red: Literal = "#ee5a4f"
@@ -57,6 +59,7 @@ pub view Flat(layer: Layer, side: Side = :outside) {
   for (part, place) in @places key part {
     <g transform={place.svg()} data-part={part.name}>
       <Cloth layer={layer} part={part} side={side}/>
+      if part == :head and @thing is :fur(_) { <Face mood={:startled} gaze={0.0}/> }
     </g>
   }
 }
@@ -71,7 +74,12 @@ view Dye(stain: Stain, part: Part) {
   live patches = stain.patches()
   live mark: Int? = if stain.source is :mark(number, _) { number } else { none }
 
-  <g class="dye" data-mark={@mark} pointer-events={if @mark is none { "none" } else { "auto" }}>
+  fn touch(event: PointerEvent) {
+    game.replay(@mark else return)
+    event.stop_propagation()
+  }
+
+  <g class="dye" data-mark={@mark} on.click={touch(event)}>
     for i, patch in @patches key i {
       <Patch shape={patch.shape} part={part} seconds_left={patch.seconds_left}/>
     }

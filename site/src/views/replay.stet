@@ -1,0 +1,124 @@
+// Plays back the contact that made a mark, with everyone dressed as they were then.
+import widgets/dialog
+import ../game
+import ../patterns/patterns
+import ../rules/director { Playing, contact_time, end_time }
+import ../rules/family { Mark }
+import ../rules/figure { Figure }
+import ../rules/grudges { Antic, direction }
+import ../rules/layer { Layer }
+import ../rules/pose { Pose, at_rest, stage_height }
+import ../words
+import ./cloth { Thumbnail }
+import ./doll { Doll }
+import ./lettering { Lettering }
+import ./performer { Performer }
+
+const width = 760.0
+
+// A copy of the layer that has this mark on it, if it's the one that was marked.
+fn marked(take layer: Layer, mark: Mark) -> Layer {
+  if layer.thing == mark.print.onto {
+    layer.dye(mark.print.shape, :mark(mark.number, mark.print.side))
+  }
+
+  layer
+}
+
+pub view Replay(mark: Mark) {
+  var seconds = 0.0
+  live has_met = @seconds >= contact_time
+  live figures = mark.scene.figures.map(figure => {
+    if @has_met {
+      Figure { ..figure, layers: figure.layers.map(layer => marked(layer, mark)) }
+    } else {
+      figure
+    }
+  })
+
+  task play {
+    run while @seconds < end_time
+
+    var last_frame = await Window.next_frame()
+    loop {
+      now = await Window.next_frame()
+      @seconds += (now - last_frame) / 1000.0
+      last_frame = now
+    }
+  }
+
+  <dialog.Dialog class="replay" aria-label="Who did it?" on.close={game.end_replay()}>
+    <h2><Lettering text="Who did it?"/></h2>
+    <p class="story">{words.story(mark)}</p>
+    <svg
+      id="replay"
+      viewBox="{-width / 2.0} 20 {width} {stage_height - 20.0}"
+      role="img"
+      aria-label="The replay"
+    >
+      if mark.scene.deed is :antic(antic) {
+        <Collision antic={antic} figures={@figures} seconds={@seconds}/>
+      } else {
+        <Layering mark={mark} figure={@figures[0]} seconds={@seconds}/>
+      }
+    </svg>
+    <div class="below">
+      <Evidence mark={mark}/>
+      <button on.click={@seconds = 0.0}>"Again!"</button>
+      <button class="sunny" autofocus on.click={game.end_replay()}>"I knew it"</button>
+    </div>
+  </dialog.Dialog>
+}
+
+view Collision(antic: Antic, figures: [Figure], seconds: F64) {
+  live grudge = antic.grudge
+  live middle = at_rest(@grudge.target).x - 110.0 * F64(direction(@grudge.actor, @grudge.target))
+
+  <g transform="translate({-@middle} 0)">
+    for figure in figures key figure.animal {
+      <Performer figure={figure} playing={Playing { act: :antic(antic), seconds }}/>
+    }
+  </g>
+}
+
+// Two layers of one outfit come together, and then the outer one is drawn aside to show the damage.
+view Layering(mark: Mark, figure: Figure, seconds: F64) {
+  live seam = figure.layers.find_last_where(
+    layer => [mark.print.from, mark.print.onto].has(layer.thing)
+  ) else panic("a mark's layers aren't in its scene")
+  live under = Figure { ..figure, layers: figure.layers[..@seam] }
+  live over = Figure { ..figure, layers: figure.layers[@seam..] }
+  live apart = 1.0 - director.closeness(seconds)
+  live has_met = seconds >= contact_time
+  live arriving = match mark.scene.deed {
+    :blown_on(_, sneezer) => Pose {
+      x: -300.0 * @apart * F64(direction(sneezer, figure.animal)),
+      hop: 50.0 * @apart,
+    }
+    :pulled_out(_) => Pose {}
+    else => Pose { hop: 330.0 * @apart }
+  }
+
+  <Doll figure={@under} pose={Pose {}} mood={if @has_met { :startled } else { :calm }}/>
+  if mark.scene.deed is :pulled_out(garment) and not @has_met {
+    <Doll
+      figure={Figure { ..figure, layers: [game.family.layer(:garment(garment))] }}
+      pose={Pose { x: -500.0 * (1.0 - @apart) }}
+    />
+  }
+  <Doll figure={@over} pose={if @has_met { Pose { x: 240.0 * @apart } } else { @arriving }}/>
+}
+
+// The wet cloth, and next to it the mark with nothing else in the way.
+view Evidence(mark: Mark) {
+  live culprit = mark.scene.figures
+    .flat_map(figure => figure.layers)
+    .first_where(layer => layer.thing == mark.print.from)
+  live victim = marked(patterns.cut_out(mark.print.onto), mark)
+
+  <div class="evidence">
+    if @culprit is some(culprit) { <Thumbnail layer={culprit}/> }
+    <span aria-hidden="true">"→"</span>
+    <Thumbnail layer={@victim} side={mark.print.side}/>
+  </div>
+}
