@@ -1,9 +1,13 @@
 // A dressing-up game in which the clothes are wet with indigo.
+import icons { Icon }
+import widgets/dialog
 import widgets/tooltips
 import ./game
 import ./views/bench { Bench }
+import ./views/discoveries { Keepsake, Markings }
 import ./views/doll { OpenCoatClip }
 import ./views/lettering { Lettering }
+import ./views/portrait { Unveiling }
 import ./views/replay { Replay }
 import ./views/stage { Stage }
 import ./views/wardrobe { Wardrobe }
@@ -14,19 +18,33 @@ view Page() {
   <main class="light" class.frozen={game.is_frozen}>
     <header>
       <h1><Lettering text="Nobody Touch the Goat"/></h1>
-      <button
-        aria-pressed={game.is_frozen}
-        data-tip="Nobody moves and nothing dries"
-        on.click={game.toggle_freeze()}
-      >
-        "Freeze!"
-      </button>
+      if game.phase is not :undressed(_) { <Camera/> }
     </header>
     <Stage/>
-    <Wardrobe/>
-    <Bench/>
+    if game.phase is :undressed(portrait) {
+      <Markings/>
+      <Keepsake portrait={portrait}/>
+    } else {
+      <Wardrobe/>
+      <Bench/>
+    }
+    if game.phase is :admiring(portrait) { <Unveiling portrait={portrait}/> }
     if @replayed is some(mark) { <Replay key={mark.number} mark={mark}/> }
     <OpenCoatClip/>
+    <dialog.ConfirmDialog/>
     <tooltips.Tooltips/>
   </main>
+}
+
+view Camera() {
+  <button
+    aria-pressed={game.is_frozen}
+    data-tip="Nobody moves and nothing dries"
+    on.click={game.toggle_freeze()}
+  >
+    <Icon name={icons.snowflake}/>"Freeze!"
+  </button>
+  <button class="sunny" on.click={game.take_portrait()}>
+    <Icon name={icons.camera}/>"Take the portrait"
+  </button>
 }

@@ -3,11 +3,15 @@ import ./geometry/plane { Point }
 import ./rules/arrival { half_dressed, tied_all_over }
 import ./rules/bundle { Bundle, Depth, Tie, Tool }
 import ./rules/cast { Animal, Garment }
-import ./rules/director { Director }
-import ./rules/grudges { Act }
+import ./rules/director { Director, Playing }
+import ./rules/family { Family }
 
+pub data Portrait { family: Family, playing: Playing? }
+pub type Phase = dressing | admiring(Portrait) | undressed(Portrait)
+
+pub var phase = Phase.dressing
 pub var family = half_dressed()
-var director = Director(Random.below(1_000_000))
+var director = new_director()
 
 pub live playing = @director.playing
 pub live poked = @director.poked
@@ -62,7 +66,32 @@ pub fn touch(animal: Animal) {
   if @held is none { poke(animal) } else { dress(animal) }
 }
 
-fn make_contact(act: Act) {
+pub fn take_portrait() {
+  @phase = :admiring(Portrait { family: @family, playing: @playing })
+}
+
+pub fn go_on_dressing() { @phase = :dressing }
+
+pub fn undress() {
+  :admiring(portrait) = @phase else return
+  @phase = :undressed(portrait)
+  @family.undress()
+  @director = new_director()
+  @held = none
+  @is_frozen = false
+}
+
+pub fn start_afresh() {
+  @family = half_dressed()
+  @held = tied_all_over(:vest, :star)
+  @phase = :dressing
+}
+
+fn new_director() -> Director { Director(Random.below(1_000_000)) }
+
+fn fidget(seconds: F64) {
+  @director.follow_boa(@family.wearer(:boa))
+  act = @director.advance(seconds) else return
   match act {
     :antic(antic) => @family.collide(antic)
     :sneeze(sneezer) => @family.sneeze(sneezer)
@@ -70,7 +99,7 @@ fn make_contact(act: Act) {
 }
 
 task let_time_pass {
-  run while not @is_frozen and @replaying is none
+  run while not @is_frozen and @replaying is none and @phase is not :admiring(_)
 
   var last_frame = await Window.next_frame(), unaired = 0.0
   loop {
@@ -79,8 +108,7 @@ task let_time_pass {
     // A hidden tab gets no frames, so a long gap counts as a short one.
     seconds = min(now - last_frame, 500.0) / 1000.0
     last_frame = now
-    @director.follow_boa(@family.wearer(:boa))
-    if @director.advance(seconds) is some(act) { make_contact(act) }
+    if @phase is :dressing { fidget(seconds) }
     unaired += seconds
     if unaired >= 1.0 {
       unaired -= 1.0

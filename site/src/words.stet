@@ -1,5 +1,5 @@
 // The sentences that the page builds.
-import ./rules/cast { Thing }
+import ./rules/cast { Animal, Thing }
 import ./rules/family { Mark }
 import ./rules/layer { Layer }
 
@@ -28,7 +28,17 @@ pub fn story(mark: Mark) -> Text {
   "{deed(mark)}, and the {title(mark.print.from)} printed on {spot(mark)}."
 }
 
-pub fn deed(mark: Mark) -> Text {
+// A mark's line in a list.
+pub fn summary(mark: Mark) -> Text {
+  cloth = title(mark.print.from)
+  if mark.print.onto is :garment(_) { return "The {cloth}, on {spot(mark)}" }
+  match mark.scene.deed {
+    :put_on(_) | :pulled_out(_) => "From wearing the {cloth}"
+    else => "From the {cloth}, when {deed(mark)}"
+  }
+}
+
+fn deed(mark: Mark) -> Text {
   victim = mark.scene.figures[0].animal.title
   match mark.scene.deed {
     :put_on(garment) => "You put the {garment.title} on {victim}"
@@ -45,4 +55,22 @@ fn spot(mark: Mark) -> Text {
     :garment(garment) if mark.print.side == :lining => "the inside of the {garment.title}"
     :garment(garment) => "the {garment.title}"
   }
+}
+
+pub table remark(animal: Animal, percent_dyed: Int) -> Str {
+  :donkey | 0      => "In my day we all stayed clean."
+  :donkey | 1..=24 => "I shall remember this."
+  :donkey | _      => "I asked for a blue RINSE."
+  :pig    | 0      => "Still in the pink!"
+  :pig    | 1..=24 => "I'll say I got it in the navy."
+  :pig    | _      => "I look like the good teapot."
+  :goat   | 0      => "See? Perfectly safe to touch."
+  :goat   | 1..=24 => "Can I eat it?"
+  :goat   | _      => "This calls for a hug."
+  :sheep  | 0      => "Naturally."
+  :sheep  | 1..=24 => "This is pure new wool!"
+  :sheep  | _      => "Dyed in the wool. At my age."
+  :rabbit | 0      => "Why does nobody print on ME?"
+  :rabbit | 1..=24 => "That's going on the list."
+  :rabbit | _      => "Best. Portrait. Ever."
 }

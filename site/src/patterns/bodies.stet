@@ -6,10 +6,10 @@ import ./panel { Panel, Piece }
 
 table fur(animal: Animal) -> Literal {
   :donkey => "#e2dcec"
-  :pig    => "#ffd3d6"
-  :goat   => "#ffedbf"
+  :pig    => "#ffd9e0"
+  :goat   => "#fff3dd"
   :sheep  => "#f9e3f4"
-  :rabbit => "#ffdfc4"
+  :rabbit => "#ffe5d6"
 }
 
 pub fn body(animal: Animal, part: Part) -> Panel {

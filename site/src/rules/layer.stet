@@ -36,6 +36,13 @@ pub fn Layer.is_wet(self) -> Bool { @stains.any(stain => stain.is_wet()) }
 // How much more air the greenest part needs.
 pub fn Layer.seconds_left(self) -> Int { @stains.map(stain => stain.seconds_left()).max() else 0 }
 
+// This is rounded up, so that the smallest speck counts.
+pub fn Layer.percent_dyed(self) -> Int {
+  var dyed = Shape.empty()
+  for stain in @stains { dyed = dyed.plus(stain.shape) }
+  (100 * dyed.cells().size).ceil_div(@cut.fabric.cells().size)
+}
+
 // Only green cloth can print.
 pub fn Layer.can_print(self, side: Side, cell: Cell) -> Bool {
   @thing.material() == :cloth and @stains.any(stain => stain.is_on(side) and stain.is_green(cell))

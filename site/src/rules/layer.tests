@@ -30,3 +30,11 @@ test "fur takes dye but doesn't print, and bracelets take none" {
   expect fur.stains.size == 1 and fur.ink(:outside).is_empty()
   expect bracelets.stains.is_empty()
 }
+
+test "dye that overlaps counts once toward the percentage" {
+  var fur = swatch(:fur(:goat))
+  expect fur.percent_dyed() == 0
+  fur.dye(Shape.of([1]), :mark(0, :outside))
+  fur.dye(Shape.of([1, 2]), :mark(1, :outside))
+  expect fur.percent_dyed() == 67
+}

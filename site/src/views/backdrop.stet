@@ -18,7 +18,7 @@ fn coloring_in(top: Int, bottom: Int) -> List<pen.Line> {
 pub view Backdrop() {
   <g pointer-events="none">
     <rect width={stage_width} height={stage_height} fill="#fffdf6"/>
-    <Doodle strokes={coloring_in(0, 384)} color="#fff3cb" width={30.0}/>
+    <Doodle strokes={coloring_in(0, 384)} color="#ffefb4" width={30.0}/>
     <Doodle strokes={coloring_in(418, 470)} color="#f9c9a0" width={22.0}/>
     <Doodle strokes={pen.lines("M 0 404 L 1100 402")} width={4.0}/>
     for swag in 0..3 {

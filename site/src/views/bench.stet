@@ -44,8 +44,7 @@ pub view Bench() {
     <svg
       id="vat"
       viewBox="{-margin.x} {-margin.y} {picture_width} 336"
-      role="img"
-      aria-label="The indigo vat"
+      role="presentation"
       on.click={tie_at(event)}
     >
       <Vat>

@@ -15,7 +15,7 @@ pub const red: Literal = "#ee5a4f"
 
 // Dye is multiplied into what's under it, so each coat of this blue is deeper than the last.
 table dye_color(seconds_left: Int) -> Literal {
-  0     => "#6b93d8"
+  0     => "#5f8be2"
   1..=3 => "#27a88a"
   4..=8 => "#3dba5c"
   else  => "#86d12f"
@@ -79,7 +79,7 @@ view Dye(stain: Stain, part: Part) {
     event.stop_propagation()
   }
 
-  <g class="dye" data-mark={@mark} on.click={touch(event)}>
+  <g class="dye" role="presentation" data-mark={@mark} on.click={touch(event)}>
     for i, patch in @patches key i {
       <Patch shape={patch.shape} part={part} seconds_left={patch.seconds_left}/>
     }

@@ -40,3 +40,13 @@
 }
 
 .name { min-height: 1.6rem; max-width: 100%; padding: 0 .3rem; border: 0; background: none; box-shadow: none; font-size: 1.15rem }
+
+.shed { pointer-events: none; animation: shed .8s ease-in forwards }
+
+@keyframes shed {
+  to { translate: 0 -520px; visibility: hidden }
+}
+
+@media (prefers-reduced-motion: reduce) {
+  .shed { display: none }
+}

@@ -1,9 +1,12 @@
 // The family, lined up for their portrait, and a card under each with what they have on.
 import ../game
 import ../rules/cast { Animal, Garment }
-import ../rules/pose { stage_height, stage_width }
+import ../rules/figure { Figure }
+import ../rules/pose { Pose, at_rest, stage_height, stage_width }
 import ./backdrop { Backdrop }
 import ./cloth { Thumbnail }
+import ./doll { Doll }
+import ./face { Mood }
 import ./flying_hats { FlyingHats }
 import ./lettering { Lettering }
 import ./performer { Performer, Speech, back_to_front }
@@ -20,13 +23,25 @@ pub view Stage() {
         aria-label="Five animals in a row"
       >
         <Backdrop/>
-        for animal in @order { <Sitter animal={animal}/> }
+        for animal in @order {
+          if game.phase is :undressed(portrait) {
+            <Undressed dressed={portrait.family.figure(animal)}/>
+          } else {
+            <Sitter animal={animal}/>
+          }
+        }
         <FlyingHats family={game.family} playing={game.playing}/>
       </svg>
       if game.playing is some(playing) { <Speech playing={playing}/> }
     </div>
     <div class="cards">
-      for animal in Animal.all { <Card animal={animal}/> }
+      for animal in Animal.all {
+        if game.phase is :undressed(_) {
+          <div class="name-card name"><Lettering text={animal.title}/></div>
+        } else {
+          <Card animal={animal}/>
+        }
+      }
     </div>
   </section>
 }
@@ -36,6 +51,7 @@ view Sitter(animal: Animal) {
 
   <g
     class="sitter"
+    role="presentation"
     class.fidgeting={not (game.playing?.act.involves(animal) else false)}
     style.--beat="{Int(animal) * -900}ms"
     on.click={game.touch(animal)}
@@ -47,6 +63,34 @@ view Sitter(animal: Animal) {
       playing={game.playing}
       resting_mood={if game.poked == animal { :startled } else { :calm }}
     />
+  </g>
+}
+
+// The clothes from the portrait fly off, and the animal throws up an arm if it finds anything.
+view Undressed(dressed: Figure) {
+  live animal = dressed.animal
+  live bare = game.family.figure(@animal)
+  live clothes = Figure { ..dressed, layers: dressed.layers[1..] }
+  live is_marked = not @bare.layers[0].stains.is_empty()
+  live stance = if @is_marked {
+    Pose { ..at_rest(@animal), nod: -9.0, right_arm: 138.0 }
+  } else {
+    at_rest(@animal)
+  }
+
+  live mood: Mood = if not @is_marked {
+    :calm
+  } else if @animal is :goat | :rabbit {
+    :gleeful
+  } else {
+    :startled
+  }
+
+  <g class="sitter fidgeting" style.--beat="{Int(@animal) * -900}ms">
+    <Doll figure={@bare} pose={@stance} mood={@mood}/>
+  </g>
+  <g class="shed" style.animation-delay="{400 + Int(@animal) * 350}ms">
+    <Doll figure={@clothes} pose={@stance}/>
   </g>
 }
 

@@ -1,0 +1,59 @@
+// What everyone finds when they undress.
+import widgets/dialog
+import ../game { Portrait }
+import ../rules/cast { Animal }
+import ../rules/family { Mark }
+import ../words
+import ./lettering { Lettering }
+import ./portrait { Framed, save }
+
+pub view Markings() {
+  <section class="markings" aria-label="New markings">
+    for animal in Animal.all { <Discovery animal={animal}/> }
+  </section>
+}
+
+view Discovery(animal: Animal) {
+  live marks = game.family.marks.filter(mark => mark.print.onto == :fur(animal))
+  live percent = game.family.layer(:fur(animal)).percent_dyed()
+
+  <article data-animal={animal.name}>
+    <h3>{animal.title}</h3>
+    <strong>
+      if @percent == 0 { "Spotless" } else { "{@percent}% indigo" }
+    </strong>
+    <q>{words.remark(animal, @percent)}</q>
+    <MarkList marks={@marks}/>
+  </article>
+}
+
+view MarkList(marks: [Mark]) {
+  <ul>
+    for mark in marks {
+      <li><button on.click={game.replay(mark.number)}>{words.summary(mark)}</button></li>
+    }
+  </ul>
+}
+
+pub view Keepsake(portrait: Portrait) {
+  live laundry = game.family.marks.filter(mark => mark.print.onto is :garment(_))
+
+  fn start_afresh() {
+    question = "Start afresh?"
+    detail = "Blue never washes out, so this sends the family home and fetches an undyed one."
+    if await dialog.confirm(question, detail: detail, accept: "Fetch them") { game.start_afresh() }
+  }
+
+  <section class="keepsake" aria-label="After the portrait">
+    <h2><Lettering text="Oh dear"/></h2>
+    <p>"Touch any mark to see who did it."</p>
+    <Framed portrait={portrait}/>
+    <button class="go" on.click={game.go_on_dressing()}>"Dress them again"</button>
+    <button on.click={save()}>"Save the picture"</button>
+    <button on.click={await start_afresh()}>"Start afresh"</button>
+    if not @laundry.is_empty() {
+      <h3>"And in the laundry"</h3>
+      <MarkList marks={@laundry}/>
+    }
+  </section>
+}

@@ -1,0 +1,66 @@
+import test_tabs { BrowserTab, css, wait }
+import ../helpers { dye_in, on_stage, open_game, outfit, smuggle_vest }
+
+with test_tabs
+
+fn hug_and_undress() -> BrowserTab {
+  tab = open_game()
+  smuggle_vest(tab)
+  tab.click("Poke Gordon")
+  wait(4s)
+  tab.click("Take the portrait")
+  tab.click("Everybody undress!")
+  tab
+}
+
+test "after the portrait, everyone undresses and each mark is listed under its owner" {
+  tab = hug_and_undress()
+  expect tab.count(css(".sitter [data-thing=overcoat]")) == 0
+  expect tab.texts(css("article[data-animal=goat] li")) == ["From wearing the vest"]
+  expect tab.texts(css("article[data-animal=sheep] li"))
+    == ["From the vest, when Gordon hugged Aunt Maud"]
+  expect tab.texts(css("article strong")).map(text => text == "Spotless")
+    == [true, true, false, false, true]
+  expect tab.texts(css(".keepsake li")) == ["The vest, on the inside of the overcoat"]
+  wait(13s)
+  expect dye_in(tab, on_stage("goat")) == (0, 1)
+  tab.click("The vest, on the inside of the overcoat")
+  expect tab.texts(css(".story"))
+    == ["You put the overcoat on Gordon, and the vest printed on the inside of the overcoat."]
+}
+
+test "markings last into the next round, and only a fresh family is without them" {
+  tab = hug_and_undress()
+  tab.click("Dress them again")
+  expect outfit(tab, "Gordon") == [] and dye_in(tab, on_stage("goat")) == (1, 0)
+  tab.click("Take the portrait")
+  tab.click("Everybody undress!")
+  tab.click("Start afresh")
+  tab.click("Cancel")
+  expect dye_in(tab, on_stage("goat")) == (1, 0)
+  tab.click("Start afresh")
+  tab.click("Fetch them")
+  expect dye_in(tab, on_stage("goat")) == (0, 0) and tab.is_visible("The vest: not dyed yet")
+}
+
+test "time stands still for the portrait, and a hug that it cut short never lands" {
+  tab = open_game()
+  smuggle_vest(tab)
+  tab.click("Poke Gordon")
+  wait(1s)
+  tab.click("Take the portrait")
+  wait(10s)
+  tab.click("Everybody undress!")
+  wait(10s)
+  expect tab.texts(css("article[data-animal=sheep] strong")) == ["Spotless"]
+  expect tab.count(css(".speech")) == 0
+}
+
+test "the saved picture has all five of them" {
+  tab = open_game()
+  tab.click("Take the portrait")
+  tab.click("Save the picture")
+  file = tab.downloads()[0]
+  expect file.name == "family-portrait.svg"
+  expect file.body.utf8_lossy().split_text("data-animal").list().size == 6
+}
