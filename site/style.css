@@ -56,6 +56,10 @@ button.go { background: var(--green); font-size: 1.15rem }
 
 dialog { padding: 1rem; border: var(--felt-tip); border-radius: var(--wonky); background: var(--paper); color: var(--ink) }
 
+.toasts { --toasts-inset: .4rem auto auto 1rem }
+.toast { border: var(--felt-tip); border-radius: var(--wonky); background: var(--green); font-weight: 700 }
+.toast button { min-height: 0; border: 0; background: none; box-shadow: none }
+
 /* A touch goes through the vat's dye to any mark under it, and through a picture to its button. */
 .dye:not([data-mark]), .thumbnail, button svg { pointer-events: none }
 .dye[data-mark] { cursor: help }

@@ -1,9 +1,11 @@
 // A dressing-up game in which the clothes are wet with indigo.
 import icons { Icon }
 import widgets/dialog
+import widgets/toasts
 import widgets/tooltips
 import ./game
 import ./views/bench { Bench }
+import ./views/dares { Dares }
 import ./views/discoveries { Keepsake, Markings }
 import ./views/doll { OpenCoatClip }
 import ./views/lettering { Lettering }
@@ -18,7 +20,10 @@ view Page() {
   <main class="light" class.frozen={game.is_frozen}>
     <header>
       <h1><Lettering text="Nobody Touch the Goat"/></h1>
-      if game.phase is not :undressed(_) { <Camera/> }
+      if game.phase is not :undressed(_) {
+        <Camera/>
+        <Dares/>
+      }
     </header>
     <Stage/>
     if game.phase is :undressed(portrait) {
@@ -32,6 +37,7 @@ view Page() {
     if @replayed is some(mark) { <Replay key={mark.number} mark={mark}/> }
     <OpenCoatClip/>
     <dialog.ConfirmDialog/>
+    <toasts.ToastList/>
     <tooltips.Tooltips/>
   </main>
 }

@@ -34,6 +34,16 @@ pub fn cut_out(thing: Thing) -> Layer {
   Layer(thing, Cut { fabric, front })
 }
 
+pub fn holes(thing: Thing) -> Shape {
+  var found = Shape.empty()
+  if not (thing is :garment(garment) and garment.shelf == :lace) { return found }
+  for part in Part.all {
+    for piece in panel(thing, part).pieces { found = found.plus(part.fill(piece.holes)) }
+  }
+
+  found
+}
+
 // Where each of a thing's parts goes so that it fills the square, from front to back.
 pub fn laid_flat(thing: Thing) -> List<(Part, Transform)> {
   parts = Part.all.reversed().filter(part => not panel(thing, part).pieces.is_empty())

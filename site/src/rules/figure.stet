@@ -149,3 +149,4 @@ pub proof fn covered_is_safe(
 }
 
 pub fn Figure.silhouette(self) -> Shape { @cover_of(0, @layers.size) }
+pub fn Figure.has(self, thing: Thing) -> Bool { @layers.any(layer => layer.thing == thing) }

@@ -1,0 +1,99 @@
+// Things for a player to try, and how the family's record shows that each has been done.
+import ../geometry/plane { Point }
+import ../geometry/sheet { Part }
+import ../patterns/patterns
+import ./cast { Animal, Garment, Thing }
+import ./family { Family, Mark }
+import ./layer { Layer }
+import ./shape { Shape }
+
+pub table Dare | title: Str           | hint: Str {
+  smuggle      | "Smuggler"           | "Hide something wet under a coat, and get it into a hug."
+  stencil      | "Doily"              | "Lace is a stencil. Put some on bare fur, and something wet on top."
+  bands        | "Stripes"            | "Bracelets block dye. Put them on first, and then a long, wet sleeve."
+  hat          | "Bless you"          | "Put a wet hat on Gordon, and quickly give someone the feather boa."
+  midnight     | "Midnight"           | "Every dip is deeper. Dunk one thing three times, and let it air."
+  revenge      | "Serves him right"   | "Dress Aunt Maud in something wet just before Gordon hugs her."
+  everyone     | "Family resemblance" | "Get dye on the fur of all five."
+}
+
+pub fn Dare.is_done(self, family: Family) -> Bool {
+  match self {
+    :smuggle => family.marks.any(was_smuggled)
+    :stencil => family.marks.any(was_stenciled)
+    :bands => family.marks.any(is_banded)
+    :hat => family.marks.any(mark => mark.scene.deed is :blown_on(_, _))
+    :midnight => Garment.all.any(garment => has_three_dips(family.layer(:garment(garment))))
+    :revenge => family.marks.any(backfired_on_goat)
+    :everyone => Animal.all.all(animal => not family.layer(:fur(animal)).stains.is_empty())
+  }
+}
+
+// What was being worn over a thing when the mark was made.
+fn worn_over(mark: Mark, thing: Thing) -> List<Thing> {
+  mark.scene.figures.flat_map(figure => {
+    things = figure.layers.map(layer => layer.thing)
+    things[(things.find(thing).map(at => at + 1) else things.size)..].list()
+  })
+}
+
+// The layers that the dye had to get past.
+fn obstacles(mark: Mark) -> List<Thing> {
+  (from, onto) = (mark.print.from, mark.print.onto)
+  over = worn_over(mark, from) + worn_over(mark, onto)
+  over.filter(thing => thing != from and thing != onto and over.count(other => other == thing) == 1)
+}
+
+fn was_smuggled(mark: Mark) -> Bool {
+  mark.scene.figures.any(figure => figure.is_open and figure.has(mark.print.from))
+    and worn_over(mark, mark.print.from).any(thing => thing.is_coat())
+}
+
+fn was_stenciled(mark: Mark) -> Bool {
+  obstacles(mark).any(thing => not patterns.holes(thing).within(mark.print.shape).is_empty())
+}
+
+fn is_banded(mark: Mark) -> Bool {
+  between_bracelets = [Point(0.0, 37.0), Point(0.0, 59.0)]
+  obstacles(mark).has(:garment(:bracelets)) and [Part.left_arm, Part.right_arm].any(arm => {
+    between_bracelets.any(point => arm.cell_at(point) is some(cell) and mark.print.shape.has(cell))
+  })
+}
+
+fn backfired_on_goat(mark: Mark) -> Bool {
+  mark.scene.figures is [_, actor] and actor.animal == :goat and actor.has(mark.print.onto)
+}
+
+fn has_three_dips(layer: Layer) -> Bool {
+  var once = Shape.empty(), twice = Shape.empty()
+  for stain in layer.stains {
+    if stain.source != :dip { continue }
+    blue = stain.shape.minus(stain.green())
+    if not blue.within(twice).is_empty() { return true }
+    twice = twice.plus(blue.within(once))
+    once = once.plus(blue)
+  }
+
+  false
+}
+
+// What to try next. The first dare is taught a step at a time.
+pub fn hint(family: Family, done: [Dare]) -> Text {
+  next = Dare.all.first_where(dare => not done.has(dare))
+    else return "That's all the mischief there is. Take the portrait!"
+  if next != :smuggle { return next.hint }
+  vest = family.layer(:garment(:vest))
+  if vest.stains.is_empty() { return "Start with the vest: dunk it in the indigo vat." }
+  if not vest.is_wet() {
+    return "The vest has turned blue, and only green prints. Dunk it again."
+  }
+
+  outfit = family.outfit(:goat)
+  depth =
+    outfit.find(:vest) else return "Green cloth prints on all it touches. Put the vest on Gordon."
+  if outfit[depth..].any(garment => garment.shelf == :coats) {
+    "Hidden cloth stays green. Now wait for a hug, or touch the goat."
+  } else {
+    "Quick, put a coat over it before the air turns it blue!"
+  }
+}

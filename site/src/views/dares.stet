@@ -1,0 +1,48 @@
+// The line that suggests what to try next, and the list of all the mischief.
+import icons { Icon }
+import widgets/dialog
+import widgets/toasts
+import ../game
+import ../rules/mischief { Dare }
+import ./lettering { Lettering }
+
+live done = Dare.all.filter(dare => dare.is_done(game.family))
+var cheered: List<Dare> = []
+
+task cheer {
+  restart on @done
+
+  for dare in @done {
+    if not @cheered.has(dare) { toasts.show("Mischief done: {dare.title}!", kind: :success) }
+  }
+
+  @cheered = @done
+}
+
+pub view Dares() {
+  var is_listing = false
+  live hint = mischief.hint(game.family, @done)
+
+  <div class="dares">
+    <p class="hint" role="status">{@hint}</p>
+    <button on.click={@is_listing = true}>"Mischief: {@done.size} of {Dare.all.size}"</button>
+  </div>
+  if @is_listing {
+    <dialog.Dialog aria-label="Mischief" on.close={@is_listing = false}>
+      <h2><Lettering text="Mischief"/></h2>
+      <ul>
+        for dare in Dare.all { <Entry dare={dare} is_done={@done.has(dare)}/> }
+      </ul>
+      <button class="sunny" on.click={@is_listing = false}>"Back to the vat"</button>
+    </dialog.Dialog>
+  }
+}
+
+view Entry(dare: Dare, is_done: Bool) {
+  <li class.done={is_done}>
+    <span class="box" role="img" aria-label={if is_done { "Done" } else { "To do" }}>
+      if is_done { <Icon name={icons.check}/> }
+    </span>
+    <div><strong>{dare.title}</strong><p>{dare.hint}</p></div>
+  </li>
+}

@@ -1,0 +1,28 @@
+import test_tabs { css, wait }
+import ../helpers { open_game, put_on }
+
+with test_tabs
+
+test "following the hints smuggles the vest" {
+  tab = open_game()
+  expect tab.has_text(css(".hint"), "dunk it") and tab.is_visible("Mischief: 0 of 7")
+  tab.click("Dunk it!")
+  expect tab.has_text(css(".hint"), "Put the vest on Gordon")
+  tab.click("Put it on Gordon")
+  expect tab.has_text(css(".hint"), "put a coat over it")
+  put_on(tab, "cardigan", "Gordon")
+  expect tab.has_text(css(".hint"), "touch the goat")
+  tab.click(css("#stage [data-animal=goat]"))
+  wait(3s)
+  expect tab.has_text(css(".toasts"), "Mischief done: Smuggler!")
+  expect tab.has_text(css(".hint"), "Lace is a stencil")
+  tab.click("Mischief: 1 of 7")
+  expect tab.texts(css(".done strong")) == ["Smuggler"]
+}
+
+test "someone who dawdles is told to dunk again" {
+  tab = open_game()
+  tab.click("Dunk it!")
+  wait(13s)
+  expect tab.has_text(css(".hint"), "Dunk it again")
+}
