@@ -56,7 +56,7 @@ button.go { background: var(--green); font-size: 1.15rem }
 
 dialog { padding: 1rem; border: var(--felt-tip); border-radius: var(--wonky); background: var(--paper); color: var(--ink) }
 
-.toasts { --toasts-inset: .4rem auto auto 1rem }
+.toasts { --toasts-inset: .4rem max(1rem, 50vw - 20rem) auto auto }
 .toast { border: var(--felt-tip); border-radius: var(--wonky); background: var(--green); font-weight: 700 }
 .toast button { min-height: 0; border: 0; background: none; box-shadow: none }
 

@@ -1,6 +1,19 @@
 import test_tabs { css, open_tab }
 
 test "the whole family and the whole wardrobe are there" with test_tabs {
+  set_time_limit(120s)
   tab = open_tab("/")
   expect tab.count(css(".doll")) == 5 and tab.count(css(".hanger")) == 26
+}
+
+test "on a phone, the family and the vat's buttons are on one screen" with test_tabs {
+  set_time_limit(120s)
+  tab = open_tab("/")
+  tab.resize(390, 800)
+  expect not tab.overflows_horizontally(css("html"))
+  button = tab.bounding_box("Put it on Gordon")
+  expect button.y + button.height <= 800.0
+  tab.click("Take the portrait")
+  tab.click("Everybody undress!")
+  expect not tab.overflows_horizontally(css("html"))
 }

@@ -1,14 +1,14 @@
 // What the family holds against each other, and the poses in which they settle it.
 import ./cast { Animal }
-import ./pose { Pose, at_rest, build }
+import ./pose { Pose, at_rest, build, stage_width }
 
-pub table Move | does: Str      | did: Str       | noise: Str {
-  hug          | "hugs"         | "hugged"       | "SQUISH!"
-  pat          | "pats"         | "patted"       | "PAT PAT!"
-  pinch        | "pinches"      | "pinched"      | "TWEAK!"
-  bump         | "bumps"        | "bumped"       | "BOMP!"
-  butt         | "headbutts"    | "headbutted"   | "OOF!"
-  nap          | "dozes off on" | "dozed off on" | "ZZZ"
+pub table Move | did: Str       | noise: Str {
+  hug          | "hugged"       | "SQUISH!"
+  pat          | "patted"       | "PAT PAT!"
+  pinch        | "pinched"      | "TWEAK!"
+  bump         | "bumped"       | "BOMP!"
+  butt         | "headbutted"   | "OOF!"
+  nap          | "dozed off on" | "ZZZ"
 }
 
 pub table Grudge | actor: Animal | move: Move | target: Animal | reason: Str {
@@ -97,7 +97,9 @@ pub fn Antic.pose(self, animal: Animal) -> Pose {
   tallest = max(build(actor).1, build(target).1)
   if @grudge.move != :butt { pose.hop += 180.0 * (tallest - build(animal).1) }
   if direction(actor, target) < 0 { pose = pose.mirrored() }
-  Pose { ..pose, x: pose.x + at_rest(target).x }
+
+  // Those at the ends of the row are pulled in a little, so that they stay in the picture.
+  Pose { ..pose, x: pose.x + at_rest(target).x.clamp(160.0, stage_width - 160.0) }
 }
 
 // Those in the way shuffle along into the actor's place, and the target's other neighbor shrinks

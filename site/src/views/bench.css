@@ -31,3 +31,23 @@
 .wearers span { grid-column: 1 / -1; font-size: .88rem; text-align: center }
 .wearers button { padding: .1rem }
 .wearers :global(svg) { width: 100%; height: auto }
+
+/* On a phone the vat sits beside its buttons, so that the family stays in view. */
+@media (max-width: 56rem) {
+  .bench {
+    grid-template: "vat tools" "vat tying" "vat condition" "vat buttons" "wearers wearers" / minmax(0, 1fr) minmax(0, 1fr);
+    gap: .3rem;
+    align-items: center;
+    padding: .4rem;
+  }
+
+  #vat { grid-area: vat }
+  .tools { grid-template-columns: repeat(auto-fit, 2.9rem) }
+  .tools svg { width: 1.9rem }
+  .tying span { display: none }
+  .condition { min-height: 2.4em; font-size: .75rem; line-height: 1.2 }
+  .buttons { gap: .3rem }
+  .buttons button { padding-inline: .3rem; font-size: .85rem }
+  .wearers { grid-area: wearers; grid-template-columns: auto repeat(5, 2.9rem); align-items: center }
+  .wearers span { grid-column: auto; font-size: .75rem }
+}

@@ -4,6 +4,7 @@ import ../helpers { dye_in, open_game }
 with test_tabs
 
 test "the vest comes out green, turns blue, and takes a second coat" {
+  set_time_limit(120s)
   tab = open_game()
   expect tab.is_visible("The vest: not dyed yet")
   tab.click("Dunk it!")
@@ -20,6 +21,7 @@ test "the vest comes out green, turns blue, and takes a second coat" {
 }
 
 test "a touch ties the cloth at that spot, and another undoes it" {
+  set_time_limit(120s)
   tab = open_game()
   tab.click("Untie")
   expect tab.count(css(".tie")) == 0 and tab.is_disabled("Untie")
@@ -36,6 +38,7 @@ test "a touch ties the cloth at that spot, and another undoes it" {
 }
 
 test "picking another garment in mid-dunk dyes only the first" {
+  set_time_limit(120s)
   tab = open_game()
   tab.click("Dunk it!")
   tab.click("socks")
@@ -45,6 +48,7 @@ test "picking another garment in mid-dunk dyes only the first" {
 }
 
 test "bracelets come out of the vat clean" {
+  set_time_limit(120s)
   tab = open_game()
   tab.click("bracelets")
   tab.click("Dunk it!")

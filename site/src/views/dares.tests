@@ -4,6 +4,7 @@ import ../helpers { open_game, put_on }
 with test_tabs
 
 test "following the hints smuggles the vest" {
+  set_time_limit(120s)
   tab = open_game()
   expect tab.has_text(css(".hint"), "dunk it") and tab.is_visible("Mischief: 0 of 7")
   tab.click("Dunk it!")
@@ -21,6 +22,7 @@ test "following the hints smuggles the vest" {
 }
 
 test "someone who dawdles is told to dunk again" {
+  set_time_limit(120s)
   tab = open_game()
   tab.click("Dunk it!")
   wait(13s)

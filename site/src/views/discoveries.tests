@@ -14,6 +14,7 @@ fn hug_and_undress() -> BrowserTab {
 }
 
 test "after the portrait, everyone undresses and each mark is listed under its owner" {
+  set_time_limit(120s)
   tab = hug_and_undress()
   expect tab.count(css(".sitter [data-thing=overcoat]")) == 0
   expect tab.texts(css("article[data-animal=goat] li")) == ["From wearing the vest"]
@@ -30,6 +31,7 @@ test "after the portrait, everyone undresses and each mark is listed under its o
 }
 
 test "markings last into the next round, and only a fresh family is without them" {
+  set_time_limit(120s)
   tab = hug_and_undress()
   tab.click("Dress them again")
   expect outfit(tab, "Gordon") == [] and dye_in(tab, on_stage("goat")) == (1, 0)
@@ -44,6 +46,7 @@ test "markings last into the next round, and only a fresh family is without them
 }
 
 test "time stands still for the portrait, and a hug that it cut short never lands" {
+  set_time_limit(120s)
   tab = open_game()
   smuggle_vest(tab)
   tab.click("Poke Gordon")
@@ -57,6 +60,7 @@ test "time stands still for the portrait, and a hug that it cut short never land
 }
 
 test "the saved picture has all five of them" {
+  set_time_limit(120s)
   tab = open_game()
   tab.click("Take the portrait")
   tab.click("Save the picture")

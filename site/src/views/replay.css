@@ -5,5 +5,5 @@
 
 .below, .evidence { display: flex; gap: .5rem; align-items: center }
 .below { flex-wrap: wrap; margin-top: .5rem }
-.evidence { margin-right: auto }
+.evidence { margin-right: auto; font-size: 2rem }
 .evidence :global(.thumbnail) { width: 6rem; height: 6rem }

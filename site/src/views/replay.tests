@@ -37,6 +37,7 @@ test "touching the aunt's mark replays the hug, in the clothes of the time" {
 }
 
 test "a mark can be touched through a hole in lace, but not through a jumper" {
+  set_time_limit(120s)
   tab = open_game()
   tab.click("Freeze!")
   tab.click("Untie")

@@ -39,7 +39,15 @@
   97% { scale: 1 .1 }
 }
 
-.name { min-height: 1.6rem; max-width: 100%; padding: 0 .3rem; border: 0; background: none; box-shadow: none; font-size: 1.15rem }
+.name {
+  min-height: 1.6rem;
+  max-width: 100%;
+  padding: .2rem 0;
+  border: 0;
+  background: none;
+  box-shadow: none;
+  font-size: min(1.15rem, 2.5vw);
+}
 
 .shed { pointer-events: none; animation: shed .8s ease-in forwards }
 

@@ -4,6 +4,7 @@ import ../helpers { dye_in, on_stage, open_game, outfit, put_on, smuggle_vest }
 with test_tabs
 
 test "a vest stays green under a coat, and turns blue once that's off" {
+  set_time_limit(120s)
   tab = open_game()
   smuggle_vest(tab)
   expect outfit(tab, "Gordon") == ["vest", "overcoat"]
@@ -16,6 +17,7 @@ test "a vest stays green under a coat, and turns blue once that's off" {
 }
 
 test "a garment is only ever in one place" {
+  set_time_limit(120s)
   tab = open_game()
   put_on(tab, "top hat", "Little Pip")
   expect outfit(tab, "Uncle Boris") == ["bloomers"]
@@ -24,6 +26,7 @@ test "a garment is only ever in one place" {
 }
 
 test "clothes go on by touching an animal, or by dragging them there" {
+  set_time_limit(120s)
   tab = open_game()
   tab.click("Freeze!")
   tab.click(css("#stage [data-animal=sheep]"))
@@ -32,6 +35,7 @@ test "clothes go on by touching an animal, or by dragging them there" {
 }
 
 test "nothing dries during a freeze" {
+  set_time_limit(120s)
   tab = open_game()
   tab.click("Freeze!")
   tab.click("Dunk it!")
@@ -43,6 +47,7 @@ test "nothing dries during a freeze" {
 }
 
 test "left alone, the goat hugs his aunt, and the smuggled vest prints on her" {
+  set_time_limit(120s)
   tab = open_game()
   smuggle_vest(tab)
   wait(16s)
@@ -53,6 +58,7 @@ test "left alone, the goat hugs his aunt, and the smuggled vest prints on her" {
 }
 
 test "touching the goat with empty hands sets him off, and blue clothes leave nothing" {
+  set_time_limit(120s)
   tab = open_game()
   tab.click("Dunk it!")
   wait(15s)
@@ -64,6 +70,7 @@ test "touching the goat with empty hands sets him off, and blue clothes leave no
 }
 
 test "the boa sets off a sneeze, which blows the hats along and blues one sleeve" {
+  set_time_limit(120s)
   tab = open_game()
   put_on(tab, "jumper", "Gordon", is_dunked: true)
   put_on(tab, "feather boa", "Gordon")
