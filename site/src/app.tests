@@ -1,4 +1,5 @@
 import test_tabs { css, open_tab }
+import ./helpers { open_game, smuggle_vest }
 
 test "the whole family and the whole wardrobe are there" with test_tabs {
   set_time_limit(120s)
@@ -16,4 +17,11 @@ test "on a phone, the family and the vat's buttons are on one screen" with test_
   tab.click("Take the portrait")
   tab.click("Everybody undress!")
   expect not tab.overflows_horizontally(css("html"))
+}
+
+test "random play breaks nothing" with test_tabs {
+  set_time_limit(3m)
+  tab = open_game()
+  smuggle_vest(tab)
+  tab.run_random_steps(60)
 }

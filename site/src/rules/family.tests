@@ -1,6 +1,7 @@
 import ../geometry/plane { Point }
 import ./grudges { Grudge }
 import ./shape { Cell }
+import ./stain { Side }
 
 fn spot(part: Part, x: F64, y: F64) -> Cell {
   part.cell_at(Point(x, y)) else panic("that's off the sheet")
@@ -97,4 +98,105 @@ test "a sneeze blows each hat one head along, where a wet one prints" {
   expect Animal.all.map(animal => family.outfit(animal)) == [[:nightcap], [], [], [:top_hat], []]
   expect family.marks.map(mark => mark.print.onto) == [:fur(:goat), :fur(:sheep)]
   expect family.marks[1].scene.deed == :blown_on(:top_hat, :goat)
+}
+
+// A slow, plain model follows a single cell. Each coat of dye is a countdown, and the outfits are
+// lists of the things that have any fabric there.
+type Step = dunk(Pick) | put_on(Pick, is_goat: Bool) | take_off(Pick) | air(Seconds)
+type Pick = Int where 0 <= it < 5
+type Seconds = Int where 1 <= it <= 8
+
+const picks: List<Garment> = [:vest, :jumper, :lace_blouse, :overcoat, :bracelets]
+
+data Coat { on: Thing, sides: List<Side>, seconds_left: Int = 12 }
+data Model { present: List<Thing>, stacks: List<List<Thing>>, coats: List<Coat> = [] }
+
+fn Model.is_wet(self, thing: Thing, side: Side) -> Bool {
+  thing is :garment(_)
+    and @coats.any(coat => coat.on == thing and coat.sides.has(side) and coat.seconds_left > 0)
+}
+
+fn Model.add(edit self, thing: Thing, sides: List<Side>) {
+  if thing != :garment(:bracelets) and @present.has(thing) {
+    @coats.push(Coat { on: thing, sides })
+  }
+}
+
+fn Model.meet(edit self, inner: Thing, outer: Thing) {
+  (goes_in, goes_out) = (@is_wet(outer, :lining), @is_wet(inner, :outside))
+  if goes_in { @add(inner, [:outside]) }
+  if goes_out { @add(outer, [:lining]) }
+}
+
+fn Model.remove(edit self, thing: Thing) {
+  for i in 0..@stacks.size {
+    at = @stacks[i].find(thing) else continue
+    _ = @stacks[i].remove(at)
+    if at < @stacks[i].size { @meet(@stacks[i][at - 1], @stacks[i][at]) }
+  }
+}
+
+fn Model.wear(edit self, thing: Thing, stack: Int) {
+  @remove(thing)
+  if not @present.has(thing) { return }
+  @meet(@stacks[stack][@stacks[stack].size - 1], thing)
+  @stacks[stack].push(thing)
+}
+
+fn Model.air(edit self, seconds: Int) {
+  hidden = @stacks.flat_map(stack => stack[..stack.size - 1].list())
+  for edit coat in @coats {
+    if not hidden.has(coat.on) { coat.seconds_left -= seconds }
+  }
+}
+
+fn take_step(edit family: Family, edit model: Model, step: Step) {
+  match step {
+    :dunk(pick) => {
+      family.dunk(picks[pick], family.layer(:garment(picks[pick])).cut.fabric)
+      model.remove(:garment(picks[pick]))
+      model.add(:garment(picks[pick]), [:outside, :lining])
+    }
+    :put_on(pick, is_goat) => {
+      family.put_on(picks[pick], if is_goat { :goat } else { :pig })
+      model.wear(:garment(picks[pick]), if is_goat { 0 } else { 1 })
+    }
+    :take_off(pick) => {
+      family.take_off(picks[pick])
+      model.remove(:garment(picks[pick]))
+    }
+    :air(seconds) => {
+      for _ in 0..seconds { family.air() }
+      model.air(seconds)
+    }
+  }
+}
+
+// These are in a hole of the lace, on a thread of it, under a bracelet and between two.
+const probes: List<Cell> = [
+  tummy,
+  spot(:trunk, 12.0, -124.0),
+  spot(:left_arm, 0.0, 48.0),
+  spot(:left_arm, 10.0, 35.0),
+]
+
+test "dunking, dressing and airing in any order match the model" (steps: [Step; 24], probe: u8) {
+  set_time_limit(120s)
+  cell = probes[probe % 4]
+  var family = Family()
+  things: List<Thing> = picks.map(garment => Thing.garment(garment)) + [:fur(:goat), :fur(:pig)]
+  present = things.filter(thing => family.layer(thing).cut.fabric.has(cell))
+  var model = Model { present, stacks: [[:fur(:goat)], [:fur(:pig)]] }
+  for step in steps {
+    take_step(edit family, edit model, step)
+    for thing in things {
+      for side in Side.all {
+        blues = model.coats.count(
+          coat => coat.on == thing and coat.sides.has(side) and coat.seconds_left <= 0
+        )
+        expect family.layer(thing).shade(side, cell) == blues
+        expect family.layer(thing).can_print(side, cell) == model.is_wet(thing, side)
+      }
+    }
+  }
 }
