@@ -64,7 +64,8 @@ dialog { padding: 1rem; border: var(--felt-tip); border-radius: var(--wonky); ba
 .dye:not([data-mark]), .thumbnail, button svg { pointer-events: none }
 .dye[data-mark] { cursor: help }
 .dye[data-mark]:hover { stroke: var(--red); stroke-width: 2 }
-.dye path { mix-blend-mode: multiply; transition: fill .7s }
+.dye path { transition: fill .7s }
+.dye .blue { mix-blend-mode: multiply }
 .frozen svg * { animation-play-state: paused !important }
 
 @media (max-width: 56rem) {

@@ -13,7 +13,8 @@ import ./face { Face }
 pub const ink: Literal = "#26213a"
 pub const red: Literal = "#ee5a4f"
 
-// Dye is multiplied into what's under it, so each coat of this blue is deeper than the last.
+// The style sheet multiplies blue into what's under it, so each coat is deeper than the last. Green
+// is painted on top, so that it shows even on the darkest cloth.
 table dye_color(seconds_left: Int) -> Literal {
   0     => "#5f8be2"
   1..=3 => "#27a88a"
@@ -94,6 +95,7 @@ view Patch(shape: Shape, part: Part, seconds_left: Int) {
       class={if seconds_left == 0 { "blue" } else { "green" }}
       d={@outline}
       fill={dye_color(seconds_left)}
+      fill-opacity={if seconds_left == 0 { 1.0 } else { 0.85 }}
       fill-rule="evenodd"
     />
   }
