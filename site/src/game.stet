@@ -93,7 +93,7 @@ fn fidget(seconds: F64) {
   @director.follow_boa(@family.wearer(:boa))
   act = @director.advance(seconds) else return
   match act {
-    :antic(antic) => @family.collide(antic)
+    :antic(grudge) => @family.collide(grudge)
     :sneeze(sneezer) => @family.sneeze(sneezer)
   }
 }

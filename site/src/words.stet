@@ -44,7 +44,7 @@ fn deed(mark: Mark) -> Text {
     :put_on(garment) => "You put the {garment.title} on {victim}"
     :pulled_out(garment) => "You pulled the {garment.title} off {victim}"
     :blown_on(hat, sneezer) => "{sneezer.title} sneezed the {hat.title} onto {victim}"
-    :antic(antic) => "{antic.grudge.actor.title} {antic.grudge.move.did} {victim}"
+    :antic(grudge) => "{grudge.actor.title} {grudge.move.did} {victim}"
   }
 }
 

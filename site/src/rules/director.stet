@@ -1,7 +1,7 @@
 // Decides who fidgets next, and keeps the time of each act.
 import random { Rng }
 import ./cast { Animal }
-import ./grudges { Act, Antic, Grudge, Sway }
+import ./grudges { Act, Grudge }
 import ./pose { Pose, at_rest }
 
 // An act is an approach, a squeeze and a retreat. These are the seconds at which each ends.
@@ -43,9 +43,9 @@ pub fn Playing.pose(self, animal: Animal) -> Pose {
 
 // A hugger's coat flies open.
 pub fn Playing.opens_coat(self, animal: Animal) -> Bool {
-  @act is :antic(antic)
-    and antic.grudge.move == :hug
-    and antic.grudge.actor == animal
+  @act is :antic(grudge)
+    and grudge.move == :hug
+    and grudge.actor == animal
     and closeness(@seconds) > 0.5
 }
 
@@ -90,7 +90,7 @@ pub fn Director.advance(edit self, seconds: F64) -> Act? {
     now = Playing { act: was.act, seconds: was.seconds + seconds }
     @playing = if now.seconds < end_time { now } else { none }
     if was.has_landed() or not now.has_landed() { return none }
-    if now.act is :antic(antic) { @brush_feathers(antic.grudge) }
+    if now.act is :antic(grudge) { @brush_feathers(grudge) }
     return now.act
   }
 
@@ -110,10 +110,10 @@ fn Director.next_act(edit self) -> Act? {
   @turns += 1
 
   // Whoever is waiting for the goat to hug his aunt never has to wait long.
-  if @turns % 4 == 3 { return @antic(:wedding_hat) }
+  if @turns % 4 == 3 { return Act.antic(:wedding_hat) }
   if @turns % 4 == 0 and @boa_wearer is some(animal) { return Act.sneeze(animal) }
   grudge = try @rng.choice(Grudge.all.filter(other => other != :wedding_hat))
-  @antic(grudge)
+  Act.antic(grudge)
 }
 
 // Each poke brings out the animal's next grudge.
@@ -121,9 +121,5 @@ fn Director.retaliation(edit self, animal: Animal) -> Act {
   theirs = Grudge.all.filter(grudge => grudge.actor == animal)
   so_far = @pokes.get(animal) else 0
   @pokes[animal] = so_far + 1
-  @antic(theirs[so_far % theirs.size])
-}
-
-fn Director.antic(edit self, grudge: Grudge) -> Act {
-  :antic(Antic { grudge, sway: @rng.below(5) - 2 })
+  Act.antic(theirs[so_far % theirs.size])
 }

@@ -14,7 +14,7 @@ test "at any frame rate, each act makes contact once, and the goat soon hugs his
   var director = Director(seed)
   contacts = run(edit director, 29, frames_a_second: each(2, 60, 144))
   expect contacts.size == 4
-  expect contacts[2] is :antic(Antic { grudge: :wedding_hat, .. })
+  expect contacts[2] is :antic(:wedding_hat)
 }
 
 test "a poked animal goes next, and only once" {
@@ -24,9 +24,9 @@ test "a poked animal goes next, and only once" {
   expect run(edit director, 7).map(act => act.actor()) == [:rabbit]
 }
 
-test "a squeeze is drawn in just the poses that are printed from" (antic: Antic, animal: Animal) {
-  drawn = Playing { act: :antic(antic), seconds: each(contact_time, release_time) }.pose(animal)
-  printed = antic.pose(animal)
+test "a squeeze is drawn in just the poses that are printed from" (grudge: Grudge, animal: Animal) {
+  drawn = Playing { act: :antic(grudge), seconds: each(contact_time, release_time) }.pose(animal)
+  printed = grudge.pose(animal)
   for part in sheet.Part.all {
     corner = Point(50.0, 50.0)
     gap = drawn.place(animal, part).apply(corner) - printed.place(animal, part).apply(corner)

@@ -4,7 +4,7 @@ import ../geometry/sheet { Part }
 import ../patterns/patterns
 import ./cast { Animal, Garment, Thing, thing_count }
 import ./figure { Figure, Print }
-import ./grudges { Antic, direction }
+import ./grudges { Grudge, direction }
 import ./layer { Layer, keeps_blue }
 import ./pose { Cutout, cutout }
 import ./shape { Shape }
@@ -14,7 +14,7 @@ pub type Deed =
   | put_on(Garment)
   | pulled_out(Garment)
   | blown_on(hat: Garment, sneezer: Animal)
-  | antic(Antic)
+  | antic(Grudge)
 
 // The figures are those who took part, as they looked just before, from back to front.
 pub data Scene { deed: Deed, figures: List<Figure> }
@@ -126,23 +126,22 @@ pub fn Family.exposed(self, thing: Thing) -> Shape {
 }
 
 // Two animals meet, and each prints on the other.
-pub fn Family.collide(edit self, antic: Antic) {
-  grudge = antic.grudge
+pub fn Family.collide(edit self, grudge: Grudge) {
   actor = Figure { ..@figure(grudge.actor), is_open: grudge.move == :hug }
   target = @figure(grudge.target)
-  prints = press(antic, actor, target) + press(antic, target, actor)
-  @stamp(prints, Scene { deed: :antic(antic), figures: [target, actor] })
+  prints = press(grudge, actor, target) + press(grudge, target, actor)
+  @stamp(prints, Scene { deed: :antic(grudge), figures: [target, actor] })
 }
 
-fn press(antic: Antic, giver: Figure, taker: Figure) -> List<Print> {
+fn press(grudge: Grudge, giver: Figure, taker: Figure) -> List<Print> {
   if not giver.layers.any(layer => layer.is_wet()) { return [] }
-  touches = posed(taker, antic).touches(posed(giver, antic))
+  touches = posed(taker, grudge).touches(posed(giver, grudge))
   var prints = List<Print>()
   for from in 0..giver.layers.size { prints.append(taker.pressed_by(giver, from, touches)) }
   prints
 }
 
-fn posed(figure: Figure, antic: Antic) -> Cutout { cutout(figure, antic.pose(figure.animal)) }
+fn posed(figure: Figure, grudge: Grudge) -> Cutout { cutout(figure, grudge.pose(figure.animal)) }
 
 // A sneeze goes into the elbow, and right through every layer of that sleeve.
 pub fn Family.sneeze(edit self, sneezer: Animal) {

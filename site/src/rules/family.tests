@@ -1,5 +1,4 @@
 import ../geometry/plane { Point }
-import ./grudges { Grudge }
 import ./shape { Cell }
 import ./stain { Side }
 
@@ -27,7 +26,7 @@ test "a vest that's smuggled under a coat still prints on the aunt a minute late
   wear_wet(edit family, :vest, :goat)
   family.put_on(:overcoat, :goat)
   for _ in 0..60 { family.air() }
-  family.collide(Antic { grudge: :wedding_hat })
+  family.collide(:wedding_hat)
   let_dry(edit family)
   expect shade(family, :fur(:sheep), tummy) == 1
 
@@ -40,7 +39,7 @@ test "a vest that was left in the air prints on nobody" {
   var family = Family()
   wear_wet(edit family, :vest, :goat)
   let_dry(edit family)
-  family.collide(Antic { grudge: :wedding_hat })
+  family.collide(:wedding_hat)
   family.put_on(:vest, :pig)
   expect family.marks.map(mark => mark.print.onto) == [:fur(:goat)]
 }
@@ -49,8 +48,8 @@ test "a wet relative prints back on the hugger, and a fresh mark can be passed o
   var family = Family()
   wear_wet(edit family, :frock, :sheep)
   family.put_on(:jumper, :goat)
-  family.collide(Antic { grudge: :wedding_hat })
-  family.collide(Antic { grudge: :tuba })
+  family.collide(:wedding_hat)
+  family.collide(:tuba)
   trail = family.marks.map(mark => (mark.print.from.name(), mark.print.onto.name()))
   expect trail.has(("frock", "jumper")) and trail.has(("jumper", "pig"))
 }
@@ -199,4 +198,13 @@ test "dunking, dressing and airing in any order match the model" (steps: [Step; 
       }
     }
   }
+}
+
+test "a second hug deepens the first one's mark, and doesn't smear it" {
+  var family = Family()
+  wear_wet(edit family, :vest, :goat)
+  for _ in 0..2 { family.collide(:wedding_hat) }
+  let_dry(edit family)
+  expect family.layer(:fur(:sheep)).stains is [first, second] and first.shape == second.shape
+  expect shade(family, :fur(:sheep), tummy) == 2
 }

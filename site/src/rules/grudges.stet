@@ -32,22 +32,18 @@ claim every animal: Animal {
   any grudge: Grudge { grudge.actor == animal }
 }
 
-// No two hugs land in quite the same place.
-pub type Sway = Int where -2 <= it <= 2
-
-pub data Antic { grudge: Grudge, sway: Sway = 0 }
-
-pub type Act = antic(Antic) | sneeze(Animal)
+// A grudge is always acted out in the same pose, so a second hug deepens the first one's stars.
+pub type Act = antic(Grudge) | sneeze(Animal)
 
 pub fn Act.actor(self) -> Animal {
   match self {
-    :antic(antic) => antic.grudge.actor
+    :antic(grudge) => grudge.actor
     :sneeze(animal) => animal
   }
 }
 
 pub fn Act.involves(self, animal: Animal) -> Bool {
-  @actor() == animal or (self is :antic(antic) and antic.grudge.target == animal)
+  @actor() == animal or (self is :antic(grudge) and grudge.target == animal)
 }
 
 // The poses at the moment of contact, for an actor who comes from the left to a target at 0.
@@ -72,7 +68,7 @@ table target_pose(move: Move) -> Pose {
 // How an animal stands at the height of an act, which is when anything is printed.
 pub fn Act.pose(self, animal: Animal) -> Pose {
   match self {
-    :antic(antic) => antic.pose(animal)
+    :antic(grudge) => grudge.pose(animal)
     :sneeze(sneezer) if sneezer == animal => Pose {
       ..at_rest(animal),
       nod: 14.0,
@@ -87,15 +83,14 @@ pub fn direction(from: Animal, to: Animal) -> Int {
   if Int(to) < Int(from) { -1 } else { 1 }
 }
 
-pub fn Antic.pose(self, animal: Animal) -> Pose {
-  (actor, target) = (@grudge.actor, @grudge.target)
+pub fn Grudge.pose(self, animal: Animal) -> Pose {
+  (actor, target) = (@actor, @target)
   if animal != actor and animal != target { return @making_room(animal) }
-  var pose = if animal == actor { actor_pose(@grudge.move) } else { target_pose(@grudge.move) }
-  if animal == actor { pose.x += 4.0 * F64(@sway) }
+  var pose = if animal == actor { actor_pose(@move) } else { target_pose(@move) }
 
   // The shorter one jumps or is lifted, except to butt a tummy.
   tallest = max(build(actor).1, build(target).1)
-  if @grudge.move != :butt { pose.hop += 180.0 * (tallest - build(animal).1) }
+  if @move != :butt { pose.hop += 180.0 * (tallest - build(animal).1) }
   if direction(actor, target) < 0 { pose = pose.mirrored() }
 
   // Those at the ends of the row are pulled in a little, so that they stay in the picture.
@@ -104,10 +99,10 @@ pub fn Antic.pose(self, animal: Animal) -> Pose {
 
 // Those in the way shuffle along into the actor's place, and the target's other neighbor shrinks
 // back.
-fn Antic.making_room(self, animal: Animal) -> Pose {
-  heading = direction(@grudge.actor, @grudge.target)
-  past_actor = (Int(animal) - Int(@grudge.actor)) * heading
-  past_target = (Int(animal) - Int(@grudge.target)) * heading
+fn Grudge.making_room(self, animal: Animal) -> Pose {
+  heading = direction(@actor, @target)
+  past_actor = (Int(animal) - Int(@actor)) * heading
+  past_target = (Int(animal) - Int(@target)) * heading
   if past_actor > 0 and past_target < 0 {
     return Pose { ..at_rest(Animal.all[Int(animal) - heading]), left_arm: 8.0, right_arm: 8.0 }
   }

@@ -1,5 +1,3 @@
-import ./grudges { Antic }
-
 fn done(family: Family) -> List<Dare> { Dare.all.filter(dare => dare.is_done(family)) }
 
 // A family in which one animal has put on these clothes, and only `wet` has been dunked.
@@ -11,7 +9,7 @@ fn wearing(animal: Animal, clothes: [Garment], wet: Garment) -> Family {
 }
 
 fn after_hug(take family: Family) -> Family {
-  family.collide(Antic { grudge: :wedding_hat })
+  family.collide(:wedding_hat)
   family
 }
 

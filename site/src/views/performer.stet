@@ -18,12 +18,12 @@ fn mood(playing: Playing, animal: Animal) -> Mood {
   match playing.act {
     :sneeze(sneezer) if sneezer == animal => :sneezy
     :sneeze(_) if has_met => :startled
-    :antic(antic) if antic.grudge.actor == animal => if has_met or animal == :goat {
+    :antic(grudge) if grudge.actor == animal => if has_met or animal == :goat {
       :gleeful
     } else {
       :cross
     }
-    :antic(antic) if antic.grudge.target == animal => if has_met and not playing.is_squeezing() {
+    :antic(grudge) if grudge.target == animal => if has_met and not playing.is_squeezing() {
       :cross
     } else {
       :startled
@@ -35,7 +35,7 @@ fn mood(playing: Playing, animal: Animal) -> Mood {
 // Everyone watches the actor, who watches the target.
 fn gaze(playing: Playing, animal: Animal) -> F64 {
   watched = match playing.act {
-    :antic(antic) if antic.grudge.actor == animal => antic.grudge.target
+    :antic(grudge) if grudge.actor == animal => grudge.target
     else => playing.act.actor()
   }
 
@@ -59,7 +59,7 @@ fn percent_across(animal: Animal) -> F64 { 100.0 * at_rest(animal).x / stage_wid
 
 pub view Speech(playing: Playing) {
   (line, noise, scene) = match playing.act {
-    :antic(antic) => (antic.grudge.reason, antic.grudge.move.noise, antic.grudge.target)
+    :antic(grudge) => (grudge.reason, grudge.move.noise, grudge.target)
     :sneeze(sneezer) => ("Ah… aah… feathers…", "ACHOO!", sneezer)
   }
 

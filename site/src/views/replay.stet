@@ -5,7 +5,7 @@ import ../patterns/patterns
 import ../rules/director { Playing, contact_time, end_time }
 import ../rules/family { Mark }
 import ../rules/figure { Figure }
-import ../rules/grudges { Antic, direction }
+import ../rules/grudges { Grudge, direction }
 import ../rules/layer { Layer }
 import ../rules/pose { Pose, at_rest, stage_height }
 import ../words
@@ -56,8 +56,8 @@ pub view Replay(mark: Mark) {
       role="img"
       aria-label="The replay"
     >
-      if mark.scene.deed is :antic(antic) {
-        <Collision antic={antic} figures={@figures} seconds={@seconds}/>
+      if mark.scene.deed is :antic(grudge) {
+        <Collision grudge={grudge} figures={@figures} seconds={@seconds}/>
       } else {
         <Layering mark={mark} figure={@figures[0]} seconds={@seconds}/>
       }
@@ -70,13 +70,12 @@ pub view Replay(mark: Mark) {
   </dialog.Dialog>
 }
 
-view Collision(antic: Antic, figures: [Figure], seconds: F64) {
-  live grudge = antic.grudge
-  live middle = at_rest(@grudge.target).x - 110.0 * F64(direction(@grudge.actor, @grudge.target))
+view Collision(grudge: Grudge, figures: [Figure], seconds: F64) {
+  live middle = at_rest(grudge.target).x - 110.0 * F64(direction(grudge.actor, grudge.target))
 
   <g transform="translate({-@middle} 0)">
     for figure in figures key figure.animal {
-      <Performer figure={figure} playing={Playing { act: :antic(antic), seconds }}/>
+      <Performer figure={figure} playing={Playing { act: :antic(grudge), seconds }}/>
     }
   </g>
 }
