@@ -32,7 +32,7 @@ pub fn toggle_freeze() { @is_frozen = not @is_frozen }
 // Takes a garment to the vat, from the wardrobe or from whoever is wearing it.
 pub fn pick_up(garment: Garment) {
   if @held?.garment == garment { return }
-  @director.break_it_up()
+  if @family.wearer(garment) is some(animal) { @director.break_it_up(animal) }
   @family.take_off(garment)
   @held = Bundle { garment }
 }
@@ -55,7 +55,7 @@ pub fn dunk(depth: Depth) {
 
 pub fn dress(animal: Animal) {
   garment = @held?.garment else return
-  @director.break_it_up()
+  @director.break_it_up(animal)
   @family.put_on(garment, animal)
   @held = none
 }
@@ -98,10 +98,13 @@ fn fidget(seconds: F64) {
   }
 }
 
+// Dye is aired a whole second at a time. This is the part of a second that has passed since.
+var unaired = 0.0
+
 task let_time_pass {
   run while not @is_frozen and @replaying is none and @phase is not :admiring(_)
 
-  var last_frame = await Window.next_frame(), unaired = 0.0
+  var last_frame = await Window.next_frame()
   loop {
     now = await Window.next_frame()
 
@@ -109,9 +112,9 @@ task let_time_pass {
     seconds = min(now - last_frame, 500.0) / 1000.0
     last_frame = now
     if @phase is :dressing { fidget(seconds) }
-    unaired += seconds
-    if unaired >= 1.0 {
-      unaired -= 1.0
+    @unaired += seconds
+    if @unaired >= 1.0 {
+      @unaired -= 1.0
       @family.air()
     }
   }

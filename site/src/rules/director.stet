@@ -65,10 +65,11 @@ pub fn Director.new(seed: Int) -> Director { Director { rng: random.new(seed) } 
 // A poked animal goes next.
 pub fn Director.poke(edit self, animal: Animal) { @poked = animal }
 
-// Ends a squeeze early, so that clothes that are changed during it aren't pressed on anyone.
-pub fn Director.break_it_up(edit self) {
-  if edit @playing is some(playing) and playing.is_squeezing() and playing.has_landed() {
-    playing.seconds = (release_time + end_time) / 2.0
+// Ends this animal's squeeze early, so that a change of clothes isn't seen to touch without printing.
+pub fn Director.break_it_up(edit self, animal: Animal) {
+  now = @playing else return
+  if now.act.involves(animal) and now.is_squeezing() and now.has_landed() {
+    @playing = Playing { ..now, seconds: (release_time + end_time) / 2.0 }
   }
 }
 

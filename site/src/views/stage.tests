@@ -85,3 +85,29 @@ test "the boa sets off a sneeze, which blows the hats along and blues one sleeve
   expect dye_in(tab, "#stage [data-part=right_arm] [data-thing=jumper]") == (0, 1)
   expect dye_in(tab, "#stage [data-part=left_arm] [data-thing=jumper]") == (1, 0)
 }
+
+test "changing a hugger's clothes breaks up the hug, but changing a bystander's doesn't" {
+  set_time_limit(120s)
+  tab = open_game()
+  tab.click("Poke Gordon")
+  wait(2s)
+  tab.click("Freeze!")
+  put_on(tab, "socks", "Granny Bray")
+  expect tab.count(css(".noise")) == 1
+  put_on(tab, "scarf", "Gordon")
+  expect tab.count(css(".noise")) == 0
+}
+
+test "short gaps between freezes still add up to air" {
+  set_time_limit(120s)
+  tab = open_game()
+  tab.click("Dunk it!")
+  for _ in 0..3 {
+    wait(800ms)
+    tab.click("Freeze!")
+    tab.click("Freeze!")
+  }
+
+  // That was 2.4 seconds in all.
+  expect tab.is_visible("The vest: green for 10 more seconds")
+}
