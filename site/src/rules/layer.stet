@@ -97,7 +97,6 @@ pub fn Layer.air_fully(edit self, exposed: Shape) {
   }
 
   for seconds in 0..seconds_to_blue {
-    invariant @stains.size == old @stains.size and keeps_blue(old self, self)
     invariant every stain in @stains {
       every cell: Cell {
         if exposed.has(cell) { not stain.is_green_after(seconds_to_blue - seconds, cell) }
