@@ -16,6 +16,8 @@ test "the vest comes out green, turns blue, and takes a second coat" {
   tab.click("Dip half")
   wait(1s)
   expect dye_in(tab, "#vat") == (1, 1)
+  expect tab.attribute(css("#vat .green"), "fill") == "#86d12f"
+  expect tab.attribute(css("#vat .blue"), "fill") == "#5f8be2"
   wait(12s)
   expect dye_in(tab, "#vat") == (0, 2)
 }
