@@ -65,7 +65,8 @@ pub fn Director.new(seed: Int) -> Director { Director { rng: random.new(seed) } 
 // A poked animal goes next.
 pub fn Director.poke(edit self, animal: Animal) { @poked = animal }
 
-// Ends this animal's squeeze early, so that a change of clothes isn't seen to touch without printing.
+// Ends this animal's squeeze early, so that a change of clothes isn't seen to touch without
+// printing.
 pub fn Director.break_it_up(edit self, animal: Animal) {
   now = @playing else return
   if now.act.involves(animal) and now.is_squeezing() and now.has_landed() {
