@@ -1,4 +1,5 @@
-import test_tabs { BrowserTab, css, open_tab }
+import test_tabs { BrowserTab, css, open_tab, wait }
+import ./rules/grudges { Grudge }
 
 // A few frames a second are enough, and keep long waits quick.
 pub fn open_game() -> BrowserTab {
@@ -32,4 +33,40 @@ pub fn outfit(tab: BrowserTab, animal: Str) -> List<Text> {
   List.filled_by(tab.count(css(buttons)), i => {
     tab.name_of(css("{buttons}:nth-of-type({i + 1})")).replace("Take off the ", "")
   })
+}
+
+// A game in which the actor's next poke brings out this grudge.
+pub fn ready_for(grudge: Grudge) -> BrowserTab {
+  tab = open_game()
+  for earlier in Grudge.all[..Int(grudge)] {
+    if earlier.actor != grudge.actor { continue }
+    tab.click("Poke {grudge.actor.title}")
+    wait(5s)
+  }
+
+  tab
+}
+
+// Dresses the actor in wet clothes from head to foot, so that any antic leaves a mark.
+pub fn soak_actor(tab: BrowserTab, grudge: Grudge) {
+  tab.click("long johns")
+  tab.click("All over")
+  for garment in ["long johns", "mittens", "sun hat"] {
+    put_on(tab, garment, grudge.actor.title, is_dunked: true)
+  }
+}
+
+// Plays an antic up to the middle of its squeeze. The marks that it draws are numbered from the
+// result on.
+pub fn act_out(tab: BrowserTab, grudge: Grudge) -> Int {
+  var first_new = 0, unseen = tab.count(css("[data-mark]"))
+  while unseen > 0 {
+    unseen -= tab.count(css("[data-mark='{first_new}']"))
+    first_new += 1
+  }
+
+  tab.click("Poke {grudge.actor.title}")
+  wait(2s)
+  expect tab.is_visible(grudge.reason) and tab.count(css(".noise")) == 1
+  first_new
 }
