@@ -1,5 +1,8 @@
 import test_tabs { BrowserTab, css, role, wait }
-import ../helpers { dye_in, open_game, outfit, put_on, smuggle_vest }
+import ../helpers {
+  act_out, dye_in, open_game, outfit, put_on, ready_for, smuggle_vest, soak_actor,
+}
+import ../rules/grudges { Grudge }
 
 with test_tabs
 
@@ -51,4 +54,106 @@ test "a mark can be touched through a hole in lace, but not through a jumper" {
   put_on(tab, "jumper", "Gordon")
   touch_stage(tab, 550.0, 312.0)
   expect not tab.is_visible(role(:dialog))
+}
+
+const parts: List<Text> = ["trunk", "head", "left_arm", "right_arm"]
+
+// The selectors for a mark on each part of the body that it's drawn on.
+fn parts_of_mark(tab: BrowserTab, picture: Str, number: Int) -> List<Text> {
+  parts
+    .map(part => "{picture} [data-part={part}] [data-mark='{number}']")
+    .filter(mark => tab.count(css("{mark} > path")) > 0)
+}
+
+fn outlines(tab: BrowserTab, picture: Str, number: Int) -> List<Text?> {
+  parts_of_mark(tab, picture, number).map(mark => tab.attribute(css("{mark} > path"), "d"))
+}
+
+// This reaches a mark even when something is drawn over it.
+fn replay_mark(tab: BrowserTab, number: Int) {
+  tab.fire_event(css(parts_of_mark(tab, "#stage", number)[0]), "click")
+}
+
+// Where each part of an animal is, and how many of its coats are open.
+fn stance(tab: BrowserTab, picture: Str, animal: Str) -> (List<Text?>, Int) {
+  doll = "{picture} [data-animal={animal}]"
+  places = List.filled_by(4, i => tab.attribute(css("{doll} > :nth-child({i + 1})"), "transform"))
+  (places, tab.count(css("{doll} [clip-path^=url]")))
+}
+
+test "a mark's replay acts out the antic that made it, just as it was seen on the stage" {
+  set_time_limit(5m)
+  grudge = Grudge.all[each(0..Grudge.all.size)]
+  tab = ready_for(grudge)
+  put_on(tab, "cardigan", grudge.actor.title)
+  soak_actor(tab, grudge)
+  number = act_out(tab, grudge)
+  replay_mark(tab, number)
+  expect tab.has_text(css(".story"), "{grudge.actor.title} {grudge.move.did} {grudge.target.title}")
+  expect tab.count(css("#replay .doll")) == 2
+  expect stance(tab, "#replay", grudge.actor.name) != stance(tab, "#stage", grudge.actor.name)
+  expect outlines(tab, "#replay", number) == []
+  wait(2s)
+  for animal in [grudge.actor, grudge.target] {
+    expect stance(tab, "#replay", animal.name) == stance(tab, "#stage", animal.name)
+    doll = "[data-animal={animal.name}]"
+    expect outlines(tab, "#replay {doll}", number) == outlines(tab, "#stage {doll}", number)
+  }
+}
+
+// How far a garment is to the right of its place on an animal in the replay, and how far above it.
+fn offset(tab: BrowserTab, garment: Str, animal: Str) -> (Int, Int) {
+  [worn, wearer] = [garment, animal].map(thing => {
+    trunk = css("#replay .doll:has([data-thing={thing}]) > :first-child")
+    matrix = (tab.attribute(trunk, "transform") else "").replace(")", "")
+    matrix.words()
+      .list()[4..]
+      .map(word => word.to_float()?.round().to_int() else panic("no number"))
+  }) else panic("there are two things")
+
+  (worn[0] - wearer[0], wearer[1] - worn[1])
+}
+
+test "a garment that was put on comes down from above, and prints as it lands" {
+  set_time_limit(120s)
+  tab = open_game()
+  put_on(tab, "vest", "Aunt Maud", is_dunked: true)
+  replay_mark(tab, 0)
+  expect offset(tab, "vest", "sheep") is (0, 200..=400) and outlines(tab, "#replay", 0) == []
+  wait(2s)
+  expect offset(tab, "vest", "sheep") == (0, 0)
+  expect outlines(tab, "#replay", 0) == outlines(tab, "#stage", 0)
+}
+
+test "a garment that was pulled off slides out from between the two that then met" {
+  set_time_limit(120s)
+  tab = open_game()
+  put_on(tab, "overcoat", "Gordon")
+  put_on(tab, "vest", "Gordon", is_dunked: true)
+  tab.click("Take off the overcoat")
+  replay_mark(tab, 1)
+  expect tab.texts(css(".story"))
+    == ["You pulled the overcoat off Gordon, and the vest printed on his fur."]
+  wait(1s)
+  expect offset(tab, "overcoat", "goat") is (-500..=-100, 0)
+    and offset(tab, "vest", "goat") == (0, 0)
+  expect outlines(tab, "#replay", 1) == []
+  wait(1s)
+  expect tab.count(css("#replay [data-thing=overcoat]")) == 0
+  expect outlines(tab, "#replay", 1) == outlines(tab, "#stage", 1)
+}
+
+test "a hat that was sneezed off flies in from the sneezer's side" {
+  set_time_limit(120s)
+  (sneezer, victim, side) = each(("Granny Bray", "sheep", -1), ("Little Pip", "pig", 1))
+  tab = open_game()
+  put_on(tab, "top hat", "Gordon", is_dunked: true)
+  put_on(tab, "feather boa", sneezer)
+  wait(4s)
+  replay_mark(tab, 1)
+  expect tab.has_text(css(".story"), "{sneezer} sneezed the top hat onto")
+  expect offset(tab, "top_hat", victim).0 * side > 100 and outlines(tab, "#replay", 1) == []
+  wait(2s)
+  expect offset(tab, "top_hat", victim) == (0, 0)
+  expect outlines(tab, "#replay", 1) == outlines(tab, "#stage", 1)
 }
