@@ -16,8 +16,9 @@ pub type Deed =
   | blown_on(hat: Garment, sneezer: Animal)
   | antic(Grudge)
 
-// The figures are those who took part, as they looked just before, from back to front.
-pub data Scene { deed: Deed, figures: List<Figure> }
+// The figures are those who took part, as they looked just before, from back to front. A garment
+// that was pulled out has already left its figure, and is kept beside it.
+pub data Scene { deed: Deed, figures: List<Figure>, pulled: Layer? = none }
 pub data Mark { key number: Int, print: Print, scene: Frozen<Scene> }
 
 data Worn { garment: Garment, by: Animal }
@@ -95,8 +96,9 @@ pub fn Family.take_off(edit self, garment: Garment) {
   depth = @outfit(animal).find(garment) else panic("a garment isn't in its wearer's outfit")
   @worn.retain(worn => worn.garment != garment)
   figure = @figure(animal)
-  prints = figure.rub(depth + 1, @layer(:garment(garment)).cut.fabric)
-  @stamp(prints, Scene { deed: :pulled_out(garment), figures: [figure] })
+  pulled = @layer(:garment(garment))
+  prints = figure.rub(depth + 1, pulled.cut.fabric)
+  @stamp(prints, Scene { deed: :pulled_out(garment), figures: [figure], pulled })
 }
 
 // Everyone starts with their outermost layer, so nothing new touches.

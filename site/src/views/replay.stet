@@ -99,9 +99,9 @@ view Layering(mark: Mark, figure: Figure, seconds: F64) {
   }
 
   <Doll figure={@under} pose={Pose {}} mood={if @has_met { :startled } else { :calm }}/>
-  if mark.scene.deed is :pulled_out(garment) and not @has_met {
+  if mark.scene.pulled is some(pulled) and not @has_met {
     <Doll
-      figure={Figure { ..figure, layers: [game.family.layer(:garment(garment))] }}
+      figure={Figure { ..figure, layers: [pulled] }}
       pose={Pose { x: -500.0 * (1.0 - @apart) }}
     />
   }
@@ -113,10 +113,13 @@ view Evidence(mark: Mark) {
   live culprit = mark.scene.figures
     .flat_map(figure => figure.layers)
     .first_where(layer => layer.thing == mark.print.from)
+  live is_from_lining = mark.scene.deed is not :antic(_) and mark.print.side == :outside
   live victim = marked(patterns.cut_out(mark.print.onto), mark)
 
   <div class="evidence">
-    if @culprit is some(culprit) { <Thumbnail layer={culprit}/> }
+    if @culprit is some(culprit) {
+      <Thumbnail layer={culprit} side={if @is_from_lining { :lining } else { :outside }}/>
+    }
     <span aria-hidden="true">"→"</span>
     <Thumbnail layer={@victim} side={mark.print.side}/>
   </div>

@@ -157,3 +157,47 @@ test "a hat that was sneezed off flies in from the sneezer's side" {
   expect offset(tab, "top_hat", victim) == (0, 0)
   expect outlines(tab, "#replay", 1) == outlines(tab, "#stage", 1)
 }
+
+test "a garment that was pulled off is replayed without the dye that it has had since" {
+  set_time_limit(120s)
+  tab = open_game()
+  put_on(tab, "overcoat", "Gordon")
+  put_on(tab, "vest", "Gordon", is_dunked: true)
+  tab.click("Take off the overcoat")
+  tab.click("Dunk it!")
+  replay_mark(tab, 1)
+
+  // All that it had then was the vest's mark.
+  expect dye_in(tab, "#replay [data-thing=overcoat]") == (1, 0)
+}
+
+test "the evidence shows the side of the cloth that printed, and the side that was marked" {
+  set_time_limit(120s)
+  tab = open_game()
+  smuggle_vest(tab)
+  put_on(tab, "overcoat", "Aunt Maud")
+  tab.click("Take the portrait")
+  tab.click("Everybody undress!")
+  tab.click(each("From wearing the overcoat", "The vest, on the inside of the overcoat"))
+  expect dye_in(tab, ".evidence > :first-child") == (1, 0)
+  expect dye_in(tab, ".evidence > :last-child") == (1, 0)
+}
+
+test "the evidence shows the outside of a garment that passed a mark on, in a hug or to a coat" {
+  set_time_limit(120s)
+  tab = open_game()
+  put_on(tab, "jumper", "Gordon")
+  put_on(tab, "vest", "Gordon", is_dunked: true)
+  tab.click("Take off the vest")
+  put_on(tab, "overcoat", "Gordon")
+  _ = act_out(tab, :wedding_hat)
+  tab.click("Take the portrait")
+  tab.click("Everybody undress!")
+  tab.click(
+    each(
+      "From the jumper, when Gordon hugged Aunt Maud",
+      "The jumper, on the inside of the overcoat",
+    )
+  )
+  expect dye_in(tab, ".evidence > :first-child [data-thing=jumper]") == (1, 0)
+}
