@@ -77,7 +77,8 @@ fn Area.new(loops: List<Line>) -> Area {
 
 // A selector for each of an element's children that matches `kind`, in order.
 fn children(tab: BrowserTab, parent: Str, kind: Str) -> List<Text> {
-  List.filled_by(tab.count(css("{parent} > *")), i => "{parent} > {kind}:nth-child({i + 1})")
+  List
+    .filled_by(tab.count(css("{parent} > *")), i => "{parent} > {kind}:nth-child({i + 1})")
     .filter(child => tab.count(css(child)) == 1)
 }
 
