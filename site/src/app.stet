@@ -4,6 +4,8 @@ import widgets/dialog
 import widgets/toasts
 import widgets/tooltips
 import ./game
+import ./rules/family { Family }
+import ./rules/mark { Mark }
 import ./views/bench { Bench }
 import ./views/dares { Dares }
 import ./views/discoveries { Keepsake, Markings }
@@ -13,6 +15,9 @@ import ./views/portrait { Unveiling }
 import ./views/replay { Replay }
 import ./views/stage { Stage }
 import ./views/wardrobe { Wardrobe }
+
+// Every mark is made by `stamp`, whose callers have to prove that its scene is really happening.
+claim never uses Mark.new except [Family.stamp]
 
 view Page() {
   live replayed = game.replaying.map(number => game.family.marks[number])

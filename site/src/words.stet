@@ -1,6 +1,6 @@
 // The sentences that the page builds.
 import ./rules/cast { Animal, Thing }
-import ./rules/family { Mark }
+import ./rules/mark { Mark }
 import ./rules/layer { Layer }
 
 pub fn title(thing: Thing) -> Str {

@@ -6,26 +6,18 @@ import ./cast { Animal, Garment, Thing, thing_count }
 import ./figure { Figure, Print }
 import ./grudges { Grudge, direction }
 import ./layer { Layer, keeps_blue }
+import ./mark { Deed, Mark, Scene, is_pressed }
 import ./pose { Cutout, cutout }
 import ./shape { Shape }
-
-// The ways in which two things come to touch.
-pub type Deed =
-  | put_on(Garment)
-  | pulled_out(Garment)
-  | blown_on(hat: Garment, sneezer: Animal)
-  | antic(Grudge)
-
-// The figures are those who took part, as they looked just before, from back to front. A garment
-// that was pulled out has already left its figure, and is kept beside it.
-pub data Scene { deed: Deed, figures: List<Figure>, pulled: Layer? = none }
-pub data Mark { key number: Int, print: Print, scene: Frozen<Scene> }
 
 data Worn { garment: Garment, by: Animal }
 
 // There's a layer for each thing. `worn` is in the order that the clothes went on.
 pub type Family { layers: List<Layer>, worn: List<Worn>, pub readonly marks: List<Mark> }
   claim @layers.size == thing_count
+  claim every i, layer in @layers { layer.thing.index() == i }
+  // A mark's number leads to its own replay.
+  claim every i, mark in @marks { mark.number == i }
   claim every i, layer in @layers { is_on_record(layer, i, @marks) }
   // Nothing that anyone does takes any blue away, or changes the story of a mark.
   claim every method { keeps_history(old self, self) }
@@ -56,7 +48,11 @@ pub fn Family.new() -> Family {
   Family { layers, worn: [], marks: [] }
 }
 
-pub fn Family.layer(self, thing: Thing) -> Layer { @layers[thing.index()] }
+pub fn Family.layer(self, thing: Thing) -> Layer {
+  claim result.thing == thing
+
+  @layers[thing.index()]
+}
 
 pub fn Family.wearer(self, garment: Garment) -> Animal? {
   @worn.first_where(worn => worn.garment == garment)?.by
@@ -68,6 +64,11 @@ pub fn Family.outfit(self, animal: Animal) -> List<Garment> {
 }
 
 pub fn Family.figure(self, animal: Animal) -> Figure {
+  claim result.animal == animal and not result.is_open
+  claim result.layers.size == 1 + @outfit(animal).size and result.layers[0].thing == :fur(animal)
+  claim every i, garment in @outfit(animal) { result.layers[i + 1].thing == :garment(garment) }
+  claim every layer in result.layers { identical(layer, @layer(layer.thing)) }
+
   clothes = @outfit(animal).map(garment => @layer(:garment(garment)))
   Figure { animal, layers: [@layer(:fur(animal))] + clothes }
 }
@@ -84,6 +85,8 @@ pub fn Family.put_on(edit self, garment: Garment, animal: Animal) {
 }
 
 fn Family.wear(edit self, garment: Garment, animal: Animal, deed: Deed) {
+  proved require deed is :put_on(named) | :blown_on(named, _) and named == garment
+
   @worn.push(Worn { garment, by: animal })
   figure = @figure(animal)
   prints = figure.rub(figure.layers.size - 1, @layer(:garment(garment)).cut.fabric)
@@ -136,6 +139,8 @@ pub fn Family.collide(edit self, grudge: Grudge) {
 }
 
 fn press(grudge: Grudge, giver: Figure, taker: Figure) -> List<Print> {
+  claim every print in result { is_pressed(grudge, giver, taker, print) }
+
   if not giver.layers.any(layer => layer.is_wet()) { return [] }
   touches = posed(taker, grudge).touches(posed(giver, grudge))
   var prints = List<Print>()
@@ -169,15 +174,26 @@ pub fn Family.hat_flights(self, sneezer: Animal) -> List<Flight> {
   })
 }
 
+// Everyone in the scene is dressed and dyed just as they are now.
+spec fn Family.is_happening(self, scene: Scene) -> Bool {
+  (if scene.pulled is some(pulled) { identical(pulled, @layer(pulled.thing)) })
+    and every figure in scene.figures { identical(figure.layers, @figure(figure.animal).layers) }
+}
+
 fn Family.stamp(edit self, prints: [Print], take scene: Scene) {
+  proved require @is_happening(scene)
+  proved require every print in prints { scene.explains(print) }
+
   shared = Frozen.of(scene)
   for print in prints {
     if print.shape.is_empty() or print.onto.material() == :brass { continue }
-    @record(Mark { number: @marks.size, print, scene: shared })
+    @record(Mark(@marks.size, print, shared))
   }
 }
 
 fn Family.record(edit self, take mark: Mark) {
+  proved require mark.number == @marks.size
+
   @layers[mark.print.onto.index()].dye(mark.print.shape, :mark(@marks.size, mark.print.side))
   @marks.push(mark)
 }

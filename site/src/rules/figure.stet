@@ -31,6 +31,61 @@ spec fn Figure.meet(self, inner: Int, outer: Int, cell: Cell) -> Bool {
     and every between in inner + 1..outer { not @covers(between, cell) }
 }
 
+// The print is all the green of one layer that meets another in `area`, and nothing else. One of
+// the two is under `seam`, and the other isn't.
+pub spec fn Figure.rubs_off(self, seam: Int, area: Shape, print: Print) -> Bool {
+  0 <= seam <= @layers.size and any inner in 0..seam {
+    any outer in seam..@layers.size { @passes_between(inner, outer, area, print) }
+  }
+}
+
+// A lining prints inward on an outside, and an outside prints outward on a lining.
+spec fn Figure.passes_between(self, inner: Int, outer: Int, area: Shape, print: Print) -> Bool {
+  require 0 <= inner < outer < @layers.size
+
+  (from, onto, inked) = match print.side {
+    :outside => (outer, inner, Side.lining)
+    :lining => (inner, outer, Side.outside)
+  }
+
+  print.from == @layers[from].thing and print.onto == @layers[onto].thing and every cell: Cell {
+    print.shape.has(cell)
+      == (area.has(cell) and @meet(inner, outer, cell) and @layers[from].can_print(inked, cell))
+  }
+}
+
+// The print is all the green that shows on one of this animal's layers, where it touches what shows
+// of one of the taker's, and nothing else.
+pub spec fn Figure.presses_on(self, taker: Figure, touches: [Touch], print: Print) -> Bool {
+  any from in 0..@layers.size {
+    any onto in 0..taker.layers.size { @passes_across(from, taker, onto, touches, print) }
+  }
+}
+
+spec fn Figure.passes_across(
+  self,
+  from: Int,
+  taker: Figure,
+  onto: Int,
+  touches: [Touch],
+  print: Print,
+) -> Bool {
+  require 0 <= from < @layers.size and 0 <= onto < taker.layers.size
+
+  print.from == @layers[from].thing
+    and print.onto == taker.layers[onto].thing
+    and print.side == :outside
+    and every cell: Cell {
+      is_inked = any touch in touches {
+        touch.here == cell
+          and @shows(from, touch.there)
+          and @layers[from].can_print(:outside, touch.there)
+      }
+
+      print.shape.has(cell) == (is_inked and taker.shows(onto, cell))
+    }
+}
+
 fn Figure.cover(self, at: Int) -> Shape {
   require 0 <= at < @layers.size
   claim every cell: Cell { result.has(cell) == @covers(at, cell) }
@@ -62,6 +117,7 @@ pub fn Figure.showing(self, at: Int) -> Shape {
 // What two layers of one outfit print on each other in `area`: inward, and then outward.
 fn Figure.rub_pair(self, inner: Int, outer: Int, area: Shape) -> (Print, Print) {
   require 0 <= inner < outer < @layers.size
+  claim result.0.side == :outside and result.1.side == :lining
   claim (result.0.from, result.0.onto) == (@layers[outer].thing, @layers[inner].thing)
   claim (result.1.from, result.1.onto) == (@layers[inner].thing, @layers[outer].thing)
   claim every cell: Cell {
@@ -84,6 +140,7 @@ fn Figure.rub_pair(self, inner: Int, outer: Int, area: Shape) -> (Print, Print) 
 // happens when a garment is put on, and when one is pulled out from between two others.
 pub fn Figure.rub(self, seam: Int, area: Shape) -> List<Print> {
   require 0 <= seam <= @layers.size
+  claim every print in result { @rubs_off(seam, area, print) }
 
   var prints = List<Print>()
   for inner in 0..seam {
@@ -101,6 +158,7 @@ pub fn Figure.rub(self, seam: Int, area: Shape) -> List<Print> {
 pub fn Figure.pressed_by(self, giver: Figure, from: Int, touches: [Touch]) -> List<Print> {
   require 0 <= from < giver.layers.size
   claim result.size == @layers.size
+  claim every print in result { giver.presses_on(self, touches, print) }
   claim every at, print in result {
     (print.from, print.onto) == (giver.layers[from].thing, @layers[at].thing)
   }

@@ -3,8 +3,9 @@ import ../geometry/plane { Point }
 import ../geometry/sheet { Part }
 import ../patterns/patterns
 import ./cast { Animal, Garment, Thing }
-import ./family { Family, Mark }
+import ./family { Family }
 import ./layer { Layer }
+import ./mark { Mark }
 import ./shape { Shape }
 
 pub table Dare | title: Str           | hint: Str {

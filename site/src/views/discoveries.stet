@@ -2,7 +2,7 @@
 import widgets/dialog
 import ../game { Portrait }
 import ../rules/cast { Animal }
-import ../rules/family { Mark }
+import ../rules/mark { Mark }
 import ../words
 import ./lettering { Lettering }
 import ./portrait { Framed, save }

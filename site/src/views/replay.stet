@@ -3,7 +3,7 @@ import widgets/dialog
 import ../game
 import ../patterns/patterns
 import ../rules/director { Playing, contact_time, end_time }
-import ../rules/family { Mark }
+import ../rules/mark { Mark }
 import ../rules/figure { Figure }
 import ../rules/grudges { Grudge, direction }
 import ../rules/layer { Layer }

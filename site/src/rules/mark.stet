@@ -1,0 +1,55 @@
+// The record of one contact: what was printed, and the scene that accounts for it.
+import ./cast { Animal, Garment }
+import ./figure { Figure, Print }
+import ./grudges { Grudge }
+import ./layer { Layer }
+import ./pose { cutout }
+
+// The ways in which two things come to touch.
+pub type Deed =
+  | put_on(Garment)
+  | pulled_out(Garment)
+  | blown_on(hat: Garment, sneezer: Animal)
+  | antic(Grudge)
+
+// The figures are those who took part, as they looked just before, from back to front. A garment
+// that was pulled out has already left its figure, and is kept beside it.
+pub data Scene { deed: Deed, figures: List<Figure>, pulled: Layer? = none }
+
+pub type Mark {
+  pub readonly key number: Int,
+  pub readonly print: Print,
+  pub readonly scene: Frozen<Scene>,
+}
+  // Only green cloth prints, and a mark has just the shape and place of its contact.
+  claim @scene.explains(@print)
+
+pub fn Mark.new(number: Int, take print: Print, take scene: Frozen<Scene>) -> Mark {
+  proved require scene.explains(print)
+
+  Mark { number, print, scene }
+}
+
+pub spec fn Scene.explains(self, print: Print) -> Bool {
+  match @deed {
+    :put_on(garment) | :blown_on(garment, _) => @figures is [wearer]
+      and wearer.layers.last() is some(outermost)
+      and outermost.thing == :garment(garment)
+      and wearer.rubs_off(wearer.layers.size - 1, outermost.cut.fabric, print)
+    :pulled_out(garment) => @figures is [wearer]
+      and @pulled is some(pulled)
+      and pulled.thing == :garment(garment)
+      and any seam in 0..=wearer.layers.size { wearer.rubs_off(seam, pulled.cut.fabric, print) }
+    :antic(grudge) => @figures is [target, actor]
+      and (actor.animal, actor.is_open) == (grudge.actor, grudge.move == :hug)
+      and (target.animal, target.is_open) == (grudge.target, false)
+      and (is_pressed(grudge, actor, target, print) or is_pressed(grudge, target, actor, print))
+  }
+}
+
+// The two stand as the grudge poses them. Which cells then touch is only tested.
+pub spec fn is_pressed(grudge: Grudge, giver: Figure, taker: Figure, print: Print) -> Bool {
+  here = cutout(taker, grudge.pose(taker.animal))
+  there = cutout(giver, grudge.pose(giver.animal))
+  giver.presses_on(taker, here.touches(there), print)
+}
