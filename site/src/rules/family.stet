@@ -8,7 +8,8 @@ import ./grudges { Grudge, direction }
 import ./layer { Layer, keeps_blue }
 import ./mark { Deed, Mark, Scene, is_pressed }
 import ./pose { Cutout, cutout }
-import ./shape { Shape }
+import ./shape { Cell, Shape }
+import ./stain { has_aired }
 
 data Worn { garment: Garment, by: Animal }
 
@@ -16,6 +17,10 @@ data Worn { garment: Garment, by: Animal }
 pub type Family { layers: List<Layer>, worn: List<Worn>, pub readonly marks: List<Mark> }
   claim @layers.size == thing_count
   claim every i, layer in @layers { layer.thing.index() == i }
+  // A garment is only ever in one place.
+  claim every later in 0..@worn.size {
+    every earlier in 0..later { @worn[earlier].garment != @worn[later].garment }
+  }
   // A mark's number leads to its own replay.
   claim every i, mark in @marks { mark.number == i }
   claim every i, layer in @layers { is_on_record(layer, i, @marks) }
@@ -35,7 +40,7 @@ spec fn is_on_record(layer: Layer, index: Int, marks: [Mark]) -> Bool {
       0 <= number < marks.size
         and marks[number].print.onto.index() == index
         and marks[number].print.side == side
-        and every cell: shape.Cell {
+        and every cell: Cell {
           stain.shape.has(cell)
             == (marks[number].print.shape.has(cell) and layer.cut.fabric.has(cell))
         }
@@ -86,6 +91,8 @@ pub fn Family.put_on(edit self, garment: Garment, animal: Animal) {
 
 fn Family.wear(edit self, garment: Garment, animal: Animal, deed: Deed) {
   proved require deed is :put_on(named) | :blown_on(named, _) and named == garment
+  proved require every worn in @worn { worn.garment != garment }
+  claim @worn == old @worn + [Worn { garment, by: animal }]
 
   @worn.push(Worn { garment, by: animal })
   figure = @figure(animal)
@@ -107,12 +114,53 @@ pub fn Family.take_off(edit self, garment: Garment) {
 // Everyone starts with their outermost layer, so nothing new touches.
 pub fn Family.undress(edit self) { @worn.clear() }
 
+// Some garment that went on the same animal later has cloth at this cell.
+spec fn Family.hides(self, thing: Thing, cell: Cell) -> Bool {
+  any later, over in @worn {
+    @layer(:garment(over.garment)).cut.fabric.has(cell)
+      and (thing == :fur(over.by) or any earlier in 0..later {
+        thing == :garment(@worn[earlier].garment) and @worn[earlier].by == over.by
+      })
+  }
+}
+
+// What's hidden stays just as green as it was, and all the rest is a second nearer to blue.
+spec fn Family.airs_to(self, thing: Thing, now: Layer) -> Bool {
+  was = @layer(thing)
+  now.stains.size == was.stains.size and every i, stain in was.stains {
+    every cell: Cell {
+      has_aired(stain, now.stains[i], cell, if @hides(thing, cell) { 0 } else { 1 })
+    }
+  }
+}
+
 // Gives everything that isn't hidden one second of air.
 pub fn Family.air(edit self) {
-  for index in 0..thing_count { @air_one(Thing.at(index)) }
+  claim every thing: Thing { (old self).airs_to(thing, @layer(thing)) }
+  claim identical(@worn, old @worn) and @marks.size == old @marks.size
+
+  for index in 0..thing_count {
+    invariant identical(@worn, old @worn) and @marks.size == old @marks.size
+    invariant every i in index..thing_count { identical(@layers[i], (old @layers)[i]) }
+    invariant every i in 0..index { (old self).airs_to(Thing.at(i), @layers[i]) }
+
+    prove every cell: Cell {
+      @hides(Thing.at(index), cell) == (old self).hides(Thing.at(index), cell)
+    }
+
+    @air_one(Thing.at(index))
+    prove (old self).airs_to(Thing.at(index), @layers[index])
+  }
 }
 
 fn Family.air_one(edit self, thing: Thing) {
+  claim (old self).airs_to(thing, @layer(thing))
+  claim every i in 0..thing_count {
+    i == thing.index() or identical(@layers[i], (old @layers)[i])
+  }
+
+  claim identical(@worn, old @worn) and @marks.size == old @marks.size
+
   if not @layers[thing.index()].is_wet() { return }
   exposed = @exposed(thing)
   @layers[thing.index()].air(exposed)
@@ -120,6 +168,10 @@ fn Family.air_one(edit self, thing: Thing) {
 
 // The part of a thing that no other layer hides.
 pub fn Family.exposed(self, thing: Thing) -> Shape {
+  claim every cell: Cell {
+    result.has(cell) == (@layer(thing).cut.fabric.has(cell) and not @hides(thing, cell))
+  }
+
   owner = match thing {
     :fur(animal) => animal
     :garment(garment) => @wearer(garment) else return @layer(thing).cut.fabric
@@ -150,18 +202,27 @@ fn press(grudge: Grudge, giver: Figure, taker: Figure) -> List<Print> {
 
 fn posed(figure: Figure, grudge: Grudge) -> Cutout { cutout(figure, grudge.pose(figure.animal)) }
 
-// A sneeze goes into the elbow, and right through every layer of that sleeve.
 pub fn Family.sneeze(edit self, sneezer: Animal) {
-  for layer in @figure(sneezer).layers { @blow_through_sleeve(layer.thing) }
+  @blow_through_sleeve(sneezer)
+  @blow_hats(sneezer)
+}
+
+// A sneeze goes into the elbow, and right through every layer of that sleeve.
+fn Family.blow_through_sleeve(edit self, sneezer: Animal) {
+  sleeve = Part.right_arm.whole()
+  for layer in @figure(sneezer).layers { @air_fully(layer.thing, sleeve) }
+}
+
+fn Family.air_fully(edit self, thing: Thing, area: Shape) { @layers[thing.index()].air_fully(area) }
+
+fn Family.blow_hats(edit self, sneezer: Animal) {
   flights = @hat_flights(sneezer)
   @worn.retain(worn => not worn.garment.is_hat())
   for flight in flights {
+    invariant keeps_history(old self, self)
+
     if flight.to is some(animal) { @wear(flight.hat, animal, :blown_on(flight.hat, sneezer)) }
   }
-}
-
-fn Family.blow_through_sleeve(edit self, thing: Thing) {
-  @layers[thing.index()].air_fully(Part.right_arm.whole())
 }
 
 pub data Flight { hat: Garment, from: Animal, to: Animal? }
@@ -183,6 +244,7 @@ spec fn Family.is_happening(self, scene: Scene) -> Bool {
 fn Family.stamp(edit self, prints: [Print], take scene: Scene) {
   proved require @is_happening(scene)
   proved require every print in prints { scene.explains(print) }
+  claim identical(@worn, old @worn)
 
   shared = Frozen.of(scene)
   for print in prints {

@@ -1,5 +1,4 @@
 import ../geometry/plane { Point }
-import ./shape { Cell }
 import ./stain { Side }
 
 fn spot(part: Part, x: F64, y: F64) -> Cell {

@@ -1,7 +1,7 @@
 // One animal's fur or one garment, with all the dye that it has ever taken.
 import ./cast { Thing }
 import ./shape { Cell, Shape }
-import ./stain { Side, Source, Stain, is_same_or_bluer, seconds_to_blue }
+import ./stain { Side, Source, Stain, has_aired, is_same_or_bluer, seconds_to_blue }
 
 // Lace is simply a fabric with cells missing. `front` is the part of a coat that flies open in a
 // hug.
@@ -14,6 +14,12 @@ pub type Layer {
 }
   // Bracelets never take any dye.
   claim if @thing.material() == :brass { @stains.is_empty() }
+  // There's no dye off the fabric, so none in the holes of lace.
+  claim every stain in @stains {
+    every cell: Cell {
+      if stain.shape.has(cell) { @cut.fabric.has(cell) }
+    }
+  }
   claim every method { keeps_blue(old self, self) }
 
 // Blue is there for good: no stain is removed or moved, and none of it goes back to green.
@@ -84,6 +90,13 @@ pub fn Layer.air(edit self, exposed: Shape) {
     }
   }
 
+  claim @stains.size == old @stains.size
+  claim every i, stain in old @stains {
+    every cell: Cell {
+      has_aired(stain, @stains[i], cell, if exposed.has(cell) { 1 } else { 0 })
+    }
+  }
+
   @stains = @stains.map(stain => stain.aired(exposed))
 }
 
@@ -118,6 +131,10 @@ pub proof fn another_dip_deepens(
   require was.thing.material() == :cloth and was.cut.fabric.has(cell)
   require dipped.has(cell) and exposed.has(cell)
   claim dipped_and_aired(was, dipped, exposed).shade(side, cell) > was.shade(side, cell)
+
+  now = dipped_and_aired(was, dipped, exposed)
+  prove now.stains.size == was.stains.size + 1 and keeps_blue(was, now)
+  prove now.stains[was.stains.size].is_on(side) and now.stains[was.stains.size].is_blue(cell)
 }
 
 fn dipped_and_aired(take layer: Layer, dipped: Shape, exposed: Shape) -> Layer {

@@ -16,6 +16,11 @@ pub type Stain { pub readonly shape: Shape, pub readonly source: Source, wet: Li
   claim every cell: Cell {
     if @is_green(cell) { @shape.has(cell) }
   }
+  claim every n in 1..@wet.size {
+    every cell: Cell {
+      if @wet[n].has(cell) { @wet[n - 1].has(cell) and @wet[0].has(cell) }
+    }
+  }
 
 pub fn Stain.new(shape: Shape, source: Source) -> Stain {
   claim identical(result.shape, shape) and result.source == source
@@ -72,6 +77,15 @@ pub fn Stain.aired(self, exposed: Shape) -> Stain {
 pub spec fn is_same_or_bluer(was: Stain, now: Stain) -> Bool {
   identical(now.shape, was.shape) and now.source == was.source and every cell: Cell {
     if was.is_blue(cell) { now.is_blue(cell) }
+  }
+}
+
+// At this cell, the stain is exactly this many seconds nearer to blue.
+pub spec fn has_aired(was: Stain, now: Stain, cell: Cell, seconds: Int) -> Bool {
+  require 0 <= seconds <= seconds_to_blue
+
+  every n in 0..seconds_to_blue {
+    now.is_green_after(n, cell) == was.is_green_after(n + seconds, cell)
   }
 }
 
