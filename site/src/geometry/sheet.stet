@@ -1,6 +1,6 @@
 // The animals are paper dolls with four moving parts. This lays those parts out on the sheet of
 // cells.
-import ../rules/shape { Cell, Shape, columns }
+import ../rules/shape { Cell, Shape, cell_count, columns }
 import ./pen { Line }
 import ./plane { Point }
 
@@ -37,7 +37,18 @@ pub fn Part.cell_at(self, point: Point) -> Cell? {
   @cell(try column.to_int(), try row.to_int())
 }
 
-pub fn Part.whole(self) -> Shape { @fill([pen.oval(0.0, 0.0, 999.0, 999.0)]) }
+pub fn Part.whole(self) -> Shape {
+  claim every cell: Cell { result.has(cell) == @has(cell) }
+
+  var cells = List<Cell>()
+  for cell in 0..cell_count {
+    invariant every other: Cell { cells.has(other) == (other < cell and @has(other)) }
+
+    if @has(cell) { cells.push(cell) }
+  }
+
+  Shape.of(cells)
+}
 
 // The cells whose middles are inside the loops. A loop within another is a hole.
 pub fn Part.fill(self, loops: [Line]) -> Shape {

@@ -59,6 +59,7 @@ pub type Director {
   pokes: Map<Animal, Int> = Map(),
   rng: Rng,
 }
+  claim @tickled is none or @boa_wearer is not none
 
 pub fn Director.new(seed: Int) -> Director { Director { rng: random.new(seed) } }
 
@@ -76,6 +77,9 @@ pub fn Director.break_it_up(edit self, animal: Animal) {
 
 // The boa tickles whoever has just been given it, and goes on doing so now and then.
 pub fn Director.follow_boa(edit self, wearer: Animal?) {
+  claim @boa_wearer == wearer
+  claim @tickled == if wearer == old @boa_wearer { old @tickled } else { wearer }
+
   if wearer != @boa_wearer { @tickled = wearer }
   @boa_wearer = wearer
 }
@@ -88,6 +92,28 @@ fn Director.brush_feathers(edit self, grudge: Grudge) {
 
 // Moves time on, and gives the act that has just made contact, if there is one.
 pub fn Director.advance(edit self, seconds: F64) -> Act? {
+  // Only the act that's on the stage makes contact.
+  claim result is none or result == (old @playing)?.act
+
+  // Whoever has been tickled sneezes next, and no sneeze starts unless the boa is being worn.
+  claim if old @playing is none and old @tickled is some(animal) {
+    @playing?.act == Act.sneeze(animal)
+  }
+
+  claim if @playing?.act is some(:sneeze(_)) and @playing?.act != (old @playing)?.act {
+    old @boa_wearer is not none
+  }
+
+  claim if result is some(:antic(grudge)) and @boa_wearer == grudge.actor {
+    @tickled == grudge.target
+  }
+
+  claim if result is some(:antic(grudge)) and @boa_wearer == grudge.target {
+    @tickled == grudge.actor
+  }
+
+  claim result is not none or old @playing is none or @tickled == old @tickled
+
   if @playing is some(was) {
     now = Playing { act: was.act, seconds: was.seconds + seconds }
     @playing = if now.seconds < end_time { now } else { none }

@@ -109,6 +109,10 @@ pub fn Layer.air_fully(edit self, exposed: Shape) {
     }
   }
 
+  claim every i, stain in old @stains {
+    every cell: Cell { exposed.has(cell) or has_aired(stain, @stains[i], cell, 0) }
+  }
+
   for seconds in 0..seconds_to_blue {
     invariant every stain in @stains {
       every cell: Cell {
