@@ -3,10 +3,10 @@
 import ../geometry/sheet { Part }
 import ../patterns/patterns
 import ./cast { Animal, Garment, Thing, thing_count }
-import ./figure { Figure, Print }
+import ./figure { Figure, Print, Spot, faces_green }
 import ./grudges { Grudge, direction }
 import ./layer { Layer, keeps_blue }
-import ./mark { Deed, Mark, Scene, is_pressed }
+import ./mark { Deed, Mark, Scene, contact, is_pressed }
 import ./pose { Cutout, cutout }
 import ./shape { Cell, Shape }
 import ./stain { has_aired }
@@ -26,11 +26,27 @@ pub type Family { layers: List<Layer>, worn: List<Worn>, pub readonly marks: Lis
   claim every i, layer in @layers { is_on_record(layer, i, @marks) }
   // Nothing that anyone does takes any blue away, or changes the story of a mark.
   claim every method { keeps_history(old self, self) }
+  claim every pub method except [air, sneeze] { only_adds_dye(old self, self) }
+  claim every method except [dunk] { has_no_new_dips(old self, self) }
 
 spec fn keeps_history(was: Family, now: Family) -> Bool {
   now.marks.size >= was.marks.size
     and every i in 0..was.marks.size { identical(now.marks[i], was.marks[i]) }
     and every i in 0..thing_count { keeps_blue(was.layers[i], now.layers[i]) }
+}
+
+spec fn has_no_new_dips(was: Family, now: Family) -> Bool {
+  every i, layer in now.layers {
+    every n in was.layers[i].stains.size..layer.stains.size { layer.stains[n].source != :dip }
+  }
+}
+
+// The spot has a new, green mark, unless it's on the bracelets.
+spec fn takes_dye(was: Family, now: Family, spot: Spot) -> Bool {
+  stains = now.layer(spot.thing).stains
+  spot.thing.material() == :brass or any n in was.layer(spot.thing).stains.size..stains.size {
+    stains[n].is_on(spot.side) and stains[n].is_green(spot.cell)
+  }
 }
 
 // The dye that was there before hasn't aired at all.
@@ -87,12 +103,42 @@ pub fn Family.figure(self, animal: Animal) -> Figure {
 }
 
 pub fn Family.dunk(edit self, garment: Garment, area: Shape) {
+  claim @worn == (old @worn).filter(worn => worn.garment != garment)
+  claim every cell: Cell {
+    (was, now) = ((old self).layer(:garment(garment)), @layer(:garment(garment)))
+    is_dipped = any n in was.stains.size..now.stains.size {
+      now.stains[n].source == :dip and now.stains[n].is_green(cell)
+    }
+
+    is_dipped == (area.has(cell) and was.cut.fabric.has(cell) and garment != :bracelets)
+  }
+
   @take_off(garment)
   @layers[Thing.garment(garment).index()].dye(area, :dip)
 }
 
+// If the garment went on over what now shows, the spot would meet green cloth.
+spec fn Family.would_rub(self, garment: Garment, animal: Animal, spot: Spot) -> Bool {
+  (wearer, cloth) = (@figure(animal), @layer(:garment(garment)))
+  cloth.cut.fabric.has(spot.cell) and any at, under in wearer.layers {
+    wearer.shows(at, spot.cell) and faces_green(under, cloth, spot)
+  }
+}
+
 // A garment goes on over everything else.
 pub fn Family.put_on(edit self, garment: Garment, animal: Animal) {
+  claim @worn
+    == (old @worn).filter(worn => worn.garment != garment) + [Worn { garment, by: animal }]
+  claim every n in old @marks.size..@marks.size {
+    @marks[n].scene.deed == :put_on(garment) or @marks[n].scene.deed == :pulled_out(garment)
+  }
+
+  claim every spot: Spot {
+    if (old self).wearer(garment) is none and (old self).would_rub(garment, animal, spot) {
+      takes_dye(old self, self, spot)
+    }
+  }
+
   @take_off(garment)
   @wear(garment, animal, :put_on(garment))
 }
@@ -102,15 +148,32 @@ fn Family.wear(edit self, garment: Garment, animal: Animal, deed: Deed) {
   proved require every worn in @worn { worn.garment != garment }
   claim @worn == old @worn + [Worn { garment, by: animal }]
   claim only_adds_dye(old self, self)
+  claim every n in old @marks.size..@marks.size { @marks[n].scene.deed == deed }
+  claim every spot: Spot {
+    if (old self).would_rub(garment, animal, spot) { takes_dye(old self, self, spot) }
+  }
 
+  spec bare = @figure(animal)
   @worn.push(Worn { garment, by: animal })
   figure = @figure(animal)
+  prove figure.layers.size == bare.layers.size + 1
+  prove every at, layer in bare.layers { identical(figure.layers[at], layer) }
+  prove identical(figure.layers[bare.layers.size], @layer(:garment(garment)))
+  prove every spot: Spot {
+    if (old self).would_rub(garment, animal, spot) {
+      figure.rubs_green_on(figure.layers.size - 1, @layer(:garment(garment)).cut.fabric, spot)
+    }
+  }
+
   prints = figure.rub(figure.layers.size - 1, @layer(:garment(garment)).cut.fabric)
   @stamp(prints, Scene { deed, figures: [figure] })
 }
 
 // The layers that the garment kept apart now meet.
 pub fn Family.take_off(edit self, garment: Garment) {
+  claim @worn == (old @worn).filter(worn => worn.garment != garment)
+  claim every n in old @marks.size..@marks.size { @marks[n].scene.deed == :pulled_out(garment) }
+
   animal = @wearer(garment) else return
   depth = @outfit(animal).find(garment) else panic("a garment isn't in its wearer's outfit")
   @worn.retain(worn => worn.garment != garment)
@@ -191,8 +254,25 @@ pub fn Family.exposed(self, thing: Thing) -> Shape {
   figure.showing(at else panic("a thing isn't in its owner's figure"))
 }
 
+spec fn is_due(grudge: Grudge, giver: Figure, taker: Figure, spot: Spot) -> Bool {
+  any from in 0..giver.layers.size {
+    giver.presses_green_on(from, taker, contact(grudge, giver, taker), spot)
+  }
+}
+
 // Two animals meet, and each prints on the other.
 pub fn Family.collide(edit self, grudge: Grudge) {
+  spec one = Figure { ..(old self).figure(grudge.actor), is_open: grudge.move == :hug }
+  spec other = (old self).figure(grudge.target)
+  claim every spot: Spot {
+    if is_due(grudge, one, other, spot) or is_due(grudge, other, one, spot) {
+      takes_dye(old self, self, spot)
+    }
+  }
+
+  claim every n in old @marks.size..@marks.size { @marks[n].scene.deed == :antic(grudge) }
+  claim identical(@worn, old @worn) and only_adds_dye(old self, self)
+
   actor = Figure { ..@figure(grudge.actor), is_open: grudge.move == :hug }
   target = @figure(grudge.target)
   prints = press(grudge, actor, target) + press(grudge, target, actor)
@@ -201,11 +281,23 @@ pub fn Family.collide(edit self, grudge: Grudge) {
 
 fn press(grudge: Grudge, giver: Figure, taker: Figure) -> List<Print> {
   claim every print in result { is_pressed(grudge, giver, taker, print) }
+  claim every spot: Spot {
+    if is_due(grudge, giver, taker, spot) { spot.is_in(result) }
+  }
 
   if not giver.layers.any(layer => layer.is_wet()) { return [] }
   touches = posed(taker, grudge).touches(posed(giver, grudge))
   var prints = List<Print>()
-  for from in 0..giver.layers.size { prints.append(taker.pressed_by(giver, from, touches)) }
+  for from in 0..giver.layers.size {
+    invariant every spot: Spot {
+      every done in 0..from {
+        if giver.presses_green_on(done, taker, touches, spot) { spot.is_in(prints) }
+      }
+    }
+
+    prints.append(taker.pressed_by(giver, from, touches))
+  }
+
   prints
 }
 
@@ -250,6 +342,9 @@ pub fn Family.sneeze(edit self, sneezer: Animal) {
   }
 
   claim are_blown(old @worn, @worn, sneezer)
+  claim every n in old @marks.size..@marks.size {
+    @marks[n].scene.deed is :blown_on(_, blamed) and blamed == sneezer
+  }
 
   @blow_through_sleeve(sneezer)
   @blow_hats(sneezer)
@@ -279,11 +374,18 @@ fn Family.air_fully(edit self, thing: Thing, area: Shape) { @layers[thing.index(
 fn Family.blow_hats(edit self, sneezer: Animal) {
   claim are_blown(old @worn, @worn, sneezer)
   claim only_adds_dye(old self, self)
+  claim every n in old @marks.size..@marks.size {
+    @marks[n].scene.deed is :blown_on(_, blamed) and blamed == sneezer
+  }
 
   flights = @hat_flights(sneezer)
   @worn.retain(worn => not worn.garment.is_hat())
   for at, flight in flights {
     invariant only_adds_dye(old self, self)
+    invariant every n in old @marks.size..@marks.size {
+      @marks[n].scene.deed is :blown_on(_, blamed) and blamed == sneezer
+    }
+
     invariant every landed: Worn {
       @worn.has(landed)
         == if landed.garment.is_hat() {
@@ -321,9 +423,21 @@ fn Family.stamp(edit self, prints: [Print], take scene: Scene) {
   proved require @is_happening(scene)
   proved require every print in prints { scene.explains(print) }
   claim identical(@worn, old @worn) and only_adds_dye(old self, self)
+  claim every n in old @marks.size..@marks.size { @marks[n].scene.deed == scene.deed }
+  claim every spot: Spot {
+    if spot.is_in(prints) and @layer(spot.thing).cut.fabric.has(spot.cell) {
+      takes_dye(old self, self, spot)
+    }
+  }
 
   shared = Frozen.of(scene)
-  for print in prints {
+  for at, print in prints {
+    invariant every spot: Spot {
+      if spot.is_in(prints[..at]) and @layer(spot.thing).cut.fabric.has(spot.cell) {
+        takes_dye(old self, self, spot)
+      }
+    }
+
     if print.shape.is_empty() or print.onto.material() == :brass { continue }
     @record(Mark(@marks.size, print, shared))
   }

@@ -86,6 +86,53 @@ spec fn Figure.passes_across(
     }
 }
 
+// One cell, on one side of one thing.
+pub data Spot { thing: Thing, side: Side, cell: Cell }
+
+pub spec fn Spot.is_in(self, prints: [Print]) -> Bool {
+  any print in prints {
+    print.onto == @thing and print.side == @side and print.shape.has(@cell)
+  }
+}
+
+// The spot is in `area`, and meets green cloth on the other side of `seam`.
+pub spec fn Figure.rubs_green_on(self, seam: Int, area: Shape, spot: Spot) -> Bool {
+  0 <= seam <= @layers.size and area.has(spot.cell) and any inner in 0..seam {
+    any outer in seam..@layers.size { @meets_green(inner, outer, spot) }
+  }
+}
+
+spec fn Figure.meets_green(self, inner: Int, outer: Int, spot: Spot) -> Bool {
+  @meet(inner, outer, spot.cell) and faces_green(@layers[inner], @layers[outer], spot)
+}
+
+// With one layer over the other, the spot is on either, and the other's facing side is green there.
+pub spec fn faces_green(under: Layer, over: Layer, spot: Spot) -> Bool {
+  match spot.side {
+    :outside => spot.thing == under.thing and over.can_print(:lining, spot.cell)
+    :lining => spot.thing == over.thing and under.can_print(:outside, spot.cell)
+  }
+}
+
+// The spot shows on the taker, and touches green cloth that shows on this animal's layer `from`.
+pub spec fn Figure.presses_green_on(
+  self,
+  from: Int,
+  taker: Figure,
+  touches: [Touch],
+  spot: Spot,
+) -> Bool {
+  spot.side == :outside
+    and (any onto, layer in taker.layers {
+      layer.thing == spot.thing and taker.shows(onto, spot.cell)
+    })
+    and any touch in touches {
+      touch.here == spot.cell
+        and @shows(from, touch.there)
+        and @layers[from].can_print(:outside, touch.there)
+    }
+}
+
 fn Figure.cover(self, at: Int) -> Shape {
   require 0 <= at < @layers.size
   claim every cell: Cell { result.has(cell) == @covers(at, cell) }
@@ -141,10 +188,32 @@ fn Figure.rub_pair(self, inner: Int, outer: Int, area: Shape) -> (Print, Print) 
 pub fn Figure.rub(self, seam: Int, area: Shape) -> List<Print> {
   require 0 <= seam <= @layers.size
   claim every print in result { @rubs_off(seam, area, print) }
+  claim every spot: Spot {
+    if @rubs_green_on(seam, area, spot) { spot.is_in(result) }
+  }
 
   var prints = List<Print>()
   for inner in 0..seam {
+    invariant every spot: Spot {
+      every done in 0..inner {
+        every outer in seam..@layers.size {
+          if area.has(spot.cell) and @meets_green(done, outer, spot) { spot.is_in(prints) }
+        }
+      }
+    }
+
+    spec earlier = prints
     for outer in seam..@layers.size {
+      invariant every spot: Spot {
+        if spot.is_in(earlier) { spot.is_in(prints) }
+      }
+
+      invariant every spot: Spot {
+        every done in seam..outer {
+          if area.has(spot.cell) and @meets_green(inner, done, spot) { spot.is_in(prints) }
+        }
+      }
+
       (inward, outward) = @rub_pair(inner, outer, area)
       prints.extend([inward, outward])
     }
@@ -158,6 +227,10 @@ pub fn Figure.rub(self, seam: Int, area: Shape) -> List<Print> {
 pub fn Figure.pressed_by(self, giver: Figure, from: Int, touches: [Touch]) -> List<Print> {
   require 0 <= from < giver.layers.size
   claim result.size == @layers.size
+  claim every spot: Spot {
+    if giver.presses_green_on(from, self, touches, spot) { spot.is_in(result) }
+  }
+
   claim every print in result { giver.presses_on(self, touches, print) }
   claim every at, print in result {
     (print.from, print.onto) == (giver.layers[from].thing, @layers[at].thing)

@@ -1,6 +1,6 @@
 // The record of one contact: what was printed, and the scene that accounts for it.
 import ./cast { Animal, Garment }
-import ./figure { Figure, Print }
+import ./figure { Figure, Print, Touch }
 import ./grudges { Grudge }
 import ./layer { Layer }
 import ./pose { cutout }
@@ -47,9 +47,11 @@ pub spec fn Scene.explains(self, print: Print) -> Bool {
   }
 }
 
-// The two stand as the grudge poses them. Which cells then touch is only tested.
 pub spec fn is_pressed(grudge: Grudge, giver: Figure, taker: Figure, print: Print) -> Bool {
-  here = cutout(taker, grudge.pose(taker.animal))
-  there = cutout(giver, grudge.pose(giver.animal))
-  giver.presses_on(taker, here.touches(there), print)
+  giver.presses_on(taker, contact(grudge, giver, taker), print)
+}
+
+// The two stand as the grudge poses them. Which cells then touch is only tested.
+pub spec fn contact(grudge: Grudge, giver: Figure, taker: Figure) -> [Touch] {
+  cutout(taker, grudge.pose(taker.animal)).touches(cutout(giver, grudge.pose(giver.animal)))
 }
