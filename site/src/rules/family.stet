@@ -3,7 +3,7 @@
 import ../geometry/sheet { Part }
 import ../patterns/patterns
 import ./cast { Animal, Garment, Thing, thing_count }
-import ./figure { Figure, Print, Spot, faces_green }
+import ./figure { Figure, Print, Spot, faces_green, pulling_out_unshields }
 import ./grudges { Grudge, direction }
 import ./layer { Layer, keeps_blue }
 import ./mark { Deed, Mark, Scene, contact, is_pressed }
@@ -173,12 +173,52 @@ fn Family.wear(edit self, garment: Garment, animal: Animal, deed: Deed) {
 pub fn Family.take_off(edit self, garment: Garment) {
   claim @worn == (old @worn).filter(worn => worn.garment != garment)
   claim every n in old @marks.size..@marks.size { @marks[n].scene.deed == :pulled_out(garment) }
+  claim if (old self).wearer(garment) is some(owner) and (old self).figure(owner) returns wearer {
+    every at, layer in wearer.layers {
+      every spot: Spot {
+        if layer.thing == :garment(garment) and wearer.shields(at, spot) {
+          takes_dye(old self, self, spot)
+        }
+      }
+    }
+  }
 
   animal = @wearer(garment) else return
   depth = @outfit(animal).find(garment) else panic("a garment isn't in its wearer's outfit")
+  spec clothes = @outfit(animal)
+  prove every i, other in clothes { (other == garment) == (i == depth) }
   @worn.retain(worn => worn.garment != garment)
+  proof leaves_outfit(old @worn, garment, animal)
+  proof leaves_one_gap(clothes, garment, depth)
+  prove @outfit(animal) == clothes.filter(other => other != garment)
+  prove @outfit(animal) == clothes.without(depth)
   figure = @figure(animal)
   pulled = @layer(:garment(garment))
+  proof if (old self).figure(animal) returns dressed {
+    prove every at, layer in dressed.layers {
+      (layer.thing == :garment(garment)) == (at == depth + 1)
+    }
+
+    prove figure.layers.size == dressed.layers.size - 1
+    prove every i, layer in figure.layers {
+      identical(layer, dressed.layers[if i <= depth { i } else { i + 1 }])
+    }
+
+    prove every spot: Spot {
+      if dressed.shields(depth + 1, spot) {
+        figure.rubs_green_on(depth + 1, pulled.cut.fabric, spot)
+      }
+    } by {
+      pulling_out_unshields(dressed, figure, depth + 1, spot)
+    }
+  }
+
+  prove every spot: Spot {
+    if figure.rubs_green_on(depth + 1, pulled.cut.fabric, spot) {
+      @layer(spot.thing).cut.fabric.has(spot.cell)
+    }
+  }
+
   prints = figure.rub(depth + 1, pulled.cut.fabric)
   @stamp(prints, Scene { deed: :pulled_out(garment), figures: [figure], pulled })
 }
@@ -448,4 +488,25 @@ fn Family.record(edit self, take mark: Mark) {
 
   @layers[mark.print.onto.index()].dye(mark.print.shape, :mark(@marks.size, mark.print.side))
   @marks.push(mark)
+}
+
+proof fn leaves_outfit(all: [Worn], garment: Garment, animal: Animal) {
+  claim all
+      .filter(worn => worn.garment != garment)
+      .filter(worn => worn.by == animal)
+      .map(worn => worn.garment)
+    == all
+      .filter(worn => worn.by == animal)
+      .map(worn => worn.garment)
+      .filter(other => other != garment)
+
+  if all.size > 0 { leaves_outfit(all[..all.size - 1], garment, animal) }
+}
+
+proof fn leaves_one_gap(clothes: [Garment], garment: Garment, depth: Int) {
+  require 0 <= depth < clothes.size
+  require every i, other in clothes { (other == garment) == (i == depth) }
+  claim clothes.filter(other => other != garment) == clothes.without(depth)
+
+  if depth < clothes.size - 1 { leaves_one_gap(clothes[..clothes.size - 1], garment, depth) }
 }

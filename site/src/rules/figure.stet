@@ -114,6 +114,17 @@ pub spec fn faces_green(under: Layer, over: Layer, spot: Spot) -> Bool {
   }
 }
 
+// The layer is all that keeps the spot from green cloth.
+pub spec fn Figure.shields(self, at: Int, spot: Spot) -> Bool {
+  0 <= at < @layers.size and any inner in 0..at {
+    any outer in at + 1..@layers.size {
+      @meet(inner, at, spot.cell)
+        and @meet(at, outer, spot.cell)
+        and faces_green(@layers[inner], @layers[outer], spot)
+    }
+  }
+}
+
 // The spot shows on the taker, and touches green cloth that shows on this animal's layer `from`.
 pub spec fn Figure.presses_green_on(
   self,
@@ -281,3 +292,29 @@ pub proof fn covered_is_safe(
 
 pub fn Figure.silhouette(self) -> Shape { @cover_of(0, @layers.size) }
 pub fn Figure.has(self, thing: Thing) -> Bool { @layers.any(layer => layer.thing == thing) }
+
+// Once a layer is pulled out, whatever it shielded meets the green cloth.
+pub proof fn pulling_out_unshields(dressed: Figure, rest: Figure, at: Int, spot: Spot) {
+  require dressed.shields(at, spot) and rest.is_open == dressed.is_open
+  require rest.layers.size == dressed.layers.size - 1
+  require every i in 0..at { identical(rest.layers[i], dressed.layers[i]) }
+  require every i in at + 1..dressed.layers.size {
+    identical(rest.layers[i - 1], dressed.layers[i])
+  }
+
+  claim rest.rubs_green_on(at, dressed.layers[at].cut.fabric, spot)
+
+  prove every i in at..rest.layers.size {
+    rest.covers(i, spot.cell) == dressed.covers(i + 1, spot.cell)
+  }
+
+  prove every inner in 0..at {
+    every outer in at + 1..dressed.layers.size {
+      if dressed.meet(inner, at, spot.cell)
+          and dressed.meet(at, outer, spot.cell)
+          and faces_green(dressed.layers[inner], dressed.layers[outer], spot) {
+        rest.meets_green(inner, outer - 1, spot)
+      }
+    }
+  }
+}
