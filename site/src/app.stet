@@ -4,6 +4,7 @@ import widgets/dialog
 import widgets/toasts
 import widgets/tooltips
 import ./game
+import ./home
 import ./rules/family { Family }
 import ./rules/mark { Mark }
 import ./views/bench { Bench }
@@ -16,11 +17,15 @@ import ./views/replay { Replay }
 import ./views/stage { Stage }
 import ./views/wardrobe { Wardrobe }
 
+// The only way to lose any blue is to say yes to "Start afresh".
+claim before home.fetch_fresh_family() { dialog.confirm returned true }
+claim never uses home.fetch_fresh_family except [game.start_afresh]
+
 // Every mark is made by `stamp`, whose callers have to prove that its scene is really happening.
 claim never uses Mark.new except [Family.stamp]
 
 view Page() {
-  live replayed = game.replaying.map(number => game.family.marks[number])
+  live replayed = game.replaying.map(number => home.family.marks[number])
 
   <main class="light" class.frozen={game.is_frozen}>
     <header>

@@ -1,6 +1,7 @@
 // The page's state, and everything that a player or the clock can do to it.
 import ./geometry/plane { Point }
-import ./rules/arrival { half_dressed, tied_all_over }
+import ./home
+import ./rules/arrival { tied_all_over }
 import ./rules/bundle { Bundle, Depth, Tie, Tool }
 import ./rules/cast { Animal, Garment }
 import ./rules/director { Director, Playing }
@@ -10,7 +11,6 @@ pub data Portrait { family: Family, playing: Playing? }
 pub type Phase = dressing | admiring(Portrait) | undressed(Portrait)
 
 pub var phase = Phase.dressing
-pub var family = half_dressed()
 var director = new_director()
 
 pub live playing = @director.playing
@@ -32,8 +32,8 @@ pub fn toggle_freeze() { @is_frozen = not @is_frozen }
 // Takes a garment to the vat, from the wardrobe or from whoever is wearing it.
 pub fn pick_up(garment: Garment) {
   if @held?.garment == garment { return }
-  if @family.wearer(garment) is some(animal) { @director.break_it_up(animal) }
-  @family.take_off(garment)
+  if home.family.wearer(garment) is some(animal) { @director.break_it_up(animal) }
+  home.change((edit family) => family.take_off(garment))
   @held = Bundle { garment }
 }
 
@@ -50,13 +50,15 @@ pub fn untie() {
 }
 
 pub fn dunk(depth: Depth) {
-  if @held is some(held) { @family.dunk(held.garment, held.soaked(depth)) }
+  if @held is some(held) {
+    home.change((edit family) => family.dunk(held.garment, held.soaked(depth)))
+  }
 }
 
 pub fn dress(animal: Animal) {
   garment = @held?.garment else return
   @director.break_it_up(animal)
-  @family.put_on(garment, animal)
+  home.change((edit family) => family.put_on(garment, animal))
   @held = none
 }
 
@@ -67,7 +69,7 @@ pub fn touch(animal: Animal) {
 }
 
 pub fn take_portrait() {
-  @phase = :admiring(Portrait { family: @family, playing: @playing })
+  @phase = :admiring(Portrait { family: home.family, playing: @playing })
 }
 
 pub fn go_on_dressing() { @phase = :dressing }
@@ -75,14 +77,14 @@ pub fn go_on_dressing() { @phase = :dressing }
 pub fn undress() {
   :admiring(portrait) = @phase else return
   @phase = :undressed(portrait)
-  @family.undress()
+  home.change((edit family) => family.undress())
   @director = new_director()
   @held = none
   @is_frozen = false
 }
 
 pub fn start_afresh() {
-  @family = half_dressed()
+  home.fetch_fresh_family()
   @held = tied_all_over(:vest, :star)
   @phase = :dressing
 }
@@ -90,11 +92,11 @@ pub fn start_afresh() {
 fn new_director() -> Director { Director(Random.below(1_000_000)) }
 
 fn fidget(seconds: F64) {
-  @director.follow_boa(@family.wearer(:boa))
+  @director.follow_boa(home.family.wearer(:boa))
   act = @director.advance(seconds) else return
   match act {
-    :antic(grudge) => @family.collide(grudge)
-    :sneeze(sneezer) => @family.sneeze(sneezer)
+    :antic(grudge) => home.change((edit family) => family.collide(grudge))
+    :sneeze(sneezer) => home.change((edit family) => family.sneeze(sneezer))
   }
 }
 
@@ -115,7 +117,7 @@ task let_time_pass {
     @unaired += seconds
     if @unaired >= 1.0 {
       @unaired -= 1.0
-      @family.air()
+      home.change((edit family) => family.air())
     }
   }
 }

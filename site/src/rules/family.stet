@@ -29,7 +29,7 @@ pub type Family { layers: List<Layer>, worn: List<Worn>, pub readonly marks: Lis
   claim every pub method except [air, sneeze] { only_adds_dye(old self, self) }
   claim every method except [dunk] { has_no_new_dips(old self, self) }
 
-spec fn keeps_history(was: Family, now: Family) -> Bool {
+pub spec fn keeps_history(was: Family, now: Family) -> Bool {
   now.marks.size >= was.marks.size
     and every i in 0..was.marks.size { identical(now.marks[i], was.marks[i]) }
     and every i in 0..thing_count { keeps_blue(was.layers[i], now.layers[i]) }

@@ -2,6 +2,7 @@
 import ../game
 import ../geometry/pen
 import ../geometry/plane { Point }
+import ../home
 import ../rules/bundle { Bundle, Depth, Tool }
 import ../rules/cast { Animal }
 import ../rules/layer { Layer }
@@ -20,7 +21,7 @@ var depth = Depth.whole
 // The dye takes at once, but the garment is drawn as it was until it has sunk out of sight.
 var sinking: Layer? = none
 
-live layer = game.held.map(held => game.family.layer(:garment(held.garment)))
+live layer = game.held.map(held => home.family.layer(:garment(held.garment)))
 
 action dunk(how_deep: Depth) {
   restart if running
@@ -70,7 +71,7 @@ pub view Bench() {
 }
 
 view Wearer(animal: Animal) {
-  live fur = game.family.layer(:fur(animal))
+  live fur = home.family.layer(:fur(animal))
 
   <button
     aria-label="Put it on {animal.title}"

@@ -3,10 +3,11 @@ import icons { Icon }
 import widgets/dialog
 import widgets/toasts
 import ../game
+import ../home
 import ../rules/mischief { Dare }
 import ./lettering { Lettering }
 
-live done = Dare.all.filter(dare => dare.is_done(game.family))
+live done = Dare.all.filter(dare => dare.is_done(home.family))
 var cheered: List<Dare> = []
 
 task cheer {
@@ -21,7 +22,7 @@ task cheer {
 
 pub view Dares() {
   var is_listing = false
-  live hint = mischief.hint(game.family, @done)
+  live hint = mischief.hint(home.family, @done)
 
   <div class="dares">
     <p class="hint" role="status">{@hint}</p>

@@ -1,6 +1,7 @@
 // What everyone finds when they undress.
 import widgets/dialog
 import ../game { Portrait }
+import ../home
 import ../rules/cast { Animal }
 import ../rules/mark { Mark }
 import ../words
@@ -14,8 +15,8 @@ pub view Markings() {
 }
 
 view Discovery(animal: Animal) {
-  live marks = game.family.marks.filter(mark => mark.print.onto == :fur(animal))
-  live percent = game.family.layer(:fur(animal)).percent_dyed()
+  live marks = home.family.marks.filter(mark => mark.print.onto == :fur(animal))
+  live percent = home.family.layer(:fur(animal)).percent_dyed()
 
   <article data-animal={animal.name}>
     <h3>{animal.title}</h3>
@@ -36,7 +37,7 @@ view MarkList(marks: [Mark]) {
 }
 
 pub view Keepsake(portrait: Portrait) {
-  live laundry = game.family.marks.filter(mark => mark.print.onto is :garment(_))
+  live laundry = home.family.marks.filter(mark => mark.print.onto is :garment(_))
 
   fn start_afresh() {
     question = "Start afresh?"

@@ -1,5 +1,6 @@
 // The family, lined up for their portrait, and a card under each with what they have on.
 import ../game
+import ../home
 import ../rules/cast { Animal, Garment }
 import ../rules/figure { Figure }
 import ../rules/pose { Pose, at_rest, stage_height, stage_width }
@@ -30,7 +31,7 @@ pub view Stage() {
             <Sitter animal={animal}/>
           }
         }
-        <FlyingHats family={game.family} playing={game.playing}/>
+        <FlyingHats family={home.family} playing={game.playing}/>
       </svg>
       if game.playing is some(playing) { <Speech playing={playing}/> }
     </div>
@@ -47,7 +48,7 @@ pub view Stage() {
 }
 
 view Sitter(animal: Animal) {
-  live figure = game.family.figure(animal)
+  live figure = home.family.figure(animal)
 
   <g
     class="sitter"
@@ -69,7 +70,7 @@ view Sitter(animal: Animal) {
 // The clothes from the portrait fly off, and the animal throws up an arm if it finds anything.
 view Undressed(dressed: Figure) {
   live animal = dressed.animal
-  live bare = game.family.figure(@animal)
+  live bare = home.family.figure(@animal)
   live clothes = Figure { ..dressed, layers: dressed.layers[1..] }
   live is_marked = not @bare.layers[0].stains.is_empty()
   live stance = if @is_marked {
@@ -95,7 +96,7 @@ view Undressed(dressed: Figure) {
 }
 
 view Card(animal: Animal) {
-  live outfit = game.family.outfit(animal)
+  live outfit = home.family.outfit(animal)
 
   <div class="name-card" role="group" aria-label={animal.title} tabindex="-1">
     <button
@@ -114,7 +115,7 @@ view Card(animal: Animal) {
 }
 
 view Worn(garment: Garment) {
-  live layer = game.family.layer(:garment(garment))
+  live layer = home.family.layer(:garment(garment))
   live label = "Take off the {garment.title}"
 
   <button

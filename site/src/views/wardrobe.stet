@@ -1,5 +1,6 @@
 // The shelves of clothes.
 import ../game
+import ../home
 import ../rules/cast { Garment, Shelf }
 import ./cloth { Thumbnail }
 
@@ -16,8 +17,8 @@ pub view Wardrobe() {
 }
 
 view Hanger(garment: Garment) {
-  live wearer = game.family.wearer(garment)
-  live layer = game.family.layer(:garment(garment))
+  live wearer = home.family.wearer(garment)
+  live layer = home.family.layer(:garment(garment))
 
   <button
     class="hanger"
