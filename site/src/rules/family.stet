@@ -191,14 +191,9 @@ pub fn Family.take_off(edit self, garment: Garment) {
   proof leaves_outfit(old @worn, garment, animal)
   proof leaves_one_gap(clothes, garment, depth)
   prove @outfit(animal) == clothes.filter(other => other != garment)
-  prove @outfit(animal) == clothes.without(depth)
   figure = @figure(animal)
   pulled = @layer(:garment(garment))
   proof if (old self).figure(animal) returns dressed {
-    prove every at, layer in dressed.layers {
-      (layer.thing == :garment(garment)) == (at == depth + 1)
-    }
-
     prove figure.layers.size == dressed.layers.size - 1
     prove every i, layer in figure.layers {
       identical(layer, dressed.layers[if i <= depth { i } else { i + 1 }])
@@ -252,7 +247,6 @@ pub fn Family.air(edit self) {
   claim identical(@worn, old @worn) and @marks.size == old @marks.size
 
   for index in 0..thing_count {
-    invariant identical(@worn, old @worn) and @marks.size == old @marks.size
     invariant every i in index..thing_count { identical(@layers[i], (old @layers)[i]) }
     invariant every i in 0..index { (old self).airs_to(Thing.at(i), @layers[i]) }
 

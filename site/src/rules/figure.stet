@@ -213,12 +213,7 @@ pub fn Figure.rub(self, seam: Int, area: Shape) -> List<Print> {
       }
     }
 
-    spec earlier = prints
     for outer in seam..@layers.size {
-      invariant every spot: Spot {
-        if spot.is_in(earlier) { spot.is_in(prints) }
-      }
-
       invariant every spot: Spot {
         every done in seam..outer {
           if area.has(spot.cell) and @meets_green(inner, done, spot) { spot.is_in(prints) }
@@ -303,18 +298,4 @@ pub proof fn pulling_out_unshields(dressed: Figure, rest: Figure, at: Int, spot:
   }
 
   claim rest.rubs_green_on(at, dressed.layers[at].cut.fabric, spot)
-
-  prove every i in at..rest.layers.size {
-    rest.covers(i, spot.cell) == dressed.covers(i + 1, spot.cell)
-  }
-
-  prove every inner in 0..at {
-    every outer in at + 1..dressed.layers.size {
-      if dressed.meet(inner, at, spot.cell)
-          and dressed.meet(at, outer, spot.cell)
-          and faces_green(dressed.layers[inner], dressed.layers[outer], spot) {
-        rest.meets_green(inner, outer - 1, spot)
-      }
-    }
-  }
 }
