@@ -118,7 +118,11 @@ pub fn Family.take_off(edit self, garment: Garment) {
 }
 
 // Everyone starts with their outermost layer, so nothing new touches.
-pub fn Family.undress(edit self) { @worn.clear() }
+pub fn Family.undress(edit self) {
+  claim @worn.is_empty() and identical(self, Family { ..old self, worn: @worn })
+
+  @worn.clear()
+}
 
 proof fn leaves_outfit(all: [Worn], garment: Garment, animal: Animal) {
   claim all

@@ -87,6 +87,10 @@ pub fn Family.layer(self, thing: Thing) -> Layer {
 }
 
 pub fn Family.wearer(self, garment: Garment) -> Animal? {
+  claim every animal: Animal {
+    (result == animal) == @worn.has(Worn { garment, by: animal })
+  }
+
   @worn.first_where(worn => worn.garment == garment)?.by
 }
 

@@ -139,6 +139,8 @@ pub proof fn another_dip_deepens(
   now = dipped_and_aired(was, dipped, exposed)
   prove now.stains.size == was.stains.size + 1 and keeps_blue(was, now)
   prove now.stains[was.stains.size].is_on(side) and now.stains[was.stains.size].is_blue(cell)
+  prove now.stains[..was.stains.size].count(stain => stain.is_on(side) and stain.is_blue(cell))
+    >= was.shade(side, cell)
 }
 
 fn dipped_and_aired(take layer: Layer, dipped: Shape, exposed: Shape) -> Layer {

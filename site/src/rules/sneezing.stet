@@ -63,11 +63,17 @@ fn Family.blow_through_sleeve(edit self, sneezer: Animal) {
       after_sneeze(was, @layers[i], hit[..at].has(was.thing))
     }
 
-    @air_fully(thing, sleeve)
+    @air_sleeve(thing, sleeve)
   }
 }
 
-fn Family.air_fully(edit self, thing: Thing, area: Shape) { @layers[thing.index()].air_fully(area) }
+fn Family.air_sleeve(edit self, thing: Thing, sleeve: Shape) {
+  proved require every cell: Cell { sleeve.has(cell) == Part.right_arm.has(cell) }
+  claim identical(@worn, old @worn)
+  claim every i, was in old @layers { after_sneeze(was, @layers[i], was.thing == thing) }
+
+  @layers[thing.index()].air_fully(sleeve)
+}
 
 fn Family.blow_hats(edit self, sneezer: Animal) {
   claim are_blown(old @worn, @worn, sneezer)
