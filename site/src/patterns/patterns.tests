@@ -21,3 +21,12 @@ test "lace has holes" {
   expect Part.trunk.cell_at(Point(0.0, -124.0)) is some(hole) and not blouse.has(hole)
   expect Part.trunk.cell_at(Point(12.0, -124.0)) is some(thread) and blouse.has(thread)
 }
+
+// A sneeze lifts all the hats at once, without asking whether they kept any other layers apart.
+test "the hats are just the garments that go on the head, and they go nowhere else" {
+  head = Part.head.whole()
+  for garment in Garment.all {
+    cloth = fabric(garment)
+    expect cloth.within(head) == if garment.is_hat() { cloth } else { Shape.empty() }
+  }
+}

@@ -57,3 +57,17 @@ test "bracelets come out of the vat clean" {
   wait(1s)
   expect tab.is_visible("The bracelets: dye slides right off") and dye_in(tab, "#vat") == (0, 0)
 }
+
+test "a dunk wets the whole garment, and a half dip only its lower half" {
+  set_time_limit(120s)
+  (button, share) = each(("Dunk it!", 1.0), ("Dip half", 0.5))
+  tab = open_game()
+  tab.set_reduced_motion(true)
+  tab.click("Untie")
+  tab.click(button)
+  wait(1s)
+  vest = tab.bounding_box(css("#vat [data-thing=vest] > path[fill-rule]"))
+  green = tab.bounding_box(css("#vat .green"))
+  expect ((green.y - vest.y) / vest.height).is_near(1.0 - share, 0.02)
+  expect (green.height / vest.height).is_near(share, 0.02)
+}

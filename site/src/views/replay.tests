@@ -201,3 +201,16 @@ test "the evidence shows the outside of a garment that passed a mark on, in a hu
   )
   expect dye_in(tab, ".evidence > :first-child [data-thing=jumper]") == (1, 0)
 }
+
+test "a mark can still be touched after the cloth that it's on has been dunked" {
+  set_time_limit(120s)
+  tab = open_game()
+  tab.click("Freeze!")
+  put_on(tab, "jumper", "Gordon")
+  put_on(tab, "vest", "Gordon", is_dunked: true)
+  tab.click("Take off the vest")
+  put_on(tab, "jumper", "Gordon", is_dunked: true)
+  touch_stage(tab, 550.0, 312.0)
+  expect tab.texts(css(".story"))
+    == ["You put the vest on Gordon, and the vest printed on the jumper."]
+}

@@ -111,3 +111,23 @@ test "short gaps between freezes still add up to air" {
   // That was 2.4 seconds in all.
   expect tab.is_visible("The vest: green for 10 more seconds")
 }
+
+test "taking a garment off either hugger breaks up the hug too" {
+  set_time_limit(120s)
+  tab = open_game()
+  smuggle_vest(tab)
+  tab.click("Poke Gordon")
+  wait(2s)
+  tab.click("Take off the frock")
+  expect tab.count(css(".noise")) == 1
+  tab.click(each("Take off the overcoat", "Take off the sun hat"))
+  expect tab.count(css(".noise")) == 0
+}
+
+test "the hugger is drawn in front of his aunt, so that his open coat can be seen" {
+  set_time_limit(120s)
+  tab = open_game()
+  tab.click("Poke Gordon")
+  wait(2s)
+  expect tab.count(css(".sitter:has([data-animal=sheep]) ~ .sitter [data-animal=goat]")) == 1
+}
