@@ -60,6 +60,12 @@ pub type Director {
   rng: Rng,
 }
   claim @tickled is none or @boa_wearer is not none
+  // Poking someone or breaking up a squeeze can't start a sneeze, or stifle one.
+  claim every pub method except [follow_boa, advance] {
+    @tickled == old @tickled
+      and @boa_wearer == old @boa_wearer
+      and @playing?.act == (old @playing)?.act
+  }
 
 pub fn Director.new(seed: Int) -> Director { Director { rng: random.new(seed) } }
 
@@ -112,7 +118,12 @@ pub fn Director.advance(edit self, seconds: F64) -> Act? {
     @tickled == grudge.actor
   }
 
-  claim result is not none or old @playing is none or @tickled == old @tickled
+  // Otherwise a tickle waits until the act is over.
+  claim (result is some(:antic(met)) and (@boa_wearer == met.actor or @boa_wearer == met.target))
+    or old @playing is none
+    or @tickled == old @tickled
+  claim old @playing is none or @playing is none or @playing?.act == (old @playing)?.act
+  claim @boa_wearer == old @boa_wearer
 
   if @playing is some(was) {
     now = Playing { act: was.act, seconds: was.seconds + seconds }

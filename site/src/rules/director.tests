@@ -47,3 +47,9 @@ test "nobody sneezes once the boa is off" {
   director.follow_boa(none)
   expect run(edit director, 120).all(act => act is :antic(_))
 }
+
+test "the boa's wearer sneezes again now and then" (seed: u8) {
+  var director = Director(seed)
+  director.follow_boa(:goat)
+  expect run(edit director, 60).count(act => act is :sneeze(:goat)) >= 2
+}
