@@ -5,7 +5,7 @@ vat. It's a page of HTML and SVG, written in Stet. Stet's pages are experimental
 been tried only in Chromium.
 
     stet run --watch    # serves it on port 8080, with Node 22.15 or later
-    stet test
+    stet test           # with --scripts it checks pixels too, which needs Python 3
     stet prove
 
 ## How to play
@@ -22,23 +22,35 @@ The blue bar suggests mischief to try. "Freeze!" stops both the family and the a
 
 ## Its rules, and how they're checked
 
-Dye is kept in cells about a pixel wide. The proofs are about those cells, and not about the picture.
+Dye is kept in cells about a pixel wide. The proofs are about those cells, through the methods that
+the page calls, and not about the picture.
 
 | Rule | Proved | Only tested |
 |-|-|-|
-| Only green cloth prints. | What one layer prints on another is exactly its green cloth where the two touch. | That dressing, undressing, antics and sneezes bring the right layers together and apply their prints. |
-| Blue is there for good. | Nothing that can be done to a family removes dye, moves it, or turns blue back to green. | That the page keeps the same family until you start afresh. |
-| Hidden cloth stays green. | A layer shows just where no other covers it. Airing one part of a layer doesn't change what the rest can print. | That each layer is aired just where it shows, once a second. |
-| A mark matches its contact. | All dye that didn't come from the vat has a recorded contact with the same shape and place, and that record never changes. | Finding which cells of two posed animals touch, and drawing a mark there. |
-| Touching a mark replays it. | Every mark has a record, as above. | The replay, and who it names. |
-| Another dip deepens the shade. | After a dip and a full airing, every cell of cloth that both reached has more coats of blue than before. | Which cells a dunk reaches past the ties, and that each coat is drawn. |
-| Lace is a stencil, and bracelets block dye. | One layer can't print on another where a third lies between them. Bracelets never take dye. | Where the holes and the bracelets are. |
-| The boa sets off sneezes. | Nothing. | All of it. |
+| Only green cloth prints. | All dye is from a dunk or a mark. Every mark is from cloth that was there, was green on that side, and had nothing in the way. Only a hugger's coat is open. | Which things are cloth. That a coat is drawn open just when it prints as open. |
+| Green cloth does print. | An antic, putting on a garment that nobody has on, and pulling one out each mark every cell that they bring against green cloth, except on the bracelets. | That a meeting prints only once, that a sneeze's hats print, and that the page carries out each act that it shows. |
+| Blue is there for good. | Nothing that a handler or the clock does removes dye, moves it, or turns blue back to green, except starting afresh. That only happens after a yes in a dialog. | That the dye is drawn, and that the dialog is the one for "Start afresh". |
+| Hidden cloth stays green. | Airing leaves dye just as it was wherever a garment lies over it, and brings all the rest one second nearer to blue. Nothing else airs it but a sneeze. | That the page airs the family once a second, and that blue takes 12. |
+| A mark matches its contact. | A mark is exactly the cells where its cloth's green touched it, in the grudge's poses if it's from an antic. Its dye has that shape for good. | Which cells of two posed animals touch, and that the animals and the mark are drawn there. |
+| Touching a mark replays it. | A mark's number leads to its own record, which never changes. That names the deed that made it, and has those who took part, dressed and dyed as they were. | The touch, what the replay acts out, and its words. |
+| Another dip deepens the shade. | A dunk puts fresh dye on just the cloth in the area that it's given. After a dip and a full airing of a layer, every cell that both reached has more coats of blue than before. | Which area a dunk reaches past the ties, and that more coats look darker, up to five. |
+| Lace is a stencil, and bracelets block dye. | One layer can't print on another where a third lies between them. There's no dye off the fabric, and none on bracelets. | Where the holes and the bracelets are. |
+| The boa sets off sneezes. | It tickles whoever is given it, or meets its wearer in an antic. Whoever was tickled last sneezes next, and no sneeze starts while it's off. | That the page reports who has the boa, the timing, and that its wearer sneezes again now and then. |
+| A sneeze blows hats away and blues a sleeve. | All the dye on every layer of the sneezer's right arm turns blue, and no other dye is aired. Each hat moves one head along or off the end, and all else stays on. | Which garments are hats, and that they're drawn in flight. |
+| A garment is in one place. | It's never on two animals, or on one twice. | That the one over the vat is on nobody. |
 
-Two tests do much of the work. One compares random dunking, dressing and airing with a plain model.
-The other reads a hug back from the SVG, and checks that the aunt's mark lies where the vest's green
-did. That more coats look darker comes from the style sheet, and was only checked by eye. After many
-coats the cloth is nearly black, and one more is hard to see.
+The proofs say nothing of a call that panics or never ends. Indexes and `require` lines are checked at
+run time, where they aren't proved. The proof about handlers rests on Stet's experimental model of a
+page, and covers the two ways in which home.stet changes the family, so don't add a third.
+
+These tests do much of the rest:
+
+- rules/family.tests compares random dunking, dressing and airing with a plain model.
+- views/doll.tests reads all 11 antics back from the SVG, with coats and without. Each animal has to be
+  marked where the other's green is drawn on it and nowhere else, to within two cells.
+- views/replay.tests compares each antic's replay with the stage, and follows the other three deeds.
+- test/shades.py reads the pixels of one to five dips, on the stage and in the saved picture. After
+  many more the cloth is nearly black, and another is counted but hard to see.
 
 ## Where the brief was silent
 
@@ -55,9 +67,9 @@ coats the cloth is nearly black, and one more is hard to see.
 
 ## The code
 
-It's all in site/src. rules/ has the dye, the contacts and the family, with their claims. geometry/
-turns outlines into cells and back, and patterns/ has the outlines. game.stet holds the page's state,
-and views/ draws it.
+The page is all in site/src. rules/ has the dye, the contacts and the family, with their claims.
+geometry/ turns outlines into cells and back, and patterns/ has the outlines. home.stet holds the
+family, game.stet the rest of the page's state, and views/ draws them.
 
 It uses Stet's look, dialogs, toasts, tooltips and icons. It leaves extra/sortable, which could have
 reordered an outfit, because layers may change places only by coming off and going on, which prints.
