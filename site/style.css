@@ -65,8 +65,11 @@ dialog { padding: 1rem; border: var(--felt-tip); border-radius: var(--wonky); ba
 .dye[data-mark] { cursor: help }
 .dye[data-mark]:hover { stroke: var(--red); stroke-width: 2 }
 .dye path { transition: fill .7s }
-.dye .blue { mix-blend-mode: multiply }
 .frozen svg * { animation-play-state: paused !important }
+
+/* Blue blends only with its own cloth. Otherwise each coat gets a layer as large as the stage. */
+.dye .blue { mix-blend-mode: multiply }
+[data-thing] { isolation: isolate }
 
 @media (max-width: 56rem) {
   main { grid-template: "top" "stage" "wardrobe" "side" / minmax(0, 1fr); padding-inline: .5rem }
