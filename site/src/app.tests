@@ -1,4 +1,4 @@
-import test_tabs { css, open_tab }
+import test_tabs { css, open_tab, wait }
 import ./helpers { open_game, smuggle_vest }
 
 test "the whole family and the whole wardrobe are there" with test_tabs {
@@ -24,4 +24,19 @@ test "random play breaks nothing" with test_tabs {
   tab = open_game()
   smuggle_vest(tab)
   tab.run_random_steps(60)
+}
+
+test "hugging with a vest that's had ten dips takes little memory" with test_tabs {
+  set_time_limit(3m)
+  tab = open_game()
+  for _ in 0..9 { tab.click("Dunk it!") }
+  smuggle_vest(tab)
+  wait(14s)
+  before = tab.memory()
+  for _ in 0..6 {
+    tab.click("Poke Gordon")
+    wait(4s)
+  }
+
+  expect tab.memory() - before < 1_500_000
 }
