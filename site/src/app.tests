@@ -1,5 +1,5 @@
 import test_tabs { css, open_tab, wait }
-import ./helpers { open_game, smuggle_vest }
+import ./helpers { open_game, put_on, smuggle_vest }
 
 test "the whole family and the whole wardrobe are there" with test_tabs {
   set_time_limit(120s)
@@ -26,15 +26,20 @@ test "random play breaks nothing" with test_tabs {
   tab.run_random_steps(60)
 }
 
-test "hugging with a vest that's had ten dips takes little memory" with test_tabs {
-  set_time_limit(3m)
+test "a mark takes little memory, however much green is hidden on whoever made it" with test_tabs {
+  set_time_limit(5m)
+
+  // The coat hides all of the vest, and only a part of the long johns.
+  (garment, is_hug) = each(("vest", true), ("long johns", true), ("long johns", false))
   tab = open_game()
-  for _ in 0..9 { tab.click("Dunk it!") }
-  smuggle_vest(tab)
+  tab.click(garment)
+  for _ in 0..10 { tab.click("Dunk it!") }
+  tab.click("Put it on Gordon")
+  put_on(tab, "overcoat", "Gordon")
   wait(14s)
   before = tab.memory()
   for _ in 0..6 {
-    tab.click("Poke Gordon")
+    if is_hug { tab.click("Poke Gordon") } else { put_on(tab, "overcoat", "Gordon") }
     wait(4s)
   }
 
