@@ -64,6 +64,9 @@ pub fn Stain.aired(self, exposed: Shape) -> Stain {
     }
   }
 
+  // A hidden stain keeps its shapes, so that it shares them with every mark's scene that it's in.
+  if @green().within(exposed).is_empty() { return self }
+
   var wet = List.filled_by(@wet.size, n => {
     finished = exposed.minus(@wet.get(n + 1) else Shape.empty())
     @wet[n].minus(finished)
