@@ -71,3 +71,12 @@ test "a dunk wets the whole garment, and a half dip only its lower half" {
   expect ((green.y - vest.y) / vest.height).is_near(1.0 - share, 0.02)
   expect (green.height / vest.height).is_near(share, 0.02)
 }
+
+test "the vest still has its pegs after a look at the socks" {
+  set_time_limit(120s)
+  tab = open_game()
+  pegs = tab.count(css(".tie"))
+  tab.click("socks")
+  tab.click("vest")
+  expect pegs > 0 and tab.count(css(".tie")) == pegs
+}
