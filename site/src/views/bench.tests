@@ -1,4 +1,4 @@
-import test_tabs { css, wait }
+import test_tabs { BrowserTab, css, wait }
 import ../helpers { dye_in, open_game }
 
 with test_tabs
@@ -79,4 +79,37 @@ test "the vest still has its pegs after a look at the socks" {
   tab.click("socks")
   tab.click("vest")
   expect pegs > 0 and tab.count(css(".tie")) == pegs
+}
+
+// Where each tie is, and its outline.
+fn ties(tab: BrowserTab) -> List<(Text?, Text?)> {
+  List.filled_by(tab.count(css(".tie")), i => {
+    tie = ".tie:nth-last-child({i + 1})"
+    (tab.attribute(css(tie), "transform"), tab.attribute(css("{tie} > :first-child"), "d"))
+  })
+}
+
+type Errand = tie_all_over(Tool) | untie | dunk | wear | undress
+
+const tried_on: List<Text> = ["vest", "socks", "top hat"]
+
+test "each garment keeps its own ties until they're changed" (errands: [(u8, Errand); 8]) {
+  set_time_limit(5m)
+  tab = open_game()
+  var expected = [ties(tab), [], []]
+  for (pick, errand) in errands {
+    tab.click(tried_on[pick % 3])
+    expect ties(tab) == expected[pick % 3]
+    match errand {
+      :tie_all_over(choice) => for button in [choice.title, "All over"] { tab.click(button) }
+      :untie => if tab.is_enabled("Untie") { tab.click("Untie") }
+      :dunk => tab.click("Dunk it!")
+      :wear => tab.click("Put it on Gordon")
+      :undress => for button in ["Take the portrait", "Everybody undress!", "Dress them again"] {
+        tab.click(button)
+      }
+    }
+
+    if errand is :tie_all_over(_) | :untie { expected[pick % 3] = ties(tab) }
+  }
 }
