@@ -62,6 +62,7 @@ These tests do much of the rest:
   nothing. A coat that flies open lets no air in.
 - A sneeze blues every layer on the arm that it goes into. It blows each hat one head further away, or
   off the end of the row and back to the wardrobe.
+- A garment keeps its ties until they're undone, even after it has been worn. They only act in the vat.
 - Over the vat, a touch ties the cloth, even on a mark.
 - Nothing is stored, so reloading the page fetches a fresh family, as "Start afresh" does.
 

@@ -1,8 +1,8 @@
 // The page's state, and everything that a player or the clock can do to it.
 import ./geometry/plane { Point }
 import ./home
-import ./rules/arrival { tied_all_over }
-import ./rules/bundle { Bundle, Depth, Tie, Tool }
+import ./rules/arrival { first_bundles }
+import ./rules/bundle { Depth, Tie, Tool }
 import ./rules/cast { Animal, Garment }
 import ./rules/director { Director, Playing }
 import ./rules/family { Family }
@@ -16,8 +16,11 @@ var director = new_director()
 pub live playing = @director.playing
 pub live poked = @director.poked
 
-// What's hanging over the vat. It starts as a vest that's pegged with stars, and ready to dunk.
-pub var held: Bundle? = tied_all_over(:vest, :star)
+// Every garment has a bundle, which keeps its ties wherever the garment goes.
+var bundles = first_bundles()
+var over_vat: Garment? = :vest
+
+pub live held = @over_vat.map(garment => @bundles[Int(garment)])
 
 // While this is true, nobody moves and nothing dries.
 pub var is_frozen = false
@@ -31,22 +34,22 @@ pub fn toggle_freeze() { @is_frozen = not @is_frozen }
 
 // Takes a garment to the vat, from the wardrobe or from whoever is wearing it.
 pub fn pick_up(garment: Garment) {
-  if @held?.garment == garment { return }
+  if @over_vat == garment { return }
   if home.family.wearer(garment) is some(animal) { @director.break_it_up(animal) }
   home.change((edit family) => family.take_off(garment))
-  @held = Bundle { garment }
+  @over_vat = garment
 }
 
 pub fn toggle_tie(tool: Tool, at: Point) {
-  if edit @held is some(held) { held.toggle(Tie { tool, at }) }
+  if @over_vat is some(garment) { @bundles[Int(garment)].toggle(Tie { tool, at }) }
 }
 
 pub fn tie_all_over(tool: Tool) {
-  if edit @held is some(held) { held.scatter(tool) }
+  if @over_vat is some(garment) { @bundles[Int(garment)].scatter(tool) }
 }
 
 pub fn untie() {
-  if edit @held is some(held) { held.ties.clear() }
+  if @over_vat is some(garment) { @bundles[Int(garment)].ties.clear() }
 }
 
 pub fn dunk(depth: Depth) {
@@ -56,16 +59,16 @@ pub fn dunk(depth: Depth) {
 }
 
 pub fn dress(animal: Animal) {
-  garment = @held?.garment else return
+  garment = @over_vat else return
   @director.break_it_up(animal)
   home.change((edit family) => family.put_on(garment, animal))
-  @held = none
+  @over_vat = none
 }
 
 pub fn poke(animal: Animal) { @director.poke(animal) }
 
 pub fn touch(animal: Animal) {
-  if @held is none { poke(animal) } else { dress(animal) }
+  if @over_vat is none { poke(animal) } else { dress(animal) }
 }
 
 pub fn take_portrait() {
@@ -79,13 +82,14 @@ pub fn undress() {
   @phase = :undressed(portrait)
   home.change((edit family) => family.undress())
   @director = new_director()
-  @held = none
+  @over_vat = none
   @is_frozen = false
 }
 
 pub fn start_afresh() {
   home.fetch_fresh_family()
-  @held = tied_all_over(:vest, :star)
+  @bundles = first_bundles()
+  @over_vat = :vest
   @phase = :dressing
 }
 

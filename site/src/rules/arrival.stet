@@ -4,10 +4,15 @@ import ./cast { Garment }
 import ./family { Family }
 import ./stain { seconds_to_blue }
 
-pub fn tied_all_over(garment: Garment, tool: Tool) -> Bundle {
+fn tied_all_over(garment: Garment, tool: Tool) -> Bundle {
   var tied = Bundle { garment }
   tied.scatter(tool)
   tied
+}
+
+// The vest is pegged with stars, and ready to dunk.
+pub fn first_bundles() -> List<Bundle> {
+  Garment.all.map(garment => if garment == :vest { tied_all_over(:vest, :star) } else { Bundle { garment } })
 }
 
 pub fn half_dressed() -> Family {
