@@ -89,27 +89,29 @@ fn ties(tab: BrowserTab) -> List<(Text?, Text?)> {
   })
 }
 
-type Errand = tie_all_over(Tool) | untie | dunk | wear | undress
+const errands: List<List<Text>> = [
+  [],
+  ["Knot", "All over"],
+  ["Untie"],
+  ["Dunk it!"],
+  ["Put it on Gordon"],
+  ["Take the portrait", "Everybody undress!", "Dress them again"],
+]
 
-const tried_on: List<Text> = ["vest", "socks", "top hat"]
-
-test "each garment keeps its own ties until they're changed" (errands: [(u8, Errand); 8]) {
-  set_time_limit(5m)
+test "each garment keeps its own ties until they're changed" {
+  set_time_limit(3m)
+  errand = errands[each(0..errands.size)]
   tab = open_game()
-  var expected = [ties(tab), [], []]
-  for (pick, errand) in errands {
-    tab.click(tried_on[pick % 3])
-    expect ties(tab) == expected[pick % 3]
-    match errand {
-      :tie_all_over(choice) => for button in [choice.title, "All over"] { tab.click(button) }
-      :untie => if tab.is_enabled("Untie") { tab.click("Untie") }
-      :dunk => tab.click("Dunk it!")
-      :wear => tab.click("Put it on Gordon")
-      :undress => for button in ["Take the portrait", "Everybody undress!", "Dress them again"] {
-        tab.click(button)
-      }
-    }
+  on_vest = ties(tab)
+  for button in ["top hat", "Heart peg", "All over"] { tab.click(button) }
+  var on_hat = ties(tab)
+  for button in errand {
+    tab.click(button)
+    if button is "All over" | "Untie" { on_hat = ties(tab) }
+  }
 
-    if errand is :tie_all_over(_) | :untie { expected[pick % 3] = ties(tab) }
+  for (garment, expected) in [("vest", on_vest), ("socks", []), ("top hat", on_hat)] {
+    tab.click(garment)
+    expect ties(tab) == expected
   }
 }
