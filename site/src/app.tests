@@ -45,3 +45,11 @@ test "a mark takes little memory, however much green is hidden on whoever made i
 
   expect tab.memory() - before < 1_500_000
 }
+
+test "the browser asks before a reload takes the family's blue away" with test_tabs {
+  set_time_limit(120s)
+  tab = open_game()
+  smuggle_vest(tab)
+  tab.reload()
+  expect tab.browser_messages() == ["Leave site?"]
+}

@@ -12,7 +12,11 @@ fn tied_all_over(garment: Garment, tool: Tool) -> Bundle {
 
 // The vest is pegged with stars, and ready to dunk.
 pub fn first_bundles() -> List<Bundle> {
-  Garment.all.map(garment => if garment == :vest { tied_all_over(:vest, :star) } else { Bundle { garment } })
+  Garment.all.map(garment => if garment == :vest {
+    tied_all_over(:vest, :star)
+  } else {
+    Bundle { garment }
+  })
 }
 
 pub fn half_dressed() -> Family {
