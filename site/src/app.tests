@@ -46,10 +46,26 @@ test "a mark takes little memory, however much green is hidden on whoever made i
   expect tab.memory() - before < 1_500_000
 }
 
-test "the browser asks before a reload takes the family's blue away" with test_tabs {
-  set_time_limit(120s)
+const undressing: List<Text> = ["Take the portrait", "Everybody undress!"]
+
+// Some buttons to press, and whether they leave anything to lose.
+const visits: List<(List<Text>, Bool)> = [
+  (["Poke Gordon", "socks", "Knot"], false),
+  (["Dunk it!"], true),
+  (["Knot", "All over", "socks"], true),
+  (["Put it on Gordon"], true),
+  (["Take off the frock"], true),
+  (["Take the portrait"], true),
+  (["Dunk it!", "Put it on Gordon"] + undressing + ["Dress them again"], true),
+  (["Untie", "Dunk it!"] + undressing + ["Start afresh", "Fetch them"], false),
+]
+
+test "the browser asks before a reload just when something would be lost" with test_tabs {
+  set_time_limit(3m)
+  (buttons, has_work) = visits[each(0..visits.size)]
   tab = open_game()
-  smuggle_vest(tab)
+  for button in buttons { tab.click(button) }
+  wait(3s)
   tab.reload()
-  expect tab.browser_messages() == ["Leave site?"]
+  expect tab.browser_messages().has("Leave site?") == has_work
 }
