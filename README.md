@@ -64,7 +64,8 @@ These tests do much of the rest:
   off the end of the row and back to the wardrobe.
 - A garment keeps its ties until they're undone, even after it has been worn. They only act in the vat.
 - Over the vat, a touch ties the cloth, even on a mark.
-- Nothing is stored, so reloading the page fetches a fresh family, as "Start afresh" does.
+- Nothing is stored, so reloading the page fetches a fresh family, as "Start afresh" does. The browser
+  asks first, if there's anything to lose.
 
 ## The code
 

@@ -1,5 +1,6 @@
 // A dressing-up game in which the clothes are wet with indigo.
 import icons { Icon }
+import router
 import widgets/dialog
 import widgets/toasts
 import widgets/tooltips
@@ -17,12 +18,19 @@ import ./views/replay { Replay }
 import ./views/stage { Stage }
 import ./views/wardrobe { Wardrobe }
 
-// The only way to lose any blue is to say yes to "Start afresh".
+// While the page is open, the only way to lose any blue is to say yes to "Start afresh".
 claim before home.fetch_fresh_family() { dialog.confirm returned true }
 claim never uses home.fetch_fresh_family except [game.start_afresh]
 
 // Every mark is made by `stamp`, whose callers have to prove that its scene is really happening.
 claim never uses Mark.new except [Family.stamp]
+
+// Nothing is stored, so leaving the page loses it all.
+task guard_work {
+  run while game.has_work
+
+  await router.ask_before_leaving("Leave, and lose the family's markings?")
+}
 
 view Page() {
   live replayed = game.replaying.map(number => home.family.marks[number])

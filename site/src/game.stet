@@ -28,6 +28,11 @@ pub var is_frozen = false
 // The number of the mark whose replay is showing. Time stops for that too.
 pub var replaying: Int? = none
 
+// How the page starts, to tell whether the player has made anything since.
+live at_first = (home.arrivals, first_bundles())
+
+pub live has_work = @phase is not :dressing or (home.family, @bundles) != @at_first
+
 pub fn replay(mark: Int) { @replaying = mark }
 pub fn end_replay() { @replaying = none }
 pub fn toggle_freeze() { @is_frozen = not @is_frozen }

@@ -3,10 +3,11 @@
 import ./rules/arrival { half_dressed }
 import ./rules/family { Family, keeps_history }
 
-pub var family = half_dressed()
+pub live arrivals = half_dressed()
+pub var family = @arrivals
 
 pub fn change(how: fn(edit Family)) { apply(edit @family, how) }
-pub fn fetch_fresh_family() { @family = half_dressed() }
+pub fn fetch_fresh_family() { @family = @arrivals }
 
 fn apply(edit changing: Family, how: fn(edit Family)) {
   // This is proved for each change that a handler or the clock passes in: it keeps all the blue,
