@@ -115,3 +115,13 @@ test "each garment keeps its own ties until they're changed" {
     expect ties(tab) == expected
   }
 }
+
+test "a keyboard can tie a single knot" {
+  set_time_limit(120s)
+  tab = open_game()
+  tab.press_in("Untie", "enter")
+  tab.press_in("Knot", "enter")
+  tab.press_in("All over", "tab")
+  tab.press("enter")
+  expect tab.count(css(".tie")) == 1
+}
