@@ -125,3 +125,43 @@ test "a keyboard can tie a single knot" {
   tab.press("enter")
   expect tab.count(css(".tie")) == 1
 }
+
+// Each stop has a tool, and a place that's so many key presses right of the middle and below it.
+// The last one undoes the first.
+const stops: List<(Text, Int, Int)> = [
+  ("Knot", 4, 9), ("Moon peg", -6, 2), ("String", 0, -4), ("Star peg", 5, 1), ("Knot", 4, 9),
+]
+
+test "the keys tie and untie just as touches do, wherever they are and with any mix of tools" {
+  set_time_limit(3m)
+  (keys, mouse) = (open_game(), open_game())
+  for tab in [keys, mouse] {
+    for button in ["Freeze!", "Untie"] { tab.click(button) }
+  }
+
+  var was = (0, 0)
+  for (choice, x, y) in stops {
+    mouse.click(choice)
+    mouse.point_at(css("#vat"), 120.0 + 8.0 * F64(x), 120.0 + 8.0 * F64(y))
+    mouse.pointer_down()
+    mouse.pointer_up()
+    keys.press_in(choice, "enter")
+    keys.focus(css("#vat"))
+    for _ in 0..(x - was.0).abs() {
+      keys.press(if x > was.0 { "right" } else { "left" })
+    }
+
+    for _ in 0..(y - was.1).abs() {
+      keys.press(if y > was.1 { "down" } else { "up" })
+    }
+
+    keys.press("space")
+    was = (x, y)
+  }
+
+  (typed, touched) = (keys.bounding_boxes(css(".tie")), mouse.bounding_boxes(css(".tie")))
+  expect typed.size == 3 and ties(keys).map(tie => tie.1) == ties(mouse).map(tie => tie.1)
+  for i, box in typed {
+    expect (box.x - touched[i].x).hypot(box.y - touched[i].y) < 2.0
+  }
+}
