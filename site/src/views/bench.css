@@ -12,6 +12,11 @@
 #vat { width: 100%; max-width: 20rem; margin: auto; cursor: crosshair }
 #vat text { fill: var(--ink); font-size: 17px }
 
+#vat:not(:focus-visible) { outline: none }
+#vat:not(:focus-visible) .aim { display: none }
+.aim path { stroke: var(--red); stroke-width: 3 }
+.aim text { stroke: white; stroke-width: 5; paint-order: stroke }
+
 .hanging { pointer-events: none; transition: translate .35s ease-in-out }
 .sinking.depth-whole { translate: 0 256px }
 .sinking.depth-half { translate: 0 140px }

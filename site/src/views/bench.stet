@@ -3,6 +3,7 @@ import ../game
 import ../geometry/pen
 import ../geometry/plane { Point }
 import ../home
+import ../patterns/patterns { flat_size }
 import ../rules/bundle { Bundle, Depth, Tool }
 import ../rules/cast { Animal }
 import ../rules/layer { Layer }
@@ -15,8 +16,14 @@ import ./vat { Vat, TieOn }
 const margin = Point(30.0, 8.0)
 const picture_width = 300.0
 
+// An arrow key moves the aim this far, which is little enough to come within reach of any tie.
+const key_step = 8.0
+
 var tool = Tool.star
 var depth = Depth.whole
+
+// Where the keyboard ties the cloth.
+var aim = Point(flat_size, flat_size) / 2.0
 
 // The dye takes at once, but the garment is drawn as it was until it has sunk out of sight.
 var sinking: Layer? = none
@@ -37,6 +44,11 @@ fn tie_at(event: PointerEvent) {
   game.toggle_tie(@tool, Point(event.x, event.y) * (picture_width / event.width) - margin)
 }
 
+fn move_aim(across: F64, down: F64) {
+  to = @aim + Point(across, down) * key_step
+  @aim = Point(to.x.clamp(0.0, flat_size), to.y.clamp(0.0, flat_size))
+}
+
 pub view Bench() {
   live is_empty = game.held is none
 
@@ -45,8 +57,16 @@ pub view Bench() {
     <svg
       id="vat"
       viewBox="{-margin.x} {-margin.y} {picture_width} 336"
-      role="presentation"
+      role="button"
+      aria-label="The cloth. The arrow keys aim, and Enter ties or unties."
+      tabindex="0"
       on.click={tie_at(event)}
+      on.keydown.left.prevent={move_aim(-1.0, 0.0)}
+      on.keydown.right.prevent={move_aim(1.0, 0.0)}
+      on.keydown.up.prevent={move_aim(0.0, -1.0)}
+      on.keydown.down.prevent={move_aim(0.0, 1.0)}
+      on.keydown.enter={game.toggle_tie(@tool, @aim)}
+      on.keydown.space.prevent={game.toggle_tie(@tool, @aim)}
     >
       <Vat>
         if game.held is some(held) and @layer is some(layer) {
@@ -55,6 +75,10 @@ pub view Bench() {
           <text x="120" y="120" text-anchor="middle">"Pick something to wear."</text>
         }
       </Vat>
+      <g class="aim">
+        <path d="M{@aim.x} {@aim.y} m-9 0 h18 m-9 -9 v18"/>
+        <text x="120" y="267" text-anchor="middle">"Arrows aim, Enter ties"</text>
+      </g>
     </svg>
     <p class="condition">
       if @layer is some(layer) { {words.condition(layer)} }
