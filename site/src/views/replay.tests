@@ -214,3 +214,14 @@ test "a mark can still be touched after the cloth that it's on has been dunked" 
   expect tab.texts(css(".story"))
     == ["You put the vest on Gordon, and the vest printed on the jumper."]
 }
+
+test "a keyboard can replay the aunt's mark while everyone is still dressed" {
+  set_time_limit(120s)
+  tab = open_game()
+  smuggle_vest(tab)
+  tab.click("Poke Gordon")
+  wait(4s)
+  tab.press_in("Marks", "enter")
+  tab.press_in("Gordon hugged Aunt Maud, and the vest printed on her fur.", "enter")
+  expect tab.count(css("#replay .doll")) == 2
+}
