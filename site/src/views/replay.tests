@@ -2,6 +2,7 @@ import test_tabs { BrowserTab, css, role, wait }
 import ../helpers {
   act_out, dye_in, open_game, outfit, put_on, ready_for, smuggle_vest, soak_actor,
 }
+import ../picture { grid_over, read_drawing }
 import ../rules/grudges { Grudge }
 
 with test_tabs
@@ -224,4 +225,47 @@ test "a keyboard can replay the aunt's mark while everyone is still dressed" {
   tab.press_in("Marks", "enter")
   tab.press_in("Gordon hugged Aunt Maud, and the vest printed on her fur.", "enter")
   expect tab.count(css("#replay .doll")) == 2
+}
+
+// The marks on an animal that no other cloth is drawn over, at some point of them.
+fn marks_seen_on(tab: BrowserTab, animal: Str) -> List<Int> {
+  drawing = read_drawing(tab, "#stage", animal)
+  var seen = List<Int>()
+  for at, scrap in drawing.scraps {
+    for splash in scrap.dye {
+      number = splash.mark else continue
+      if grid_over([splash.area])
+            .any(point => splash.area.has(point) and drawing.seen_at(point) == at)
+          and not seen.has(number) {
+        seen.push(number)
+      }
+    }
+  }
+
+  seen
+}
+
+test "the marks that have a button are just those in sight, and each replays as its touch does" {
+  set_time_limit(3m)
+  tab = open_game()
+  put_on(tab, "bow tie", "Aunt Maud")
+  smuggle_vest(tab)
+  tab.click("Poke Gordon")
+  wait(4s)
+  tab.click("Freeze!")
+
+  // These hide the aunt's marks, show them through lace, or leave them bare.
+  put_on(tab, each("bathrobe", "lace blouse", "socks"), "Aunt Maud")
+  if each(false, true) {
+    for garment in ["overcoat", "vest", "bow tie"] { tab.click(garment) }
+  }
+
+  seen = (marks_seen_on(tab, "goat") + marks_seen_on(tab, "sheep")).sorted()
+  tab.press_in("Marks", "enter")
+  expect tab.count(css("dialog li")) == seen.size
+  for i, number in seen {
+    tab.press_in(css("dialog li:nth-child({i + 1}) button"), "enter")
+    expect tab.count(css(".evidence > :last-child [data-mark='{number}']")) > 0
+    tab.press("escape")
+  }
 }
