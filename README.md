@@ -18,7 +18,7 @@ been tried only in Chromium.
 5. Take the portrait, which you can save, and have everybody undress.
 
 The blue bar suggests mischief to try. "Freeze!" stops both the family and the air. With a keyboard,
-the arrow keys and Enter tie the cloth, and every mark has a button once the family has undressed.
+the arrow keys and Enter tie the cloth, and "Marks" lists those in sight.
 
 ## Its rules, and how they're checked
 

@@ -10,7 +10,7 @@ import ./rules/family { Family }
 import ./rules/mark { Mark }
 import ./views/bench { Bench }
 import ./views/dares { Dares }
-import ./views/discoveries { Keepsake, Markings }
+import ./views/discoveries { Keepsake, Markings, MarksInSight }
 import ./views/doll { OpenCoatClip }
 import ./views/lettering { Lettering }
 import ./views/portrait { Unveiling }
@@ -39,6 +39,7 @@ view Page() {
     <header>
       <h1><Lettering text="Nobody Touch the Goat"/></h1>
       if game.phase is not :undressed(_) {
+        <MarksInSight/>
         <Camera/>
         <Dares/>
       }

@@ -1,4 +1,4 @@
-// What the air reaches, and what stays hidden from it.
+// What the air and the eye reach, and what stays hidden from them.
 part of family
 
 // Some garment that went on the same animal later has cloth at this cell.
@@ -66,4 +66,14 @@ pub fn Family.exposed(self, thing: Thing) -> Shape {
   figure = @figure(owner)
   at = figure.layers.find_where(layer => layer.thing == thing)
   figure.showing(at else panic("a thing isn't in its owner's figure"))
+}
+
+// The marks that show on the family as it's dressed now.
+pub fn Family.marks_in_sight(self) -> List<Mark> {
+  @marks.filter(mark => {
+    is_put_away = mark.print.onto is :garment(garment) and @wearer(garment) is none
+    not is_put_away
+      and mark.print.side == :outside
+      and not mark.print.shape.within(@exposed(mark.print.onto)).is_empty()
+  })
 }

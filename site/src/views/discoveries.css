@@ -1,11 +1,12 @@
 .markings { grid-area: wardrobe; display: grid; grid-template-columns: repeat(5, minmax(0, 1fr)); gap: .5rem }
+.in-sight { display: grid; gap: .6rem }
 
 article { display: flex; flex-direction: column; gap: .3rem; text-align: center }
 article h3 { display: none }
 strong { color: var(--indigo); font-size: 1.2rem }
 q { min-height: 2.6em; font-size: .9rem; font-style: italic; line-height: 1.3 }
 
-ul { display: grid; gap: .3rem; max-height: 13rem; margin: 0; padding: 2px; overflow-y: auto; list-style: none }
+ul { display: grid; gap: .3rem; max-height: 13rem; margin: 0; padding: 5px; overflow-y: auto; list-style: none }
 li { margin: 0 }
 
 li button {

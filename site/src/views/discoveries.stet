@@ -1,4 +1,4 @@
-// What everyone finds when they undress.
+// The marks that have come to light, and what everyone finds when they undress.
 import widgets/dialog
 import ../game { Portrait }
 import ../home
@@ -7,6 +7,28 @@ import ../rules/mark { Mark }
 import ../words
 import ./lettering { Lettering }
 import ./portrait { Framed, save }
+
+// This reaches the same replays as touching the family does, without a pointer.
+pub view MarksInSight() {
+  var is_listing = false
+
+  <button on.click={@is_listing = true}>"Marks"</button>
+  if @is_listing {
+    marks = home.family.marks_in_sight()
+    <dialog.Dialog aria-label="Marks in sight" on.close={@is_listing = false}>
+      <div class="in-sight">
+        <h2><Lettering text="Marks in sight"/></h2>
+        if marks.is_empty() { <p>"None are showing."</p> }
+        <ul>
+          for mark in marks {
+            <li><button on.click={game.replay(mark.number)}>{words.story(mark)}</button></li>
+          }
+        </ul>
+        <button class="sunny" on.click={@is_listing = false}>"Back to the vat"</button>
+      </div>
+    </dialog.Dialog>
+  }
+}
 
 pub view Markings() {
   <section class="markings" aria-label="New markings">
