@@ -131,3 +131,14 @@ test "the hugger is drawn in front of his aunt, so that his open coat can be see
   wait(2s)
   expect tab.count(css(".sitter:has([data-animal=sheep]) ~ .sitter [data-animal=goat]")) == 1
 }
+
+test "a wet hat in mid-air doesn't print on the head that it has left" {
+  set_time_limit(120s)
+  tab = open_game()
+  put_on(tab, "nightcap", "Uncle Boris", is_dunked: true)
+  put_on(tab, "feather boa", "Gordon")
+  expect becomes_true(3s, () => tab.count(css(".flying")) == 3)
+  before = dye_in(tab, on_stage("pig"))
+  tab.click("top hat")
+  expect dye_in(tab, on_stage("pig")) == before
+}
