@@ -142,3 +142,32 @@ test "a wet hat in mid-air doesn't print on the head that it has left" {
   tab.click("top hat")
   expect dye_in(tab, on_stage("pig")) == before
 }
+
+// Everyone's outfit and marks, if some buttons are pressed this long after the hats take off.
+fn after_meddling(delay: Duration, buttons: [Text]) -> (List<List<Text>>, List<Text>) {
+  tab = open_game()
+  for button in ["bobble hat", "Dunk it!"] { tab.click(button) }
+  put_on(tab, "nightcap", "Uncle Boris", is_dunked: true)
+  put_on(tab, "feather boa", "Gordon")
+  tab.click("bobble hat")
+  expect becomes_true(3s, () => tab.count(css(".flying")) == 3)
+  wait(delay)
+  for button in buttons { tab.click(button) }
+  wait(2s - delay)
+  outfits = Animal.all.map(animal => outfit(tab, animal.title))
+  for button in ["Take the portrait", "Everybody undress!"] { tab.click(button) }
+  marks = tab.texts(css("article, .keepsake li"))
+  tab.close()
+  (outfits, marks)
+}
+
+test "a change of hats while they're flying ends just as it would once they've landed" {
+  set_time_limit(5m)
+  buttons: List<Text> = each(
+    ["Put it on Uncle Boris"],
+    ["Put it on Gordon"],
+    ["top hat"],
+    ["nightcap", "Put it on Aunt Maud"],
+  )
+  expect after_meddling(250ms, buttons) == after_meddling(1500ms, buttons)
+}
