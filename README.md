@@ -61,7 +61,7 @@ These tests do much of the rest:
   Walking past someone isn't touching them, an animal's arms don't print on itself, and drips mark
   nothing. A coat that flies open lets no air in.
 - A sneeze blues every layer on the arm that it goes into. It blows each hat one head further away, or
-  off the end of the row and back to the wardrobe.
+  off the end of the row and back to the wardrobe. Changing a hat meanwhile brings them down at once.
 - A garment keeps its ties until they're undone, even after it has been worn. They only act in the vat.
 - Over the vat, a touch ties the cloth, even on a mark.
 - Nothing is stored, so reloading the page fetches a fresh family, as "Start afresh" does. The browser

@@ -4,7 +4,7 @@ import ./home
 import ./rules/arrival { first_bundles }
 import ./rules/bundle { Depth, Tie, Tool }
 import ./rules/cast { Animal, Garment }
-import ./rules/director { Director, Playing }
+import ./rules/director { Director, Playing, release_time }
 import ./rules/family { Family }
 
 pub data Portrait { family: Family, playing: Playing? }
@@ -40,6 +40,7 @@ pub fn toggle_freeze() { @is_frozen = not @is_frozen }
 // Takes a garment to the vat, from the wardrobe or from whoever is wearing it.
 pub fn pick_up(garment: Garment) {
   if @over_vat == garment { return }
+  if garment.is_hat() { land_hats() }
   if home.family.wearer(garment) is some(animal) { @director.break_it_up(animal) }
   home.change((edit family) => family.take_off(garment))
   @over_vat = garment
@@ -65,6 +66,7 @@ pub fn dunk(depth: Depth) {
 
 pub fn dress(animal: Animal) {
   garment = @over_vat else return
+  if garment.is_hat() { land_hats() }
   @director.break_it_up(animal)
   home.change((edit family) => family.put_on(garment, animal))
   @over_vat = none
@@ -107,6 +109,11 @@ fn fidget(seconds: F64) {
     :antic(grudge) => home.change((edit family) => family.collide(grudge))
     :sneeze(sneezer) => home.change((edit family) => family.sneeze(sneezer))
   }
+}
+
+// The rules have a flying hat on the head that it left, so none can be changed until they're down.
+fn land_hats() {
+  if @playing is some(now) and now.is_blowing() { fidget(release_time - now.seconds) }
 }
 
 // Dye is aired a whole second at a time. This is the part of a second that has passed since.
