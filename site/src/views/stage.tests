@@ -1,5 +1,6 @@
 import test_tabs { becomes_true, css, wait }
 import ../helpers { dye_in, on_stage, open_game, outfit, put_on, smuggle_vest }
+import ../picture { grid_over, read_drawing }
 
 with test_tabs
 
@@ -170,4 +171,20 @@ test "a change of hats while they're flying ends just as it would once they've l
     ["nightcap", "Put it on Aunt Maud"],
   )
   expect after_meddling(250ms, buttons) == after_meddling(1500ms, buttons)
+}
+
+test "a wet jumper that goes on as a hug ends isn't left pressed against a clean aunt" {
+  set_time_limit(120s)
+  tab = open_game()
+  tab.set_frame_rate(20)
+  tab.click("Poke Gordon")
+  wait(2s)
+  expect becomes_true(1s, () => tab.count(css(".noise")) == 0)
+  tab.click("Freeze!")
+  put_on(tab, "jumper", "Gordon", is_dunked: true)
+  jumper = read_drawing(tab, "#stage", "goat").scrap("trunk", "jumper")
+  aunt = read_drawing(tab, "#stage", "sheep")
+  expect grid_over(jumper.pieces)
+      .count(point => jumper.is_green(point) and aunt.seen_at(point) is not none)
+    == 0
 }
