@@ -1,5 +1,8 @@
 import ../geometry/plane { Point }
 import ../geometry/sheet
+import ../patterns/patterns
+import ./figure { Figure }
+import ./pose { Cutout, cutout }
 
 fn run(edit director: Director, seconds: Int, frames_a_second: Int = 10) -> List<Act> {
   var contacts = List<Act>()
@@ -52,4 +55,28 @@ test "the boa's wearer sneezes again now and then" (seed: u8) {
   var director = Director(seed)
   director.follow_boa(:goat)
   expect run(edit director, 60).count(act => act is :sneeze(:goat)) >= 2
+}
+
+fn drawn_in(playing: Playing, animal: Animal) -> Cutout {
+  cutout(Figure { animal, layers: [patterns.cut_out(:fur(animal))] }, playing.pose(animal))
+}
+
+test "clothes change on a shut coat, and clear of anyone whom they won't print on" {
+  set_time_limit(3m)
+  grudge = Grudge.all[each(0..Grudge.all.size)]
+  animal = each(grudge.actor, grudge.target)
+  for tenths in 0..35 {
+    var director = Director { playing: Playing { act: :antic(grudge) }, rng: random.new(1) }
+    has_printed = director.advance(F64(tenths) / 10.0) is not none
+    director.break_it_up(animal)
+    if director.playing is some(now) {
+      expect not now.opens_coat(animal)
+      if has_printed {
+        expect drawn_in(now, grudge.actor).touches(drawn_in(now, grudge.target)).size == 0
+      }
+    }
+
+    // Either way, the antic prints just once.
+    expect run(edit director, 3).size == if has_printed { 0 } else { 1 }
+  }
 }
