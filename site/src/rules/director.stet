@@ -72,12 +72,14 @@ pub fn Director.new(seed: Int) -> Director { Director { rng: random.new(seed) } 
 // A poked animal goes next.
 pub fn Director.poke(edit self, animal: Animal) { @poked = animal }
 
-// Ends this animal's squeeze early, so that a change of clothes isn't seen to touch without
-// printing.
+// Steps an animal out of its antic for a change of clothes, so that those are seen to touch just
+// what they print on. A hugger who has yet to arrive only goes back far enough to shut their coat.
 pub fn Director.break_it_up(edit self, animal: Animal) {
   now = @playing else return
-  if now.act.involves(animal) and now.is_squeezing() and now.has_landed() {
-    @playing = Playing { ..now, seconds: (release_time + end_time) / 2.0 }
+  if now.act is :antic(_) and now.act.involves(animal) and now.has_landed() {
+    @playing = Playing { ..now, seconds: end_time }
+  } else if now.opens_coat(animal) {
+    @playing = Playing { ..now, seconds: contact_time / 2.0 }
   }
 }
 
