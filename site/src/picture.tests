@@ -75,6 +75,13 @@ fn Area.new(loops: List<Line>) -> Area {
   Area { loops, low, high }
 }
 
+// Each part of each layer that's inside an element, from back to front.
+pub fn painting_order(tab: BrowserTab, element: Str, part: Str = "") -> List<Text> {
+  if tab.attribute(css(element), "data-thing") is some(thing) { return ["{thing} {part}"] }
+  inner_part = tab.attribute(css(element), "data-part") else part
+  children(tab, element, "g").flat_map(child => painting_order(tab, child, part: inner_part))
+}
+
 // A selector for each of an element's children that matches `kind`, in order.
 fn children(tab: BrowserTab, parent: Str, kind: Str) -> List<Text> {
   List

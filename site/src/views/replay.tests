@@ -2,7 +2,7 @@ import test_tabs { BrowserTab, css, role, wait }
 import ../helpers {
   act_out, dye_in, open_game, outfit, put_on, ready_for, smuggle_vest, soak_actor,
 }
-import ../picture { grid_over, read_drawing }
+import ../picture { grid_over, painting_order, read_drawing }
 import ../rules/grudges { Grudge }
 
 with test_tabs
@@ -268,4 +268,14 @@ test "the marks that have a button are just those in sight, and each replays as 
     expect tab.count(css(".evidence > :last-child [data-mark='{number}']")) > 0
     tab.press("escape")
   }
+}
+
+test "a poncho's replay doesn't draw it over the arms, which it didn't mark" {
+  set_time_limit(120s)
+  tab = open_game()
+  put_on(tab, "poncho", "Gordon", is_dunked: true)
+  replay_mark(tab, 0)
+  order = painting_order(tab, "#replay")
+  expect order.filter(scrap => scrap is "poncho trunk" | "goat left_arm")
+    == ["poncho trunk", "goat left_arm"]
 }
