@@ -279,3 +279,20 @@ test "a poncho's replay doesn't draw it over the arms, which it didn't mark" {
   expect order.filter(scrap => scrap is "poncho trunk" | "goat left_arm")
     == ["poncho trunk", "goat left_arm"]
 }
+
+const stack: List<Text> = ["lace skirt", "overcoat", "lace blouse", "vest", "scarf"]
+
+test "a replay of a change of clothes stacks every layer and limb as the stage did" {
+  set_time_limit(3m)
+  tab = open_game()
+  tab.click("Freeze!")
+  (layers, is_pulled) = each((5, true), (4, true), (4, false), (5, false))
+  for garment in stack[..layers] { put_on(tab, garment, "Gordon", is_dunked: garment == "vest") }
+  staged = painting_order(tab, "#stage [data-animal=goat]")
+  if is_pulled { tab.click("overcoat") }
+  tab.click("Take the portrait")
+  tab.click("Everybody undress!")
+  tab.click(css(".keepsake li:last-child button"))
+  expect tab.has_text(css(".story"), if is_pulled { "You pulled" } else { "You put" })
+  expect painting_order(tab, "#replay") == staged
+}
