@@ -114,7 +114,11 @@ pub fn Family.take_off(edit self, garment: Garment) {
   }
 
   prints = figure.rub(depth + 1, pulled.cut.fabric)
-  @stamp(prints, Scene { deed: :pulled_out(garment), figures: [figure], pulled })
+  @stamp(prints, Scene {
+    deed: :pulled_out(garment),
+    figures: [figure],
+    pulled: Pulled { layer: pulled, seam: depth + 1 },
+  })
 }
 
 // Everyone starts with their outermost layer, so nothing new touches.

@@ -6,7 +6,7 @@ import ./cast { Animal, Garment, Thing, thing_count }
 import ./figure { Figure, Print, Spot, faces_green, pulling_out_unshields }
 import ./grudges { Grudge, direction }
 import ./layer { Layer, keeps_blue }
-import ./mark { Deed, Mark, Scene, contact, is_pressed }
+import ./mark { Deed, Mark, Pulled, Scene, contact, is_pressed }
 import ./pose { Cutout, cutout }
 import ./shape { Cell, Shape }
 import ./stain { has_aired }
@@ -161,7 +161,7 @@ fn posed(figure: Figure, grudge: Grudge) -> Cutout { cutout(figure, grudge.pose(
 
 // Everyone in the scene is dressed and dyed just as they are now.
 spec fn Family.is_happening(self, scene: Scene) -> Bool {
-  (if scene.pulled is some(pulled) { identical(pulled, @layer(pulled.thing)) })
+  (if scene.pulled is some(pulled) { identical(pulled.layer, @layer(pulled.layer.thing)) })
     and every figure in scene.figures { identical(figure.layers, @figure(figure.animal).layers) }
 }
 

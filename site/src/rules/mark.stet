@@ -14,7 +14,10 @@ pub type Deed =
 
 // The figures are those who took part, as they looked just before, from back to front. A garment
 // that was pulled out has already left its figure, and is kept beside it.
-pub data Scene { deed: Deed, figures: List<Figure>, pulled: Layer? = none }
+pub data Scene { deed: Deed, figures: List<Figure>, pulled: Pulled? = none }
+
+// It lay just under the layer that's now at `seam`.
+pub data Pulled { layer: Layer, seam: Int }
 
 pub type Mark {
   pub readonly key number: Int,
@@ -38,8 +41,8 @@ pub spec fn Scene.explains(self, print: Print) -> Bool {
       and wearer.rubs_off(wearer.layers.size - 1, outermost.cut.fabric, print)
     :pulled_out(garment) => @figures is [wearer]
       and @pulled is some(pulled)
-      and pulled.thing == :garment(garment)
-      and any seam in 0..=wearer.layers.size { wearer.rubs_off(seam, pulled.cut.fabric, print) }
+      and pulled.layer.thing == :garment(garment)
+      and wearer.rubs_off(pulled.seam, pulled.layer.cut.fabric, print)
     :antic(grudge) => @figures is [target, actor]
       and (actor.animal, actor.is_open) == (grudge.actor, grudge.move == :hug)
       and (target.animal, target.is_open) == (grudge.target, false)

@@ -1,6 +1,7 @@
 // Plays back the contact that made a mark, with everyone dressed as they were then.
 import widgets/dialog
 import ../game
+import ../geometry/sheet { Part }
 import ../patterns/patterns
 import ../rules/director { Playing, contact_time, end_time }
 import ../rules/mark { Mark }
@@ -9,8 +10,8 @@ import ../rules/grudges { Grudge, direction }
 import ../rules/layer { Layer }
 import ../rules/pose { Pose, at_rest, stage_height }
 import ../words
-import ./cloth { Thumbnail }
-import ./doll { Doll }
+import ./cloth { Cloth, Thumbnail }
+import ./face { Face }
 import ./lettering { Lettering }
 import ./performer { Performer }
 
@@ -85,8 +86,6 @@ view Layering(mark: Mark, figure: Figure, seconds: F64) {
   live seam = figure.layers.find_last_where(
     layer => [mark.print.from, mark.print.onto].has(layer.thing)
   ) else panic("a mark's layers aren't in its scene")
-  live under = Figure { ..figure, layers: figure.layers[..@seam] }
-  live over = Figure { ..figure, layers: figure.layers[@seam..] }
   live apart = 1.0 - director.closeness(seconds)
   live has_met = seconds >= contact_time
   live arriving = match mark.scene.deed {
@@ -98,14 +97,30 @@ view Layering(mark: Mark, figure: Figure, seconds: F64) {
     else => Pose { hop: 330.0 * @apart }
   }
 
-  <Doll figure={@under} pose={Pose {}} mood={if @has_met { :startled } else { :calm }}/>
-  if mark.scene.pulled is some(pulled) and not @has_met {
-    <Doll
-      figure={Figure { ..figure, layers: [pulled] }}
-      pose={Pose { x: -500.0 * (1.0 - @apart) }}
-    />
+  live outer_pose = if @has_met { Pose { x: 240.0 * @apart } } else { @arriving }
+  live stack = {
+    var posed = List.filled_by(
+      figure.layers.size,
+      at => (figure.layers[at], if at < @seam { Pose {} } else { @outer_pose }),
+    )
+    if mark.scene.pulled is some(pulled) and not @has_met {
+      posed.insert(pulled.seam, (pulled.layer, Pose { x: -500.0 * (1.0 - @apart) }))
+    }
+
+    posed
   }
-  <Doll figure={@over} pose={if @has_met { Pose { x: 240.0 * @apart } } else { @arriving }}/>
+
+  // As on the stage, every layer of the trunk is behind the head and the arms.
+  for part in Part.all {
+    for (layer, pose) in @stack key layer.thing.name() {
+      <g transform={pose.place(figure.animal, part).svg()} data-part={part.name}>
+        <Cloth layer={layer} part={part}/>
+        if part == :head and layer.thing is :fur(_) {
+          <Face mood={if @has_met { :startled } else { :calm }} gaze={0.0}/>
+        }
+      </g>
+    }
+  }
 }
 
 // The wet cloth, and next to it the mark with nothing else in the way.

@@ -105,7 +105,7 @@ test "a mark's replay acts out the antic that made it, just as it was seen on th
 // How far a garment is to the right of its place on an animal in the replay, and how far above it.
 fn offset(tab: BrowserTab, garment: Str, animal: Str) -> (Int, Int) {
   [worn, wearer] = [garment, animal].map(thing => {
-    trunk = css("#replay .doll:has([data-thing={thing}]) > :first-child")
+    trunk = css("#replay [data-part=trunk]:has([data-thing={thing}])")
     matrix = (tab.attribute(trunk, "transform") else "").replace(")", "")
     matrix.words()
       .list()[4..]
