@@ -15,6 +15,7 @@ fn after_hug(take family: Family) -> Family {
 
 expect done(after_hug(wearing(:goat, [:vest, :overcoat], :vest))) == [:smuggle]
 expect done(after_hug(wearing(:goat, [:overcoat, :vest], :vest))) == []
+expect done(after_hug(wearing(:goat, [:socks, :cardigan], :socks))) == []
 expect done(after_hug(wearing(:sheep, [:vest], :vest))) == [:revenge]
 expect done(wearing(:pig, [:lace_blouse, :vest], :vest)) == [:stencil]
 expect done(wearing(:pig, [:vest, :lace_blouse], :vest)) == []
