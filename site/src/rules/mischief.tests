@@ -1,3 +1,5 @@
+import ./grudges { Grudge }
+
 fn done(family: Family) -> List<Dare> { Dare.all.filter(dare => dare.is_done(family)) }
 
 // A family in which one animal has put on these clothes, and only `wet` has been dunked.
@@ -39,4 +41,29 @@ test "a third dip counts once it has aired" {
   }
 
   expect done(family) == [:midnight]
+}
+
+fn fabric(garment: Garment) -> Shape { patterns.cut_out(:garment(garment)).cut.fabric }
+
+test "an antic with one wet garment does just the dares that describe it" (
+  wet: Garment,
+  grudge: Grudge,
+  is_on_actor: Bool,
+  pick: u8,
+) {
+  set_time_limit(120s)
+  over = [Garment.cardigan, :lace_blouse, :bracelets][pick % 3]
+  if wet == over { return }
+  var family = wearing(if is_on_actor { grudge.actor } else { grudge.target }, [wet, over], wet)
+  before = family.marks.size
+  family.collide(grudge)
+  has_printed = family.marks[before..].any(mark => mark.print.onto is :fur(_))
+  is_hidden = over == :cardigan and not fabric(wet).within(fabric(over)).is_empty()
+  expect done(family) == Dare.all.filter(
+    dare => has_printed and match dare {
+      :smuggle => is_hidden and is_on_actor and grudge.move == :hug
+      :revenge => not is_on_actor and grudge == :wedding_hat
+      else => false
+    }
+  )
 }
