@@ -4,6 +4,7 @@ import ../geometry/sheet { Part }
 import ../patterns/patterns
 import ./cast { Animal, Garment, Thing }
 import ./family { Family }
+import ./figure { Figure }
 import ./layer { Layer }
 import ./mark { Mark }
 import ./shape { Shape }
@@ -30,24 +31,30 @@ pub fn Dare.is_done(self, family: Family) -> Bool {
   }
 }
 
-// What was being worn over a thing when the mark was made.
-fn worn_over(mark: Mark, thing: Thing) -> List<Thing> {
+// The layers that lay between the wet cloth and what it marked.
+fn obstacles(mark: Mark) -> List<Thing> {
   mark.scene.figures.flat_map(figure => {
     things = figure.layers.map(layer => layer.thing)
-    things[(things.find(thing).map(at => at + 1) else things.size)..].list()
+    onto = things.find(mark.print.onto) else return List<Thing>()
+
+    // A relative's cloth comes from outside them all.
+    from = things.find(mark.print.from) else things.size
+    things[min(from, onto) + 1..max(from, onto)].list()
   })
 }
 
-// The layers that the dye had to get past.
-fn obstacles(mark: Mark) -> List<Thing> {
-  (from, onto) = (mark.print.from, mark.print.onto)
-  over = worn_over(mark, from) + worn_over(mark, onto)
-  over.filter(thing => thing != from and thing != onto and over.count(other => other == thing) == 1)
+// Some of the cloth's green is hidden, and shows when the coat flies open.
+fn is_smuggling(wearer: Figure, cloth: Thing) -> Bool {
+  at = wearer.layers.find_where(layer => layer.thing == cloth) else return false
+  (open, shut) = (Figure { ..wearer, is_open: true }, Figure { ..wearer, is_open: false })
+  not open.showing(at).minus(shut.showing(at)).within(wearer.layers[at].ink(:outside)).is_empty()
 }
 
 fn was_smuggled(mark: Mark) -> Bool {
-  mark.scene.figures.any(figure => figure.is_open and figure.has(mark.print.from))
-    and worn_over(mark, mark.print.from).any(thing => thing.is_coat())
+  mark.scene.figures is [target, actor]
+    and actor.is_open
+    and target.has(mark.print.onto)
+    and is_smuggling(actor, mark.print.from)
 }
 
 fn was_stenciled(mark: Mark) -> Bool {
@@ -62,7 +69,7 @@ fn is_banded(mark: Mark) -> Bool {
 }
 
 fn backfired_on_goat(mark: Mark) -> Bool {
-  mark.scene.figures is [_, actor] and actor.animal == :goat and actor.has(mark.print.onto)
+  mark.scene.deed == :antic(:wedding_hat) and mark.scene.figures[0].has(mark.print.from)
 }
 
 fn has_three_dips(layer: Layer) -> Bool {

@@ -58,7 +58,10 @@ test "an antic with one wet garment does just the dares that describe it" (
   before = family.marks.size
   family.collide(grudge)
   has_printed = family.marks[before..].any(mark => mark.print.onto is :fur(_))
-  is_hidden = over == :cardigan and not fabric(wet).within(fabric(over)).is_empty()
+
+  // A coat under a coat flies open too, so what's hidden of it never shows.
+  is_hidden =
+    over == :cardigan and wet.shelf != :coats and not fabric(wet).within(fabric(over)).is_empty()
   expect done(family) == Dare.all.filter(
     dare => has_printed and match dare {
       :smuggle => is_hidden and is_on_actor and grudge.move == :hug
