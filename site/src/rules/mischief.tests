@@ -70,3 +70,5 @@ test "an antic with one wet garment does just the dares that describe it" (
     }
   )
 }
+
+expect not hint(wearing(:goat, [:vest, :jumper, :overcoat], :vest), []).contains("wait for a hug")
