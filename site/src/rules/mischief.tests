@@ -72,3 +72,12 @@ test "an antic with one wet garment does just the dares that describe it" (
 }
 
 expect not hint(wearing(:goat, [:vest, :jumper, :overcoat], :vest), []).contains("wait for a hug")
+
+test "the hint says to wait for a hug just when that would smuggle the vest" {
+  set_time_limit(120s)
+  var clothes: List<Garment> = [:vest, :overcoat]
+  extra = Garment.all[each(0..Garment.all.size)]
+  if not clothes.has(extra) { clothes.insert(each(0..3), extra) }
+  family = wearing(:goat, clothes, :vest)
+  expect hint(family, []).contains("wait for a hug") == Dare.smuggle.is_done(after_hug(family))
+}
