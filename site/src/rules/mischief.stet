@@ -43,11 +43,15 @@ fn obstacles(mark: Mark) -> List<Thing> {
   })
 }
 
+// This many cells can peep over a collar, and may be behind the chin.
+const sliver = 20
+
 // Some of the cloth's green is hidden, and shows when the coat flies open.
 fn is_smuggling(wearer: Figure, cloth: Thing) -> Bool {
   at = wearer.layers.find_where(layer => layer.thing == cloth) else return false
   (open, shut) = (Figure { ..wearer, is_open: true }, Figure { ..wearer, is_open: false })
-  not open.showing(at).minus(shut.showing(at)).within(wearer.layers[at].ink(:outside)).is_empty()
+  bared = open.showing(at).minus(shut.showing(at))
+  bared.within(wearer.layers[at].ink(:outside)).cells().size > sliver
 }
 
 fn was_smuggled(mark: Mark) -> Bool {
@@ -99,8 +103,10 @@ pub fn hint(family: Family, done: [Dare]) -> Text {
   outfit = family.outfit(:goat)
   depth =
     outfit.find(:vest) else return "Green cloth prints on all it touches. Put the vest on Gordon."
-  if outfit[depth..].any(garment => garment.shelf == :coats) {
+  if is_smuggling(family.figure(:goat), :garment(:vest)) {
     "Hidden cloth stays green. Now wait for a hug, or touch the goat."
+  } else if outfit[depth..].any(garment => garment.shelf == :coats) {
+    "Only a coat flies open. Take off whatever else is over the vest."
   } else {
     "Quick, put a coat over it before the air turns it blue!"
   }
