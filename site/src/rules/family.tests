@@ -207,3 +207,21 @@ test "a second hug deepens the first one's mark, and doesn't smear it" {
   expect family.layer(:fur(:sheep)).stains is [first, second] and first.shape == second.shape
   expect shade(family, :fur(:sheep), tummy) == 2
 }
+
+test "a wet scarf prints on the hugger when the coat flies open from under it" {
+  var family = Family()
+  family.put_on(:overcoat, :goat)
+  wear_wet(edit family, :scarf, :goat)
+  family.collide(:wedding_hat)
+  expect family.layer(:fur(:goat)).stains is [stain] and stain.is_green(spot(:trunk, 20.0, -124.0))
+}
+
+test "a coat that falls shut on a fresh mark is printed by it" {
+  var family = Family()
+  family.put_on(:jumper, :goat)
+  family.put_on(:overcoat, :goat)
+  wear_wet(edit family, :poncho, :sheep)
+  family.collide(:wedding_hat)
+  expect family.layer(:garment(:jumper)).can_print(:outside, tummy)
+  expect family.layer(:garment(:overcoat)).can_print(:lining, tummy)
+}
