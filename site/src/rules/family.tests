@@ -225,3 +225,77 @@ test "a coat that falls shut on a fresh mark is printed by it" {
   expect family.layer(:garment(:jumper)).can_print(:outside, tummy)
   expect family.layer(:garment(:overcoat)).can_print(:lining, tummy)
 }
+
+fn dyed(layer: Layer, side: Side) -> Shape {
+  var shape = Shape.empty()
+  for stain in layer.stains {
+    if stain.is_on(side) { shape = shape.plus(stain.shape) }
+  }
+
+  shape
+}
+
+// Each wet cloth that lies against something clean, and what that is.
+fn missed_prints(figure: Figure, is_open: Bool) -> List<(Thing, Thing)> {
+  present = figure.layers.map(layer => if is_open {
+    layer.cut.fabric.minus(layer.cut.front)
+  } else {
+    layer.cut.fabric
+  })
+
+  var missed = List<(Thing, Thing)>()
+  for inner, under in figure.layers {
+    var uncovered = present[inner]
+    for outer in inner + 1..figure.layers.size {
+      (over, touching) = (figure.layers[outer], uncovered.within(present[outer]))
+      if not touching.within(under.ink(:outside)).minus(dyed(over, :lining)).is_empty() {
+        missed.push((under.thing, over.thing))
+      }
+
+      if not touching.within(over.ink(:lining)).minus(dyed(under, :outside)).is_empty() {
+        missed.push((over.thing, under.thing))
+      }
+
+      uncovered = uncovered.minus(present[outer])
+    }
+  }
+
+  missed.filter(((_, onto)) => onto != :garment(:bracelets))
+}
+
+type Happening =
+  | dress(Garment, is_wet: Bool, is_on_actor: Bool)
+  | add_coat(u8)
+  | pull_out(u8)
+  | antic
+  | sneeze
+  | dry
+
+test "whatever happens, green cloth never lies against anything clean" (
+  grudge: Grudge,
+  happenings: [Happening; 16],
+) {
+  set_time_limit(3m)
+  coats = Garment.all.filter(garment => garment.shelf == :coats)
+  var family = Family()
+  for happening in happenings {
+    match happening {
+      :dress(garment, is_wet, is_on_actor) => {
+        animal = if is_on_actor { grudge.actor } else { grudge.target }
+        if is_wet { wear_wet(edit family, garment, animal) } else { family.put_on(garment, animal) }
+      }
+      :add_coat(pick) => family.put_on(coats[pick % coats.size], grudge.actor)
+      :pull_out(depth) => if family.outfit(grudge.actor).get(depth % 3) is some(garment) {
+        family.take_off(garment)
+      }
+      :antic => family.collide(grudge)
+      :sneeze => family.sneeze(grudge.actor)
+      :dry => let_dry(edit family)
+    }
+
+    for animal in Animal.all { expect missed_prints(family.figure(animal), false) == [] }
+    if happening is :antic and grudge.move == :hug {
+      expect missed_prints(family.figure(grudge.actor), true) == []
+    }
+  }
+}
