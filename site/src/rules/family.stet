@@ -121,7 +121,9 @@ pub fn Family.collide(edit self, grudge: Grudge) {
   spec one = Figure { ..(old self).figure(grudge.actor), is_open: grudge.move == :hug }
   spec other = (old self).figure(grudge.target)
   claim every spot: Spot {
-    if is_due(grudge, one, other, spot) or is_due(grudge, other, one, spot) {
+    if is_due(grudge, one, other, spot)
+        or is_due(grudge, other, one, spot)
+        or one.is_unshielded(spot) {
       takes_dye(old self, self, spot)
     }
   }
@@ -131,7 +133,7 @@ pub fn Family.collide(edit self, grudge: Grudge) {
 
   actor = Figure { ..@figure(grudge.actor), is_open: grudge.move == :hug }
   target = @figure(grudge.target)
-  prints = press(grudge, actor, target) + press(grudge, target, actor)
+  prints = press(grudge, actor, target) + press(grudge, target, actor) + actor.rub_past_coats()
   @stamp(prints, Scene { deed: :antic(grudge), figures: [target, actor] })
 }
 

@@ -4,6 +4,8 @@ import ./layer { Layer }
 import ./shape { Cell, Shape }
 import ./stain { Side }
 
+part coats
+
 // The layers run from the fur outward. While `is_open`, the front of every coat is out of the way.
 pub data Figure { animal: Animal, layers: List<Layer>, is_open: Bool = false }
 

@@ -46,7 +46,9 @@ pub spec fn Scene.explains(self, print: Print) -> Bool {
     :antic(grudge) => @figures is [target, actor]
       and (actor.animal, actor.is_open) == (grudge.actor, grudge.move == :hug)
       and (target.animal, target.is_open) == (grudge.target, false)
-      and (is_pressed(grudge, actor, target, print) or is_pressed(grudge, target, actor, print))
+      and (is_pressed(grudge, actor, target, print)
+        or is_pressed(grudge, target, actor, print)
+        or actor.passes_coat(print))
   }
 }
 

@@ -128,7 +128,10 @@ view Evidence(mark: Mark) {
   live culprit = mark.scene.figures
     .flat_map(figure => figure.layers)
     .first_where(layer => layer.thing == mark.print.from)
-  live is_from_lining = mark.scene.deed is not :antic(_) and mark.print.side == :outside
+  live is_from_lining = mark.print.side == :outside
+    and mark.scene.figures.any(
+      figure => figure.has(mark.print.from) and figure.has(mark.print.onto)
+    )
   live victim = marked(patterns.cut_out(mark.print.onto), mark)
 
   <div class="evidence">

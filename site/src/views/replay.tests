@@ -296,3 +296,20 @@ test "a replay of a change of clothes stacks every layer and limb as the stage d
   expect tab.has_text(css(".story"), if is_pulled { "You pulled" } else { "You put" })
   expect painting_order(tab, "#replay") == staged
 }
+
+test "a lining that printed past an open coat replays the hug, and shows that side" {
+  set_time_limit(120s)
+  tab = open_game()
+  put_on(tab, "vest", "Little Pip", is_dunked: true)
+  put_on(tab, "poncho", "Little Pip")
+  for garment in ["bathrobe", "poncho"] { put_on(tab, garment, "Gordon") }
+  tab.click("Poke Gordon")
+  wait(2s)
+  tab.click("Take the portrait")
+  tab.click("Everybody undress!")
+  tab.click("From the poncho, when Gordon hugged Aunt Maud")
+  wait(2s)
+  expect stance(tab, "#replay", "goat").1 == 1
+  expect dye_in(tab, "#replay [data-thing=goat]") == (1, 0)
+  expect dye_in(tab, ".evidence > :first-child") == (1, 0)
+}

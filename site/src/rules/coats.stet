@@ -1,0 +1,68 @@
+// What prints within a hugger's own outfit, as a coat flies open.
+part of figure
+
+// All the cloth that lies between two layers while the coats are shut.
+fn Figure.fabric_between(self, inner: Int, outer: Int) -> Shape {
+  require 0 <= inner < outer < @layers.size
+  claim every cell: Cell {
+    result.has(cell) == any at in inner + 1..outer { @layers[at].cut.fabric.has(cell) }
+  }
+
+  var fabric = Shape.empty()
+  for at in inner + 1..outer { fabric = fabric.plus(@layers[at].cut.fabric) }
+  fabric
+}
+
+// The print is all the green of one layer that meets another only because a coat is open.
+pub spec fn Figure.passes_coat(self, print: Print) -> Bool {
+  any inner in 0..@layers.size {
+    any outer in inner + 1..@layers.size {
+      @passes_between(inner, outer, @fabric_between(inner, outer), print)
+    }
+  }
+}
+
+// The spot meets green cloth only because a coat is open.
+pub spec fn Figure.is_unshielded(self, spot: Spot) -> Bool {
+  any inner in 0..@layers.size {
+    any outer in inner + 1..@layers.size { @meets_green_past_coat(inner, outer, spot) }
+  }
+}
+
+spec fn Figure.meets_green_past_coat(self, inner: Int, outer: Int, spot: Spot) -> Bool {
+  @meets_green(inner, outer, spot)
+    and any at in inner + 1..outer { @layers[at].cut.fabric.has(spot.cell) }
+}
+
+// What the layers on either side of an open coat print on each other.
+pub fn Figure.rub_past_coats(self) -> List<Print> {
+  claim every print in result { @passes_coat(print) }
+  claim every spot: Spot {
+    if @is_unshielded(spot) { spot.is_in(result) }
+  }
+
+  if not @is_open { return [] }
+  var prints = List<Print>()
+  for inner in 0..@layers.size {
+    invariant every spot: Spot {
+      every done in 0..inner {
+        every outer in done + 1..@layers.size {
+          if @meets_green_past_coat(done, outer, spot) { spot.is_in(prints) }
+        }
+      }
+    }
+
+    for outer in inner + 1..@layers.size {
+      invariant every spot: Spot {
+        every done in inner + 1..outer {
+          if @meets_green_past_coat(inner, done, spot) { spot.is_in(prints) }
+        }
+      }
+
+      (inward, outward) = @rub_pair(inner, outer, @fabric_between(inner, outer))
+      prints.extend([inward, outward])
+    }
+  }
+
+  prints
+}
