@@ -272,12 +272,23 @@ type Happening =
   | dry
 
 test "whatever happens, green cloth never lies against anything clean" (
-  grudge: Grudge,
-  happenings: [Happening; 16],
+  choice: u8,
+  innermost: Garment,
+  happenings: [Happening; 20],
 ) {
   set_time_limit(3m)
   coats = Garment.all.filter(garment => garment.shelf == :coats)
+
+  // Most can go wrong when a hugger has something under a coat, so that's made common.
+  hugs = Grudge.all.filter(other => other.move == :hug)
+  grudge = if choice % 4 == 3 {
+    Grudge.all[choice % Grudge.all.size]
+  } else {
+    hugs[choice % hugs.size]
+  }
+
   var family = Family()
+  for garment in [innermost, :cardigan] { family.put_on(garment, grudge.actor) }
   for happening in happenings {
     match happening {
       :dress(garment, is_wet, is_on_actor) => {
