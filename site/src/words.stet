@@ -31,6 +31,7 @@ pub fn story(mark: Mark) -> Text {
 // A mark's line in a list.
 pub fn summary(mark: Mark) -> Text {
   cloth = title(mark.print.from)
+  if mark.scene.deed == :coat_shut { return "The {cloth}, on {spot(mark)} as it fell shut" }
   if mark.print.onto is :garment(_) { return "The {cloth}, on {spot(mark)}" }
   match mark.scene.deed {
     :put_on(_) | :pulled_out(_) => "From wearing the {cloth}"
@@ -45,6 +46,7 @@ fn deed(mark: Mark) -> Text {
     :pulled_out(garment) => "You pulled the {garment.title} off {victim}"
     :blown_on(hat, sneezer) => "{sneezer.title} sneezed the {hat.title} onto {victim}"
     :antic(grudge) => "{grudge.actor.title} {grudge.move.did} {victim}"
+    :coat_shut => "{victim}'s coat fell shut after a hug"
   }
 }
 

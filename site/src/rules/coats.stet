@@ -1,4 +1,4 @@
-// What prints within a hugger's own outfit, as a coat flies open.
+// What prints within a hugger's own outfit, as a coat flies open and falls shut again.
 part of figure
 
 // All the cloth that lies between two layers while the coats are shut.
@@ -62,6 +62,48 @@ pub fn Figure.rub_past_coats(self) -> List<Print> {
       (inward, outward) = @rub_pair(inner, outer, @fabric_between(inner, outer))
       prints.extend([inward, outward])
     }
+  }
+
+  prints
+}
+
+// The print is all the green of one layer that meets a coat's front, from inside or outside.
+pub spec fn Figure.rubs_on_coat(self, print: Print) -> Bool {
+  any at, coat in @layers {
+    print.onto == coat.thing
+      and (@rubs_off(at, coat.cut.front, print) or @rubs_off(at + 1, coat.cut.front, print))
+  }
+}
+
+// The spot is on this layer's front, and meets green cloth.
+pub spec fn Figure.shuts_on_green(self, at: Int, spot: Spot) -> Bool {
+  0 <= at < @layers.size
+    and spot.thing == @layers[at].thing
+    and (@rubs_green_on(at, @layers[at].cut.front, spot)
+      or @rubs_green_on(at + 1, @layers[at].cut.front, spot))
+}
+
+// A coat that falls shut takes dye but gives none, since its own green has already marked what it
+// goes back to.
+pub fn Figure.rub_onto_coats(self) -> List<Print> {
+  claim every print in result { @rubs_on_coat(print) }
+  claim every spot: Spot {
+    every at in 0..@layers.size {
+      if @shuts_on_green(at, spot) { spot.is_in(result) }
+    }
+  }
+
+  var prints = List<Print>()
+  for at, coat in @layers {
+    invariant every spot: Spot {
+      every done in 0..at {
+        if @shuts_on_green(done, spot) { spot.is_in(prints) }
+      }
+    }
+
+    if coat.cut.front.is_empty() { continue }
+    both_sides = @rub(at, coat.cut.front) + @rub(at + 1, coat.cut.front)
+    prints.append(both_sides.filter(print => print.onto == coat.thing))
   }
 
   prints

@@ -116,16 +116,54 @@ spec fn is_due(grudge: Grudge, giver: Figure, taker: Figure, spot: Spot) -> Bool
   }
 }
 
-// Two animals meet, and each prints on the other.
+// The antic brings the spot against green cloth, on the other animal or past an open coat.
+spec fn meets_green_in(grudge: Grudge, actor: Figure, target: Figure, spot: Spot) -> Bool {
+  is_due(grudge, actor, target, spot)
+    or is_due(grudge, target, actor, spot)
+    or actor.is_unshielded(spot)
+}
+
+// An antic makes contact. A hugger's coat takes its marks at once too, as they can't be seen until
+// it has fallen shut.
 pub fn Family.collide(edit self, grudge: Grudge) {
   spec one = Figure { ..(old self).figure(grudge.actor), is_open: grudge.move == :hug }
   spec other = (old self).figure(grudge.target)
   claim every spot: Spot {
-    if is_due(grudge, one, other, spot)
-        or is_due(grudge, other, one, spot)
-        or one.is_unshielded(spot) {
-      takes_dye(old self, self, spot)
+    if meets_green_in(grudge, one, other, spot) { takes_dye(old self, self, spot) }
+  }
+
+  claim every n in old @marks.size..@marks.size {
+    @marks[n].scene.deed == :antic(grudge)
+      or (@marks[n].scene.deed == :coat_shut and grudge.move == :hug)
+  }
+
+  claim identical(@worn, old @worn)
+
+  @squeeze(grudge)
+  if grudge.move == :hug { @shut_coats(grudge.actor) }
+}
+
+fn Family.shut_coats(edit self, animal: Animal) {
+  spec wearer = (old self).figure(animal)
+  claim every spot: Spot {
+    every at in 0..wearer.layers.size {
+      if wearer.shuts_on_green(at, spot) { takes_dye(old self, self, spot) }
     }
+  }
+
+  claim every n in old @marks.size..@marks.size { @marks[n].scene.deed == :coat_shut }
+  claim identical(@worn, old @worn) and only_adds_dye(old self, self)
+
+  figure = @figure(animal)
+  @stamp(figure.rub_onto_coats(), Scene { deed: :coat_shut, figures: [figure] })
+}
+
+// Two animals meet, and each prints on the other.
+fn Family.squeeze(edit self, grudge: Grudge) {
+  spec one = Figure { ..(old self).figure(grudge.actor), is_open: grudge.move == :hug }
+  spec other = (old self).figure(grudge.target)
+  claim every spot: Spot {
+    if meets_green_in(grudge, one, other, spot) { takes_dye(old self, self, spot) }
   }
 
   claim every n in old @marks.size..@marks.size { @marks[n].scene.deed == :antic(grudge) }

@@ -29,9 +29,9 @@ test "a vest that's smuggled under a coat still prints on the aunt a minute late
   let_dry(edit family)
   expect shade(family, :fur(:sheep), tummy) == 1
 
-  // The coat gives nothing away, except on its lining.
+  // The coat gives nothing away, except on its lining, which met the vest again as it fell shut.
   expect shade(family, :garment(:overcoat), tummy) == 0
-  expect family.layer(:garment(:overcoat)).shade(:lining, tummy) == 1
+  expect family.layer(:garment(:overcoat)).shade(:lining, tummy) == 2
 }
 
 test "a vest that was left in the air prints on nobody" {

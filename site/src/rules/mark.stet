@@ -11,6 +11,7 @@ pub type Deed =
   | pulled_out(Garment)
   | blown_on(hat: Garment, sneezer: Animal)
   | antic(Grudge)
+  | coat_shut
 
 // The figures are those who took part, as they looked just before, from back to front. A garment
 // that was pulled out has already left its figure, and is kept beside it.
@@ -49,6 +50,7 @@ pub spec fn Scene.explains(self, print: Print) -> Bool {
       and (is_pressed(grudge, actor, target, print)
         or is_pressed(grudge, target, actor, print)
         or actor.passes_coat(print))
+    :coat_shut => @figures is [wearer] and not wearer.is_open and wearer.rubs_on_coat(print)
   }
 }
 

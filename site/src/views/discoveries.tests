@@ -26,7 +26,10 @@ test "after the portrait, everyone undresses and each mark is listed under its o
   // Without its stars, the vest covers a little over a quarter of the goat.
   expect tab.texts(css("article[data-animal=goat] strong")) == ["28% indigo"]
   expect tab.texts(css("article[data-animal=goat] q")) == ["This calls for a hug."]
-  expect tab.texts(css(".keepsake li")) == ["The vest, on the inside of the overcoat"]
+  expect tab.texts(css(".keepsake li")) == [
+    "The vest, on the inside of the overcoat",
+    "The vest, on the inside of the overcoat as it fell shut",
+  ]
   wait(13s)
   expect dye_in(tab, on_stage("goat")) == (0, 1)
   tab.click("The vest, on the inside of the overcoat")

@@ -11,6 +11,7 @@ import ../rules/layer { Layer }
 import ../rules/pose { Pose, at_rest, stage_height }
 import ../words
 import ./cloth { Cloth, Thumbnail }
+import ./doll { Doll }
 import ./face { Face }
 import ./lettering { Lettering }
 import ./performer { Performer }
@@ -59,6 +60,8 @@ pub view Replay(mark: Mark) {
     >
       if mark.scene.deed is :antic(grudge) {
         <Collision grudge={grudge} figures={@figures} seconds={@seconds}/>
+      } else if mark.scene.deed == :coat_shut {
+        <Doll figure={@figures[0]} pose={Pose {}} is_open={not @has_met}/>
       } else {
         <Layering mark={mark} figure={@figures[0]} seconds={@seconds}/>
       }

@@ -313,3 +313,20 @@ test "a lining that printed past an open coat replays the hug, and shows that si
   expect dye_in(tab, "#replay [data-thing=goat]") == (1, 0)
   expect dye_in(tab, ".evidence > :first-child") == (1, 0)
 }
+
+test "a coat that fell shut on green cloth is replayed doing that" {
+  set_time_limit(120s)
+  tab = open_game()
+  smuggle_vest(tab)
+  tab.click("Poke Gordon")
+  wait(4s)
+  tab.click("Take the portrait")
+  tab.click("Everybody undress!")
+  tab.click("The vest, on the inside of the overcoat as it fell shut")
+  expect tab.texts(css(".story"))
+    == ["Gordon's coat fell shut after a hug, and the vest printed on the inside of the overcoat."]
+  expect dye_in(tab, ".evidence > :last-child [data-thing=overcoat]") == (1, 0)
+  expect stance(tab, "#replay", "goat").1 == 1
+  wait(2s)
+  expect stance(tab, "#replay", "goat").1 == 0
+}
