@@ -25,9 +25,12 @@ spec fn Worn.blown_to(self, sneezer: Animal) -> Int {
   if Int(@by) < Int(sneezer) { Int(@by) - 1 } else { Int(@by) + 1 }
 }
 
-// Each garment is on whoever stands where it's blown to, and nothing else is worn.
+spec fn without_hats(all: [Worn]) -> [Worn] { all.filter(worn => not worn.garment.is_hat()) }
+
+// Each garment is on whoever stands where it's blown to, and nothing else is worn. The clothes
+// that stay on keep their order.
 spec fn are_blown(was: [Worn], now: [Worn], sneezer: Animal) -> Bool {
-  every landed: Worn {
+  without_hats(now) == without_hats(was) and every landed: Worn {
     now.has(landed) == any worn in was {
       worn.garment == landed.garment and worn.blown_to(sneezer) == Int(landed.by)
     }
@@ -102,6 +105,7 @@ fn Family.blow_hats(edit self, sneezer: Animal) {
     }
 
     invariant keeps_history(old self, self)
+    invariant without_hats(@worn) == without_hats(old @worn)
 
     if flight.to is some(animal) { @wear(flight.hat, animal, :blown_on(flight.hat, sneezer)) }
   }

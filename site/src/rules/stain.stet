@@ -25,6 +25,11 @@ pub type Stain { pub readonly shape: Shape, pub readonly source: Source, wet: Li
 pub fn Stain.new(shape: Shape, source: Source) -> Stain {
   claim identical(result.shape, shape) and result.source == source
   claim every cell: Cell { result.is_green(cell) == shape.has(cell) }
+  claim every cell: Cell {
+    every seconds: Int {
+      result.is_green_after(seconds, cell) == (shape.has(cell) and 0 <= seconds < 12)
+    }
+  }
 
   Stain { shape, source, wet: List.filled(seconds_to_blue, shape) }
 }
