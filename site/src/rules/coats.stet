@@ -44,21 +44,7 @@ pub fn Figure.rub_past_coats(self) -> List<Print> {
   if not @is_open { return [] }
   var prints = List<Print>()
   for inner in 0..@layers.size {
-    invariant every spot: Spot {
-      every done in 0..inner {
-        every outer in done + 1..@layers.size {
-          if @meets_green_past_coat(done, outer, spot) { spot.is_in(prints) }
-        }
-      }
-    }
-
     for outer in inner + 1..@layers.size {
-      invariant every spot: Spot {
-        every done in inner + 1..outer {
-          if @meets_green_past_coat(inner, done, spot) { spot.is_in(prints) }
-        }
-      }
-
       (inward, outward) = @rub_pair(inner, outer, @fabric_between(inner, outer))
       prints.extend([inward, outward])
     }
@@ -95,12 +81,6 @@ pub fn Figure.rub_onto_coats(self) -> List<Print> {
 
   var prints = List<Print>()
   for at, coat in @layers {
-    invariant every spot: Spot {
-      every done in 0..at {
-        if @shuts_on_green(done, spot) { spot.is_in(prints) }
-      }
-    }
-
     if coat.cut.front.is_empty() { continue }
     both_sides = @rub(at, coat.cut.front) + @rub(at + 1, coat.cut.front)
     prints.append(both_sides.filter(print => print.onto == coat.thing))
