@@ -8,6 +8,20 @@ been tried only in Chromium.
     stet test           # with --scripts it checks pixels too, which needs Python 3
     stet prove
 
+## Questions for the owner
+
+1. **Should the family outlast a reload?** Nothing is stored, so leaving the page loses all its blue.
+   The browser asks first, but a crash or a phone that drops the tab doesn't.
+2. **How many dips should show?** Cloth is nearly black by 20 coats, and the 37th changes no pixel. A
+   smuggled vest gets Aunt Maud there in under 20 minutes. Paler coats would last longer, but each of
+   the first few would show less.
+3. **Should every overlap print?** An arm that lies on its own wet vest stays clean, as do a face that
+   sneezes into a wet sleeve and anyone who's walked past. Printing those would smear the patterns.
+4. **Should hidden cloth keep deepening what it lies on?** It prints once each time that they meet.
+5. **Should the family rest when nobody's playing?** Every mark is kept for its replay, so a smuggled
+   vest that's left on the screen takes 16 MB more in the first half hour, and a little faster after.
+6. **Should portraits be kept?** One that isn't saved is gone once the dressing goes on.
+
 ## How to play
 
 1. Pick one of the 26 garments. Touch it to add pegs, knots or string, and dunk it.
@@ -28,29 +42,31 @@ the page calls, and not about the picture.
 | Rule | Proved | Only tested |
 |-|-|-|
 | Only green cloth prints. | All dye is from a dunk or a mark. Every mark is from cloth that was there, was green on that side, and had nothing in the way. Only a hugger's coat is open. | Which things are cloth. That a coat is drawn open just when it prints as open. |
-| Green cloth does print. | An antic, putting on a garment that nobody has on, and pulling one out each mark every cell that they bring against green cloth, except on the bracelets. | That a meeting prints only once, that a sneeze's hats print, and that the page carries out each act that it shows. |
-| Blue is there for good. | Nothing that a handler or the clock does removes dye, moves it, or turns blue back to green, except starting afresh. That only happens after a yes in a dialog. | That the dye is drawn, and that the dialog is the one for "Start afresh". |
-| Hidden cloth stays green. | Airing leaves dye just as it was wherever a garment lies over it, and brings all the rest one second nearer to blue. Nothing else airs it but a sneeze. | That the page airs the family once a second, and that blue takes 12. |
+| Green cloth does print. | An antic, putting on a garment that nobody has on, and pulling one out each mark every cell that they bring against green cloth, except on the bracelets. That includes the layers on either side of an open coat, and a coat's front as it's shut. | That a meeting prints only once, that each hug shuts the coat, that a sneeze's hats print, and that the page carries out each act that it shows. |
+| Blue is there for good. | While the page is open, nothing that a handler or the clock does removes dye, moves it, or turns blue back to green, except starting afresh. That only happens after a yes in a dialog. | That the dye is drawn, that the dialog is the one for "Start afresh", and that the browser asks before a reload. |
+| Hidden cloth stays green. | Airing leaves dye just as it was wherever a garment lies over it, and brings all the rest one second nearer to blue. A new stain needs 12, and nothing else airs it but a sneeze. | That the page airs the family once a second. |
 | A mark matches its contact. | A mark is exactly the cells where its cloth's green touched it, in the grudge's poses if it's from an antic. Its dye has that shape for good. | Which cells of two posed animals touch, and that the animals and the mark are drawn there. |
-| Touching a mark replays it. | A mark's number leads to its own record, which never changes. That names the deed that made it, and has those who took part, dressed and dyed as they were. | The touch, what the replay acts out, and its words. |
+| Touching a mark replays it. | A mark's number leads to its own record, which never changes. That names the deed that made it, and has those who took part, dressed and dyed as they were. | The touch, which marks have a button, what the replay acts out, and its words. |
 | Another dip deepens the shade. | A dunk puts fresh dye on just the cloth in the area that it's given. After a dip and a full airing of a layer, every cell that both reached has more coats of blue than before. | Which area a dunk reaches past the ties, and that more coats look darker, up to five. |
 | Lace is a stencil, and bracelets block dye. | One layer can't print on another where a third lies between them. There's no dye off the fabric, and none on bracelets. | Where the holes and the bracelets are. |
 | The boa sets off sneezes. | It tickles whoever is given it, or meets its wearer in an antic. Whoever was tickled last sneezes next, and no sneeze starts while it's off. | That the page reports who has the boa, the timing, and that its wearer sneezes again now and then. |
-| A sneeze blows hats away and blues a sleeve. | All the dye on every layer of the sneezer's right arm turns blue, and no other dye is aired. Each hat moves one head along or off the end, and all else stays on. | Which garments are hats, and that they're drawn in flight. |
+| A sneeze blows hats away and blues a sleeve. | All the dye on every layer of the sneezer's right arm turns blue, and no other dye is aired. Each hat moves one head along or off the end, and all else stays on, in the same order. | Which garments are hats, that they're drawn in flight, and that none prints from there. |
 | A garment is in one place. | It's never on two animals, or on one twice. | That the one over the vat is on nobody. |
 
 The proofs say nothing of a call that panics or never ends. Indexes and `require` lines are checked at
 run time, where they aren't proved. The proof about handlers rests on Stet's experimental model of a
-page, and covers the two ways in which home.stet changes the family, so don't add a third.
+page, and covers the two ways in which home.stet changes the family. A third could wash it
+clean and still pass `stet prove`, so don't add one.
 
 These tests do much of the rest:
 
-- rules/family.tests compares random dunking, dressing and airing with a plain model.
+- rules/family.tests compares random dunking, dressing and airing with a plain model. With antics and
+  sneezes too, it checks that green cloth never lies against a clean layer.
 - views/doll.tests reads all 11 antics back from the SVG, with coats and without. Each animal has to be
   marked where the other's green is drawn on it and nowhere else, to within two cells.
 - views/replay.tests compares each antic's replay with the stage, and follows the other three deeds.
-- test/shades.py reads the pixels of one to five dips, on the stage and in the saved picture. After
-  many more the cloth is nearly black, and another is counted but hard to see.
+- test/shades.py reads the pixels of one to five dips, on the stage and in the saved picture.
+- test/much_dye.py checks that no screen has a blank patch after 60 dips.
 
 ## Where the brief was silent
 
@@ -59,13 +75,12 @@ These tests do much of the rest:
   coat, and the outside gives nothing away.
 - Two layers print once each time that they meet, and two animals once at the height of an antic.
   Walking past someone isn't touching them, an animal's arms don't print on itself, and drips mark
-  nothing. A coat that flies open lets no air in.
+  nothing. A coat that flies open lets no air in, and as it falls shut it takes dye but gives none.
+- A change of clothes steps an animal out of an antic that has already printed.
 - A sneeze blues every layer on the arm that it goes into. It blows each hat one head further away, or
   off the end of the row and back to the wardrobe. Changing a hat meanwhile brings them down at once.
 - A garment keeps its ties until they're undone, even after it has been worn. They only act in the vat.
 - Over the vat, a touch ties the cloth, even on a mark.
-- Nothing is stored, so reloading the page fetches a fresh family, as "Start afresh" does. The browser
-  asks first, if there's anything to lose.
 
 ## The code
 
