@@ -8,20 +8,6 @@ been tried only in Chromium.
     stet test           # with --scripts it checks pixels too, which needs Python 3
     stet prove
 
-## Questions for the owner
-
-1. **Should the family outlast a reload?** Nothing is stored, so leaving the page loses all its blue.
-   The browser asks first, but a crash or a phone that drops the tab doesn't.
-2. **How many dips should show?** Cloth is nearly black by 20 coats, and the 37th changes no pixel. A
-   smuggled vest gets Aunt Maud there in under 20 minutes. Paler coats would last longer, but each of
-   the first few would show less.
-3. **Should every overlap print?** An arm that lies on its own wet vest stays clean, as do a face that
-   sneezes into a wet sleeve and anyone who's walked past. Printing those would smear the patterns.
-4. **Should hidden cloth keep deepening what it lies on?** It prints once each time that they meet.
-5. **Should the family rest when nobody's playing?** Every mark is kept for its replay, so a smuggled
-   vest that's left on the screen takes 16 MB more in the first half hour, and a little faster after.
-6. **Should portraits be kept?** One that isn't saved is gone once the dressing goes on.
-
 ## How to play
 
 1. Pick one of the 26 garments. Touch it to add pegs, knots or string, and dunk it.
@@ -73,14 +59,21 @@ These tests do much of the rest:
 - A mark is green at first too, so one on cloth can be passed on. Fur takes dye but never prints.
 - A dip soaks through, but a mark stays on the side that was touched. A wet vest marks the inside of a
   coat, and the outside gives nothing away.
-- Two layers print once each time that they meet, and two animals once at the height of an antic.
-  Walking past someone isn't touching them, an animal's arms don't print on itself, and drips mark
-  nothing. A coat that flies open lets no air in, and as it falls shut it takes dye but gives none.
+- Two layers print once each time that they meet, however long one lies hidden on the other. Two
+  animals print once, at the height of an antic.
+- An arm on its own wet vest, a face in a wet sleeve, walking past someone and drips print nothing.
+- A coat that flies open lets no air in, and as it falls shut it takes dye but gives none.
 - A change of clothes steps an animal out of an antic that has already printed.
 - A sneeze blues every layer on the arm that it goes into. It blows each hat one head further away, or
   off the end of the row and back to the wardrobe. Changing a hat meanwhile brings them down at once.
 - A garment keeps its ties until they're undone, even after it has been worn. They only act in the vat.
 - Over the vat, a touch ties the cloth, even on a mark.
+
+## Limits
+
+- Neither the family nor its portraits are stored. The browser asks before a reload, but a crash or a
+  phone that drops the tab doesn't. A portrait that isn't saved is gone once the dressing goes on.
+- Every mark is kept for its replay, so the page grows for as long as marks are made.
 
 ## The code
 
