@@ -1,14 +1,9 @@
 #!/usr/bin/env python3
 """Checks that each dip looks deeper than the last, on the stage and in the saved picture."""
-import base64
-import shutil
-import tempfile
-from collections import Counter
 from pathlib import Path
 
-from support.screenshots import evaluate, read_png
+from support.screenshots import Picture, evaluate, open_saved
 
-STAGE_WIDTH = 1100
 TUMMIES = [(110 + 220 * place, 335) for place in range(5)]
 
 # From left to right, the family wears clothes that have had one to five dips. After 15 seconds those
@@ -27,25 +22,9 @@ OUTFITS = [
     ("overcoat", "Little Pip"),
 ]
 
-# A page with no styles, so that the saved picture has only those that it brought along.
-VIEWER = 'view Page() { <img src="/portrait.svg" width="1100" alt="The portrait"/> }\n'
-VIEW = """
-import test_tabs { css, open_tab }
-tab = open_tab("/"); tab.screenshot("shades"); box = tab.bounding_box(css("img")); \
-"{box.x} {box.y} {box.width}"
-"""
 
-
-def tummy_colors(project, box):
-    """The commonest color on each tummy, which leaves out the seams and buttons."""
-    left, top, width = map(float, box)
-    rows = read_png(project / "tmp/screenshots/shades.png")
-    colors = []
-    for x, y in TUMMIES:
-        column, row = round(left + x * width / STAGE_WIDTH), round(top + y * width / STAGE_WIDTH)
-        patch = [color for line in rows[row - 8 : row + 8] for color in line[column - 30 : column + 30]]
-        colors.append(Counter(patch).most_common(1)[0][0])
-    return colors
+def tummy_colors(stage):
+    return [stage.color_near(*tummy) for tummy in TUMMIES]
 
 
 def check(where, colors):
@@ -63,17 +42,8 @@ def main():
     )
     dress = "; ".join(f'helpers.put_on(tab, "{garment}", "{animal}")' for garment, animal in OUTFITS)
     *box, saved = evaluate(Path("."), PLAY.format(dips=dips, dress=dress))
-    check("On the stage", tummy_colors(Path("."), box))
-
-    with tempfile.TemporaryDirectory() as folder:
-        viewer = Path(folder)
-        (viewer / "site/src").mkdir(parents=True)
-        (viewer / "site/public").mkdir()
-        for name in ["package.stet", "site/index.html"]:
-            shutil.copy(name, viewer / name)
-        (viewer / "site/src/app.stet").write_text(VIEWER)
-        (viewer / "site/public/portrait.svg").write_bytes(base64.b64decode(saved))
-        check("In the saved picture", tummy_colors(viewer, evaluate(viewer, VIEW)))
+    check("On the stage", tummy_colors(Picture("shades", box)))
+    check("In the saved picture", tummy_colors(open_saved(saved)))
 
 
 main()

@@ -1,9 +1,24 @@
 """A page test can't see pixels, so the scripts have `stet eval` take screenshots, and read those."""
+import base64
 import json
 import re
+import shutil
 import struct
 import subprocess
+import tempfile
 import zlib
+from collections import Counter
+from pathlib import Path
+
+STAGE_WIDTH = 1100
+
+# A page with no styles, so that a saved picture has only those that it brought along.
+VIEWER = 'view Page() { <img src="/portrait.svg" width="1100" alt="The portrait"/> }\n'
+VIEW = """
+import test_tabs { css, open_tab }
+tab = open_tab("/"); tab.screenshot("saved"); box = tab.bounding_box(css("img")); \
+"{box.x} {box.y} {box.width}"
+"""
 
 
 def evaluate(project, lines):
@@ -14,6 +29,36 @@ def evaluate(project, lines):
     results = json.loads(run.stdout)["lines"][-1]["cases"][0]["results"]
     assert results and re.fullmatch('".*"', results[-1]), run.stdout
     return results[-1].strip('"').split()
+
+
+class Picture:
+    """A drawing in a screenshot. `box` is its left, top and width there, and `width` is its own."""
+
+    def __init__(self, screenshot, box, width=STAGE_WIDTH, project=Path(".")):
+        self.rows = read_png(project / f"tmp/screenshots/{screenshot}.png")
+        self.left, self.top, pixels = map(float, box)
+        self.scale = pixels / width
+
+    def color_near(self, x, y):
+        """The commonest color round a point of the drawing, which leaves out seams and buttons."""
+        column, row = round(self.left + x * self.scale), round(self.top + y * self.scale)
+        across, down = round(36 * self.scale), round(10 * self.scale)
+        lines = self.rows[row - down : row + down]
+        patch = [color for line in lines for color in line[column - across : column + across]]
+        return Counter(patch).most_common(1)[0][0]
+
+
+def open_saved(portrait):
+    """Shows a saved portrait, which is given in base64, on a page of its own."""
+    with tempfile.TemporaryDirectory() as folder:
+        viewer = Path(folder)
+        (viewer / "site/src").mkdir(parents=True)
+        (viewer / "site/public").mkdir()
+        for name in ["package.stet", "site/index.html"]:
+            shutil.copy(name, viewer / name)
+        (viewer / "site/src/app.stet").write_text(VIEWER)
+        (viewer / "site/public/portrait.svg").write_bytes(base64.b64decode(portrait))
+        return Picture("saved", evaluate(viewer, VIEW), project=viewer)
 
 
 def read_png(path):
