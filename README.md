@@ -33,7 +33,8 @@ the page calls, and not about the picture.
 | Hidden cloth stays green. | Airing leaves dye just as it was wherever a garment lies over it, and brings all the rest one second nearer to blue. A new stain needs 12, and nothing else airs it but a sneeze. | That the page airs the family once a second. |
 | A mark matches its contact. | A mark is exactly the cells where its cloth's green touched it, in the grudge's poses if it's from an antic. Its dye has that shape for good. | Which cells of two posed animals touch, and that the animals and the mark are drawn there. |
 | Touching a mark replays it. | A mark's number leads to its own record, which never changes. That names the deed that made it, and has those who took part, dressed and dyed as they were. | The touch, which marks have a button, what the replay acts out, and its words. |
-| Another dip deepens the shade. | A dunk puts fresh dye on just the cloth in the area that it's given. After a dip and a full airing of a layer, every cell that both reached has more coats of blue than before. | Which area a dunk reaches past the ties, and that more coats look darker, up to five. |
+| Another dip deepens the shade. | A dunk puts fresh dye on just the cloth in the area that it's given. After a dip and a full airing of a layer, every cell that both reached has more coats of blue than before. | Which area a dunk reaches past the ties. |
+| Another coat is never paler, and never black. | The color for more coats has no more red, green or blue than that for fewer. Their sum falls by at least 5 with each coat from the second to the tenth, and goes on falling until the 40th. Its blue is always at least 60, and 30 above its red and its green. | That each cell is drawn in the color for its coats, on every screen and in the saved picture, and that one coat is deeper than none. |
 | Lace is a stencil, and bracelets block dye. | One layer can't print on another where a third lies between them. There's no dye off the fabric, and none on bracelets. | Where the holes and the bracelets are. |
 | The boa sets off sneezes. | It tickles whoever is given it, or meets its wearer in an antic. Whoever was tickled last sneezes next, and no sneeze starts while it's off. | That the page reports who has the boa, the timing, and that its wearer sneezes again now and then. |
 | A sneeze blows hats away and blues a sleeve. | All the dye on every layer of the sneezer's right arm turns blue, and no other dye is aired. Each hat moves one head along or off the end, and all else stays on, in the same order. | Which garments are hats, that they're drawn in flight, and that none prints from there. |
@@ -52,11 +53,15 @@ These tests do much of the rest:
   marked where the other's green is drawn on it and nowhere else, to within two cells.
 - views/replay.tests compares each antic's replay with the stage, and follows the other three deeds.
 - test/shades.py reads the pixels of one to five dips, on the stage and in the saved picture.
+- test/sixty_dips.py and slow/forty_hugs.py follow cloth and fur much further, and
+  test/never_black.py looks for black on every screen. Run the one in slow/ by hand.
 - test/much_dye.py checks that no screen has a blank patch after 60 dips.
 
 ## Where the brief was silent
 
 - A mark is green at first too, so one on cloth can be passed on. Fur takes dye but never prints.
+- Each of the first ten coats is plainly deeper than the last, and later ones only a little. The screen
+  stops changing at the 40th coat, which is (10, 22, 78) in red, green and blue.
 - A dip soaks through, but a mark stays on the side that was touched. A wet vest marks the inside of a
   coat, and the outside gives nothing away.
 - Two layers print once each time that they meet, however long one lies hidden on the other. Two

@@ -68,7 +68,7 @@ dialog { padding: 1rem; border: var(--felt-tip); border-radius: var(--wonky); ba
 .frozen svg * { animation-play-state: paused !important }
 
 /* Blue blends only with its own cloth. Otherwise each coat gets a layer as large as the stage. */
-.dye .blue { mix-blend-mode: multiply }
+.dye .blue, .depths { mix-blend-mode: darken }
 [data-thing] { isolation: isolate }
 
 @media (max-width: 56rem) {

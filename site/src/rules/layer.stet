@@ -1,5 +1,7 @@
 // One animal's fur or one garment, with all the dye that it has ever taken.
+import ../geometry/sheet { Part }
 import ./cast { Thing }
+import ./indigo { deepest_coat }
 import ./shape { Cell, Shape }
 import ./stain { Side, Source, Stain, has_aired, is_same_or_bluer, seconds_to_blue }
 
@@ -35,6 +37,20 @@ pub fn Layer.new(thing: Thing, cut: Cut) -> Layer { Layer { thing, cut, stains: 
 // How many coats of blue show at a cell. The more there are, the deeper it's drawn.
 pub fn Layer.shade(self, side: Side, cell: Cell) -> Int {
   @stains.count(stain => stain.is_on(side) and stain.is_blue(cell))
+}
+
+// The cells that have at least this many coats of blue.
+pub data Depth { key coats: Int, shape: Shape }
+
+// Where a part has more than one coat, from the palest depth that shows to the deepest.
+pub fn Layer.depths(self, side: Side, part: Part) -> List<Depth> {
+  if @stains.size < 2 { return [] }
+  cells = @cut.fabric.cells().filter(cell => part.has(cell))
+  shades = cells.map(cell => (cell, min(@shade(side, cell), deepest_coat)))
+  shown = Set.of(shades.map(shade => shade.1)).keys().filter(coats => coats > 1)
+  shown.sorted().map(coats => {
+    Depth { coats, shape: Shape.of(shades.filter(shade => shade.1 >= coats).map(shade => shade.0)) }
+  })
 }
 
 pub fn Layer.is_wet(self) -> Bool { @stains.any(stain => stain.is_wet()) }

@@ -38,3 +38,38 @@ test "dye that overlaps counts once toward the percentage" {
   fur.dye(Shape.of([1, 2]), :mark(1, :outside))
   expect fur.percent_dyed() == 67
 }
+
+// A coat goes on some of a swatch's three cells, perhaps many times over, and may be left green.
+data Coating { reaches: (Bool, Bool, Bool), side: Side?, times: Times, is_aired: Bool }
+type Times = Int where 1 <= it <= 20
+
+test "each cell is drawn as deep as it has coats of blue" (coatings: List<Coating>, side: Side) {
+  set_time_limit(120s)
+  var vest = swatch(:garment(:vest)), counts = [0, 0, 0]
+  var wet = List<(Shape, Source)>()
+  for coating in coatings[..min(coatings.size, 5)] {
+    (a, b, c) = coating.reaches
+    cells = vest.cut.fabric.cells().filter(cell => [a, b, c][cell - 1])
+    source: Source = if coating.side is some(marked) { :mark(0, marked) } else { :dip }
+    for _ in 0..coating.times {
+      if not coating.is_aired {
+        wet.push((Shape.of(cells), source))
+        continue
+      }
+
+      vest.dye(Shape.of(cells), source)
+      if (coating.side else side) == side {
+        for cell in cells { counts[cell - 1] += 1 }
+      }
+    }
+  }
+
+  vest.air_fully(vest.cut.fabric)
+  for (shape, source) in wet { vest.dye(shape, source) }
+  for cell in 1..=3 {
+    on_top = vest.depths(side, :head).last_where(depth => depth.shape.has(cell))
+    expect (on_top?.coats else 1) == counts[cell - 1].clamp(1, 40)
+  }
+
+  expect vest.depths(side, :trunk).is_empty()
+}

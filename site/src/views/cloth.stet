@@ -4,6 +4,7 @@ import ../geometry/pen { Line }
 import ../geometry/sheet { Part }
 import ../geometry/tracing
 import ../patterns/patterns
+import ../rules/indigo
 import ../rules/layer { Layer }
 import ../rules/shape { Shape }
 import ../rules/stain { Side, Stain }
@@ -13,14 +14,16 @@ import ./face { Face }
 pub const ink: Literal = "#26213a"
 pub const red: Literal = "#ee5a4f"
 
-// The style sheet multiplies blue into what's under it, so each coat is deeper than the last. Green
-// is painted on top, so that it shows even on the darkest cloth.
+// The style sheet keeps blue from lightening what's under it, so a stain shows its one coat only
+// where there aren't more. Green is painted on top, so that it shows even on the darkest cloth.
 table dye_color(seconds_left: Int) -> Literal {
   0     => "#5f8be2"
   1..=3 => "#27a88a"
   4..=8 => "#3dba5c"
   else  => "#86d12f"
 }
+
+expect indigo.color(1) == indigo.Rgb { red: 0x5f, green: 0x8b, blue: 0xe2 }
 
 pub view Cloth(layer: Layer, part: Part, side: Side = :outside) {
   live thing = layer.thing
@@ -34,6 +37,7 @@ pub view Cloth(layer: Layer, part: Part, side: Side = :outside) {
       <path d={pen.loops_svg(piece.loops())} fill={piece.color} fill-rule="evenodd"/>
     }
     if not @panel.pieces.is_empty() {
+      <Depths layer={layer} part={part} side={side}/>
       for i, stain in layer.stains key i {
         if stain.is_on(side) { <Dye stain={stain} part={part}/> }
       }
@@ -69,6 +73,23 @@ pub view Thumbnail(layer: Layer, side: Side = :outside) {
   <svg class="thumbnail" viewBox="0 0 {patterns.flat_size} {patterns.flat_size}" aria-hidden="true">
     <Flat layer={layer} side={side}/>
   </svg>
+}
+
+view Depths(layer: Layer, part: Part, side: Side) {
+  live depths = layer.depths(side, part)
+
+  if not @depths.is_empty() {
+    <g class="depths" fill-rule="evenodd" pointer-events="none">
+      for depth in @depths { <Deep shape={depth.shape} part={part} coats={depth.coats}/> }
+    </g>
+  }
+}
+
+view Deep(shape: Shape, part: Part, coats: Int) {
+  live outline = pen.loops_svg(tracing.outline(shape, part))
+  live color = indigo.color(coats)
+
+  <path d={@outline} fill="rgb({@color.red}, {@color.green}, {@color.blue})"/>
 }
 
 view Dye(stain: Stain, part: Part) {

@@ -47,7 +47,7 @@ fn markup_of(selector: Str) -> Text {
 pub fn save() {
   picture = `<svg xmlns="http://www.w3.org/2000/svg" stroke-linecap="round" stroke-linejoin="round"`
     + " viewBox='0 0 {stage_width} {stage_height}'>"
-    + `<style>.blue { mix-blend-mode: multiply }</style>`
+    + `<style>.blue, .depths { mix-blend-mode: darken }</style>`
     + "{markup_of("#open-coat")}{markup_of("#portrait")}</svg>"
   Files.download(File([picture], "family-portrait.svg", type: "image/svg+xml"))
 }

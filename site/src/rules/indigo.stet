@@ -1,0 +1,40 @@
+// How each number of coats of blue looks.
+
+pub data Rgb { red: Int, green: Int, blue: Int }
+
+// Any more coats than this look the same.
+pub const deepest_coat = 40
+
+table first_coats(coats: Int) -> Rgb {
+  1    => Rgb { red: 95, green: 139, blue: 226 }
+  2    => Rgb { red: 35, green: 76, blue: 200 }
+  3    => Rgb { red: 20, green: 50, blue: 178 }
+  4    => Rgb { red: 16, green: 38, blue: 162 }
+  5    => Rgb { red: 14, green: 31, blue: 149 }
+  6    => Rgb { red: 13, green: 27, blue: 138 }
+  7    => Rgb { red: 12, green: 25, blue: 129 }
+  8    => Rgb { red: 11, green: 24, blue: 121 }
+  9    => Rgb { red: 10, green: 23, blue: 114 }
+  else => Rgb { red: 10, green: 22, blue: 108 }
+}
+
+pub fn color(coats: Int) -> Rgb {
+  require coats >= 1
+
+  // However many coats there are, it's blue and not black.
+  claim result.blue >= 60 and result.blue >= max(result.red, result.green) + 30
+
+  early = first_coats(coats)
+  Rgb { ..early, blue: early.blue - (coats.clamp(10, deepest_coat) - 10) }
+}
+
+spec fn light(shown: Rgb) -> Int { shown.red + shown.green + shown.blue }
+
+pub proof fn more_coats_are_deeper(fewer: Int, more: Int) {
+  require 1 <= fewer < more
+  spec was = color(fewer)
+  spec now = color(more)
+  claim now.red <= was.red and now.green <= was.green and now.blue <= was.blue
+  claim if fewer < 10 { light(now) <= light(was) - 5 }
+  claim (light(now) < light(was)) == (fewer < 40)
+}
