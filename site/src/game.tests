@@ -1,5 +1,5 @@
-import test_tabs { BrowserTab, becomes_true, css, wait }
-import ./helpers { dye_in, on_stage, open_game, smuggle_vest }
+import test_tabs { BrowserTab, becomes_true, css, open_blank_tab, role, wait }
+import ./helpers { dye_in, on_stage, open_game, outfit, put_on, smuggle_vest }
 
 with test_tabs
 
@@ -33,4 +33,97 @@ test "left alone, the family nods off and makes no more marks, until a poke wake
   wait(2500ms)
   expect tab.is_visible("Sorry I ate your wedding hat!") and not tab.is_visible(how_to_wake)
   expect dye_in(tab, tummy) == (1, blue)
+}
+
+test "a key every two minutes keeps everyone awake" {
+  set_time_limit(5m)
+  tab = open_game()
+  tab.set_frame_rate(1)
+  smuggle_vest(tab)
+  for _ in 0..5 {
+    expect not becomes_true(2m, () => tab.is_visible(how_to_wake))
+    tab.press("a")
+  }
+
+  expect tab.count(css("#stage .eye")) > 0 and is_fidgeting(tab)
+}
+
+// The buttons that are pressed before the player goes away.
+const last_things: List<List<Text>> = [
+  ["feather boa", "Put it on Aunt Maud"],
+  ["feather boa", "Put it on Gordon", "Poke Little Pip", "Marks"],
+  ["Freeze!"],
+]
+
+test "however the game is left, nothing more happens once the family has had time to nod off" {
+  set_time_limit(5m)
+  tab = open_game()
+  tab.set_frame_rate(2)
+  put_on(tab, "nightcap", "Gordon", is_dunked: true)
+  put_on(tab, "bobble hat", "Gordon")
+  for button in last_things[each(0..last_things.size)] { tab.click(button) }
+  wait(179s)
+  expect tab.count(css(".hint", text: how_to_wake)) == 0
+
+  // That's long enough for an antic, and then for the sneeze that it set off.
+  wait(10s)
+  marks = tab.count(css("[data-mark]"))
+  expect not becomes_true(1m, () => tab.count(css(".speech, #stage .eye")) > 0)
+  expect tab.count(css(".hint", text: how_to_wake)) == 1 and tab.count(css("[data-mark]")) == marks
+}
+
+fn nod_off(tab: BrowserTab) {
+  wait(190s)
+  expect tab.count(css("#stage .eye")) == 0
+}
+
+fn is_awake(tab: BrowserTab) -> Bool {
+  wait(1s)
+  tab.count(css("#stage .eye")) > 0 and tab.count(css(".hint", text: how_to_wake)) == 0
+}
+
+test "any touch, click or key wakes the family, and does its usual job too" {
+  set_time_limit(5m)
+  tab = open_blank_tab()
+  tab.add_touch_screen()
+  tab.visit("/")
+  tab.set_frame_rate(1)
+  tab.click("Freeze!")
+  tab.click("Untie")
+  put_on(tab, "vest", "Gordon", is_dunked: true)
+  tab.click("Take off the vest")
+
+  nod_off(tab)
+  tab.tap(css("h1"))
+  expect is_awake(tab)
+
+  // A mark keeps its click to itself, as a dialog does its keys.
+  nod_off(tab)
+  tab.click(css("#stage [data-part=trunk] [data-mark='0']"))
+  expect is_awake(tab) and tab.is_visible(role(:dialog))
+  nod_off(tab)
+  tab.press("escape")
+  expect is_awake(tab) and not tab.is_visible(role(:dialog))
+
+  // A screen reader's click comes with no pointer and no key.
+  nod_off(tab)
+  tab.fire_event("Put it on Aunt Maud", "click")
+  expect is_awake(tab) and outfit(tab, "Aunt Maud") == ["sun hat", "vest"]
+}
+
+test "a slow press that wakes the family still lands, and nobody else gets in first" {
+  set_time_limit(5m)
+  tab = open_game()
+  tab.resize(each(390, 320), 800)
+  tab.set_frame_rate(2)
+  smuggle_vest(tab)
+  nod_off(tab)
+  wait(10s)
+  button = tab.bounding_box("Poke Gordon")
+  tab.hover("Poke Gordon")
+  tab.pointer_down()
+  expect is_awake(tab) and tab.bounding_box("Poke Gordon") == button
+  tab.pointer_up()
+  wait(1s)
+  expect tab.is_visible("Sorry I ate your wedding hat!")
 }
