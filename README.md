@@ -20,6 +20,10 @@ been tried only in Chromium.
 The blue bar suggests mischief to try. "Freeze!" stops both the family and the air. With a keyboard,
 the arrow keys and Enter tie the cloth, and "Marks" lists those in sight.
 
+After three minutes with no touch, click or key, the family nods off. The act that's under way finishes
+first, as does a sneeze that's owed, and the air goes on working. Any touch, click or key wakes them,
+and does its usual job too.
+
 ## Its rules, and how they're checked
 
 Dye is kept in cells about a pixel wide. The proofs are about those cells, through the methods that
@@ -38,6 +42,7 @@ the page calls, and not about the picture.
 | Lace is a stencil, and bracelets block dye. | One layer can't print on another where a third lies between them. There's no dye off the fabric, and none on bracelets. | Where the holes and the bracelets are. |
 | The boa sets off sneezes. | It tickles whoever is given it, or meets its wearer in an antic. Whoever was tickled last sneezes next, and no sneeze starts while it's off. | That the page reports who has the boa, the timing, and that its wearer sneezes again now and then. |
 | A sneeze blows hats away and blues a sleeve. | All the dye on every layer of the sneezer's right arm turns blue, and no other dye is aired. Each hat moves one head along or off the end, and all else stays on, in the same order. | Which garments are hats, that they're drawn in flight, and that none prints from there. |
+| A sleeping family makes no marks. | Once they're told to nod off, nothing begins but a sneeze that's owed. Once they're asleep, the passing of time brings no act and no contact. | The three minutes, that every touch, click and key wakes them before it can dress anyone, and their eyes and the blue bar. |
 | A garment is in one place. | It's never on two animals, or on one twice. | That the one over the vat is on nobody. |
 
 The proofs say nothing of a call that panics or never ends. Indexes and `require` lines are checked at
@@ -72,6 +77,8 @@ These tests do much of the rest:
 - A sneeze blues every layer on the arm that it goes into. It blows each hat one head further away, or
   off the end of the row and back to the wardrobe. Changing a hat meanwhile brings them down at once.
 - A garment keeps its ties until they're undone, even after it has been worn. They only act in the vat.
+- The three minutes count during a freeze too, though an act that's frozen can't finish. Nobody nods off
+  while they're undressed, since nobody fidgets then. Scrolling with a wheel wakes nobody.
 - Over the vat, a touch ties the cloth, even on a mark.
 
 ## Limits

@@ -35,7 +35,7 @@ task guard_work {
 view Page() {
   live replayed = game.replaying.map(number => home.family.marks[number])
 
-  <main class="light" class.frozen={game.is_frozen}>
+  <main class="light" class.frozen={game.is_frozen} on.mount={game.watch_for_the_player()}>
     <header>
       <h1><Lettering text="Nobody Touch the Goat"/></h1>
       if game.phase is not :undressed(_) {

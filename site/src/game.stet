@@ -1,4 +1,5 @@
 // The page's state, and everything that a player or the clock can do to it.
+import browser
 import ./geometry/plane { Point }
 import ./home
 import ./rules/arrival { first_bundles }
@@ -15,6 +16,7 @@ var director = new_director()
 
 pub live playing = @director.playing
 pub live poked = @director.poked
+pub live is_asleep = @director.is_asleep()
 
 // Every garment has a bundle, which keeps its ties wherever the garment goes.
 var bundles = first_bundles()
@@ -114,6 +116,25 @@ fn fidget(seconds: F64) {
 // The rules have a flying hat on the head that it left, so none can be changed until they're down.
 fn land_hats() {
   if @playing is some(now) and now.is_blowing() { fidget(release_time - now.seconds) }
+}
+
+const bedtime = 3m
+
+action stay_up() {
+  restart if running
+
+  @director.wake()
+  await sleep(bedtime)
+  if @phase is not :undressed(_) { @director.nod_off() }
+}
+
+// These hear each event on its way down, since a mark or a dialog keeps some from coming back up.
+pub fn watch_for_the_player() {
+  stay_up()
+  document.on_pointerdown(_ => stay_up(), capture: true)
+  document.on_click(_ => stay_up(), capture: true)
+  document.on_drop(_ => stay_up(), capture: true)
+  document.on_keydown(_ => stay_up(), capture: true)
 }
 
 // Dye is aired a whole second at a time. This is the part of a second that has passed since.

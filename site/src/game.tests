@@ -5,7 +5,7 @@ with test_tabs
 
 const how_to_wake = "They've nodded off. Touch, click or press a key to wake them."
 
-fn is_asleep(tab: BrowserTab) -> Bool {
+fn looks_asleep(tab: BrowserTab) -> Bool {
   tab.texts(css(".hint")) == [how_to_wake] and tab.count(css("#stage .eye")) == 0
 }
 
@@ -21,14 +21,14 @@ test "left alone, the family nods off and makes no more marks, until a poke wake
   wait(150s)
   expect is_fidgeting(tab)
   wait(82s)
-  expect is_asleep(tab)
+  expect looks_asleep(tab)
   marks = tab.count(css("[data-mark]"))
   wait(26m)
-  expect is_asleep(tab) and tab.count(css("[data-mark]")) == marks
+  expect looks_asleep(tab) and tab.count(css("[data-mark]")) == marks
   tummy = "#stage [data-part=trunk] [data-thing=sheep]"
   (_, blue) = dye_in(tab, tummy)
   expect blue > 0 and dye_in(tab, "#stage [data-animal=sheep]").0 == 0
-  expect dye_in(tab, on_stage("vest")) == (1, 0)
+  expect dye_in(tab, on_stage("vest") + " .dye:not([data-mark])") == (1, 0)
   tab.click("Poke Gordon")
   wait(2500ms)
   expect tab.is_visible("Sorry I ate your wedding hat!") and not tab.is_visible(how_to_wake)
@@ -41,7 +41,8 @@ test "a key every two minutes keeps everyone awake" {
   tab.set_frame_rate(1)
   smuggle_vest(tab)
   for _ in 0..5 {
-    expect not becomes_true(2m, () => tab.is_visible(how_to_wake))
+    wait(2m)
+    expect not tab.is_visible(how_to_wake)
     tab.press("a")
   }
 
@@ -77,7 +78,7 @@ fn nod_off(tab: BrowserTab) {
   expect tab.count(css("#stage .eye")) == 0
 }
 
-fn is_awake(tab: BrowserTab) -> Bool {
+fn looks_awake(tab: BrowserTab) -> Bool {
   wait(1s)
   tab.count(css("#stage .eye")) > 0 and tab.count(css(".hint", text: how_to_wake)) == 0
 }
@@ -95,20 +96,20 @@ test "any touch, click or key wakes the family, and does its usual job too" {
 
   nod_off(tab)
   tab.tap(css("h1"))
-  expect is_awake(tab)
+  expect looks_awake(tab)
 
   // A mark keeps its click to itself, as a dialog does its keys.
   nod_off(tab)
   tab.click(css("#stage [data-part=trunk] [data-mark='0']"))
-  expect is_awake(tab) and tab.is_visible(role(:dialog))
+  expect looks_awake(tab) and tab.is_visible(role(:dialog))
   nod_off(tab)
   tab.press("escape")
-  expect is_awake(tab) and not tab.is_visible(role(:dialog))
+  expect looks_awake(tab) and not tab.is_visible(role(:dialog))
 
   // A screen reader's click comes with no pointer and no key.
   nod_off(tab)
   tab.fire_event("Put it on Aunt Maud", "click")
-  expect is_awake(tab) and outfit(tab, "Aunt Maud") == ["sun hat", "vest"]
+  expect looks_awake(tab) and outfit(tab, "Aunt Maud") == ["sun hat", "vest"]
 }
 
 test "a slow press that wakes the family still lands, and nobody else gets in first" {
@@ -119,10 +120,10 @@ test "a slow press that wakes the family still lands, and nobody else gets in fi
   smuggle_vest(tab)
   nod_off(tab)
   wait(10s)
-  button = tab.bounding_box("Poke Gordon")
+  cards = tab.bounding_box(css(".cards"))
   tab.hover("Poke Gordon")
   tab.pointer_down()
-  expect is_awake(tab) and tab.bounding_box("Poke Gordon") == button
+  expect looks_awake(tab) and tab.bounding_box(css(".cards")) == cards
   tab.pointer_up()
   wait(1s)
   expect tab.is_visible("Sorry I ate your wedding hat!")

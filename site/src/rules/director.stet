@@ -54,6 +54,7 @@ pub type Director {
   pub readonly poked: Animal? = none,
   boa_wearer: Animal? = none,
   tickled: Animal? = none,
+  is_drowsy: Bool = false,
   rested: F64 = 0.0,
   turns: Int = 0,
   pokes: Map<Animal, Int> = Map(),
@@ -68,6 +69,23 @@ pub type Director {
   }
 
 pub fn Director.new(seed: Int) -> Director { Director { rng: random.new(seed) } }
+
+// A drowsy family still finishes the act that's under way, and any sneeze that's owed.
+pub fn Director.is_asleep(self) -> Bool { @is_drowsy and @playing is none and @tickled is none }
+
+pub fn Director.nod_off(edit self) {
+  claim @is_drowsy
+
+  @is_drowsy = true
+}
+
+// They take a whole rest to come round, so that the poke which woke them goes first.
+pub fn Director.wake(edit self) {
+  claim not @is_drowsy
+
+  if @is_asleep() { @rested = 0.0 }
+  @is_drowsy = false
+}
 
 // A poked animal goes next.
 pub fn Director.poke(edit self, animal: Animal) { @poked = animal }
@@ -125,7 +143,11 @@ pub fn Director.advance(edit self, seconds: F64) -> Act? {
     or old @playing is none
     or @tickled == old @tickled
   claim old @playing is none or @playing is none or @playing?.act == (old @playing)?.act
-  claim @boa_wearer == old @boa_wearer
+  claim @boa_wearer == old @boa_wearer and @is_drowsy == old @is_drowsy
+
+  // A drowsy family begins nothing but the sneeze that's owed, and a sleeping one makes no contact.
+  claim if @is_drowsy and old @playing is none and old @tickled is none { @playing is none }
+  claim if (old self).is_asleep() { result is none and @is_asleep() }
 
   if @playing is some(was) {
     now = Playing { act: was.act, seconds: was.seconds + seconds }
@@ -146,6 +168,7 @@ pub fn Director.advance(edit self, seconds: F64) -> Act? {
 
 fn Director.next_act(edit self) -> Act? {
   if @tickled.take() is some(animal) { return Act.sneeze(animal) }
+  if @is_drowsy { return none }
   if @poked.take() is some(animal) { return @retaliation(animal) }
   if @rested < rest_time { return none }
   @turns += 1

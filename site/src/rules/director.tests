@@ -80,3 +80,17 @@ test "clothes change on a shut coat, and clear of anyone whom they won't print o
     expect run(edit director, 3).size == if has_printed { 0 } else { 1 }
   }
 }
+
+test "a drowsy family finishes its act and the sneeze that's owed, and then sleeps until it's woken" {
+  var director = Director(1)
+  director.follow_boa(:goat)
+  expect run(edit director, 4) == [:sneeze(:goat)]
+  director.poke(:goat)
+  expect run(edit director, 1) == []
+  director.nod_off()
+  expect not director.is_asleep()
+  expect run(edit director, 600) == [:antic(:wedding_hat), :sneeze(:sheep)]
+  expect director.is_asleep()
+  director.wake()
+  expect run(edit director, 3) == [] and run(edit director, 3).size == 1
+}

@@ -1,17 +1,18 @@
 .dares {
-  display: flex;
+  display: grid;
+  grid-template: "words button" / 1fr auto;
   flex: 1 0 100%;
   gap: .5rem;
   align-items: center;
-  justify-content: space-between;
   padding: .3rem .4rem .3rem .9rem;
   border-radius: var(--wonky);
   background: var(--indigo);
   color: white;
 }
 
-.hint { font-size: 1.05rem; font-weight: 700; line-height: 1.25 }
-.dares button { flex: none; min-height: 1.9rem; border: 0; box-shadow: none }
+.hint, .room { grid-area: words; font-size: 1.05rem; font-weight: 700; line-height: 1.25 }
+.room { visibility: hidden }
+.dares button { min-height: 1.9rem; border: 0; box-shadow: none }
 
 ul { display: grid; gap: .6rem; margin: .8rem 0; padding: 0 }
 li { display: flex; gap: .7rem; margin: 0 }
@@ -21,5 +22,5 @@ li { display: flex; gap: .7rem; margin: 0 }
 
 @media (max-width: 56rem) {
   .dares { min-height: 3.7rem }
-  .hint { font-size: .8rem }
+  .hint, .room { font-size: .8rem }
 }

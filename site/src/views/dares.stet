@@ -7,6 +7,8 @@ import ../home
 import ../rules/mischief { Dare }
 import ./lettering { Lettering }
 
+const how_to_wake = "They've nodded off. Touch, click or press a key to wake them."
+
 live done = Dare.all.filter(dare => dare.is_done(home.family))
 var cheered: List<Dare> = []
 
@@ -25,7 +27,14 @@ pub view Dares() {
   live hint = mischief.hint(home.family, @done)
 
   <div class="dares">
-    <p class="hint" role="status">{@hint}</p>
+    <p class="hint" role="status">
+      if game.is_asleep { {how_to_wake} } else { {@hint} }
+    </p>
+
+    // The bar keeps room for both, or it could move a button from under the press that wakes them.
+    <p class="room">
+      if game.is_asleep { {@hint} } else { {how_to_wake} }
+    </p>
     <button on.click={@is_listing = true}>"Mischief: {@done.size} of {Dare.all.size}"</button>
   </div>
   if @is_listing {

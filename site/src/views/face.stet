@@ -7,6 +7,7 @@ pub table Mood | brows: Str                        | mouth: Str {
   gleeful      | "M-27 -54 Q-19 -66 -11 -54 M27 -54 Q19 -66 11 -54" | "M-15 -17 Q0 8 15 -17 Z"
   startled     | "M-28 -74 Q-20 -81 -11 -76 M28 -74 Q20 -81 11 -76" | "M-6 -10 A6 7 0 1 0 6 -10 A6 7 0 1 0 -6 -10"
   sneezy       | "M-28 -64 L-12 -57 L-28 -50 M28 -64 L12 -57 L28 -50" | "M-10 -9 A10 9 0 1 0 10 -9 A10 9 0 1 0 -10 -9"
+  asleep       | "M-28 -57 Q-19 -48 -10 -57 M28 -57 Q19 -48 10 -57" | "M-4 -11 A4 3 0 1 0 4 -11 A4 3 0 1 0 -4 -11"
 }
 
 // `gaze` runs from -1, for a look to the left, to 1.

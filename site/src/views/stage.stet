@@ -49,11 +49,18 @@ pub view Stage() {
 
 view Sitter(animal: Animal) {
   live figure = home.family.figure(animal)
+  live mood: Mood = if game.is_asleep {
+    :asleep
+  } else if game.poked == animal {
+    :startled
+  } else {
+    :calm
+  }
 
   <g
     class="sitter"
     role="presentation"
-    class.fidgeting={not (game.playing?.act.involves(animal) else false)}
+    class.fidgeting={not game.is_asleep and not (game.playing?.act.involves(animal) else false)}
     style.--beat="{Int(animal) * -900}ms"
     on.click={game.touch(animal)}
     on.dragover.prevent={}
@@ -62,7 +69,7 @@ view Sitter(animal: Animal) {
     <Performer
       figure={@figure}
       playing={game.playing}
-      resting_mood={if game.poked == animal { :startled } else { :calm }}
+      resting_mood={@mood}
     />
   </g>
 }
