@@ -1,4 +1,5 @@
 import test_tabs { BrowserTab, css, role, wait }
+import ../geometry/plane { Point }
 import ../helpers {
   act_out, dye_in, open_game, outfit, put_on, ready_for, smuggle_vest, soak_actor,
 }
@@ -55,6 +56,27 @@ test "a mark can be touched through a hole in lace, but not through a jumper" {
   put_on(tab, "jumper", "Gordon")
   touch_stage(tab, 550.0, 312.0)
   expect not tab.is_visible(role(:dialog))
+}
+
+test "touching the middle of a star replays its mark, unless clothes cover it" {
+  set_time_limit(120s)
+  tab = open_game()
+  tab.set_reduced_motion(true)
+  tab.click("Freeze!")
+  put_on(tab, "vest", "Gordon", is_dunked: true)
+  put_on(tab, "vest", "Little Pip")
+  star = Point(550.0, 301.0)
+  expect not read_drawing(tab, "#stage", "goat").scrap("trunk", "goat").is_green(star)
+  touch_stage(tab, star.x, star.y)
+  expect tab.texts(css(".story"))
+    == ["You put the vest on Gordon, and the vest printed on his fur."]
+  tab.click("I knew it")
+  put_on(tab, "jumper", "Gordon")
+  touch_stage(tab, star.x, star.y)
+  expect not tab.is_visible(role(:dialog))
+  tab.click("Freeze!")
+  wait(1s)
+  expect tab.is_visible("Sorry I ate your wedding hat!")
 }
 
 const parts: List<Text> = ["trunk", "head", "left_arm", "right_arm"]
