@@ -114,6 +114,11 @@ pub fn Area.has(self, point: Point) -> Bool {
   is_inside
 }
 
+// The point is in the area, or in one of its holes.
+pub fn Area.surrounds(self, point: Point) -> Bool {
+  @loops.any(points => Area { ..self, loops: [points] }.has(point))
+}
+
 pub fn Scrap.covers(self, point: Point) -> Bool {
   @pieces.any(piece => piece.has(point)) and (@clip?.has(point) else true)
 }

@@ -80,7 +80,9 @@ view Depths(layer: Layer, part: Part, side: Side) {
 
   if not @depths.is_empty() {
     <g class="depths" fill-rule="evenodd" pointer-events="none">
-      for depth in @depths { <Deep shape={depth.shape} part={part} coats={depth.coats}/> }
+      for depth in @depths {
+        <Deep shape={depth.shape} part={part} coats={depth.coats}/>
+      }
     </g>
   }
 }
