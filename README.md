@@ -17,6 +17,10 @@ been tried only in Chromium.
 4. Wait for the family to settle its grudges, or poke someone. Touch a mark to see who made it.
 5. Take the portrait, which you can save, and have everybody undress.
 
+A spot that a mark wholly surrounds, such as a star, counts as that mark, unless another mark shows there
+or clothes cover it. Touching a mark replays it even with a garment in hand, so to dress someone, touch
+them elsewhere.
+
 The blue bar suggests mischief to try. "Freeze!" stops both the family and the air. With a keyboard,
 the arrow keys and Enter tie the cloth, and "Marks" lists those in sight.
 
@@ -36,7 +40,7 @@ the page calls, and not about the picture.
 | Blue is there for good. | While the page is open, nothing that a handler or the clock does removes dye, moves it, or turns blue back to green, except starting afresh. That only happens after a yes in a dialog. | That the dye is drawn, that the dialog is the one for "Start afresh", and that the browser asks before a reload. |
 | Hidden cloth stays green. | Airing leaves dye just as it was wherever a garment lies over it, and brings all the rest one second nearer to blue. A new stain needs 12, and nothing else airs it but a sneeze. | That the page airs the family once a second. |
 | A mark matches its contact. | A mark is exactly the cells where its cloth's green touched it, in the grudge's poses if it's from an antic. Its dye has that shape for good. | Which cells of two posed animals touch, and that the animals and the mark are drawn there. |
-| Touching a mark replays it. | A mark's number leads to its own record, which never changes. That names the deed that made it, and has those who took part, dressed and dyed as they were. | The touch, which marks have a button, what the replay acts out, and its words. |
+| Touching a mark replays it. | A mark's number leads to its own record, which never changes. That names the deed that made it, and has those who took part, dressed and dyed as they were. | The touch, on a mark or in its holes, which marks have a button, what the replay acts out, and its words. |
 | Another dip deepens the shade. | A dunk puts fresh dye on just the cloth in the area that it's given. After a dip and a full airing of a layer, every cell that both reached has more coats of blue than before. | Which area a dunk reaches past the ties. |
 | Another coat is never paler, and never black. | The color for more coats has no more red, green or blue than that for fewer. Their sum falls by at least 5 with each coat from the second to the tenth, and goes on falling until the 40th. Its blue is always at least 60, and 30 above its red and its green. | That each cell is drawn in the color for its coats, on every screen and in the saved picture, and that one coat is deeper than none. |
 | Lace is a stencil, and bracelets block dye. | One layer can't print on another where a third lies between them. There's no dye off the fabric, and none on bracelets. | Where the holes and the bracelets are. |
@@ -56,6 +60,7 @@ These tests do much of the rest:
   sneezes too, it checks that green cloth never lies against a clean layer.
 - views/doll.tests reads all 11 antics back from the SVG, with coats and without. Each animal has to be
   marked where the other's green is drawn on it and nowhere else, to within two cells.
+- views/cloth.tests works out from the SVG which mark shows at a point or surrounds it, and touches it.
 - views/replay.tests compares each antic's replay with the stage, and follows the other three deeds.
 - test/shades.py reads the pixels of one to five dips, on the stage and in the saved picture.
 - test/sixty_dips.py and slow/forty_hugs.py follow cloth and fur much further, and

@@ -62,8 +62,8 @@ dialog { padding: 1rem; border: var(--felt-tip); border-radius: var(--wonky); ba
 
 /* A touch goes through the vat's dye to any mark under it, and through a picture to its button. */
 .dye:not([data-mark]), .thumbnail, button svg { pointer-events: none }
-.dye[data-mark] { cursor: help }
-.dye[data-mark]:hover { stroke: var(--red); stroke-width: 2 }
+.dye[data-mark], .holes { cursor: help }
+.dye[data-mark]:hover, .holes:hover { stroke: var(--red); stroke-width: 2 }
 .dye path { transition: fill .7s }
 .frozen svg * { animation-play-state: paused !important }
 

@@ -18,6 +18,17 @@ pub fn outline(shape: Shape, part: Part) -> List<Line> {
   loops
 }
 
+// Just the loops round its holes, which are those that run anticlockwise.
+pub fn holes(shape: Shape, part: Part) -> List<Line> {
+  outline(shape, part).filter(points => clockwise_area(points) < 0.0)
+}
+
+fn clockwise_area(points: Line) -> F64 {
+  var twice = 0.0
+  for i, point in points { twice += cross(point, points[(i + 1) % points.size]) }
+  twice / 2.0
+}
+
 // For each corner on the shape's edge, the corners that come next when going round it clockwise.
 fn boundary(shape: Shape, part: Part) -> Map<Corner, List<Corner>> {
   var edges = Map<Corner, List<Corner>>()

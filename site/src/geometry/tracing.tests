@@ -7,6 +7,14 @@ test "an outline encloses exactly its shape's cells" (part: Part, speckles: List
   expect part.fill(outline(shape, part)) == shape
 }
 
+test "a ring has a hole, even of one cell, and a ring with a gap has none" (part: Part) {
+  square: List<Cell> = List.filled_by(9, n => (part.top + n / 3) * columns + part.left + n % 3)
+  (gap, middle) = (Shape.of([square[1]]), Shape.of([square[4]]))
+  ring = Shape.of(square).minus(middle)
+  expect part.fill(holes(ring, part)) == middle
+  expect holes(ring.minus(gap), part).is_empty()
+}
+
 test "every cell is on just one part, and is found again from its middle" (cell: Cell) {
   parts = Part.all.filter(part => part.has(cell))
   expect parts.size == 1

@@ -32,6 +32,7 @@ spec fn light(shown: Rgb) -> Int { shown.red + shown.green + shown.blue }
 
 pub proof fn more_coats_are_deeper(fewer: Int, more: Int) {
   require 1 <= fewer < more
+
   spec was = color(fewer)
   spec now = color(more)
   claim now.red <= was.red and now.green <= was.green and now.blue <= was.blue

@@ -1,4 +1,5 @@
 // Draws one part of one layer, with its dye.
+import browser
 import ../game
 import ../geometry/pen { Line }
 import ../geometry/sheet { Part }
@@ -25,7 +26,8 @@ table dye_color(seconds_left: Int) -> Literal {
 
 expect indigo.color(1) == indigo.Rgb { red: 0x5f, green: 0x8b, blue: 0xe2 }
 
-pub view Cloth(layer: Layer, part: Part, side: Side = :outside) {
+// A picture that takes no touches is quicker to draw, as its marks' holes needn't be traced.
+pub view Cloth(layer: Layer, part: Part, side: Side = :outside, is_touchable: Bool = true) {
   live thing = layer.thing
   live panel = patterns.panel(@thing, part)
 
@@ -38,6 +40,11 @@ pub view Cloth(layer: Layer, part: Part, side: Side = :outside) {
     }
     if not @panel.pieces.is_empty() {
       <Depths layer={layer} part={part} side={side}/>
+      for i, stain in layer.stains key i {
+        if is_touchable and stain.is_on(side) and stain.source is :mark(number, _) {
+          <Holes mark={number} shape={stain.shape} part={part}/>
+        }
+      }
       for i, stain in layer.stains key i {
         if stain.is_on(side) { <Dye stain={stain} part={part}/> }
       }
@@ -63,7 +70,7 @@ pub view Flat(layer: Layer, side: Side = :outside) {
 
   for (part, place) in @places key part {
     <g transform={place.svg()} data-part={part.name}>
-      <Cloth layer={layer} part={part} side={side}/>
+      <Cloth layer={layer} part={part} side={side} is_touchable={false}/>
       if part == :head and @thing is :fur(_) { <Face mood={:startled} gaze={0.0}/> }
     </g>
   }
@@ -92,6 +99,28 @@ view Deep(shape: Shape, part: Part, coats: Int) {
   live color = indigo.color(coats)
 
   <path d={@outline} fill="rgb({@color.red}, {@color.green}, {@color.blue})"/>
+}
+
+// A spot that a mark surrounds, such as a star, can be touched as that mark.
+view Holes(mark: Int, shape: Shape, part: Part) {
+  live outline = pen.loops_svg(tracing.holes(shape, part))
+
+  fn touch(event: PointerEvent) {
+    game.replay(mark_seen_at(event.client_x, event.client_y) else mark)
+    event.stop_propagation()
+  }
+
+  if not @outline.is_empty() {
+    <g class="holes" role="presentation" on.click={touch(event)}>
+      <path d={@outline} fill-opacity="0"/>
+    </g>
+  }
+}
+
+// Where the hole is in the cloth too, as in lace, another mark may show through from behind.
+fn mark_seen_at(x: F64, y: F64) -> Int? {
+  seen = try document.elements_from_point(x, y).first_where(hit => not hit.matches(".holes *"))
+  seen.closest("[data-mark]")?.get_attribute("data-mark")?.to_int()
 }
 
 view Dye(stain: Stain, part: Part) {

@@ -26,6 +26,12 @@ fn reason_at(drawing: Drawing, point: Point) -> Reason? {
   Reason.bare
 }
 
+fn is_clear_of_edges(drawing: Drawing, point: Point) -> Bool {
+  reason = reason_at(drawing, point)
+  around = List.filled_by(8, i => point + polar(2.5, 45.0 * F64(i)))
+  around.all(near => reason_at(drawing, near) == reason)
+}
+
 // The mark that a touch replays.
 fn touch_at(tab: BrowserTab, point: Point) -> Int? {
   tab.point_at(css("#stage"), point.x, point.y)
@@ -61,23 +67,26 @@ test "a touch replays the mark that shows there, or else the one that surrounds 
   for button in histories[each(0..histories.size)] { tab.click(button) }
   drawing = read_drawing(tab, "#stage", "goat")
 
-  // The points are sorted by what's seen there and why, leaving out those on an edge.
+  // The points are sorted by what's seen there and why, and each kind is touched at both its ends.
   var kinds = Map<(Int?, Reason), List<Point>>()
   for point in grid_over(drawing.scrap("trunk", "goat").pieces) {
     reason = reason_at(drawing, point) else continue
-    around = List.filled_by(8, i => point + polar(2.5, 45.0 * F64(i)))
-    if around.all(near => reason_at(drawing, near) == reason) {
-      kinds.get_or_insert((drawing.seen_at(point), reason), []).push(point)
-    }
+    kinds.get_or_insert((drawing.seen_at(point), reason), []).push(point)
   }
 
-  expect kinds.any((kind, _) => kind.1 is :surrounds(_))
+  var holes_touched = 0
   for kind, points in kinds {
     expected: Int? = match kind.1 {
       :shows(mark) | :surrounds(mark) => mark
       :bare => none
     }
 
-    for at in [0, points.size / 2, points.size - 1] { expect touch_at(tab, points[at]) == expected }
+    for ordered in [points, points.reversed()] {
+      point = ordered.first_where(at => is_clear_of_edges(drawing, at)) else continue
+      expect touch_at(tab, point) == expected
+      if kind.1 is :surrounds(_) { holes_touched += 1 }
+    }
   }
+
+  expect holes_touched > 0
 }

@@ -15,6 +15,7 @@ pub view Doll(
   gaze: F64 = 0.0,
   is_open: Bool = false,
   is_hatless: Bool = false,
+  is_touchable: Bool = true,
 ) {
   <g class="doll" data-animal={figure.animal.name}>
     for part in Part.all {
@@ -24,7 +25,7 @@ pub view Doll(
             if is_hatless and layer.thing is :garment(garment) and garment.is_hat() { continue }
             is_parted = is_open and part == :trunk and layer.thing.is_coat()
             <g clip-path={if is_parted { "url(#open-coat)" } else { "none" }}>
-              <Cloth layer={layer} part={part}/>
+              <Cloth layer={layer} part={part} is_touchable={is_touchable}/>
             </g>
             if is_parted { <Doodle strokes={open_edges(layer)} width={5.0}/> }
             if part == :head and layer.thing is :fur(_) { <Face mood={mood} gaze={gaze}/> }
@@ -54,7 +55,7 @@ pub view OpenCoatClip() {
 // Just an animal's head, for a button.
 pub view Mugshot(fur: Layer) {
   <svg viewBox="-84 -156 168 180" aria-hidden="true">
-    <Cloth layer={fur} part={:head}/>
+    <Cloth layer={fur} part={:head} is_touchable={false}/>
     <Face mood={:calm} gaze={0.0}/>
   </svg>
 }

@@ -42,7 +42,7 @@ fn gaze(playing: Playing, animal: Animal) -> F64 {
   F64(direction(animal, watched))
 }
 
-pub view Performer(figure: Figure, playing: Playing?, resting_mood: Mood = :calm) {
+pub view Performer(figure: Figure, playing: Playing?, resting_mood: Mood = :calm, is_touchable: Bool = true) {
   live animal = figure.animal
 
   <Doll
@@ -52,6 +52,7 @@ pub view Performer(figure: Figure, playing: Playing?, resting_mood: Mood = :calm
     gaze={playing.map(now => gaze(now, @animal)) else 0.0}
     is_hatless={playing?.is_blowing() else false}
     is_open={playing?.opens_coat(@animal) else false}
+    is_touchable={is_touchable}
   />
 }
 

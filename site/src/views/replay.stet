@@ -61,7 +61,7 @@ pub view Replay(mark: Mark) {
       if mark.scene.deed is :antic(grudge) {
         <Collision grudge={grudge} figures={@figures} seconds={@seconds}/>
       } else if mark.scene.deed == :coat_shut {
-        <Doll figure={@figures[0]} pose={Pose {}} is_open={not @has_met}/>
+        <Doll figure={@figures[0]} pose={Pose {}} is_open={not @has_met} is_touchable={false}/>
       } else {
         <Layering mark={mark} figure={@figures[0]} seconds={@seconds}/>
       }
@@ -79,7 +79,11 @@ view Collision(grudge: Grudge, figures: [Figure], seconds: F64) {
 
   <g transform="translate({-@middle} 0)">
     for figure in figures key figure.animal {
-      <Performer figure={figure} playing={Playing { act: :antic(grudge), seconds }}/>
+      <Performer
+        figure={figure}
+        playing={Playing { act: :antic(grudge), seconds }}
+        is_touchable={false}
+      />
     }
   </g>
 }
@@ -117,7 +121,7 @@ view Layering(mark: Mark, figure: Figure, seconds: F64) {
   for part in Part.all {
     for (layer, pose) in @stack key layer.thing.name() {
       <g transform={pose.place(figure.animal, part).svg()} data-part={part.name}>
-        <Cloth layer={layer} part={part}/>
+        <Cloth layer={layer} part={part} is_touchable={false}/>
         if part == :head and layer.thing is :fur(_) {
           <Face mood={if @has_met { :startled } else { :calm }} gaze={0.0}/>
         }

@@ -79,6 +79,17 @@ test "touching the middle of a star replays its mark, unless clothes cover it" {
   expect tab.is_visible("Sorry I ate your wedding hat!")
 }
 
+test "with a garment in hand, touching a mark or its star replays it and dresses nobody" {
+  set_time_limit(120s)
+  tab = open_game()
+  tab.click("Freeze!")
+  put_on(tab, "vest", "Gordon", is_dunked: true)
+  tab.click("Take off the vest")
+  touch_stage(tab, 550.0, each(301.0, 326.0))
+  tab.click("I knew it")
+  expect outfit(tab, "Gordon") == [] and tab.is_enabled("Put it on Gordon")
+}
+
 const parts: List<Text> = ["trunk", "head", "left_arm", "right_arm"]
 
 // The selectors for a mark on each part of the body that it's drawn on.

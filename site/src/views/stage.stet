@@ -66,11 +66,7 @@ view Sitter(animal: Animal) {
     on.dragover.prevent={}
     on.drop.prevent={game.dress(animal)}
   >
-    <Performer
-      figure={@figure}
-      playing={game.playing}
-      resting_mood={@mood}
-    />
+    <Performer figure={@figure} playing={game.playing} resting_mood={@mood}/>
   </g>
 }
 
