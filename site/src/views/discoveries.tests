@@ -37,6 +37,54 @@ test "after the portrait, everyone undresses and each mark is listed under its o
     == ["You put the overcoat on Gordon, and the vest printed on the inside of the overcoat."]
 }
 
+fn poke_six_times() -> BrowserTab {
+  tab = open_game()
+  smuggle_vest(tab)
+  for _ in 0..6 {
+    tab.click("Poke Gordon")
+    wait(4s)
+  }
+
+  tab
+}
+
+// The number of the mark whose replay is showing.
+fn replayed(tab: BrowserTab) -> Int {
+  marks = css(".evidence > :last-child [data-part=trunk] [data-mark]")
+  tab.attribute(marks, "data-mark")?.to_int() else panic("no mark is being replayed")
+}
+
+test "lines that read alike become one with a count, and a keyboard can replay each" {
+  set_time_limit(3m)
+  tab = poke_six_times()
+  tab.click("Take the portrait")
+  tab.click("Everybody undress!")
+  hugs = "From the vest, when Gordon hugged Aunt Maud × 2"
+  expect tab.texts(css("article[data-animal=sheep] li")) == [hugs]
+  expect tab.texts(css("article[data-animal=pig] li"))
+    == ["From the vest, when Gordon hugged Uncle Boris × 2"]
+  expect tab.texts(css("article[data-animal=goat] li")) == ["From wearing the vest"]
+  expect tab.texts(css(".keepsake li")) == [
+    "The vest, on the inside of the overcoat",
+    "The vest, on the inside of the overcoat as it fell shut × 4",
+    "The vest, on the bloomers × 2",
+  ]
+
+  tab.press_in(hugs, "enter")
+  latest = replayed(tab)
+  expect tab.is_visible("2 of 2")
+  wait(4s)
+  for key in ["shift+tab", "shift+tab", "shift+tab", "enter"] { tab.press(key) }
+  expect tab.is_visible("1 of 2") and replayed(tab) < latest and tab.is_focused("Previous")
+
+  // The first hug plays from its start, on an aunt who is still clean.
+  expect dye_in(tab, "#replay [data-thing=sheep]") == (0, 0)
+  wait(2s)
+  expect dye_in(tab, "#replay [data-thing=sheep]") == (1, 0)
+  tab.press("escape")
+  expect tab.is_focused(hugs)
+}
+
 test "markings last into the next round, and only a fresh family is without them" {
   set_time_limit(120s)
   tab = hug_and_undress()
