@@ -85,6 +85,47 @@ test "lines that read alike become one with a count, and a keyboard can replay e
   expect tab.is_focused(hugs)
 }
 
+// Steps all the way round the replays of each line in a list, and gives their marks.
+fn replay_all(tab: BrowserTab, list: Str, step: Str) -> List<Int> {
+  var reached = List<Int>(), wordings = List<Text>()
+  for i, line in tab.texts(css("{list} li")) {
+    (wording, times) = line.cut_text(" × ")
+    expect not wordings.has(wording)
+    wordings.push(wording)
+    tab.press_in(css("{list} li:nth-child({i + 1}) button"), "enter")
+    (latest, story) = (replayed(tab), tab.texts(css(".story")))
+    reached.push(latest)
+    if times?.to_int() is some(count) {
+      for _ in 1..count {
+        tab.press_in(step, "enter")
+        expect replayed(tab) < latest and tab.texts(css(".story")) == story
+        reached.push(replayed(tab))
+      }
+
+      tab.press("enter")
+      expect count > 1 and replayed(tab) == latest
+    }
+
+    tab.press("escape")
+  }
+
+  reached
+}
+
+test "no list has two lines alike, and between them they replay every mark once" {
+  set_time_limit(5m)
+  tab = poke_six_times()
+  tab.click("Freeze!")
+  tab.click("Marks")
+
+  // Those that are missing are under Gordon's coat, or on its lining.
+  expect replay_all(tab, ".in-sight", "Next").sorted() == [2, 4, 5, 7, 9, 10]
+  for button in ["Back to the vat", "Take the portrait", "Everybody undress!"] { tab.click(button) }
+  lists = Animal.all.map(animal => "article[data-animal={animal.name}]") + [".keepsake"]
+  expect lists.flat_map(list => replay_all(tab, list, "Previous")).sorted()
+    == List.filled_by(12, number => number)
+}
+
 test "markings last into the next round, and only a fresh family is without them" {
   set_time_limit(120s)
   tab = hug_and_undress()
