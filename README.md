@@ -24,6 +24,9 @@ them elsewhere.
 The blue bar suggests mischief to try. "Freeze!" stops both the family and the air. With a keyboard,
 the arrow keys and Enter tie the cloth, and "Marks" lists those in sight.
 
+In the markings, the laundry and "Marks", lines that read alike are one line with a count, such as "× 4".
+It replays the latest, and "Previous" and "Next" go round the others.
+
 After three minutes with no touch, click or key, the family nods off. The act that's under way finishes
 first, as does a sneeze that's owed, and the air goes on working. Any touch, click or key wakes them,
 and does its usual job too.
@@ -41,6 +44,7 @@ the page calls, and not about the picture.
 | Hidden cloth stays green. | Airing leaves dye just as it was wherever a garment lies over it, and brings all the rest one second nearer to blue. A new stain needs 12, and nothing else airs it but a sneeze. | That the page airs the family once a second. |
 | A mark matches its contact. | A mark is exactly the cells where its cloth's green touched it, in the grudge's poses if it's from an antic. Its dye has that shape for good. | Which cells of two posed animals touch, and that the animals and the mark are drawn there. |
 | Touching a mark replays it. | A mark's number leads to its own record, which never changes. That names the deed that made it, and has those who took part, dressed and dyed as they were. | The touch, on a mark or in its holes, which marks have a button, what the replay acts out, and its words. |
+| Every mark in a list can be replayed from it. | Each mark that's given to a list is in the line that has its words. No line is empty or has any other mark, and no two have the same words. | Which marks each list is given, the counts, that the latest comes first, and the steps. |
 | Another dip deepens the shade. | A dunk puts fresh dye on just the cloth in the area that it's given. After a dip and a full airing of a layer, every cell that both reached has more coats of blue than before. | Which area a dunk reaches past the ties. |
 | Another coat is never paler, and never black. | The color for more coats has no more red, green or blue than that for fewer. Their sum falls by at least 5 with each coat from the second to the tenth, and goes on falling until the 40th. Its blue is always at least 60, and 30 above its red and its green. | That each cell is drawn in the color for its coats, on every screen and in the saved picture, and that one coat is deeper than none. |
 | Lace is a stencil, and bracelets block dye. | One layer can't print on another where a third lies between them. There's no dye off the fabric, and none on bracelets. | Where the holes and the bracelets are. |

@@ -33,7 +33,7 @@ task guard_work {
 }
 
 view Page() {
-  live replayed = game.replaying.map(number => home.family.marks[number])
+  live replayed = game.replaying.map(now => home.family.marks[now.marks[now.at]])
 
   <main class="light" class.frozen={game.is_frozen} on.mount={game.watch_for_the_player()}>
     <header>
@@ -53,7 +53,7 @@ view Page() {
       <Bench/>
     }
     if game.phase is :admiring(portrait) { <Unveiling portrait={portrait}/> }
-    if @replayed is some(mark) { <Replay key={mark.number} mark={mark}/> }
+    if @replayed is some(mark) { <Replay mark={mark}/> }
     <OpenCoatClip/>
     <dialog.ConfirmDialog/>
     <toasts.ToastList/>

@@ -27,15 +27,26 @@ pub live held = @over_vat.map(garment => @bundles[Int(garment)])
 // While this is true, nobody moves and nothing dries.
 pub var is_frozen = false
 
-// The number of the mark whose replay is showing. Time stops for that too.
-pub var replaying: Int? = none
+// The numbers of some marks that read alike, and the place among them of the one that's showing.
+pub data Replays { marks: List<Int>, at: Int } where 0 <= at < marks.size
+
+// Time stops for a replay too.
+pub var replaying: Replays? = none
 
 // How the page starts, to tell whether the player has made anything since.
 live at_first = (home.arrivals, first_bundles())
 
 pub live has_work = @phase is not :dressing or (home.family, @bundles) != @at_first
 
-pub fn replay(mark: Int) { @replaying = mark }
+pub fn replay(mark: Int) { replay_latest([mark]) }
+pub fn replay_latest(marks: [Int]) { @replaying = Replays { marks, at: marks.size - 1 } }
+
+// The steps go round, from the latest mark to the first.
+pub fn step_replay(by: Int) {
+  now = @replaying else return
+  @replaying = Replays { ..now, at: (now.at + by).floor_mod(now.marks.size) }
+}
+
 pub fn end_replay() { @replaying = none }
 pub fn toggle_freeze() { @is_frozen = not @is_frozen }
 

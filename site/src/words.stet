@@ -39,6 +39,34 @@ pub fn summary(mark: Mark) -> Text {
   }
 }
 
+// One line of a list, and the numbers of all the marks that it stands for, in order.
+pub data Entry { key text: Text, marks: List<Int> }
+
+pub fn Entry.label(self) -> Text {
+  if @marks.size > 1 { "{@text} × {@marks.size}" } else { @text }
+}
+
+// Takes each mark's number and its line, and makes one entry of those that read alike.
+pub fn entries(lines: [(Int, Text)]) -> List<Entry> {
+  claim every line in lines {
+    any entry in result { entry.text == line.1 and entry.marks.has(line.0) }
+  }
+
+  claim every entry in result {
+    not entry.marks.is_empty() and every number in entry.marks {
+      any line in lines { line.0 == number and line.1 == entry.text }
+    }
+  }
+
+  claim every later in 0..result.size {
+    every earlier in 0..later { result[earlier].text != result[later].text }
+  }
+
+  Set.of(lines.map(line => line.1)).keys().map(text => {
+    Entry { text, marks: lines.filter(line => line.1 == text).map(line => line.0) }
+  })
+}
+
 fn deed(mark: Mark) -> Text {
   victim = mark.scene.figures[0].animal.title
   match mark.scene.deed {

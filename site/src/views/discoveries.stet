@@ -19,11 +19,7 @@ pub view MarksInSight() {
       <div class="in-sight">
         <h2><Lettering text="Marks in sight"/></h2>
         if marks.is_empty() { <p>"None are showing."</p> }
-        <ul>
-          for mark in marks {
-            <li><button on.click={game.replay(mark.number)}>{words.story(mark)}</button></li>
-          }
-        </ul>
+        <MarkList lines={marks.map(mark => (mark.number, words.story(mark)))}/>
         <button class="sunny" on.click={@is_listing = false}>"Back to the vat"</button>
       </div>
     </dialog.Dialog>
@@ -46,14 +42,18 @@ view Discovery(animal: Animal) {
       if @percent == 0 { "Spotless" } else { "{@percent}% indigo" }
     </strong>
     <q>{words.remark(animal, @percent)}</q>
-    <MarkList marks={@marks}/>
+    <MarkList lines={summaries(@marks)}/>
   </article>
 }
 
-view MarkList(marks: [Mark]) {
+fn summaries(marks: [Mark]) -> List<(Int, Text)> {
+  marks.map(mark => (mark.number, words.summary(mark)))
+}
+
+view MarkList(lines: [(Int, Text)]) {
   <ul>
-    for mark in marks {
-      <li><button on.click={game.replay(mark.number)}>{words.summary(mark)}</button></li>
+    for entry in words.entries(lines) {
+      <li><button on.click={game.replay_latest(entry.marks)}>{entry.label()}</button></li>
     }
   </ul>
 }
@@ -76,7 +76,7 @@ pub view Keepsake(portrait: Portrait) {
     <button on.click={await start_afresh()}>"Start afresh"</button>
     if not @laundry.is_empty() {
       <h3>"And in the laundry"</h3>
-      <MarkList marks={@laundry}/>
+      <MarkList lines={summaries(@laundry)}/>
     }
   </section>
 }

@@ -1,5 +1,5 @@
 import test_tabs { BrowserTab, css, wait }
-import ../helpers { dye_in, on_stage, open_game, outfit, smuggle_vest }
+import ../helpers { dye_in, on_stage, open_game, outfit, put_on, smuggle_vest }
 
 with test_tabs
 
@@ -78,9 +78,9 @@ test "lines that read alike become one with a count, and a keyboard can replay e
   expect tab.is_visible("1 of 2") and replayed(tab) < latest and tab.is_focused("Previous")
 
   // The first hug plays from its start, on an aunt who is still clean.
-  expect dye_in(tab, "#replay [data-thing=sheep]") == (0, 0)
+  expect dye_in(tab, "#replay [data-part=trunk] [data-thing=sheep]") == (0, 0)
   wait(2s)
-  expect dye_in(tab, "#replay [data-thing=sheep]") == (1, 0)
+  expect dye_in(tab, "#replay [data-part=trunk] [data-thing=sheep]") == (1, 0)
   tab.press("escape")
   expect tab.is_focused(hugs)
 }
@@ -124,6 +124,23 @@ test "no list has two lines alike, and between them they replay every mark once"
   lists = Animal.all.map(animal => "article[data-animal={animal.name}]") + [".keepsake"]
   expect lists.flat_map(list => replay_all(tab, list, "Previous")).sorted()
     == List.filled_by(12, number => number)
+}
+
+test "one line can stand for different deeds, and each step tells its own" {
+  set_time_limit(120s)
+  tab = open_game()
+  put_on(tab, "jumper", "Aunt Maud")
+  put_on(tab, "vest", "Aunt Maud", is_dunked: true)
+  for button in ["vest", "Put it on Gordon", "Poke Gordon"] { tab.click(button) }
+  wait(4s)
+  for button in ["Take the portrait", "Everybody undress!", "The vest, on the jumper × 2"] {
+    tab.click(button)
+  }
+
+  expect tab.has_text(css(".story"), "Gordon hugged") and tab.count(css("#replay .doll")) == 2
+  tab.click("Previous")
+  expect tab.has_text(css(".story"), "You put the vest on Aunt Maud")
+  expect tab.count(css("#replay [data-thing=goat]")) == 0
 }
 
 test "markings last into the next round, and only a fresh family is without them" {

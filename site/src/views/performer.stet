@@ -42,7 +42,12 @@ fn gaze(playing: Playing, animal: Animal) -> F64 {
   F64(direction(animal, watched))
 }
 
-pub view Performer(figure: Figure, playing: Playing?, resting_mood: Mood = :calm, is_touchable: Bool = true) {
+pub view Performer(
+  figure: Figure,
+  playing: Playing?,
+  resting_mood: Mood = :calm,
+  is_touchable: Bool = true,
+) {
   live animal = figure.animal
 
   <Doll

@@ -49,10 +49,16 @@ pub view Replay(mark: Mark) {
     }
   }
 
+  fn step(by: Int) {
+    game.step_replay(by)
+    @seconds = 0.0
+  }
+
   <dialog.Dialog class="replay" aria-label="Who did it?" on.close={game.end_replay()}>
     <h2><Lettering text="Who did it?"/></h2>
     <p class="story">{words.story(mark)}</p>
     <svg
+      key={mark.number}
       id="replay"
       viewBox="{-width / 2.0} 20 {width} {stage_height - 20.0}"
       role="img"
@@ -66,6 +72,13 @@ pub view Replay(mark: Mark) {
         <Layering mark={mark} figure={@figures[0]} seconds={@seconds}/>
       }
     </svg>
+    if game.replaying is some(now) and now.marks.size > 1 {
+      <div class="steps">
+        <button on.click={step(-1)}>"Previous"</button>
+        <span role="status">"{now.at + 1} of {now.marks.size}"</span>
+        <button on.click={step(1)}>"Next"</button>
+      </div>
+    }
     <div class="below">
       <Evidence mark={mark}/>
       <button on.click={@seconds = 0.0}>"Again!"</button>
