@@ -13,6 +13,13 @@ pub fn dye_in(tab: BrowserTab, selector: Str) -> (Int, Int) {
   (tab.count(css("{selector} .green")), tab.count(css("{selector} .blue")))
 }
 
+// Whether anything that the first selector finds is drawn over anything that the second does.
+pub fn overlaps(tab: BrowserTab, selector: Str, other: Str) -> Bool {
+  (boxes, others) = (tab.bounding_boxes(css(selector)), tab.bounding_boxes(css(other)))
+  expect not boxes.is_empty() and not others.is_empty()
+  boxes.any(box => others.any(under => box.overlaps(under)))
+}
+
 // The selector for one thing, as it's drawn on the stage.
 pub fn on_stage(thing: Str) -> Text { "#stage [data-thing={thing}]" }
 

@@ -1,5 +1,5 @@
 import test_tabs { css, wait }
-import ../helpers { open_game, put_on }
+import ../helpers { open_game, overlaps, put_on, smuggle_vest }
 
 with test_tabs
 
@@ -27,4 +27,16 @@ test "someone who dawdles is told to dunk again" {
   tab.click("Dunk it!")
   wait(13s)
   expect tab.has_text(css(".hint"), "Dunk it again")
+}
+
+const controls = "button:not(.toast button), [role=button], .dares"
+
+test "the notice of a smuggled vest covers no button, and not the blue bar" {
+  set_time_limit(120s)
+  tab = open_game()
+  tab.resize(each(1280, 390), 800)
+  smuggle_vest(tab)
+  tab.click("Poke Gordon")
+  wait(2s)
+  expect tab.is_visible("Mischief done: Smuggler!") and not overlaps(tab, ".toast", controls)
 }
