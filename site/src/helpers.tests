@@ -13,6 +13,9 @@ pub fn dye_in(tab: BrowserTab, selector: Str) -> (Int, Int) {
   (tab.count(css("{selector} .green")), tab.count(css("{selector} .blue")))
 }
 
+// From a small phone to a large desktop, with one on each side of the change of layout.
+pub const window_widths: List<Int> = [320, 390, 890, 900, 1280, 1920]
+
 // Whether anything that the first selector finds is drawn over anything that the second does.
 pub fn overlaps(tab: BrowserTab, selector: Str, other: Str) -> Bool {
   (boxes, others) = (tab.bounding_boxes(css(selector)), tab.bounding_boxes(css(other)))

@@ -1,5 +1,5 @@
-import test_tabs { css, wait }
-import ../helpers { open_game, overlaps, put_on, smuggle_vest }
+import test_tabs { becomes_true, css, wait }
+import ../helpers { open_game, overlaps, put_on, smuggle_vest, window_widths }
 
 with test_tabs
 
@@ -39,4 +39,29 @@ test "the notice of a smuggled vest covers no button, and not the blue bar" {
   tab.click("Poke Gordon")
   wait(2s)
   expect tab.is_visible("Mischief done: Smuggler!") and not overlaps(tab, ".toast", controls)
+}
+
+test "notices that come together are all shown, and cover nothing at any width or scroll" {
+  set_time_limit(5m)
+  tab = open_game()
+  tab.set_reduced_motion(true)
+  put_on(tab, "socks", "Granny Bray", is_dunked: true)
+  put_on(tab, "mittens", "Uncle Boris", is_dunked: true)
+  put_on(tab, "scarf", "Little Pip", is_dunked: true)
+  put_on(tab, "long johns", "Gordon", is_dunked: true)
+  put_on(tab, "cardigan", "Gordon")
+  put_on(tab, "mittens", "Aunt Maud")
+  put_on(tab, "jumper", "Aunt Maud", is_dunked: true)
+  tab.click("Poke Gordon")
+  for title in ["Family resemblance", "Smuggler", "Serves him right"] {
+    expect becomes_true(6s, () => tab.is_visible("Mischief done: {title}!"))
+    for width in window_widths {
+      tab.resize(width, 480)
+      for down in [-999.0, 70.0, 200.0] {
+        tab.scroll_by(css("html"), 0.0, down)
+        expect not overlaps(tab, ".toast", controls)
+        expect not tab.overflows_horizontally(css("html, .toast"))
+      }
+    }
+  }
 }
