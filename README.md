@@ -66,6 +66,8 @@ These tests do much of the rest:
   marked where the other's green is drawn on it and nowhere else, to within two cells.
 - views/cloth.tests works out from the SVG which mark shows at a point or surrounds it, and touches it.
 - views/replay.tests compares each antic's replay with the stage, and follows the other three deeds.
+- views/dares.tests and views/performer.tests measure that a notice covers no button and no hint, and
+  that a noise hides none of those who make it, from a small phone to a desktop.
 - test/shades.py reads the pixels of one to five dips, on the stage and in the saved picture.
 - test/sixty_dips.py and slow/forty_hugs.py follow cloth and fur much further, and
   test/never_black.py looks for black on every screen. Run the one in slow/ by hand.
@@ -88,6 +90,8 @@ These tests do much of the rest:
 - A garment keeps its ties until they're undone, even after it has been worn. They only act in the vat.
 - The three minutes count during a freeze too, though an act that's frozen can't finish. Nobody nods off
   while they're undressed, since nobody fidgets then. Scrolling with a wheel wakes nobody.
+- A notice of mischief takes the title's place, so it's out of sight on a page that's scrolled down.
+  Those that come together take turns. An antic's noise goes beside its speech, over everyone's heads.
 - Over the vat, a touch ties the cloth, even on a mark.
 
 ## Limits

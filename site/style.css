@@ -29,7 +29,7 @@ main {
 }
 
 main > header { grid-area: top; display: flex; flex-wrap: wrap; gap: .5rem; align-items: center }
-h1 { margin-right: auto; max-width: 100%; color: var(--indigo); font-size: 2.6rem }
+h1 { margin-right: auto; max-width: 100%; min-height: 2rem; align-content: center; color: var(--indigo); font-size: 2.6rem }
 h2 { color: var(--indigo); font-size: 1.6rem }
 
 svg { display: block; stroke-linecap: round; stroke-linejoin: round }
@@ -56,8 +56,33 @@ button.go { background: var(--green); font-size: 1.15rem }
 
 dialog { padding: 1rem; border: var(--felt-tip); border-radius: var(--wonky); background: var(--paper); color: var(--ink) }
 
-.toasts { --toasts-inset: .4rem max(1rem, 50vw - 20rem) auto auto }
-.toast { border: var(--felt-tip); border-radius: var(--wonky); background: var(--green); font-weight: 700 }
+/* A notice takes the title's place and scrolls with it, since all the rest of the page is in use. */
+.toasts {
+  --toasts-inset: .35rem auto auto max(.5rem, 50% - 47.5rem);
+  position: absolute !important;
+  display: grid;
+  width: min(34rem, 100% - 1rem);
+  max-width: none;
+  margin: 0;
+  padding: 0;
+}
+
+.toast {
+  grid-area: 1 / 1;
+  align-items: center;
+  height: clamp(2.4rem, 8vw, 3rem);
+  min-height: 0;
+  margin: 0;
+  padding-block: 0;
+  border: var(--felt-tip);
+  border-radius: var(--wonky);
+  background: var(--green);
+  box-shadow: none;
+  font-size: clamp(.8rem, 3.8vw, 1.2rem);
+  font-weight: 700;
+  line-height: 1;
+}
+
 .toast button { min-height: 0; border: 0; background: none; box-shadow: none }
 
 /* A touch goes through the vat's dye to any mark under it, and through a picture to its button. */

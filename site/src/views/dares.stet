@@ -12,11 +12,21 @@ const how_to_wake = "They've nodded off. Touch, click or press a key to wake the
 live done = Dare.all.filter(dare => dare.is_done(home.family))
 var cheered: List<Dare> = []
 
+const notice_time = 5s
+
+// There's room for just one notice, so each waits for the one before it.
+action announce(dare: Dare) {
+  queue if running
+
+  toasts.show("Mischief done: {dare.title}!", kind: :success, duration: notice_time)
+  await sleep(notice_time)
+}
+
 task cheer {
   restart on @done
 
   for dare in @done {
-    if not @cheered.has(dare) { toasts.show("Mischief done: {dare.title}!", kind: :success) }
+    if not @cheered.has(dare) { announce(dare) }
   }
 
   @cheered = @done

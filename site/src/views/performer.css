@@ -1,7 +1,8 @@
-.speech, .noise { position: absolute; width: max-content; translate: -50% 0; pointer-events: none }
+.speech, .noise { position: absolute; width: max-content; pointer-events: none }
 
 .speech {
   top: 2.5%;
+  translate: -50% 0;
   max-width: 38%;
   padding: .25em .7em;
   border: .18em solid var(--ink);
@@ -23,15 +24,18 @@
 }
 
 .noise {
-  bottom: 3%;
+  top: 3%;
+  translate: 20cqi 0;
   padding: .08em .2em;
   border-radius: .4em;
   background: var(--yellow);
   color: var(--red);
-  font-size: 5cqi;
-  rotate: -6deg;
+  font-size: 4.4cqi;
+  rotate: -4deg;
   animation: pop .2s ease-out;
 }
+
+.noise.leftward { translate: calc(-100% - 20cqi) 0 }
 
 @keyframes pop {
   from { scale: .3 }

@@ -61,23 +61,19 @@ pub view Performer(
   />
 }
 
-fn percent_across(animal: Animal) -> F64 { 100.0 * at_rest(animal).x / stage_width }
-
 pub view Speech(playing: Playing) {
   (line, noise, scene) = match playing.act {
     :antic(grudge) => (grudge.reason, grudge.move.noise, grudge.target)
     :sneeze(sneezer) => ("Ah… aah… feathers…", "ACHOO!", sneezer)
   }
 
+  across = (100.0 * playing.pose(playing.act.actor()).x / stage_width).clamp(19.0, 81.0)
+
+  // The noise goes over everyone's heads, on whichever side of the speech has more room.
   if playing.is_squeezing() {
-    <p class="noise" style.left="{percent_across(scene).clamp(16.0, 84.0)}%">
+    <p class="noise" class.leftward={at_rest(scene).x > stage_width / 2.0} style.left="{across}%">
       <Lettering text={noise}/>
     </p>
   }
-  <p
-    class="speech"
-    style.left="{(100.0 * playing.pose(playing.act.actor()).x / stage_width).clamp(19.0, 81.0)}%"
-  >
-    {line}
-  </p>
+  <p class="speech" style.left="{across}%">{line}</p>
 }
