@@ -37,6 +37,16 @@ test "after the portrait, everyone undresses and each mark is listed under its o
     == ["You put the overcoat on Gordon, and the vest printed on the inside of the overcoat."]
 }
 
+test "watching a replay takes no blue away" {
+  set_time_limit(120s)
+  tab = hug_and_undress()
+  findings: List<Text> = ["Spotless", "Spotless", "28% indigo", "18% indigo", "Spotless"]
+  expect tab.texts(css("article strong")) == findings
+  tab.click("From wearing the vest")
+  tab.click("I knew it")
+  expect tab.texts(css("article strong")) == findings
+}
+
 fn poke_six_times() -> BrowserTab {
   tab = open_game()
   smuggle_vest(tab)
