@@ -55,11 +55,14 @@ the page calls, and not about the picture.
 
 The proofs say nothing of a call that panics or never ends. Indexes and `require` lines are checked at
 run time, where they aren't proved. The proof about handlers rests on Stet's experimental model of a
-page, and covers the two ways in which home.stet changes the family. A third could wash it
-clean and still pass `stet prove`, so don't add one.
+page, and covers the two ways in which home.stet changes the family. That there's no third is only
+tested: those two keep a tally of the stains, and every page test checks the family against it after
+each event. The tally sees dye go, but not blue that turns back to green.
 
 These tests do much of the rest:
 
+- home.tests finds every button on every screen and presses it, and then touches, drags and types. None
+  may take any blue away, but the yes to "Start afresh". A new screen needs a line there.
 - rules/family.tests compares random dunking, dressing and airing with a plain model. With antics and
   sneezes too, it checks that green cloth never lies against a clean layer.
 - views/doll.tests reads all 11 antics back from the SVG, with coats and without. Each animal has to be

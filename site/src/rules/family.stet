@@ -86,6 +86,8 @@ pub fn Family.layer(self, thing: Thing) -> Layer {
   @layers[thing.index()]
 }
 
+pub fn Family.stain_count(self) -> Int { @layers.sum(layer => layer.stains.size) }
+
 pub fn Family.wearer(self, garment: Garment) -> Animal? {
   claim every animal: Animal {
     (result == animal) == @worn.has(Worn { garment, by: animal })
