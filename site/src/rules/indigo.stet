@@ -1,9 +1,11 @@
 // How each number of coats of blue looks.
+import ../geometry/sheet { Part }
+import ./shape { Cell, Shape, cell_count }
 
 pub data Rgb { red: Int, green: Int, blue: Int }
 
 // Any more coats than this look the same.
-pub const deepest_coat = 40
+const deepest_coat = 40
 
 table first_coats(coats: Int) -> Rgb {
   1    => Rgb { red: 95, green: 139, blue: 226 }
@@ -26,6 +28,27 @@ pub fn color(coats: Int) -> Rgb {
 
   early = first_coats(coats)
   Rgb { ..early, blue: early.blue - (coats.clamp(10, deepest_coat) - 10) }
+}
+
+// The cells that have at least this many coats of blue.
+pub data Depth { key coats: Int, shape: Shape }
+
+// Where a part has more than one coat, from the palest depth that shows to the deepest.
+pub fn depths(blue_coats: Map<Shape, Int>, part: Part) -> List<Depth> {
+  if blue_coats.values().sum() < 2 { return [] }
+  var counts = List.filled(cell_count, 0), cells = List<Cell>()
+  for shape, coats in blue_coats {
+    for cell in shape.cells() {
+      if not part.has(cell) { continue }
+      if counts[cell] == 0 { cells.push(cell) }
+      counts[cell] = min(counts[cell] + coats, deepest_coat)
+    }
+  }
+
+  shown = Set.of(cells.map(cell => counts[cell])).keys().filter(coats => coats > 1)
+  shown.sorted().map(coats => {
+    Depth { coats, shape: Shape.of(cells.filter(cell => counts[cell] >= coats)) }
+  })
 }
 
 spec fn light(shown: Rgb) -> Int { shown.red + shown.green + shown.blue }

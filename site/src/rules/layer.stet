@@ -1,7 +1,5 @@
 // One animal's fur or one garment, with all the dye that it has ever taken.
-import ../geometry/sheet { Part }
 import ./cast { Thing }
-import ./indigo { deepest_coat }
 import ./shape { Cell, Shape }
 import ./stain { Side, Source, Stain, has_aired, is_same_or_bluer, seconds_to_blue }
 
@@ -39,18 +37,15 @@ pub fn Layer.shade(self, side: Side, cell: Cell) -> Int {
   @stains.count(stain => stain.is_on(side) and stain.is_blue(cell))
 }
 
-// The cells that have at least this many coats of blue.
-pub data Depth { key coats: Int, shape: Shape }
+// Each shape of blue on a side, and how many coats have it. Dips and hugs repeat their shapes.
+pub fn Layer.blue_coats(self, side: Side) -> Map<Shape, Int> {
+  var coats = Map<Shape, Int>()
+  for stain in @stains {
+    if stain.is_on(side) { coats.get_or_insert(stain.blue(), 0) += 1 }
+  }
 
-// Where a part has more than one coat, from the palest depth that shows to the deepest.
-pub fn Layer.depths(self, side: Side, part: Part) -> List<Depth> {
-  if @stains.size < 2 { return [] }
-  cells = @cut.fabric.cells().filter(cell => part.has(cell))
-  shades = cells.map(cell => (cell, min(@shade(side, cell), deepest_coat)))
-  shown = Set.of(shades.map(shade => shade.1)).keys().filter(coats => coats > 1)
-  shown.sorted().map(coats => {
-    Depth { coats, shape: Shape.of(shades.filter(shade => shade.1 >= coats).map(shade => shade.0)) }
-  })
+  coats.retain((shape, _) => not shape.is_empty())
+  coats
 }
 
 pub fn Layer.is_wet(self) -> Bool { @stains.any(stain => stain.is_wet()) }

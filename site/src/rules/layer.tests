@@ -1,3 +1,5 @@
+import ./indigo { depths }
+
 fn swatch(thing: Thing) -> Layer {
   Layer(thing, Cut { fabric: Shape.of([1, 2, 3]), front: Shape.empty() })
 }
@@ -67,9 +69,9 @@ test "each cell is drawn as deep as it has coats of blue" (coatings: List<Coatin
   vest.air_fully(vest.cut.fabric)
   for (shape, source) in wet { vest.dye(shape, source) }
   for cell in 1..=3 {
-    on_top = vest.depths(side, :head).last_where(depth => depth.shape.has(cell))
+    on_top = depths(vest.blue_coats(side), :head).last_where(depth => depth.shape.has(cell))
     expect (on_top?.coats else 1) == counts[cell - 1].clamp(1, 40)
   }
 
-  expect vest.depths(side, :trunk).is_empty()
+  expect depths(vest.blue_coats(side), :trunk).is_empty()
 }

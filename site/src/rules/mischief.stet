@@ -80,7 +80,7 @@ fn has_three_dips(layer: Layer) -> Bool {
   var once = Shape.empty(), twice = Shape.empty()
   for stain in layer.stains {
     if stain.source != :dip { continue }
-    blue = stain.shape.minus(stain.green())
+    blue = stain.blue()
     if not blue.within(twice).is_empty() { return true }
     twice = twice.plus(blue.within(once))
     once = once.plus(blue)

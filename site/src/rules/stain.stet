@@ -58,6 +58,10 @@ pub fn Stain.green(self) -> Shape {
   @wet.first() else Shape.empty()
 }
 
+pub fn Stain.blue(self) -> Shape {
+  if @wet.first() is some(green) { @shape.minus(green) } else { @shape }
+}
+
 // The stain after one second in which the air reaches only the `exposed` cells.
 pub fn Stain.aired(self, exposed: Shape) -> Stain {
   claim is_same_or_bluer(self, result)

@@ -83,11 +83,13 @@ pub view Thumbnail(layer: Layer, side: Side = :outside) {
 }
 
 view Depths(layer: Layer, part: Part, side: Side) {
-  live depths = layer.depths(side, part)
+  // The air changes a wet layer every second, but seldom changes its blue.
+  live coats = layer.blue_coats(side)
+  live shown = indigo.depths(@coats, part)
 
-  if not @depths.is_empty() {
+  if not @shown.is_empty() {
     <g class="depths" fill-rule="evenodd" pointer-events="none">
-      for depth in @depths {
+      for depth in @shown {
         <Deep shape={depth.shape} part={part} coats={depth.coats}/>
       }
     </g>
