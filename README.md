@@ -7,6 +7,7 @@ been tried only in Chromium.
     stet run --watch    # serves it on port 8080, with Node 22.15 or later
     stet test           # with --scripts it checks pixels too, which needs Python 3
     stet prove
+    slow/much_dye.py    # and the others in slow/, which take minutes, so the gate leaves them out
 
 ## How to play
 
@@ -72,9 +73,9 @@ These tests do much of the rest:
 - views/dares.tests and views/performer.tests measure that a notice covers no button and no hint, and
   that a noise hides none of those who make it, from a small phone to a desktop.
 - test/shades.py reads the pixels of one to five dips, on the stage and in the saved picture.
-- test/sixty_dips.py and slow/forty_hugs.py follow cloth and fur much further, and
-  test/never_black.py looks for black on every screen. Run the one in slow/ by hand.
-- test/much_dye.py checks that no screen has a blank patch after 60 dips.
+- test/never_black.py looks for black on every screen after 20 coats. slow/sixty_dips.py and
+  slow/forty_hugs.py follow the shades of cloth and fur much further.
+- slow/much_dye.py checks that no screen has a blank patch after 60 dips.
 
 ## Where the brief was silent
 

@@ -1,8 +1,5 @@
 #!/usr/bin/env python3
-"""Checks that Aunt Maud's fur deepens with each hug from a smuggled vest, and is still blue after 40.
-
-It takes a few minutes, so the gate doesn't run it. Run it from the project's top.
-"""
+"""Checks that Aunt Maud's fur deepens with each hug from a smuggled vest, and is still blue after 40."""
 import sys
 from pathlib import Path
 

@@ -1,7 +1,9 @@
 #!/usr/bin/env python3
 """Checks that an untied vest deepens with each dip, and is still blue after 60."""
+import sys
 from pathlib import Path
 
+sys.path.append("test")
 from support.indigo import COATS, check_dark_blue, check_deepening
 from support.screenshots import Picture, evaluate, open_saved
 

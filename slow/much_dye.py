@@ -3,8 +3,10 @@
 
 When Chromium runs out of memory for a page's layers, it leaves squares of it white.
 """
+import sys
 from pathlib import Path
 
+sys.path.append("test")
 from support.screenshots import evaluate, read_png
 
 # Sixty coats of blue are drawn in front of a vest that drips, with all the animations running.
