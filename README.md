@@ -41,7 +41,7 @@ the page calls, and not about the picture.
 |-|-|-|
 | Only green cloth prints. | All dye is from a dunk or a mark. Every mark is from cloth that was there, was green on that side, and had nothing in the way. Only a hugger's coat is open. | Which things are cloth. That a coat is drawn open just when it prints as open. |
 | Green cloth does print. | An antic, putting on a garment that nobody has on, and pulling one out each mark every cell that they bring against green cloth, except on the bracelets. That includes the layers on either side of an open coat, and a coat's front as it's shut. | That a meeting prints only once, that each hug shuts the coat, that a sneeze's hats print, and that the page carries out each act that it shows. |
-| Blue is there for good. | While the page is open, nothing that a handler or the clock does removes dye, moves it, or turns blue back to green, except starting afresh. That only happens after a yes in a dialog. | That the dye is drawn, that the dialog is the one for "Start afresh", and that the browser asks before a reload. |
+| Blue is there for good. | No change that a handler or the clock makes to the family removes dye, moves it, or turns blue back to green. Starting afresh replaces the family, and only after a yes in a dialog. | That nothing else replaces the family, that the dye is drawn, that the dialog is the one for "Start afresh", and that the browser asks before a reload. |
 | Hidden cloth stays green. | Airing leaves dye just as it was wherever a garment lies over it, and brings all the rest one second nearer to blue. A new stain needs 12, and nothing else airs it but a sneeze. | That the page airs the family once a second. |
 | A mark matches its contact. | A mark is exactly the cells where its cloth's green touched it, in the grudge's poses if it's from an antic. Its dye has that shape for good. | Which cells of two posed animals touch, and that the animals and the mark are drawn there. |
 | Touching a mark replays it. | A mark's number leads to its own record, which never changes. That names the deed that made it, and has those who took part, dressed and dyed as they were. | The touch, on a mark or in its holes, which marks have a button, what the replay acts out, and its words. |
