@@ -32,6 +32,25 @@ After three minutes with no touch, click or key, the family nods off. The act th
 first, as does a sneeze that's owed, and the air goes on working. Any touch, click or key wakes them,
 and does its usual job too.
 
+## What's kept
+
+The browser keeps the game by itself: all dye and the air that it needs, every mark and its replay, who
+wears what, the ties, the garment in hand, the mischief, the freeze, and whether they're dressing,
+admiring or undressed. No time passes while the page is shut. Coming back closes lists, replays and the
+album, wakes the family, and drops any act that was under way or owed. It prints nothing, tickles
+nobody and repeats no notice.
+
+- Only one tab plays. Opening another stops it, and "Bring them here" goes on from the newest state.
+- If storage is full or refused, play goes on and the page says so. What was kept stays whole, and the
+  rest is kept once there's room. Only until then does the browser ask before leaving.
+- If something that's stored can't be read, the page says so, and goes on with a new family or without
+  that album page.
+
+Each portrait adds a page to the album, with its date and a number that's never used again. Undressing
+adds the markings to that page, all drawn blue. Neither picture ever changes, and they go only after a
+yes to "Throw it out". "Start afresh" leaves them. Their marks replay by touch or from a list, either
+can be saved, and time stops while the album is open.
+
 ## Its rules, and how they're checked
 
 Dye is kept in cells about a pixel wide. The proofs are about those cells, through the methods that
