@@ -7,6 +7,7 @@ import ./rules/bundle { Depth, Tie, Tool }
 import ./rules/cast { Animal, Garment }
 import ./rules/director { Director, Playing, release_time }
 import ./rules/family { Family }
+import ./rules/runs { runs_of }
 
 pub data Portrait { family: Family, playing: Playing? }
 pub type Phase = dressing | admiring(Portrait) | undressed(Portrait)
@@ -34,7 +35,7 @@ pub data Replays { marks: List<Int>, at: Int } where 0 <= at < marks.size
 pub var replaying: Replays? = none
 
 // How the page starts, to tell whether the player has made anything since.
-live at_first = (home.arrivals, first_bundles())
+live at_first = (home.arrivals.family, first_bundles())
 
 pub live has_work = @phase is not :dressing or (home.family, @bundles) != @at_first
 
@@ -55,7 +56,7 @@ pub fn pick_up(garment: Garment) {
   if @over_vat == garment { return }
   if garment.is_hat() { land_hats() }
   if home.family.wearer(garment) is some(animal) { @director.break_it_up(animal) }
-  home.change((edit family) => family.take_off(garment))
+  home.change(:take_off(garment))
   @over_vat = garment
 }
 
@@ -73,7 +74,8 @@ pub fn untie() {
 
 pub fn dunk(depth: Depth) {
   if @held is some(held) {
-    home.change((edit family) => family.dunk(held.garment, held.soaked(depth)))
+    fabric = home.family.layer(:garment(held.garment)).cut.fabric
+    home.change(:dunk(held.garment, runs_of(held.soaked(depth), fabric)))
   }
 }
 
@@ -81,7 +83,7 @@ pub fn dress(animal: Animal) {
   garment = @over_vat else return
   if garment.is_hat() { land_hats() }
   @director.break_it_up(animal)
-  home.change((edit family) => family.put_on(garment, animal))
+  home.change(:put_on(garment, animal))
   @over_vat = none
 }
 
@@ -100,7 +102,7 @@ pub fn go_on_dressing() { @phase = :dressing }
 pub fn undress() {
   :admiring(portrait) = @phase else return
   @phase = :undressed(portrait)
-  home.change((edit family) => family.undress())
+  home.change(:undress)
   @director = new_director()
   @over_vat = none
   @is_frozen = false
@@ -119,8 +121,8 @@ fn fidget(seconds: F64) {
   @director.follow_boa(home.family.wearer(:boa))
   act = @director.advance(seconds) else return
   match act {
-    :antic(grudge) => home.change((edit family) => family.collide(grudge))
-    :sneeze(sneezer) => home.change((edit family) => family.sneeze(sneezer))
+    :antic(grudge) => home.change(:collide(grudge))
+    :sneeze(sneezer) => home.change(:sneeze(sneezer))
   }
 }
 
@@ -165,7 +167,7 @@ task let_time_pass {
     @unaired += seconds
     if @unaired >= 1.0 {
       @unaired -= 1.0
-      home.change((edit family) => family.air())
+      home.change(:air)
     }
   }
 }
