@@ -72,7 +72,7 @@ pub fn Layer.ink(self, side: Side) -> Shape {
   var ink = Shape.empty()
   if @thing.material() != :cloth { return ink }
   for stain in @stains {
-    if stain.is_on(side) { ink = ink.plus(stain.green()) }
+    if stain.is_on(side) and stain.is_wet() { ink = ink.plus(stain.green()) }
   }
 
   ink

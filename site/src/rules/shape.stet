@@ -62,6 +62,30 @@ pub fn Shape.is_empty(self) -> Bool {
   @words.all(word => word == 0)
 }
 
+pub fn Shape.meets(self, other: Shape) -> Bool {
+  claim if not result {
+    every cell: Cell { not (@has(cell) and other.has(cell)) }
+  }
+
+  for i in 0..word_count {
+    if @words[i] & other.words[i] != 0 { return true }
+  }
+
+  false
+}
+
+pub fn Shape.is_inside(self, other: Shape) -> Bool {
+  claim if result {
+    every cell: Cell { not @has(cell) or other.has(cell) }
+  }
+
+  for i in 0..word_count {
+    if @words[i] & ~other.words[i] != 0 { return false }
+  }
+
+  true
+}
+
 pub fn Shape.cells(self) -> List<Cell> {
   var cells = List<Cell>()
   for i in 0..word_count {

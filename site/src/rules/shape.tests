@@ -12,4 +12,6 @@ test "shapes combine across the ends of words and of the sheet" {
   expect a.plus(b).cells() == [0, 31, 32, 33, last]
   expect a.within(b).cells() == [31, last]
   expect a.minus(b).cells() == [0, 32]
+  expect a.meets(Shape.of([last])) and not a.meets(Shape.of([1, 33]))
+  expect Shape.of([31, last]).is_inside(a) and not b.is_inside(a)
 }

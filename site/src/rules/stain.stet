@@ -74,7 +74,10 @@ pub fn Stain.aired(self, exposed: Shape) -> Stain {
   }
 
   // A hidden stain keeps its shapes, so that it shares them with every mark's scene that it's in.
-  if @green().within(exposed).is_empty() { return self }
+  if not (@wet.first() is some(green) and green.meets(exposed)) { return self }
+
+  // If it's all in the air, it needs no new shapes either.
+  if @wet[0].is_inside(exposed) { return Stain { ..self, wet: @wet[1..] } }
 
   var wet = List.filled_by(@wet.size, n => {
     finished = exposed.minus(@wet.get(n + 1) else Shape.empty())
