@@ -1,15 +1,14 @@
 // A dressing-up game in which the clothes are wet with indigo.
 import icons { Icon }
-import router
 import widgets/dialog
-import widgets/toasts
 import widgets/tooltips
 import ./game
 import ./home
+import ./keeping
 import ./rules/family { Family }
 import ./rules/mark { Mark }
 import ./views/bench { Bench }
-import ./views/dares { Dares }
+import ./views/dares { Dares, Notices }
 import ./views/discoveries { Keepsake, Markings, MarksInSight }
 import ./views/doll { OpenCoatClip }
 import ./views/lettering { Lettering }
@@ -17,22 +16,23 @@ import ./views/portrait { Unveiling }
 import ./views/replay { Replay }
 import ./views/stage { Stage }
 import ./views/wardrobe { Wardrobe }
+import ./views/warnings { NotKept }
 
 // While the page is open, the only way to lose any blue is to say yes to "Start afresh".
+// Nothing else replaces the family, but coming back to the one that's kept.
 claim before home.fetch_fresh_family() { dialog.confirm returned true }
 claim never uses home.fetch_fresh_family except [game.start_afresh]
+claim never uses home.welcome_back except [keeping.come_back]
 
 // Every mark is made by `stamp`, whose callers have to prove that its scene is really happening.
 claim never uses Mark.new except [Family.stamp]
 
-// Nothing is stored, so leaving the page loses it all.
-task guard_work {
-  run while game.has_work
-
-  await router.ask_before_leaving("Leave, and lose the family's markings?")
+// Each time that the game comes back, its lists and notices start over.
+view Page() {
+  if keeping.comings > 0 { <Studio key={keeping.comings}/> }
 }
 
-view Page() {
+view Studio() {
   live replayed = game.replaying.map(now => home.family.marks[now.marks[now.at]])
 
   <main class="light" class.frozen={game.is_frozen} on.mount={game.watch_for_the_player()}>
@@ -43,6 +43,7 @@ view Page() {
         <Camera/>
         <Dares/>
       }
+      <NotKept/>
     </header>
     <Stage/>
     if game.phase is :undressed(portrait) {
@@ -56,7 +57,7 @@ view Page() {
     if @replayed is some(mark) { <Replay mark={mark}/> }
     <OpenCoatClip/>
     <dialog.ConfirmDialog/>
-    <toasts.ToastList/>
+    <Notices/>
     <tooltips.Tooltips/>
   </main>
 }

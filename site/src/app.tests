@@ -1,4 +1,4 @@
-import test_tabs { css, open_tab, wait }
+import test_tabs { BrowserTab, css, open_tab, wait }
 import ./helpers { open_game, put_on, smuggle_vest }
 
 test "the whole family and the whole wardrobe are there" with test_tabs {
@@ -48,24 +48,32 @@ test "a mark takes little memory, however much green is hidden on whoever made i
 
 const undressing: List<Text> = ["Take the portrait", "Everybody undress!"]
 
-// Some buttons to press, and whether they leave anything to lose.
-const visits: List<(List<Text>, Bool)> = [
-  (["Poke Gordon", "socks", "Knot"], false),
-  (["Dunk it!"], true),
-  (["Knot", "All over", "socks"], true),
-  (["Put it on Gordon"], true),
-  (["Take off the frock"], true),
-  (["Take the portrait"], true),
-  (["Dunk it!", "Put it on Gordon"] + undressing + ["Dress them again"], true),
-  (["Untie", "Dunk it!"] + undressing + ["Start afresh", "Fetch them"], false),
+// Some buttons to press before a reload.
+const visits: List<List<Text>> = [
+  ["Poke Gordon", "socks", "Knot"],
+  ["Dunk it!"],
+  ["Knot", "All over", "socks"],
+  ["Put it on Gordon"],
+  ["Take off the frock"],
+  ["Take the portrait"],
+  ["Dunk it!", "Put it on Gordon"] + undressing + ["Dress them again"],
+  ["Untie", "Dunk it!"] + undressing + ["Start afresh", "Fetch them"],
 ]
 
-test "the browser asks before a reload just when something would be lost" with test_tabs {
+// The tool that's chosen isn't kept, and nor is an act or its speech.
+fn kept_part(tab: BrowserTab) -> (List<Text>, List<Int>) {
+  (
+    tab.texts(css(".condition, .hint, .hanger[aria-pressed=true], dialog h2")),
+    [".tie", ".outfit button", ".green", ".blue"].map(part => tab.count(css(part))),
+  )
+}
+
+test "a reload loses nothing, so the browser doesn't ask" with test_tabs {
   set_time_limit(3m)
-  (buttons, has_work) = visits[each(0..visits.size)]
   tab = open_game()
-  for button in buttons { tab.click(button) }
+  for button in visits[each(0..visits.size)] { tab.click(button) }
   wait(3s)
+  before = kept_part(tab)
   tab.reload()
-  expect tab.browser_messages().has("Leave site?") == has_work
+  expect kept_part(tab) == before and tab.browser_messages().is_empty()
 }

@@ -3,13 +3,15 @@ import browser
 import ./geometry/plane { Point }
 import ./home
 import ./rules/arrival { first_bundles }
-import ./rules/bundle { Depth, Tie, Tool }
+import ./rules/bundle { Bundle, Depth, Tie, Tool }
 import ./rules/cast { Animal, Garment }
-import ./rules/director { Director, Playing, release_time }
+import ./rules/director { Director, release_time }
 import ./rules/family { Family }
+import ./rules/life { Life }
 import ./rules/runs { runs_of }
+import ./rules/saved { SavedGame, Sitting }
 
-pub data Portrait { family: Family, playing: Playing? }
+pub data Portrait { family: Family, sitting: Sitting }
 pub type Phase = dressing | admiring(Portrait) | undressed(Portrait)
 
 pub var phase = Phase.dressing
@@ -34,10 +36,44 @@ pub data Replays { marks: List<Int>, at: Int } where 0 <= at < marks.size
 // Time stops for a replay too.
 pub var replaying: Replays? = none
 
-// How the page starts, to tell whether the player has made anything since.
-live at_first = (home.arrivals.family, first_bundles())
+// All that's kept from one visit to the next.
+pub live saved = SavedGame {
+  diary: home.diary,
+  tied: @bundles.filter(bundle => not bundle.ties.is_empty()),
+  over_vat: @over_vat,
+  is_frozen: @is_frozen,
+  phase: match @phase {
+    :dressing => :dressing
+    :admiring(portrait) => :admiring(portrait.sitting)
+    :undressed(portrait) => :undressed(portrait.sitting)
+  },
+}
 
-pub live has_work = @phase is not :dressing or (home.family, @bundles) != @at_first
+pub fn go_on_from(left: SavedGame) {
+  var life = copy home.arrivals
+  @phase = match left.phase {
+    :dressing => :dressing
+    :admiring(sitting) => :admiring(sit_again(edit life, sitting))
+    :undressed(sitting) => :undressed(sit_again(edit life, sitting))
+  }
+
+  life = life.relive(left.diary)
+  home.welcome_back(life)
+  @director = new_director(boa_wearer: life.family.wearer(:boa))
+  @bundles = Garment.all.map(garment => {
+    left.tied.first_where(bundle => bundle.garment == garment) else Bundle { garment }
+  })
+
+  @over_vat = left.over_vat
+  @is_frozen = left.is_frozen
+  @replaying = none
+  @unaired = 0.0
+}
+
+fn sit_again(edit life: Life, sitting: Sitting) -> Portrait {
+  life = life.relive(sitting.diary)
+  Portrait { family: life.family, sitting }
+}
 
 pub fn replay(mark: Int) { replay_latest([mark]) }
 pub fn replay_latest(marks: [Int]) { @replaying = Replays { marks, at: marks.size - 1 } }
@@ -94,7 +130,8 @@ pub fn touch(animal: Animal) {
 }
 
 pub fn take_portrait() {
-  @phase = :admiring(Portrait { family: home.family, playing: @playing })
+  sitting = Sitting { diary: home.diary, playing: @playing }
+  @phase = :admiring(Portrait { family: home.family, sitting })
 }
 
 pub fn go_on_dressing() { @phase = :dressing }
@@ -115,7 +152,9 @@ pub fn start_afresh() {
   @phase = :dressing
 }
 
-fn new_director() -> Director { Director(Random.below(1_000_000)) }
+fn new_director(boa_wearer: Animal? = none) -> Director {
+  Director(Random.below(1_000_000), boa_wearer: boa_wearer)
+}
 
 fn fidget(seconds: F64) {
   @director.follow_boa(home.family.wearer(:boa))

@@ -2,10 +2,15 @@ import test_tabs { BrowserTab, css, open_tab, wait }
 import ./rules/grudges { Grudge }
 
 // A few frames a second are enough, and keep long waits quick.
-pub fn open_game() -> BrowserTab {
-  tab = open_tab("/")
+pub fn open_game(browser: Str = "tab") -> BrowserTab {
+  tab = open_tab("/", browser: browser)
   tab.set_frame_rate(4)
   tab
+}
+
+pub fn reload(tab: BrowserTab) {
+  tab.reload()
+  tab.set_frame_rate(4)
 }
 
 // How many green patches and how many blue ones are drawn inside an element.

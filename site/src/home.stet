@@ -1,5 +1,5 @@
-// The family that's on the page. Only a var's own file can change it, so this one has just the two
-// ways to do that.
+// The family that's on the page. Only a var's own file can change it, so this one has just the
+// three ways to do that.
 import ./rules/arrival { half_dressed }
 import ./rules/diary { Step }
 import ./rules/life { Life }
@@ -8,9 +8,10 @@ pub live arrivals = Life(half_dressed())
 var life = @arrivals
 
 pub live family = @life.family
+pub live diary = @life.diary
 
-// No proof can rule out a third way. So the two keep a tally, which a third would leave wrong, and
-// every page test checks it after each event.
+// No proof can rule out a fourth way. So the three keep a tally, which a fourth would leave wrong,
+// and every page test checks it after each event.
 var stain_tally = @arrivals.family.stain_count()
 tested claim @family.stain_count() == @stain_tally
 
@@ -25,4 +26,9 @@ pub fn change(step: Step) {
 pub fn fetch_fresh_family() {
   @life = @arrivals
   @stain_tally = @arrivals.family.stain_count()
+}
+
+pub fn welcome_back(returning: Life) {
+  @life = returning
+  @stain_tally = returning.family.stain_count()
 }

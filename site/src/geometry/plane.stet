@@ -1,7 +1,9 @@
 // Points and transforms, as SVG has them: y points down, and angles are degrees clockwise.
+import json { Json }
 
 pub data Point { x: F64, y: F64 }
 pub Point is vector
+Point is Json
 
 pub fn Point.new(x: F64, y: F64) -> Point { Point { x, y } }
 pub fn Point.length(self) -> F64 { @x.hypot(@y) }

@@ -1,4 +1,5 @@
 // A garment that's been knotted and pegged, and where the dye gets to when it's dunked.
+import json { Json }
 import ../geometry/pen { Line, cloud }
 import ../geometry/plane { Point }
 import ../patterns/patterns { flat_size, laid_flat }
@@ -30,6 +31,9 @@ pub fn Tool.resist(self) -> List<Line> {
 // `at` is a point of the square that the garment is laid flat in.
 pub data Tie { tool: Tool, at: Point }
 pub data Bundle { garment: Garment, ties: List<Tie> = [] }
+Tie is Json
+Bundle is Json
+
 pub type Depth = whole | half
 
 // How near a touch has to be to a tie to undo it.

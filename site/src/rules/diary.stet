@@ -1,4 +1,5 @@
 // All that has happened to a family since it arrived. This is what's stored, in place of the dye.
+import json { Json }
 import ./cast { Animal, Garment }
 import ./grudges { Grudge }
 import ./runs { Runs }
@@ -12,9 +13,13 @@ pub type Step =
   | air
   | undress
 
+Step is Json
+
 // Steps repeat, so each kind is written once, and `order` has their places in `kinds`.
 pub type Diary { kinds: List<Step>, order: List<Int> }
   claim every kind in @order { 0 <= kind < @kinds.size }
+
+pub Diary is Json
 
 pub fn Diary.new() -> Diary {
   claim result.steps().is_empty()

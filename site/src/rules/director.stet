@@ -1,4 +1,5 @@
 // Decides who fidgets next, and keeps the time of each act.
+import json { Json }
 import random { Rng }
 import ./cast { Animal }
 import ./grudges { Act, Grudge }
@@ -12,6 +13,7 @@ pub const end_time = 3.5
 const rest_time = 3.5
 
 pub data Playing { act: Act, seconds: F64 = 0.0 }
+Playing is Json
 
 // This rises from 0 to 1, stays there for the squeeze, and falls again.
 pub fn closeness(seconds: F64) -> F64 {
@@ -68,7 +70,13 @@ pub type Director {
       and @playing?.act == (old @playing)?.act
   }
 
-pub fn Director.new(seed: Int) -> Director { Director { rng: random.new(seed) } }
+// Whoever has the boa on already isn't tickled by it.
+pub fn Director.new(seed: Int, boa_wearer: Animal? = none) -> Director {
+  claim result.playing is none and result.tickled is none and not result.is_drowsy
+  claim result.boa_wearer == boa_wearer
+
+  Director { boa_wearer, rng: random.new(seed) }
+}
 
 // A drowsy family still finishes the act that's under way, and any sneeze that's owed.
 pub fn Director.is_asleep(self) -> Bool { @is_drowsy and @playing is none and @tickled is none }

@@ -1,4 +1,5 @@
 // What the family holds against each other, and the poses in which they settle it.
+import json { Json }
 import ./cast { Animal }
 import ./pose { Pose, at_rest, build, stage_width }
 
@@ -34,6 +35,7 @@ claim every animal: Animal {
 
 // A grudge is always acted out in the same pose, so a second hug deepens the first one's stars.
 pub type Act = antic(Grudge) | sneeze(Animal)
+Act is Json
 
 pub fn Act.actor(self) -> Animal {
   match self {

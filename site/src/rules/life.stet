@@ -36,7 +36,7 @@ fn after(take was: Family, step: Step) -> Family {
 }
 
 pub fn Life.new(arrived: Family) -> Life {
-  Life { arrived: Frozen.of(arrived), family: arrived, diary: Diary() }
+  Life { arrived: Frozen.of(copy arrived), family: copy arrived, diary: Diary() }
 }
 
 // A step that changes nothing isn't written down, so the diary doesn't grow by the clock.
@@ -62,7 +62,7 @@ pub fn Life.relive(self, diary: Diary) -> Life {
 
   start = if diary.goes_on_from(@diary) { self } else { Life(@arrived.value) }
   steps = diary.steps()
-  var now = start.family
+  var now = copy start.family
   for at in start.diary.steps().size..steps.size {
     invariant identical(some(now), lived(@arrived.value, steps[..at]))
 

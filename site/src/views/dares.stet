@@ -10,26 +10,32 @@ import ./lettering { Lettering }
 const how_to_wake = "They've nodded off. Touch, click or press a key to wake them."
 
 live done = Dare.all.filter(dare => dare.is_done(home.family))
-var cheered: List<Dare> = []
 
 const notice_time = 5s
 
-// There's room for just one notice, so each waits for the one before it.
-action announce(dare: Dare) {
-  queue if running
+// Mischief that was done before this appeared has had its notice.
+pub view Notices() {
+  var cheered = @done
 
-  toasts.show("Mischief done: {dare.title}!", kind: :success, duration: notice_time)
-  await sleep(notice_time)
-}
+  // There's room for just one notice, so each waits for the one before it.
+  action announce(dare: Dare) {
+    queue if running
 
-task cheer {
-  restart on @done
-
-  for dare in @done {
-    if not @cheered.has(dare) { announce(dare) }
+    toasts.show("Mischief done: {dare.title}!", kind: :success, duration: notice_time)
+    await sleep(notice_time)
   }
 
-  @cheered = @done
+  task cheer {
+    restart on @done
+
+    for dare in @done {
+      if not @cheered.has(dare) { announce(dare) }
+    }
+
+    @cheered = @done
+  }
+
+  <toasts.ToastList/>
 }
 
 pub view Dares() {

@@ -7,20 +7,21 @@ import ./backdrop { Backdrop }
 import ./flying_hats { FlyingHats }
 import ./lettering { Lettering }
 import ./performer { Performer, back_to_front }
+import ./warnings { NotKept }
 
 pub view Framed(portrait: Portrait) {
   <div class="framed">
     <svg viewBox="0 0 {stage_width} {stage_height}" role="img" aria-label="The family portrait">
       <g id="portrait">
         <Backdrop/>
-        for animal in back_to_front(portrait.playing) {
+        for animal in back_to_front(portrait.sitting.playing) {
           <Performer
             figure={portrait.family.figure(animal)}
-            playing={portrait.playing}
+            playing={portrait.sitting.playing}
             resting_mood={:gleeful}
           />
         }
-        <FlyingHats family={portrait.family} playing={portrait.playing}/>
+        <FlyingHats family={portrait.family} playing={portrait.sitting.playing}/>
       </g>
     </svg>
   </div>
@@ -29,6 +30,7 @@ pub view Framed(portrait: Portrait) {
 pub view Unveiling(portrait: Portrait) {
   <dialog.Dialog class="unveiling" aria-label="The portrait" on.close={game.go_on_dressing()}>
     <h2><Lettering text="What a lovely family"/></h2>
+    <NotKept/>
     <Framed portrait={portrait}/>
     <div class="choices">
       <button on.click={save()}>"Save the picture"</button>

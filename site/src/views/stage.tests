@@ -146,7 +146,7 @@ test "a wet hat in mid-air doesn't print on the head that it has left" {
 
 // Everyone's outfit and marks, if some buttons are pressed this long after the hats take off.
 fn after_meddling(delay: Duration, buttons: [Text]) -> (List<List<Text>>, List<Text>) {
-  tab = open_game()
+  tab = open_game(browser: "after {delay.ms()}")
   for button in ["bobble hat", "Dunk it!"] { tab.click(button) }
   put_on(tab, "nightcap", "Uncle Boris", is_dunked: true)
   put_on(tab, "feather boa", "Gordon")
