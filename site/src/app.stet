@@ -16,7 +16,7 @@ import ./views/portrait { Unveiling }
 import ./views/replay { Replay }
 import ./views/stage { Stage }
 import ./views/wardrobe { Wardrobe }
-import ./views/warnings { NotKept }
+import ./views/warnings { NotKept, Unreadable }
 
 // While the page is open, the only way to lose any blue is to say yes to "Start afresh".
 // Nothing else replaces the family, but coming back to the one that's kept.
@@ -44,6 +44,7 @@ view Studio() {
         <Dares/>
       }
       <NotKept/>
+      <Unreadable/>
     </header>
     <Stage/>
     if game.phase is :undressed(portrait) {

@@ -16,18 +16,25 @@ var kept: SavedGame? = none
 // The browser has refused to store something.
 pub var is_behind = false
 
+// What was stored couldn't be read, and the player has yet to take that in.
+pub var has_lost_family = false
+
 task open_the_page {
   locker.take_in()
   come_back()
 }
 
 fn come_back() {
-  game.go_on_from(stored_game() else SavedGame.at_first())
+  left = stored_game()
+  @has_lost_family = left is none and locker.get(family_key) is not none
+  game.go_on_from(left else SavedGame.at_first())
   @kept = game.saved
   @comings += 1
 }
 
 fn stored_game() -> SavedGame? { json.try_decode<SavedGame>(try locker.get(family_key)) }
+
+pub fn accept_the_loss() { @has_lost_family = false }
 
 task keep_each_change {
   run while @comings > 0

@@ -5,6 +5,7 @@ with test_tabs
 
 const tummy = "#stage [data-part=trunk] [data-thing=sheep]"
 const not_kept = "The game isn't being kept, as this browser's storage is full or switched off."
+const lost = "The family that was kept couldn't be read, so here's a new one."
 
 fn was_asked(tab: BrowserTab) -> Bool { tab.browser_messages().has("Leave site?") }
 
@@ -120,4 +121,35 @@ test "while storage is refused, the page says so, and it catches up once there's
   expect becomes_true(5s, () => not tab.is_visible(not_kept))
   reload(tab)
   expect tab.browser_messages().size == 1 and outfit(tab, "Little Pip") == ["tutu", "jumper"]
+}
+
+// Some of it is rubbish, and some is JSON that no game could have written.
+fn spoiled(text: Str) -> List<Text> {
+  [
+    "rubbish",
+    "",
+    "null",
+    text.first_bytes(text.size - 9),
+    text.replace(`"order":[`, `"order":[99,`),
+  ]
+}
+
+test "if the family can't be read, the page says so, and a new one can be dressed" {
+  set_time_limit(3m)
+  tab = open_game()
+  tab.click("Freeze!")
+  smuggle_vest(tab)
+  expect not tab.is_visible(lost)
+  way = each(0..5)
+  for key in tab.stored_keys(:unsent) {
+    tab.store(:unsent, key, spoiled(tab.stored(:unsent, key) else "")[way], is_heard: false)
+  }
+
+  reload(tab)
+  expect tab.is_visible(lost) and outfit(tab, "Gordon") == []
+  put_on(tab, "jumper", "Gordon")
+  tab.click("Oh well")
+  expect not tab.is_visible(lost)
+  reload(tab)
+  expect not tab.is_visible(lost) and outfit(tab, "Gordon") == ["jumper"]
 }

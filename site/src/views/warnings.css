@@ -1,5 +1,9 @@
 .warning-bar {
+  display: flex;
   flex: 1 0 100%;
+  gap: .5rem;
+  align-items: center;
+  justify-content: space-between;
   padding: .3rem .9rem;
   border: 3px solid var(--red);
   border-radius: var(--wonky);
@@ -8,3 +12,5 @@
   font-weight: 700;
   line-height: 1.25;
 }
+
+.warning-bar button { flex: none; min-height: 1.9rem }

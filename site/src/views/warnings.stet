@@ -8,3 +8,12 @@ pub view NotKept() {
     </p>
   }
 }
+
+pub view Unreadable() {
+  if keeping.has_lost_family {
+    <div class="warning-bar">
+      <p role="alert">"The family that was kept couldn't be read, so here's a new one."</p>
+      <button on.click={keeping.accept_the_loss()}>"Oh well"</button>
+    </div>
+  }
+}
