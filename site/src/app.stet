@@ -1,6 +1,8 @@
 // A dressing-up game in which the clothes are wet with indigo.
 import icons { Icon }
+import storage
 import widgets/dialog
+import widgets/toasts
 import widgets/tooltips
 import ./game
 import ./home
@@ -16,7 +18,7 @@ import ./views/portrait { Unveiling }
 import ./views/replay { Replay }
 import ./views/stage { Stage }
 import ./views/wardrobe { Wardrobe }
-import ./views/warnings { NotKept, Unreadable }
+import ./views/warnings { Elsewhere, NotKept, Unreadable }
 
 // While the page is open, the only way to lose any blue is to say yes to "Start afresh".
 // Nothing else replaces the family, but coming back to the one that's kept.
@@ -27,40 +29,47 @@ claim never uses home.welcome_back except [keeping.come_back]
 // Every mark is made by `stamp`, whose callers have to prove that its scene is really happening.
 claim never uses Mark.new except [Family.stamp]
 
-// Each time that the game comes back, its lists and notices start over.
 view Page() {
-  if keeping.comings > 0 { <Studio key={keeping.comings}/> }
+  live outside_writes = storage.watch("", on.outside_change: keeping.catch_up())
+
+  <main class="light" class.frozen={game.is_frozen} on.mount={game.watch_for_the_player()}>
+    // Each time that the game comes back, its lists and its questions are closed.
+    if keeping.whereabouts == :here {
+      <Studio key={keeping.comings}/>
+    } else if keeping.comings > 0 {
+      <Elsewhere/>
+    }
+    <OpenCoatClip/>
+    <dialog.ConfirmDialog/>
+    <toasts.ToastList/>
+    <tooltips.Tooltips/>
+  </main>
 }
 
 view Studio() {
   live replayed = game.replaying.map(now => home.family.marks[now.marks[now.at]])
 
-  <main class="light" class.frozen={game.is_frozen} on.mount={game.watch_for_the_player()}>
-    <header>
-      <h1><Lettering text="Nobody Touch the Goat"/></h1>
-      if game.phase is not :undressed(_) {
-        <MarksInSight/>
-        <Camera/>
-        <Dares/>
-      }
-      <NotKept/>
-      <Unreadable/>
-    </header>
-    <Stage/>
-    if game.phase is :undressed(portrait) {
-      <Markings/>
-      <Keepsake portrait={portrait}/>
-    } else {
-      <Wardrobe/>
-      <Bench/>
+  <header>
+    <h1><Lettering text="Nobody Touch the Goat"/></h1>
+    if game.phase is not :undressed(_) {
+      <MarksInSight/>
+      <Camera/>
+      <Dares/>
     }
-    if game.phase is :admiring(portrait) { <Unveiling portrait={portrait}/> }
-    if @replayed is some(mark) { <Replay mark={mark}/> }
-    <OpenCoatClip/>
-    <dialog.ConfirmDialog/>
-    <Notices/>
-    <tooltips.Tooltips/>
-  </main>
+    <NotKept/>
+    <Unreadable/>
+  </header>
+  <Stage/>
+  if game.phase is :undressed(portrait) {
+    <Markings/>
+    <Keepsake portrait={portrait}/>
+  } else {
+    <Wardrobe/>
+    <Bench/>
+  }
+  if game.phase is :admiring(portrait) { <Unveiling portrait={portrait}/> }
+  if @replayed is some(mark) { <Replay mark={mark}/> }
+  <Notices/>
 }
 
 view Camera() {

@@ -49,6 +49,11 @@ pub live saved = SavedGame {
   },
 }
 
+// Time passes only in the tab that has the family.
+var is_stopped = true
+
+pub fn stop() { @is_stopped = true }
+
 pub fn go_on_from(left: SavedGame) {
   var life = copy home.arrivals
   @phase = match left.phase {
@@ -68,6 +73,7 @@ pub fn go_on_from(left: SavedGame) {
   @is_frozen = left.is_frozen
   @replaying = none
   @unaired = 0.0
+  @is_stopped = false
 }
 
 fn sit_again(edit life: Life, sitting: Sitting) -> Portrait {
@@ -193,7 +199,7 @@ pub fn watch_for_the_player() {
 var unaired = 0.0
 
 task let_time_pass {
-  run while not @is_frozen and @replaying is none and @phase is not :admiring(_)
+  run while not (@is_stopped or @is_frozen) and @replaying is none and @phase is not :admiring(_)
 
   var last_frame = await Window.next_frame()
   loop {

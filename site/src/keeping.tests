@@ -153,3 +153,102 @@ test "if the family can't be read, the page says so, and a new one can be dresse
   reload(tab)
   expect not tab.is_visible(lost) and outfit(tab, "Gordon") == ["jumper"]
 }
+
+fn has_stopped(tab: BrowserTab) -> Bool {
+  becomes_true(1s, () => tab.is_visible("The family is in another tab"))
+    and tab.texts(css("button:not(.toast button)")) == ["Bring them here"]
+}
+
+fn bring_them(tab: BrowserTab) {
+  tab.click("Bring them here")
+  expect becomes_true(1s, () => tab.count(css("#stage")) == 1)
+}
+
+test "only one tab plays, and each goes on from the newest state" {
+  set_time_limit(3m)
+  first = open_game()
+  first.click("Freeze!")
+  smuggle_vest(first)
+  second = open_game()
+  expect has_stopped(first) and outfit(second, "Gordon") == ["vest", "overcoat"]
+  for button in ["Freeze!", "Poke Gordon"] { second.click(button) }
+  wait(4s)
+  second.click("Freeze!")
+  bring_them(first)
+  expect has_stopped(second) and dye_in(first, tummy) == (1, 0)
+  expect not becomes_true(2s, () => first.count(css(".toast")) > 0)
+  second.close()
+  reload(first)
+  expect dye_in(first, on_stage("sheep") + " [data-mark='2']").0 > 0
+    and dye_in(first, tummy) == (1, 0)
+}
+
+test "no time passes in a tab that has stopped" {
+  set_time_limit(3m)
+  first = open_game()
+  first.click("Dunk it!")
+  second = open_game()
+  second.click("Freeze!")
+  wait(20s)
+  bring_them(first)
+  expect first.is_visible("The vest: green for 12 more seconds")
+}
+
+test "a question that was open in a tab that has stopped can't be answered" {
+  set_time_limit(3m)
+  first = open_game()
+  smuggle_vest(first)
+  for button in ["Take the portrait", "Everybody undress!", "Start afresh"] { first.click(button) }
+  _ = open_game()
+  expect has_stopped(first)
+  bring_them(first)
+  expect first.count(css("dialog")) == 0 and first.is_visible("28% indigo")
+  for button in ["Start afresh", "Cancel"] { first.click(button) }
+  expect first.count(css("dialog")) == 0 and first.is_visible("28% indigo")
+}
+
+test "what storage refuses goes from tab to tab with the family" {
+  set_time_limit(3m)
+  first = open_game()
+  first.click("Freeze!")
+  first.set_storage_full(true)
+  smuggle_vest(first)
+  second = open_game()
+  second.set_storage_full(true)
+  expect has_stopped(first) and outfit(second, "Gordon") == ["vest", "overcoat"]
+  put_on(second, "jumper", "Little Pip")
+  expect second.is_visible(not_kept)
+  first.set_storage_full(false)
+  bring_them(first)
+  expect has_stopped(second) and outfit(first, "Little Pip") == ["tutu", "jumper"]
+  for tab in [second, first] { reload(tab) }
+  expect not was_asked(first) and not was_asked(second)
+  expect outfit(first, "Little Pip") == ["tutu", "jumper"]
+}
+
+test "a newer game that turns up in storage is taken in, and never written over" {
+  set_time_limit(3m)
+  ahead = open_game(browser: "other")
+  ahead.click("Freeze!")
+  smuggle_vest(ahead)
+  tab = open_game()
+  tab.click("Freeze!")
+  is_heard = each(true, false)
+  tab.store(:unsent, family_key, ahead.stored(:unsent, family_key), is_heard: is_heard)
+  if not is_heard { tab.click("socks") }
+  expect outfit(tab, "Gordon") == ["vest", "overcoat"] and not tab.is_visible(not_kept)
+  reload(tab)
+  expect outfit(tab, "Gordon") == ["vest", "overcoat"]
+}
+
+test "if storage is wiped or spoiled during play, the family stays and is kept again" {
+  set_time_limit(3m)
+  tab = open_game()
+  tab.click("Freeze!")
+  smuggle_vest(tab)
+  tab.store(:unsent, family_key, if each(true, false) { "rubbish" } else { none })
+  put_on(tab, "jumper", "Little Pip")
+  expect not tab.is_visible(not_kept)
+  reload(tab)
+  expect outfit(tab, "Gordon") == ["vest", "overcoat"] and not tab.is_visible(lost)
+}

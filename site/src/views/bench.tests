@@ -134,7 +134,7 @@ const stops: List<(Text, Int, Int)> = [
 
 test "the keys tie and untie just as touches do, wherever they are and with any mix of tools" {
   set_time_limit(3m)
-  (keys, mouse) = (open_game(), open_game())
+  (keys, mouse) = (open_game(browser: "keys"), open_game(browser: "mouse"))
   for tab in [keys, mouse] {
     for button in ["Freeze!", "Untie"] { tab.click(button) }
   }

@@ -34,8 +34,6 @@ pub view Notices() {
 
     @cheered = @done
   }
-
-  <toasts.ToastList/>
 }
 
 pub view Dares() {

@@ -60,11 +60,16 @@ view MarkList(lines: [(Int, Text)]) {
 
 pub view Keepsake(portrait: Portrait) {
   live laundry = home.family.marks.filter(mark => mark.print.onto is :garment(_))
+  var is_asking = false
 
-  fn start_afresh() {
+  // A task ends with its view, so the question goes if another tab takes the family.
+  task start_afresh {
+    run while @is_asking
+
     question = "Start afresh?"
     detail = "Blue never washes out, so this sends the family home and fetches an undyed one."
     if await dialog.confirm(question, detail: detail, accept: "Fetch them") { game.start_afresh() }
+    @is_asking = false
   }
 
   <section class="keepsake" aria-label="After the portrait">
@@ -73,7 +78,7 @@ pub view Keepsake(portrait: Portrait) {
     <Framed portrait={portrait}/>
     <button class="go" on.click={game.go_on_dressing()}>"Dress them again"</button>
     <button on.click={save()}>"Save the picture"</button>
-    <button on.click={await start_afresh()}>"Start afresh"</button>
+    <button on.click={@is_asking = true}>"Start afresh"</button>
     if not @laundry.is_empty() {
       <h3>"And in the laundry"</h3>
       <MarkList lines={summaries(@laundry)}/>

@@ -14,3 +14,16 @@
 }
 
 .warning-bar button { flex: none; min-height: 1.9rem }
+
+.elsewhere {
+  grid-column: 1 / -1;
+  display: grid;
+  gap: 1.2rem;
+  justify-items: center;
+  padding: 4rem 1rem;
+  border: var(--felt-tip);
+  border-radius: var(--wonky);
+  background: #fff1cf;
+}
+
+.elsewhere p { color: var(--ink); font-size: 1.4rem; font-weight: 700; text-align: center }

@@ -1,5 +1,6 @@
-// What the page says when the browser isn't keeping the game as it should.
+// What the page says when the browser isn't keeping the game as it should, or another tab has it.
 import ../keeping
+import ./lettering { Lettering }
 
 pub view NotKept() {
   if keeping.is_behind {
@@ -16,4 +17,12 @@ pub view Unreadable() {
       <button on.click={keeping.accept_the_loss()}>"Oh well"</button>
     </div>
   }
+}
+
+pub view Elsewhere() {
+  <header><h1><Lettering text="Nobody Touch the Goat"/></h1></header>
+  <section class="elsewhere">
+    <p role="alert">"The family is in another tab"</p>
+    <button class="go" on.click={keeping.bring_them_here()}>"Bring them here"</button>
+  </section>
 }
