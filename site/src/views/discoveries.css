@@ -22,6 +22,9 @@ li button {
   white-space: normal;
 }
 
+li button:has(:global(.thumbnail)) { justify-content: start; text-align: left }
+li :global(.thumbnail) { flex: none }
+
 .keepsake {
   grid-area: side;
   align-self: start;

@@ -3,8 +3,10 @@ import widgets/dialog
 import ../game { Portrait }
 import ../home
 import ../rules/cast { Animal }
+import ../rules/figure { Print }
 import ../rules/mark { Mark }
 import ../words
+import ./cloth { Thumbnail }
 import ./lettering { Lettering }
 import ./portrait { Framed, save }
 
@@ -50,12 +52,25 @@ fn summaries(marks: [Mark]) -> List<(Int, Text)> {
   marks.map(mark => (mark.number, words.summary(mark)))
 }
 
-view MarkList(lines: [(Int, Text)]) {
+view MarkList(lines: [(Int, Text)], has_pictures: Bool = false) {
   <ul>
     for entry in words.entries(lines) {
-      <li><button on.click={game.replay_latest(entry.marks)}>{entry.label()}</button></li>
+      <li>
+        <button on.click={game.replay_latest(entry.marks)}>
+          if has_pictures {
+            <MarkedSide print={home.family.marks[entry.marks[0]].print}/>
+          }
+          {entry.label()}
+        </button>
+      </li>
     }
   </ul>
+}
+
+view MarkedSide(print: Print) {
+  live layer = home.family.layer(print.onto)
+
+  <Thumbnail layer={@layer} side={print.side}/>
 }
 
 pub view Keepsake(portrait: Portrait) {
@@ -81,7 +96,7 @@ pub view Keepsake(portrait: Portrait) {
     <button on.click={@is_asking = true}>"Start afresh"</button>
     if not @laundry.is_empty() {
       <h3>"And in the laundry"</h3>
-      <MarkList lines={summaries(@laundry)}/>
+      <MarkList lines={summaries(@laundry)} has_pictures={true}/>
     }
   </section>
 }

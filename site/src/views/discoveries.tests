@@ -207,3 +207,24 @@ test "a portrait that catches a hug is saved in that pose, with the coat open an
   expect tab.attribute(css("#stage [data-part=trunk] [data-thing=sheep] .green"), "d") is some(mark)
     and saved.contains(mark)
 }
+
+// Which garment a laundry line's picture is of, and the marks that are drawn on its trunk.
+fn laundry_picture(tab: BrowserTab, line: Int) -> (Text?, List<Int>) {
+  cloth = ".keepsake li:nth-child({line}) .thumbnail [data-part=trunk] > [data-thing]"
+  marks =
+    List.filled_by(9, n => n).filter(n => tab.count(css("{cloth} [data-mark='{n}'] path")) > 0)
+  (tab.attribute(css(cloth), "data-thing"), marks)
+}
+
+test "each line of the laundry has a picture of its garment's marked side" {
+  set_time_limit(120s)
+  tab = open_game()
+  tab.click("Freeze!")
+  smuggle_vest(tab)
+  put_on(tab, "poncho", "Gordon", is_dunked: true)
+  for button in ["Take the portrait", "Everybody undress!"] { tab.click(button) }
+  expect tab.texts(css(".keepsake li"))
+    == ["The vest, on the inside of the overcoat", "The poncho, on the overcoat"]
+  expect laundry_picture(tab, 1) == ("overcoat", [1])
+    and laundry_picture(tab, 2) == ("overcoat", [3])
+}
