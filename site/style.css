@@ -101,6 +101,13 @@ dialog { padding: 1rem; border: var(--felt-tip); border-radius: var(--wonky); ba
   main > header button { padding-inline: .5rem; font-size: .8rem }
 }
 
+/* The four buttons stay on one row. */
+@media (max-width: 27rem) {
+  main > header { column-gap: .3rem }
+  main > header > button { flex: auto; padding-inline: .25rem }
+  main > header > button svg { display: none }
+}
+
 @media (prefers-reduced-motion: reduce) {
   * { animation: none !important; transition: none !important }
 }

@@ -4,11 +4,13 @@ import storage
 import widgets/dialog
 import widgets/toasts
 import widgets/tooltips
+import ./bookshelf
 import ./game
 import ./home
 import ./keeping
 import ./rules/family { Family }
 import ./rules/mark { Mark }
+import ./views/album { AlbumButton, OpenAlbum }
 import ./views/bench { Bench }
 import ./views/dares { Dares, Notices }
 import ./views/discoveries { Keepsake, Markings, MarksInSight }
@@ -47,10 +49,14 @@ view Page() {
 }
 
 view Studio() {
-  live replayed = game.replaying.map(now => home.family.marks[now.marks[now.at]])
+  // While the album is open, the marks that can be touched are those of its page.
+  live replayed = game.replaying.map(now => {
+    (bookshelf.shown_family else home.family).marks[now.marks[now.at]]
+  })
 
   <header>
     <h1><Lettering text="Nobody Touch the Goat"/></h1>
+    <AlbumButton/>
     if game.phase is not :undressed(_) {
       <MarksInSight/>
       <Camera/>
@@ -68,6 +74,7 @@ view Studio() {
     <Bench/>
   }
   if game.phase is :admiring(portrait) { <Unveiling portrait={portrait}/> }
+  if bookshelf.is_open { <OpenAlbum/> }
   if @replayed is some(mark) { <Replay mark={mark}/> }
   <Notices/>
 }

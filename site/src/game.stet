@@ -1,7 +1,9 @@
 // The page's state, and everything that a player or the clock can do to it.
 import browser
+import ./bookshelf
 import ./geometry/plane { Point }
 import ./home
+import ./rules/album { Sitting }
 import ./rules/arrival { first_bundles }
 import ./rules/bundle { Bundle, Depth, Tie, Tool }
 import ./rules/cast { Animal, Garment }
@@ -9,9 +11,9 @@ import ./rules/director { Director, release_time }
 import ./rules/family { Family }
 import ./rules/life { Life }
 import ./rules/runs { runs_of }
-import ./rules/saved { SavedGame, Sitting }
+import ./rules/saved { SavedGame }
 
-pub data Portrait { family: Family, sitting: Sitting }
+pub data Portrait { page: Int, family: Family, sitting: Sitting }
 pub type Phase = dressing | admiring(Portrait) | undressed(Portrait)
 
 pub var phase = Phase.dressing
@@ -38,14 +40,14 @@ pub var replaying: Replays? = none
 
 // All that's kept from one visit to the next.
 pub live saved = SavedGame {
-  diary: home.diary,
+  diary: home.life.diary,
   tied: @bundles.filter(bundle => not bundle.ties.is_empty()),
   over_vat: @over_vat,
   is_frozen: @is_frozen,
   phase: match @phase {
     :dressing => :dressing
-    :admiring(portrait) => :admiring(portrait.sitting)
-    :undressed(portrait) => :undressed(portrait.sitting)
+    :admiring(portrait) => :admiring(portrait.page, portrait.sitting)
+    :undressed(portrait) => :undressed(portrait.page, portrait.sitting)
   },
 }
 
@@ -58,8 +60,8 @@ pub fn go_on_from(left: SavedGame) {
   var life = copy home.arrivals
   @phase = match left.phase {
     :dressing => :dressing
-    :admiring(sitting) => :admiring(sit_again(edit life, sitting))
-    :undressed(sitting) => :undressed(sit_again(edit life, sitting))
+    :admiring(page, sitting) => :admiring(sit_again(edit life, page, sitting))
+    :undressed(page, sitting) => :undressed(sit_again(edit life, page, sitting))
   }
 
   life = life.relive(left.diary)
@@ -76,9 +78,9 @@ pub fn go_on_from(left: SavedGame) {
   @is_stopped = false
 }
 
-fn sit_again(edit life: Life, sitting: Sitting) -> Portrait {
+fn sit_again(edit life: Life, page: Int, sitting: Sitting) -> Portrait {
   life = life.relive(sitting.diary)
-  Portrait { family: life.family, sitting }
+  Portrait { page, family: life.family, sitting }
 }
 
 pub fn replay(mark: Int) { replay_latest([mark]) }
@@ -136,8 +138,8 @@ pub fn touch(animal: Animal) {
 }
 
 pub fn take_portrait() {
-  sitting = Sitting { diary: home.diary, playing: @playing }
-  @phase = :admiring(Portrait { family: home.family, sitting })
+  sitting = Sitting { diary: home.life.diary, playing: @playing }
+  @phase = :admiring(Portrait { page: bookshelf.add_page(sitting), family: home.family, sitting })
 }
 
 pub fn go_on_dressing() { @phase = :dressing }
@@ -199,7 +201,9 @@ pub fn watch_for_the_player() {
 var unaired = 0.0
 
 task let_time_pass {
-  run while not (@is_stopped or @is_frozen) and @replaying is none and @phase is not :admiring(_)
+  run while not (@is_stopped or @is_frozen or bookshelf.is_open)
+    and @replaying is none
+    and @phase is not :admiring(_)
 
   var last_frame = await Window.next_frame()
   loop {

@@ -5,10 +5,9 @@ import ./rules/diary { Step }
 import ./rules/life { Life }
 
 pub live arrivals = Life(half_dressed())
-var life = @arrivals
+pub var life = @arrivals
 
 pub live family = @life.family
-pub live diary = @life.diary
 
 // No proof can rule out a fourth way. So the three keep a tally, which a fourth would leave wrong,
 // and every page test checks it after each event.

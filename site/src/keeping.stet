@@ -2,11 +2,14 @@
 import browser
 import json { Json }
 import router
+import ./bookshelf
 import ./game
 import ./locker { Slip }
-import ./rules/saved { SavedGame }
+import ./rules/album { Album, AlbumPage }
+import ./rules/saved { SavedGame, SavedPage }
 
 const family_key = "family"
+const page_prefix = "page/"
 
 pub type Whereabouts = on_their_way | here | in_another_tab
 
@@ -15,8 +18,9 @@ pub var whereabouts = Whereabouts.on_their_way
 // How many times the game has been brought back in this tab.
 pub var comings = 0
 
-// The game as it was last put in the locker, or taken from it.
+// The game and the album as they were last put in the locker, or taken from it.
 var kept: SavedGame? = none
+var kept_album = Album(Map())
 
 // The browser has refused to store something.
 pub var is_behind = false
@@ -79,8 +83,11 @@ fn arrive() {
   write()
 }
 
-fn take_in() -> Bool {
-  locker.take_in((_, text) => json.try_decode<SavedGame>(text) is not none)
+fn take_in() -> Bool { locker.take_in(is_readable) }
+
+fn is_readable(key: Str, text: Str) -> Bool {
+  if key == family_key { return json.try_decode<SavedGame>(text) is not none }
+  json.try_decode<SavedPage>(text) is not none
 }
 
 // The other tab's last write may land after this one has arrived, as may what a crash had taken.
@@ -92,32 +99,56 @@ fn come_back() {
   left = stored_game()
   @has_lost_family = left is none and locker.get(family_key) is not none
   game.go_on_from(left else SavedGame.at_first())
+  bookshelf.put_back(stored_album())
   @kept = game.saved
+  @kept_album = bookshelf.book
   @whereabouts = :here
   @comings += 1
 }
 
 fn stored_game() -> SavedGame? { json.try_decode<SavedGame>(try locker.get(family_key)) }
 
+fn page_number(key: Str) -> Int? { key.strip_prefix(page_prefix)?.parse_digits(10) }
+
+fn stored_album() -> Album {
+  var used = Map<Int, AlbumPage?>()
+  for key in locker.keys() {
+    number = page_number(key) else continue
+    used[number] = if stored_page(key) is some(:kept(page)) { page } else { none }
+  }
+
+  Album(used)
+}
+
+fn stored_page(key: Str) -> SavedPage? { json.try_decode<SavedPage>(try locker.get(key)) }
+
 pub fn accept_the_loss() { @has_lost_family = false }
 
 task keep_each_change {
   run while @whereabouts == :here
-  restart on game.saved
+  restart on game.saved, bookshelf.book
 
-  if game.saved == @kept { return }
-  @kept = game.saved
+  if game.saved == @kept and bookshelf.book == @kept_album { return }
+  for number, page in bookshelf.book.pages {
+    if @kept_album.pages.get(number) != page { put_page(number, :kept(page)) }
+  }
+
   locker.put(family_key, json.encode(game.saved))
+  @kept = game.saved
+  @kept_album = bookshelf.book
   write()
 }
 
+fn put_page(number: Int, page: SavedPage) { locker.put("{page_prefix}{number}", json.encode(page)) }
+
+// The family goes last, so that it's never kept with a portrait that the album lacks.
 fn write() {
-  @is_behind = not locker.write()
+  @is_behind = not locker.write(family_key)
   if not @is_behind { return }
 
   // It may be that storage has room, but no longer holds what this tab last saw.
   catch_up()
-  @is_behind = not locker.write()
+  @is_behind = not locker.write(family_key)
 }
 
 task try_again {

@@ -8,9 +8,13 @@ const area = page.StorageArea.unsent
 // What this tab last saw under a key, and what it wants there.
 pub data Slip is Json { seen: Text?, wanted: Text }
 
+fn Slip.growth(self) -> Int { @wanted.size - (@seen?.size else 0) }
+
 var slips = Map<Text, Slip>()
 
 pub fn get(key: Str) -> Text? { @slips.get(key)?.wanted }
+
+pub fn keys() -> List<Text> { @slips.keys() }
 
 pub fn put(key: Str, text: Text) {
   @slips[key] = Slip { seen: @slips.get(key)?.seen, wanted: text }
@@ -43,8 +47,10 @@ pub fn take_in(is_readable: fn(Str, Str) -> Bool) -> Bool {
 
 // Returns whether everything is now stored. A text is stored whole or not at all, and never over
 // one that this tab hasn't seen.
-pub fn write() -> Bool {
-  for key, slip in unkept() {
+pub fn write(last: Str) -> Bool {
+  // Those that make room go first.
+  for key in unkept().keys().sorted_by(key => (key == last, @slips[key].growth())) {
+    slip = @slips[key]
     if not Storage.set_if_unchanged(area, key, slip.seen, slip.wanted) { return false }
     @slips[key].seen = slip.wanted
   }

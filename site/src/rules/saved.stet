@@ -1,15 +1,12 @@
 // The game as it's stored. The act that's under way is left out, so coming back drops it.
 import json { Json }
+import ./album { AlbumPage, Sitting }
 import ./arrival { first_bundles }
 import ./bundle { Bundle }
 import ./cast { Garment }
 import ./diary { Diary }
-import ./director { Playing }
 
-// The moment of a portrait.
-pub data Sitting is Json { diary: Diary, playing: Playing? }
-
-pub type SavedPhase = dressing | admiring(Sitting) | undressed(Sitting)
+pub type SavedPhase = dressing | admiring(page: Int, Sitting) | undressed(page: Int, Sitting)
 SavedPhase is Json
 
 pub data SavedGame {
@@ -31,3 +28,7 @@ pub fn SavedGame.at_first() -> SavedGame {
     phase: :dressing,
   }
 }
+
+// What's stored under a page's number.
+pub type SavedPage = kept(AlbumPage)
+SavedPage is Json { is_saved = true }

@@ -8,7 +8,7 @@ import ../rules/mark { Mark }
 import ../words
 import ./cloth { Thumbnail }
 import ./lettering { Lettering }
-import ./portrait { Framed, save }
+import ./portrait { Framed, save_portrait }
 
 // This reaches the same replays as touching the family does, without a pointer.
 pub view MarksInSight() {
@@ -82,7 +82,8 @@ pub view Keepsake(portrait: Portrait) {
     run while @is_asking
 
     question = "Start afresh?"
-    detail = "Blue never washes out, so this sends the family home and fetches an undyed one."
+    detail = "Blue never washes out, so this sends the family home and fetches an undyed one. "
+      + "The ties and the mischief start over too. The album and its replays stay."
     if await dialog.confirm(question, detail: detail, accept: "Fetch them") { game.start_afresh() }
     @is_asking = false
   }
@@ -92,7 +93,7 @@ pub view Keepsake(portrait: Portrait) {
     <p>"Touch any mark to see who did it."</p>
     <Framed portrait={portrait}/>
     <button class="go" on.click={game.go_on_dressing()}>"Dress them again"</button>
-    <button on.click={save()}>"Save the picture"</button>
+    <button on.click={save_portrait("portrait", portrait.page)}>"Save the picture"</button>
     <button on.click={@is_asking = true}>"Start afresh"</button>
     if not @laundry.is_empty() {
       <h3>"And in the laundry"</h3>

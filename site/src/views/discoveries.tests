@@ -188,7 +188,7 @@ test "the saved picture has all five of them" {
   tab.click("Take the portrait")
   tab.click("Save the picture")
   file = tab.downloads()[0]
-  expect file.name == "family-portrait.svg"
+  expect file.name == "family-portrait-1.svg"
   expect file.body.utf8_lossy().split_text("data-animal").list().size == 6
 }
 

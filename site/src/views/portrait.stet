@@ -9,10 +9,10 @@ import ./lettering { Lettering }
 import ./performer { Performer, back_to_front }
 import ./warnings { NotKept }
 
-pub view Framed(portrait: Portrait) {
+pub view Framed(portrait: Portrait, id: Literal = "portrait") {
   <div class="framed">
     <svg viewBox="0 0 {stage_width} {stage_height}" role="img" aria-label="The family portrait">
-      <g id="portrait">
+      <g id={id}>
         <Backdrop/>
         for animal in back_to_front(portrait.sitting.playing) {
           <Performer
@@ -33,7 +33,7 @@ pub view Unveiling(portrait: Portrait) {
     <NotKept/>
     <Framed portrait={portrait}/>
     <div class="choices">
-      <button on.click={save()}>"Save the picture"</button>
+      <button on.click={save_portrait("portrait", portrait.page)}>"Save the picture"</button>
       <button on.click={game.go_on_dressing()}>"Keep dressing"</button>
       <button class="go" autofocus on.click={game.undress()}>"Everybody undress!"</button>
     </div>
@@ -46,10 +46,10 @@ fn markup_of(selector: Str) -> Text {
 }
 
 // The file has to bring along the few styles that the drawing gets from the page.
-pub fn save() {
+pub fn save_portrait(id: Str, page: Int) {
   picture = `<svg xmlns="http://www.w3.org/2000/svg" stroke-linecap="round" stroke-linejoin="round"`
     + " viewBox='0 0 {stage_width} {stage_height}'>"
     + `<style>.blue, .depths { mix-blend-mode: darken }</style>`
-    + "{markup_of("#open-coat")}{markup_of("#portrait")}</svg>"
-  Files.download(File([picture], "family-portrait.svg", type: "image/svg+xml"))
+    + "{markup_of("#open-coat")}{markup_of("#{id}")}</svg>"
+  Files.download(File([picture], "family-portrait-{page}.svg", type: "image/svg+xml"))
 }

@@ -1,0 +1,75 @@
+// The album. Each page has the diary of its own portrait, so it owes nothing to the family's.
+import json { Json }
+import time { Date }
+import ./diary { Diary }
+import ./director { Playing }
+import ./life { Life }
+
+// The moment of a portrait.
+pub data Sitting is Json { diary: Diary, playing: Playing? }
+
+pub data AlbumPage is Json { date: Date, sitting: Sitting }
+
+// The pages are kept by their numbers. `last_number` is the highest that has ever been used.
+pub type Album { pub readonly pages: Map<Int, AlbumPage>, pub readonly last_number: Int }
+  claim every number, _ in @pages { number <= @last_number }
+  claim every method { @last_number >= old @last_number }
+  claim every method { keeps_pages(old self, self) }
+
+// No page goes, and no picture changes.
+spec fn keeps_pages(was: Album, now: Album) -> Bool {
+  every number, page in was.pages {
+    now.pages.get(number) is some(kept)
+      and kept.date == page.date
+      and identical(kept.sitting, page.sitting)
+  }
+}
+
+// Takes every number that has been used, each with its page if that's still there.
+pub fn Album.new(used: Map<Int, AlbumPage?>) -> Album {
+  claim every number, page in used {
+    number <= result.last_number and identical(result.pages.get(number), page)
+  }
+
+  claim every number, _ in result.pages { used.has(number) }
+
+  var pages = Map<Int, AlbumPage>(), last_number = 0
+  for number, page in used {
+    last_number = max(last_number, number)
+    if page is some(kept) { pages[number] = kept }
+  }
+
+  Album { pages, last_number }
+}
+
+pub fn Album.add(edit self, page: AlbumPage) -> Int {
+  claim result > old @last_number and identical(@pages.get(result), some(page))
+  claim @pages.size == old @pages.size + 1
+
+  @last_number += 1
+  @pages[@last_number] = page
+  @last_number
+}
+
+pub fn Album.newest_first(self) -> List<Int> {
+  claim is_permutation(result, @pages.keys())
+  claim every i in 1..result.size { result[i - 1] >= result[i] }
+
+  @pages.keys().sorted().reversed()
+}
+
+// Relives a page, and on the way those of the same family that lead up to it.
+pub fn Album.develop(self, number: Int, arrivals: Life) -> Map<Int, Life> {
+  require @pages.has(number)
+  claim every shown, life in result { @pages.get(shown)?.sitting.diary == life.diary }
+
+  var lives = Map<Int, Life>(), life = copy arrivals
+  for earlier in @pages.keys().sorted() {
+    diary = @pages[earlier].sitting.diary
+    if earlier > number or not @pages[number].sitting.diary.goes_on_from(diary) { continue }
+    life = life.relive(diary)
+    lives[earlier] = copy life
+  }
+
+  lives
+}

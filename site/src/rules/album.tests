@@ -1,0 +1,27 @@
+import ./arrival { half_dressed }
+import ./diary { Step }
+
+fn page_after(steps: [Step]) -> AlbumPage {
+  var diary = Diary()
+  for step in steps { diary.add(step) }
+  AlbumPage { date: time.date(Clock.now()), sitting: Sitting { diary, playing: none } }
+}
+
+test "numbers go on from the highest that was ever used, and the newest page comes first" {
+  var used = Map<Int, AlbumPage?>()
+  for number in [10, 2, 9] { used[number] = page_after([]) }
+  used[11] = none
+  var album = Album(used)
+  expect album.add(page_after([])) == 12 and album.newest_first() == [12, 10, 9, 2]
+}
+
+test "a page is developed from its own diary, whichever families came before it" {
+  (socks, scarf) = (Step.put_on(:socks, :goat), Step.put_on(:scarf, :goat))
+  var album = Album(Map())
+  diaries: List<List<Step>> = [[socks], [socks, scarf], [scarf], [], [scarf, socks]]
+  for steps in diaries { _ = album.add(page_after(steps)) }
+  arrivals = Life(half_dressed())
+  expect [1, 2, 3, 4, 5].map(n => album.develop(n, arrivals)[n].family.outfit(:goat))
+    == [[:socks], [:socks, :scarf], [:scarf], [], [:scarf, :socks]]
+  expect album.develop(2, arrivals).keys() == [1, 2]
+}

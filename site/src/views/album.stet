@@ -1,0 +1,58 @@
+// The album, which is open at one page at a time.
+import icons { Icon }
+import locale
+import widgets/dialog
+import widgets/tabs
+import ../bookshelf
+import ../game { Portrait }
+import ../rules/album { AlbumPage }
+import ../rules/family { Family }
+import ./lettering { Lettering }
+import ./portrait { Framed, save_portrait }
+import ./warnings { NotKept }
+
+pub view AlbumButton() {
+  <button on.click={bookshelf.open()}><Icon name={icons.book_open}/>"Album"</button>
+}
+
+pub view OpenAlbum() {
+  <dialog.Dialog class="album" aria-label="The album" on.close={bookshelf.close()}>
+    <div class="top">
+      <h2><Lettering text="The family album"/></h2>
+      <button class="sunny" autofocus on.click={bookshelf.close()}>"Close the album"</button>
+      <NotKept/>
+    </div>
+    if bookshelf.turned_to is some(number) and bookshelf.shown_family is some(family) {
+      <tabs.Tabs
+        id="album"
+        aria-label="Pages"
+        items={bookshelf.book.newest_first()}
+        selected={number}
+        on.select={bookshelf.turn_to(value)}
+      >
+        view label(tab) { "Page {tab}" }
+      </tabs.Tabs>
+      <tabs.Panel id="album">
+        <Spread key={number} number={number} page={bookshelf.book.pages[number]} family={family}/>
+      </tabs.Panel>
+    } else {
+      <p class="blank">
+        "There are no pages yet. Take the portrait to add one, and have everybody undress to add "
+        "their markings."
+      </p>
+    }
+  </dialog.Dialog>
+}
+
+view Spread(number: Int, page: AlbumPage, family: Family) {
+  <div class="top">
+    <h3>"Page {number}, {locale.date(page.date, style: :long)}"</h3>
+  </div>
+  <div class="picture" role="group" aria-label="The portrait">
+    <Framed
+      id="album-portrait"
+      portrait={Portrait { page: number, family, sitting: page.sitting }}
+    />
+    <button on.click={save_portrait("album-portrait", number)}>"Save the portrait"</button>
+  </div>
+}
