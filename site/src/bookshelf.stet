@@ -24,6 +24,8 @@ pub fn add_page(sitting: Sitting) -> Int {
   number
 }
 
+pub fn add_markings(number: Int) { @book.add_markings(number) }
+
 pub fn open() {
   @is_open = true
   if @book.newest_first().first() is some(number) { turn_to(number) }

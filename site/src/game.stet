@@ -147,6 +147,7 @@ pub fn go_on_dressing() { @phase = :dressing }
 pub fn undress() {
   :admiring(portrait) = @phase else return
   @phase = :undressed(portrait)
+  bookshelf.add_markings(portrait.page)
   home.change(:undress)
   @director = new_director()
   @over_vat = none

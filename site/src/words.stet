@@ -87,6 +87,10 @@ fn spot(mark: Mark) -> Text {
   }
 }
 
+pub fn finding(percent_dyed: Int) -> Text {
+  if percent_dyed == 0 { "Spotless" } else { "{percent_dyed}% indigo" }
+}
+
 pub table remark(animal: Animal, percent_dyed: Int) -> Str {
   :donkey | 0      => "In my day we all stayed clean."
   :donkey | 1..=24 => "I shall remember this."

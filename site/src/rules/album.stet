@@ -1,14 +1,20 @@
 // The album. Each page has the diary of its own portrait, so it owes nothing to the family's.
 import json { Json }
 import time { Date }
+import ./cast { Animal }
 import ./diary { Diary }
 import ./director { Playing }
+import ./family { Family }
+import ./figure { Figure }
+import ./layer { keeps_blue }
 import ./life { Life }
+import ./shape { Cell }
 
 // The moment of a portrait.
 pub data Sitting is Json { diary: Diary, playing: Playing? }
 
-pub data AlbumPage is Json { date: Date, sitting: Sitting }
+// Time stands still from a portrait to the undressing, so one diary serves for both pictures.
+pub data AlbumPage is Json { date: Date, sitting: Sitting, has_markings: Bool = false }
 
 // The pages are kept by their numbers. `last_number` is the highest that has ever been used.
 pub type Album { pub readonly pages: Map<Int, AlbumPage>, pub readonly last_number: Int }
@@ -22,6 +28,7 @@ spec fn keeps_pages(was: Album, now: Album) -> Bool {
     now.pages.get(number) is some(kept)
       and kept.date == page.date
       and identical(kept.sitting, page.sitting)
+      and (kept.has_markings or not page.has_markings)
   }
 }
 
@@ -51,6 +58,15 @@ pub fn Album.add(edit self, page: AlbumPage) -> Int {
   @last_number
 }
 
+pub fn Album.add_markings(edit self, number: Int) {
+  claim @pages.keys() == old @pages.keys()
+  claim every other, page in @pages {
+    page.has_markings == (other == number or (old @pages)[other].has_markings)
+  }
+
+  if edit @pages.get(number) is some(page) { page.has_markings = true }
+}
+
 pub fn Album.newest_first(self) -> List<Int> {
   claim is_permutation(result, @pages.keys())
   claim every i in 1..result.size { result[i - 1] >= result[i] }
@@ -72,4 +88,18 @@ pub fn Album.develop(self, number: Int, arrivals: Life) -> Map<Int, Life> {
   }
 
   lives
+}
+
+// An animal as the markings show it: undressed, with just the marks that its fur has, and all blue.
+pub fn marked_fur(family: Family, animal: Animal) -> Figure {
+  spec was = family.layer(:fur(animal))
+  claim result.animal == animal and result.layers.size == 1
+  claim keeps_blue(was, result.layers[0]) and result.layers[0].stains.size == was.stains.size
+  claim every stain in result.layers[0].stains {
+    every cell: Cell { not stain.is_green(cell) }
+  }
+
+  var fur = family.layer(:fur(animal))
+  fur.air_fully(copy fur.cut.fabric)
+  Figure { animal, layers: [fur] }
 }

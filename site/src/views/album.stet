@@ -8,6 +8,7 @@ import ../game { Portrait }
 import ../rules/album { AlbumPage }
 import ../rules/family { Family }
 import ./lettering { Lettering }
+import ./markings { MarkingsPicture, save_markings }
 import ./portrait { Framed, save_portrait }
 import ./warnings { NotKept }
 
@@ -55,4 +56,12 @@ view Spread(number: Int, page: AlbumPage, family: Family) {
     />
     <button on.click={save_portrait("album-portrait", number)}>"Save the portrait"</button>
   </div>
+  if page.has_markings {
+    <div class="picture" role="group" aria-label="The markings">
+      <MarkingsPicture family={family} id="album-markings"/>
+      <button on.click={save_markings("album-markings", number)}>"Save the markings"</button>
+    </div>
+  } else {
+    <p class="blank">"They kept their clothes on, so this page has no markings."</p>
+  }
 }

@@ -1,5 +1,6 @@
 import test_tabs { BrowserTab, css, wait }
 import ../helpers { dye_in, open_game, put_on, reload, smuggle_vest }
+import ../rules/cast { Animal, Garment }
 
 with test_tabs
 
@@ -83,4 +84,55 @@ test "a fresh start leaves the album and its replays" {
   expect tab.texts(css(".story")) == [hug]
   tab.press("escape")
   expect pages(tab) == ["Page 1"] and dye_in(tab, on_maud("portrait")) == (1, 0)
+}
+
+fn findings(tab: BrowserTab) -> List<Text> { tab.texts(css("#album-markings .finding")) }
+
+const after_the_hug: List<Text> = ["Spotless", "Spotless", "28% indigo", "18% indigo", "Spotless"]
+const after_pip: List<Text> = ["Spotless", "Spotless", "28% indigo", "18% indigo", "36% indigo"]
+
+fn hug_and_undress() -> BrowserTab {
+  tab = open_game()
+  smuggle_vest(tab)
+  tab.click("Poke Gordon")
+  wait(4s)
+  press(tab, ["Take the portrait", "Everybody undress!"])
+  tab
+}
+
+fn with_two_pages() -> BrowserTab {
+  tab = hug_and_undress()
+  wait(14s)
+  press(tab, ["Dress them again", "vest", "Untie", "Dunk it!", "Put it on Little Pip"])
+  press(tab, ["Take the portrait", "Everybody undress!"])
+  tab
+}
+
+test "a page's markings are those that their fur had then, all blue, and can be saved" {
+  set_time_limit(3m)
+  tab = with_two_pages()
+  tab.click("Album")
+  expect pages(tab) == ["Page 2", "Page 1"] and findings(tab) == after_pip
+  expect tab.count(css("#album-markings .green")) == 0
+  tab.click("Page 1")
+  expect findings(tab) == after_the_hug
+  expect dye_in(tab, on_maud("portrait")) == (1, 0) and dye_in(tab, on_maud("markings")) == (0, 1)
+  (name, drawing) = saved_by(tab, "Save the markings")
+  stars = css("#album-markings [data-part=trunk] [data-thing=goat] .blue")
+  outline = tab.attribute(stars, "d") else panic("Gordon has no mark")
+  expect name == "family-markings-1.svg" and drawing.contains(outline)
+  expect outline.split('M').list().size > 5 and drawing.contains("28% indigo")
+  expect Animal.all.all(animal => drawing.contains("data-thing=\"{animal.name}\""))
+  expect Garment.all.all(garment => not drawing.contains("data-thing=\"{garment.name}\""))
+}
+
+test "the undressed screen saves the same markings as the album, even while they're green" {
+  set_time_limit(3m)
+  tab = hug_and_undress()
+  first = saved_by(tab, "Save the markings")
+  expect dye_in(tab, "#stage [data-part=trunk] [data-thing=sheep]") == (1, 0)
+  expect saved_by(tab, "Save the markings") == first and tab.downloads().size == 2
+  reload(tab)
+  tab.click("Album")
+  expect pages(tab) == ["Page 1"] and saved_by(tab, "Save the markings") == first
 }

@@ -8,6 +8,7 @@ import ../rules/mark { Mark }
 import ../words
 import ./cloth { Thumbnail }
 import ./lettering { Lettering }
+import ./markings { SaveMarkings }
 import ./portrait { Framed, save_portrait }
 
 // This reaches the same replays as touching the family does, without a pointer.
@@ -40,9 +41,7 @@ view Discovery(animal: Animal) {
 
   <article data-animal={animal.name}>
     <h3>{animal.title}</h3>
-    <strong>
-      if @percent == 0 { "Spotless" } else { "{@percent}% indigo" }
-    </strong>
+    <strong>{words.finding(@percent)}</strong>
     <q>{words.remark(animal, @percent)}</q>
     <MarkList lines={summaries(@marks)}/>
   </article>
@@ -94,6 +93,7 @@ pub view Keepsake(portrait: Portrait) {
     <Framed portrait={portrait}/>
     <button class="go" on.click={game.go_on_dressing()}>"Dress them again"</button>
     <button on.click={save_portrait("portrait", portrait.page)}>"Save the picture"</button>
+    <SaveMarkings family={portrait.family} page={portrait.page}/>
     <button on.click={@is_asking = true}>"Start afresh"</button>
     if not @laundry.is_empty() {
       <h3>"And in the laundry"</h3>

@@ -3,7 +3,7 @@ import ../rules/cast { Animal }
 import ../rules/director { Playing, contact_time }
 import ../rules/figure { Figure }
 import ../rules/grudges { direction }
-import ../rules/pose { at_rest, stage_width }
+import ../rules/pose { Pose, at_rest, stage_width }
 import ./doll { Doll }
 import ./face { Mood }
 import ./lettering { Lettering }
@@ -59,6 +59,26 @@ pub view Performer(
     is_open={playing?.opens_coat(@animal) else false}
     is_touchable={is_touchable}
   />
+}
+
+fn is_marked(bare: Figure) -> Bool { not bare.layers[0].stains.is_empty() }
+
+// An animal who has undressed throws up an arm if it finds anything.
+pub fn stance(bare: Figure) -> Pose {
+  rest = at_rest(bare.animal)
+  if is_marked(bare) { Pose { ..rest, nod: -9.0, right_arm: 138.0 } } else { rest }
+}
+
+pub view Bare(figure: Figure) {
+  live feeling: Mood = if not is_marked(figure) {
+    :calm
+  } else if figure.animal is :goat | :rabbit {
+    :gleeful
+  } else {
+    :startled
+  }
+
+  <Doll figure={figure} pose={stance(figure)} mood={@feeling}/>
 }
 
 pub view Speech(playing: Playing) {

@@ -9,22 +9,29 @@ import ./lettering { Lettering }
 import ./performer { Performer, back_to_front }
 import ./warnings { NotKept }
 
-pub view Framed(portrait: Portrait, id: Literal = "portrait") {
+// `id` is what the drawing is saved by.
+pub view Frame(id: Literal, height: F64, label: Str, children: view()) {
   <div class="framed">
-    <svg viewBox="0 0 {stage_width} {stage_height}" role="img" aria-label="The family portrait">
-      <g id={id}>
-        <Backdrop/>
-        for animal in back_to_front(portrait.sitting.playing) {
-          <Performer
-            figure={portrait.family.figure(animal)}
-            playing={portrait.sitting.playing}
-            resting_mood={:gleeful}
-          />
-        }
-        <FlyingHats family={portrait.family} playing={portrait.sitting.playing}/>
-      </g>
+    <svg viewBox="0 0 {stage_width} {height}" role="img" aria-label={label}>
+      <g id={id}>children()</g>
     </svg>
   </div>
+}
+
+pub view Framed(portrait: Portrait, id: Literal = "portrait") {
+  live playing = portrait.sitting.playing
+
+  <Frame id={id} height={stage_height} label="The family portrait">
+    <Backdrop/>
+    for animal in back_to_front(@playing) {
+      <Performer
+        figure={portrait.family.figure(animal)}
+        playing={@playing}
+        resting_mood={:gleeful}
+      />
+    }
+    <FlyingHats family={portrait.family} playing={@playing}/>
+  </Frame>
 }
 
 pub view Unveiling(portrait: Portrait) {
@@ -41,15 +48,17 @@ pub view Unveiling(portrait: Portrait) {
 }
 
 fn markup_of(selector: Str) -> Text {
-  element = document.query_selector(selector) else panic("the portrait isn't on the page")
+  element = document.query_selector(selector) else panic("the picture isn't on the page")
   XMLSerializer().serialize_to_string(element)
 }
 
 // The file has to bring along the few styles that the drawing gets from the page.
-pub fn save_portrait(id: Str, page: Int) {
+pub fn save(id: Str, height: F64, name: Str) {
   picture = `<svg xmlns="http://www.w3.org/2000/svg" stroke-linecap="round" stroke-linejoin="round"`
-    + " viewBox='0 0 {stage_width} {stage_height}'>"
+    + " viewBox='0 0 {stage_width} {height}'>"
     + `<style>.blue, .depths { mix-blend-mode: darken }</style>`
     + "{markup_of("#open-coat")}{markup_of("#{id}")}</svg>"
-  Files.download(File([picture], "family-portrait-{page}.svg", type: "image/svg+xml"))
+  Files.download(File([picture], name, type: "image/svg+xml"))
 }
+
+pub fn save_portrait(id: Str, page: Int) { save(id, stage_height, "family-portrait-{page}.svg") }

@@ -3,14 +3,14 @@ import ../game
 import ../home
 import ../rules/cast { Animal, Garment }
 import ../rules/figure { Figure }
-import ../rules/pose { Pose, at_rest, stage_height, stage_width }
+import ../rules/pose { stage_height, stage_width }
 import ./backdrop { Backdrop }
 import ./cloth { Thumbnail }
 import ./doll { Doll }
 import ./face { Mood }
 import ./flying_hats { FlyingHats }
 import ./lettering { Lettering }
-import ./performer { Performer, Speech, back_to_front }
+import ./performer { Bare, Performer, Speech, back_to_front, stance }
 
 pub view Stage() {
   live order = back_to_front(game.playing)
@@ -70,31 +70,15 @@ view Sitter(animal: Animal) {
   </g>
 }
 
-// The clothes from the portrait fly off, and the animal throws up an arm if it finds anything.
+// The clothes from the portrait fly off.
 view Undressed(dressed: Figure) {
   live animal = dressed.animal
   live bare = home.family.figure(@animal)
   live clothes = Figure { ..dressed, layers: dressed.layers[1..] }
-  live is_marked = not @bare.layers[0].stains.is_empty()
-  live stance = if @is_marked {
-    Pose { ..at_rest(@animal), nod: -9.0, right_arm: 138.0 }
-  } else {
-    at_rest(@animal)
-  }
 
-  live mood: Mood = if not @is_marked {
-    :calm
-  } else if @animal is :goat | :rabbit {
-    :gleeful
-  } else {
-    :startled
-  }
-
-  <g class="sitter fidgeting" style.--beat="{Int(@animal) * -900}ms">
-    <Doll figure={@bare} pose={@stance} mood={@mood}/>
-  </g>
+  <g class="sitter fidgeting" style.--beat="{Int(@animal) * -900}ms"><Bare figure={@bare}/></g>
   <g class="shed" style.animation-delay="{400 + Int(@animal) * 350}ms">
-    <Doll figure={@clothes} pose={@stance}/>
+    <Doll figure={@clothes} pose={stance(@bare)}/>
   </g>
 }
 
