@@ -5,8 +5,9 @@ import widgets/dialog
 import widgets/tabs
 import ../bookshelf
 import ../game { Portrait }
-import ../rules/album { AlbumPage }
+import ../rules/album { AlbumPage, marks_in_portrait }
 import ../rules/family { Family }
+import ./discoveries { Stories }
 import ./lettering { Lettering }
 import ./markings { MarkingsPicture, save_markings }
 import ./portrait { Framed, save_portrait }
@@ -55,11 +56,13 @@ view Spread(number: Int, page: AlbumPage, family: Family) {
       portrait={Portrait { page: number, family, sitting: page.sitting }}
     />
     <button on.click={save_portrait("album-portrait", number)}>"Save the portrait"</button>
+    <Stories marks={marks_in_portrait(family, page.sitting.playing)}/>
   </div>
   if page.has_markings {
     <div class="picture" role="group" aria-label="The markings">
       <MarkingsPicture family={family} id="album-markings"/>
       <button on.click={save_markings("album-markings", number)}>"Save the markings"</button>
+      <Stories marks={family.marks.filter(mark => mark.print.onto is :fur(_))}/>
     </div>
   } else {
     <p class="blank">"They kept their clothes on, so this page has no markings."</p>

@@ -136,3 +136,44 @@ test "the undressed screen saves the same markings as the album, even while they
   tab.click("Album")
   expect pages(tab) == ["Page 1"] and saved_by(tab, "Save the markings") == first
 }
+
+fn lines_under(tab: BrowserTab, picture: Str) -> List<Text> {
+  tab.texts(css("[role=group][aria-label='The {picture}'] li"))
+}
+
+test "a touch or a keyboard replays the marks in either picture, from that page's own family" {
+  set_time_limit(3m)
+  tab = hug_and_undress()
+  press(tab, ["Start afresh", "Fetch them"])
+  put_on(tab, "socks", "Little Pip", is_dunked: true)
+  press(tab, ["Take the portrait", "Keep dressing", "Album"])
+  socks = "You put the socks on Little Pip, and the socks printed on her fur."
+  expect not tab.has_text(css(".album"), "Gordon")
+  tab.press_in("Page 2", "right")
+  worn = "You put the vest on Gordon, and the vest printed on his fur."
+  expect lines_under(tab, "portrait") == [hug] and lines_under(tab, "markings") == [worn, hug]
+  tab.press_in(worn, "enter")
+  expect tab.texts(css(".story")) == [worn]
+  tab.press("escape")
+  expect tab.is_focused(worn)
+  tab.click(css("{on_maud("markings")} [data-mark]"))
+  expect tab.texts(css(".story")) == [hug]
+  press(tab, ["I knew it", "Close the album", "Take off the socks", "Marks"])
+  tab.click(socks)
+  expect tab.texts(css(".story")) == [socks]
+}
+
+test "a portrait's list has the marks that an open coat or a flying hat lays bare" {
+  set_time_limit(3m)
+  tab = open_game()
+  is_hug = each(true, false)
+  put_on(tab, if is_hug { "vest" } else { "nightcap" }, "Gordon", is_dunked: true)
+  if is_hug { press(tab, ["vest", "overcoat", "Put it on Gordon"]) }
+  press(tab, ["Take the portrait", "Keep dressing"])
+  if is_hug { tab.click("Poke Gordon") } else { put_on(tab, "feather boa", "Little Pip") }
+  wait(2s)
+  press(tab, ["Take the portrait", "Keep dressing", "Album"])
+  expect lines_under(tab, "portrait").size == 1
+  tab.click("Page 1")
+  expect lines_under(tab, "portrait").is_empty()
+}

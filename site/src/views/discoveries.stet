@@ -22,7 +22,7 @@ pub view MarksInSight() {
       <div class="in-sight">
         <h2><Lettering text="Marks in sight"/></h2>
         if marks.is_empty() { <p>"None are showing."</p> }
-        <MarkList lines={marks.map(mark => (mark.number, words.story(mark)))}/>
+        <Stories marks={marks}/>
         <button class="sunny" on.click={@is_listing = false}>"Back to the vat"</button>
       </div>
     </dialog.Dialog>
@@ -49,6 +49,10 @@ view Discovery(animal: Animal) {
 
 fn summaries(marks: [Mark]) -> List<(Int, Text)> {
   marks.map(mark => (mark.number, words.summary(mark)))
+}
+
+pub view Stories(marks: [Mark]) {
+  <MarkList lines={marks.map(mark => (mark.number, words.story(mark)))}/>
 }
 
 view MarkList(lines: [(Int, Text)], has_pictures: Bool = false) {
