@@ -8,6 +8,7 @@ import ./bookshelf
 import ./game
 import ./home
 import ./keeping
+import ./rules/album as album_rules { Album }
 import ./rules/family { Family }
 import ./rules/mark { Mark }
 import ./views/album { AlbumButton, OpenAlbum }
@@ -27,6 +28,10 @@ import ./views/warnings { Elsewhere, NotKept, Unreadable }
 claim before home.fetch_fresh_family() { dialog.confirm returned true }
 claim never uses home.fetch_fresh_family except [game.start_afresh]
 claim never uses home.welcome_back except [keeping.come_back]
+
+// A page leaves the album only after a yes to "Throw it out", and nothing else replaces the album.
+claim before Album.throw_out(_, _) { dialog.confirm returned true }
+claim never uses bookshelf.put_back except [keeping.come_back]
 
 // Every mark is made by `stamp`, whose callers have to prove that its scene is really happening.
 claim never uses Mark.new except [Family.stamp]

@@ -36,6 +36,17 @@ pub fn turn_to(number: Int) {
   @turned_to = number
 }
 
+// The album falls open at the page before, or else at the oldest.
+pub fn throw_out(number: Int) {
+  @book.throw_out(number)
+  _ = @developed.swap_remove(number)
+  @turned_to = none
+  numbers = @book.newest_first()
+  if (numbers.first_where(other => other < number) else numbers.last()) is some(next) {
+    turn_to(next)
+  }
+}
+
 pub fn close() {
   @is_open = false
   @turned_to = none

@@ -16,6 +16,9 @@ const screens: List<List<Text>> = [
   undressing,
   undressing + ["From wearing the vest × 2"],
   undressing + ["Start afresh"],
+  ["Album"],
+  undressing + ["Album"],
+  undressing + ["Album", "Throw it out"],
 ]
 
 // The names of the controls that can be pressed now.
@@ -26,8 +29,16 @@ fn controls(tab: BrowserTab) -> List<Text> {
     .map(control => Text(control.strip_suffix(", on") else control))
 }
 
-// The name may be followed by what the control shows.
+// The name may be followed by what the control shows. In the album, a line may be under both
+// pictures.
 fn press(tab: BrowserTab, control: Str) {
+  under_portrait = css("[aria-label='The portrait'] li button", text: control)
+  if tab.count(under_portrait) > 0 {
+    tab.click(under_portrait)
+    tab.press("escape")
+    return tab.click(css("[aria-label='The markings'] li button", text: control))
+  }
+
   tab.click(if tab.count(control) > 0 { control } else { control.cut_text(": ").0 })
 }
 

@@ -11,6 +11,9 @@ import ./rules/saved { SavedGame, SavedPage }
 const family_key = "family"
 const page_prefix = "page/"
 
+// This has the numbers of the unreadable pages that the player already knows of.
+const excused_key = "excused"
+
 pub type Whereabouts = on_their_way | here | in_another_tab
 
 pub var whereabouts = Whereabouts.on_their_way
@@ -27,6 +30,7 @@ pub var is_behind = false
 
 // What was stored couldn't be read, and the player has yet to take that in.
 pub var has_lost_family = false
+pub var lost_pages: List<Int> = []
 
 // Tabs talk directly, since storage may be refusing them. One that stops hands over what isn't
 // kept.
@@ -87,6 +91,7 @@ fn take_in() -> Bool { locker.take_in(is_readable) }
 
 fn is_readable(key: Str, text: Str) -> Bool {
   if key == family_key { return json.try_decode<SavedGame>(text) is not none }
+  if key == excused_key { return json.try_decode<List<Int>>(text) is not none }
   json.try_decode<SavedPage>(text) is not none
 }
 
@@ -98,6 +103,8 @@ pub fn catch_up() {
 fn come_back() {
   left = stored_game()
   @has_lost_family = left is none and locker.get(family_key) is not none
+  excused = json.try_decode<List<Int>>(locker.get(excused_key) else "[]") else []
+  @lost_pages = unreadable_pages().filter(number => not excused.has(number))
   game.go_on_from(left else SavedGame.at_first())
   bookshelf.put_back(stored_album())
   @kept = game.saved
@@ -122,7 +129,18 @@ fn stored_album() -> Album {
 
 fn stored_page(key: Str) -> SavedPage? { json.try_decode<SavedPage>(try locker.get(key)) }
 
-pub fn accept_the_loss() { @has_lost_family = false }
+// They're left in storage, where they still hold on to their numbers.
+fn unreadable_pages() -> List<Int> {
+  locker.keys().filter(key => stored_page(key) is none).filter_map(page_number).sorted()
+}
+
+pub fn accept_the_loss() {
+  @has_lost_family = false
+  if @lost_pages.is_empty() { return }
+  @lost_pages = []
+  locker.put(excused_key, json.encode(unreadable_pages()))
+  write()
+}
 
 task keep_each_change {
   run while @whereabouts == :here
@@ -131,6 +149,10 @@ task keep_each_change {
   if game.saved == @kept and bookshelf.book == @kept_album { return }
   for number, page in bookshelf.book.pages {
     if @kept_album.pages.get(number) != page { put_page(number, :kept(page)) }
+  }
+
+  for number, _ in @kept_album.pages {
+    if not bookshelf.book.pages.has(number) { put_page(number, :thrown_out) }
   }
 
   locker.put(family_key, json.encode(game.saved))

@@ -91,6 +91,11 @@ pub fn finding(percent_dyed: Int) -> Text {
   if percent_dyed == 0 { "Spotless" } else { "{percent_dyed}% indigo" }
 }
 
+pub fn unreadable(pages: [Int]) -> Text {
+  numbers = pages.map(page => "{page}").join(", ")
+  "{if pages.size == 1 { "Page" } else { "Pages" }} {numbers} of the album couldn't be read."
+}
+
 pub table remark(animal: Animal, percent_dyed: Int) -> Str {
   :donkey | 0      => "In my day we all stayed clean."
   :donkey | 1..=24 => "I shall remember this."

@@ -21,7 +21,7 @@ pub data AlbumPage is Json { date: Date, sitting: Sitting, has_markings: Bool = 
 pub type Album { pub readonly pages: Map<Int, AlbumPage>, pub readonly last_number: Int }
   claim every number, _ in @pages { number <= @last_number }
   claim every method { @last_number >= old @last_number }
-  claim every method { keeps_pages(old self, self) }
+  claim every method except [throw_out] { keeps_pages(old self, self) }
 
 // No page goes, and no picture changes.
 spec fn keeps_pages(was: Album, now: Album) -> Bool {
@@ -66,6 +66,14 @@ pub fn Album.add_markings(edit self, number: Int) {
   }
 
   if edit @pages.get(number) is some(page) { page.has_markings = true }
+}
+
+pub fn Album.throw_out(edit self, number: Int) {
+  claim every other: Int {
+    identical(@pages.get(other), if other == number { none } else { (old @pages).get(other) })
+  }
+
+  _ = @pages.swap_remove(number)
 }
 
 pub fn Album.newest_first(self) -> List<Int> {

@@ -29,6 +29,6 @@ pub fn SavedGame.at_first() -> SavedGame {
   }
 }
 
-// What's stored under a page's number.
-pub type SavedPage = kept(AlbumPage)
+// What's stored under a page's number. One that's thrown out still holds on to its number.
+pub type SavedPage = kept(AlbumPage) | thrown_out
 SavedPage is Json { is_saved = true }

@@ -1,5 +1,7 @@
 import test_tabs { BrowserTab, css, wait }
-import ../helpers { dye_in, open_game, put_on, reload, smuggle_vest }
+import ../helpers {
+  dye_in, open_game, outfit, overlaps, put_on, reload, smuggle_vest, window_widths,
+}
 import ../rules/cast { Animal, Garment }
 
 with test_tabs
@@ -176,4 +178,110 @@ test "a portrait's list has the marks that an open coat or a flying hat lays bar
   expect lines_under(tab, "portrait").size == 1
   tab.click("Page 1")
   expect lines_under(tab, "portrait").is_empty()
+}
+
+test "a page goes only after a yes, which changes nothing else and doesn't free its number" {
+  set_time_limit(5m)
+  tab = with_two_pages()
+  tab.click("Album")
+  second = [saved_by(tab, "Save the portrait"), saved_by(tab, "Save the markings")]
+  tab.click("Page 1")
+  first = [saved_by(tab, "Save the portrait"), saved_by(tab, "Save the markings")]
+  press(tab, ["Close the album", "Start afresh", "Fetch them"])
+  reload(tab)
+  expect tab.is_visible("Mischief: 0 of 7") and tab.count(css("[data-mark]")) == 0
+  expect tab.is_visible("The vest: not dyed yet") and tab.count(css(".tie")) > 0
+  expect Animal.all.map(animal => outfit(tab, animal.title))
+    == [["frock"], ["bloomers", "top hat"], [], ["sun hat"], ["tutu"]]
+
+  press(tab, ["Album", "Throw it out", "No, keep it", "Throw it out"])
+  tab.press("escape")
+  expect [saved_by(tab, "Save the portrait"), saved_by(tab, "Save the markings")] == second
+  press(tab, ["Throw it out", "Yes, throw it out"])
+  expect pages(tab) == ["Page 1"] and tab.is_focused("Page 1")
+  expect [saved_by(tab, "Save the portrait"), saved_by(tab, "Save the markings")] == first
+  tab.click(css("{on_maud("portrait")} [data-mark]"))
+  expect tab.texts(css(".story")) == [hug]
+
+  reload(tab)
+  press(tab, ["Take the portrait", "Keep dressing", "Album"])
+  expect pages(tab) == ["Page 3", "Page 1"] and findings(tab).is_empty()
+  tab.click("Page 1")
+  expect findings(tab) == after_the_hug
+}
+
+test "throwing out the last page leaves the undressed family and their keepsake" {
+  set_time_limit(3m)
+  tab = hug_and_undress()
+  press(tab, ["Album", "Throw it out", "Yes, throw it out"])
+  expect tab.has_text(css(".album"), "no pages yet")
+  reload(tab)
+  expect tab.texts(css("article strong")) == after_the_hug
+  expect saved_by(tab, "Save the markings").0 == "family-markings-1.svg"
+  tab.click("Album")
+  expect tab.has_text(css(".album"), "no pages yet")
+}
+
+test "the album fits a phone, and a notice covers none of it" {
+  set_time_limit(3m)
+  tab = hug_and_undress()
+  tab.click("Dress them again")
+  for _ in 0..6 { press(tab, ["Take the portrait", "Keep dressing"]) }
+  press(tab, ["Album", "Page 1"])
+  for width in window_widths {
+    tab.resize(width, 640)
+    box = tab.bounding_box(css(".album"))
+    expect box.x >= 0.0 and box.x + box.width <= F64(width) and box.y + box.height <= 640.0
+    expect not tab.overflows_horizontally(css("html, .album"))
+      and not overlaps(tab, ".toast", ".album")
+  }
+}
+
+test "a page that can't be read is left out, and neither it nor the family takes the other along" {
+  set_time_limit(3m)
+  tab = with_two_pages()
+  tab.store(:unsent, "page/2", "rubbish", is_heard: false)
+  reload(tab)
+  notice = "Page 2 of the album couldn't be read."
+  expect tab.texts(css("[role=alert] p")) == [notice]
+  expect tab.texts(css("article strong")) == after_pip
+  tab.click("Oh well")
+  tab.store(:unsent, "family", "rubbish", is_heard: false)
+  reload(tab)
+  expect tab.texts(css("[role=alert] p"))
+    == ["The family that was kept couldn't be read, so here's a new one."]
+  press(tab, ["Take the portrait", "Keep dressing", "Album"])
+  expect pages(tab) == ["Page 3", "Page 1"]
+  tab.click("Page 1")
+  expect findings(tab) == after_the_hug
+}
+
+test "pages that storage refuses are kept later, and go with the family to another tab" {
+  set_time_limit(3m)
+  first = hug_and_undress()
+  first.set_storage_full(true)
+  press(first, ["Dress them again", "Take the portrait"])
+  expect first.has_text(css("dialog"), "isn't being kept")
+  press(first, ["Everybody undress!", "Album", "Page 1", "Throw it out", "Yes, throw it out"])
+  expect first.has_text(css(".album"), "isn't being kept")
+  second = open_game()
+  first.set_storage_full(false)
+  wait(5s)
+  reload(second)
+  second.click("Album")
+  expect pages(second) == ["Page 2"] and findings(second) == after_the_hug
+  expect second.browser_messages().is_empty()
+}
+
+test "a tab that has stopped neither loses a page nor brings one back" {
+  set_time_limit(3m)
+  first = hug_and_undress()
+  first.click("Album")
+  second = open_game()
+  press(second, ["Album", "Throw it out", "Yes, throw it out", "Close the album"])
+  press(second, ["Dress them again", "Take the portrait", "Keep dressing"])
+  first.click("Bring them here")
+  expect first.count(css("dialog")) == 0
+  press(first, ["Take the portrait", "Keep dressing", "Album"])
+  expect pages(first) == ["Page 3", "Page 2"]
 }

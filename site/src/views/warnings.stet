@@ -1,5 +1,6 @@
 // What the page says when the browser isn't keeping the game as it should, or another tab has it.
 import ../keeping
+import ../words
 import ./lettering { Lettering }
 
 pub view NotKept() {
@@ -11,9 +12,14 @@ pub view NotKept() {
 }
 
 pub view Unreadable() {
-  if keeping.has_lost_family {
+  if keeping.has_lost_family or not keeping.lost_pages.is_empty() {
     <div class="warning-bar">
-      <p role="alert">"The family that was kept couldn't be read, so here's a new one."</p>
+      <div role="alert">
+        if keeping.has_lost_family {
+          <p>"The family that was kept couldn't be read, so here's a new one."</p>
+        }
+        if not keeping.lost_pages.is_empty() { <p>{words.unreadable(keeping.lost_pages)}</p> }
+      </div>
       <button on.click={keeping.accept_the_loss()}>"Oh well"</button>
     </div>
   }
