@@ -20,7 +20,7 @@ pub view AlbumButton() {
 pub view OpenAlbum() {
   <dialog.Dialog class="album" aria-label="The album" on.close={bookshelf.close()}>
     <div class="top">
-      <h2><Lettering text="The family album"/></h2>
+      <h2><Lettering text="The album"/></h2>
       <button class="sunny" autofocus on.click={bookshelf.close()}>"Close the album"</button>
       <NotKept/>
     </div>

@@ -30,8 +30,8 @@ view Marked(family: Family, animal: Animal) {
 
   <Bare figure={@figure}/>
   <g font-family="Chalkboard SE, Comic Sans MS, sans-serif" font-weight="700" text-anchor="middle">
-    <text x={@x} y={stage_height + 32.0} font-size="26" fill={ink}>{animal.title}</text>
-    <text class="finding" x={@x} y={stage_height + 68.0} font-size="30" fill="#2c4aa0">
+    <text x={@x} y={stage_height + 32.0} font-size="28" fill={ink}>{animal.title}</text>
+    <text class="finding" x={@x} y={stage_height + 68.0} font-size="33" fill="#2c4aa0">
       {words.finding(@figure.layers[0].percent_dyed())}
     </text>
   </g>
