@@ -17,6 +17,10 @@ pub data Portrait { page: Int, family: Family, sitting: Sitting }
 pub type Phase = dressing | admiring(Portrait) | undressed(Portrait)
 
 pub var phase = Phase.dressing
+
+// They undressed during this visit, so their clothes are seen to fly off.
+pub var is_shedding = false
+
 var director = new_director()
 
 pub live playing = @director.playing
@@ -73,6 +77,7 @@ pub fn go_on_from(left: SavedGame) {
 
   @over_vat = left.over_vat
   @is_frozen = left.is_frozen
+  @is_shedding = false
   @replaying = none
   @unaired = 0.0
   @is_stopped = false
@@ -147,6 +152,7 @@ pub fn go_on_dressing() { @phase = :dressing }
 pub fn undress() {
   :admiring(portrait) = @phase else return
   @phase = :undressed(portrait)
+  @is_shedding = true
   bookshelf.add_markings(portrait.page)
   home.change(:undress)
   @director = new_director()

@@ -35,6 +35,13 @@ test "a reload keeps the freeze, the clothes, the marks, the mischief and the un
     "The vest, on the inside of the overcoat",
     "The vest, on the inside of the overcoat as it fell shut",
   ]
+
+  // The second line reuses the first one's picture, and nobody's clothes fly off again.
+  expect dye_in(tab, ".keepsake li #laundry-1 [data-part=trunk] [data-thing=overcoat]") == (2, 0)
+  expect tab.attribute(css(".keepsake li:nth-child(2) use"), "href") == "#laundry-1"
+  expect tab.count(css("#stage [data-thing=overcoat]")) == 0
+  tab.click("Album")
+  expect tab.texts(css(".album [role=tab]")) == ["Page 1"]
 }
 
 test "no time passes while the page is shut" {

@@ -4,8 +4,10 @@ import ./pen { Line }
 import ./plane { cross }
 import ./sheet { Part }
 
-// The top left corner of the cell in this column and row.
-type Corner = (Int, Int)
+// The cells' corners are numbered along each row of them, which has this many.
+const corners = columns + 1
+
+type Corner = Int
 
 // The loops round all of the shape that's on one part, and round its holes.
 pub fn outline(shape: Shape, part: Part) -> List<Line> {
@@ -29,16 +31,22 @@ fn clockwise_area(points: Line) -> F64 {
   twice / 2.0
 }
 
+const part_shapes = Part.all.map(part => part.whole())
+
 // For each corner on the shape's edge, the corners that come next when going round it clockwise.
 fn boundary(shape: Shape, part: Part) -> Map<Corner, List<Corner>> {
   var edges = Map<Corner, List<Corner>>()
-  for cell in shape.cells() {
-    if not part.has(cell) { continue }
-    (x, y): Corner = (cell % columns, cell / columns)
-    if is_bare(shape, part, x, y - 1) { edges.get_or_insert((x, y), []).push((x + 1, y)) }
-    if is_bare(shape, part, x + 1, y) { edges.get_or_insert((x + 1, y), []).push((x + 1, y + 1)) }
-    if is_bare(shape, part, x, y + 1) { edges.get_or_insert((x + 1, y + 1), []).push((x, y + 1)) }
-    if is_bare(shape, part, x - 1, y) { edges.get_or_insert((x, y + 1), []).push((x, y)) }
+  if not shape.meets(part_shapes[Int(part)]) { return edges }
+  for cell in shape.within(part_shapes[Int(part)]).rim().cells() {
+    (x, y) = (cell % columns, cell / columns)
+    at: Corner = y * corners + x
+    if is_bare(shape, part, x, y - 1) { edges.get_or_insert(at, []).push(at + 1) }
+    if is_bare(shape, part, x + 1, y) { edges.get_or_insert(at + 1, []).push(at + corners + 1) }
+    if is_bare(shape, part, x, y + 1) {
+      edges.get_or_insert(at + corners + 1, []).push(at + corners)
+    }
+
+    if is_bare(shape, part, x - 1, y) { edges.get_or_insert(at + corners, []).push(at) }
   }
 
   edges
@@ -52,7 +60,8 @@ fn is_bare(shape: Shape, part: Part, column: Int, row: Int) -> Bool {
 fn follow(edit edges: Map<Corner, List<Corner>>, start: Corner, part: Part) -> Line {
   var points: Line = [], at = start
   while edges[at].pop() is some(next) {
-    points.push(part.point(F64(at.0 + next.0) / 2.0, F64(at.1 + next.1) / 2.0))
+    (x, y) = (at % corners + next % corners, at / corners + next / corners)
+    points.push(part.point(F64(x) / 2.0, F64(y) / 2.0))
     at = next
   }
 

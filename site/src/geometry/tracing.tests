@@ -22,3 +22,11 @@ test "every cell is on just one part, and is found again from its middle" (cell:
 }
 
 expect Part.all.sum(part => part.whole().cells().size) == cell_count
+
+test "a shape that runs from one part on to the next is closed off at the edge of each" (
+  part: Part,
+) {
+  everything = Shape.of(List.filled_by(cell_count, n => Cell(n)))
+  expect outline(everything, part).size == 1
+    and part.fill(outline(everything, part)) == part.whole()
+}

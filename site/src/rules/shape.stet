@@ -67,8 +67,8 @@ pub fn Shape.meets(self, other: Shape) -> Bool {
     every cell: Cell { not (@has(cell) and other.has(cell)) }
   }
 
-  for i in 0..word_count {
-    if @words[i] & other.words[i] != 0 { return true }
+  for i, word in @words {
+    if word != 0 and word & other.words[i] != 0 { return true }
   }
 
   false
@@ -79,11 +79,27 @@ pub fn Shape.is_inside(self, other: Shape) -> Bool {
     every cell: Cell { not @has(cell) or other.has(cell) }
   }
 
-  for i in 0..word_count {
-    if @words[i] & ~other.words[i] != 0 { return false }
+  for i, word in @words {
+    if word != 0 and word & ~other.words[i] != 0 { return false }
   }
 
   true
+}
+
+// The cells that lack a neighbor on some side. The sheet's edges count as missing neighbors.
+pub fn Shape.rim(self) -> Shape {
+  across = columns / 32
+  var words = List.filled(word_count, u32(0))
+  for i, word in @words {
+    if word == 0 { continue }
+    left = (word <<% 1) | (if i % across == 0 { 0 } else { @words[i - 1] >> 31 })
+    right = (word >> 1) | (if (i + 1) % across == 0 { 0 } else { @words[i + 1] <<% 31 })
+    above = if i < across { 0 } else { @words[i - across] }
+    below = @words.get(i + across) else 0
+    words[i] = word & ~(left & right & above & below)
+  }
+
+  Shape { words: Frozen.of(words) }
 }
 
 pub fn Shape.cells(self) -> List<Cell> {

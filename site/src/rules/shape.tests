@@ -15,3 +15,19 @@ test "shapes combine across the ends of words and of the sheet" {
   expect a.meets(Shape.of([last])) and not a.meets(Shape.of([1, 33]))
   expect Shape.of([31, last]).is_inside(a) and not b.is_inside(a)
 }
+
+test "a shape's rim is its cells that lack a neighbor" (corner: Cell, gaps: List<u8>) {
+  // The block is wider than a word, and may run off the sheet or round its edge.
+  block = List.filled_by(160, n => corner + n / 40 * columns + n % 40)
+  cells = block.filter_map(n => if gaps.any(gap => gap < 160 and block[gap] == n) {
+    none
+  } else {
+    Cell.of(n)
+  })
+
+  expect Shape.of(cells).rim().cells() == cells.filter(cell => {
+    cell % columns == 0
+      or cell % columns == columns - 1
+      or [-columns, -1, 1, columns].any(step => not cells.any(other => other == cell + step))
+  })
+}

@@ -2,11 +2,11 @@
 import widgets/dialog
 import ../game { Portrait }
 import ../home
+import ../patterns/patterns { flat_size }
 import ../rules/cast { Animal }
-import ../rules/figure { Print }
 import ../rules/mark { Mark }
 import ../words
-import ./cloth { Thumbnail }
+import ./cloth { Flat }
 import ./lettering { Lettering }
 import ./markings { SaveMarkings }
 import ./portrait { Framed, save_portrait }
@@ -60,9 +60,7 @@ view MarkList(lines: [(Int, Text)], has_pictures: Bool = false) {
     for entry in words.entries(lines) {
       <li>
         <button on.click={game.replay_latest(entry.marks)}>
-          if has_pictures {
-            <MarkedSide print={home.family.marks[entry.marks[0]].print}/>
-          }
+          if has_pictures { <MarkedSide mark={entry.marks[0]}/> }
           {entry.label()}
         </button>
       </li>
@@ -70,10 +68,23 @@ view MarkList(lines: [(Int, Text)], has_pictures: Bool = false) {
   </ul>
 }
 
-view MarkedSide(print: Print) {
-  live layer = home.family.layer(print.onto)
+// Many lines may share one side of a garment, so it's drawn for its first mark and reused for the
+// rest.
+view MarkedSide(mark: Int) {
+  live print = home.family.marks[mark].print
+  live first = home.family.marks.find_where(other => {
+    other.print.onto == @print.onto and other.print.side == @print.side
+  }) else mark
 
-  <Thumbnail layer={@layer} side={print.side}/>
+  live layer = home.family.layer(@print.onto)
+
+  <svg class="thumbnail" viewBox="0 0 {flat_size} {flat_size}" aria-hidden="true">
+    if mark == @first {
+      <g id="laundry-{mark}"><Flat layer={@layer} side={@print.side}/></g>
+    } else {
+      <use href="#laundry-{@first}"/>
+    }
+  </svg>
 }
 
 pub view Keepsake(portrait: Portrait) {

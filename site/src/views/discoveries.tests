@@ -17,6 +17,7 @@ test "after the portrait, everyone undresses and each mark is listed under its o
   set_time_limit(120s)
   tab = hug_and_undress()
   expect tab.count(css(".sitter [data-thing=overcoat]")) == 0
+  expect tab.count(css(".shed [data-thing=overcoat]")) > 0
   expect tab.texts(css("article[data-animal=goat] li")) == ["From wearing the vest"]
   expect tab.texts(css("article[data-animal=sheep] li"))
     == ["From the vest, when Gordon hugged Aunt Maud"]

@@ -77,9 +77,11 @@ view Undressed(dressed: Figure) {
   live clothes = Figure { ..dressed, layers: dressed.layers[1..] }
 
   <g class="sitter fidgeting" style.--beat="{Int(@animal) * -900}ms"><Bare figure={@bare}/></g>
-  <g class="shed" style.animation-delay="{400 + Int(@animal) * 350}ms">
-    <Doll figure={@clothes} pose={stance(@bare)}/>
-  </g>
+  if game.is_shedding {
+    <g class="shed" style.animation-delay="{400 + Int(@animal) * 350}ms">
+      <Doll figure={@clothes} pose={stance(@bare)}/>
+    </g>
+  }
 }
 
 view Card(animal: Animal) {
