@@ -1,0 +1,65 @@
+// A stored diary is relived by today's rules and patterns. So a change to those would change every
+// family and album that people have kept. If that fails a test here, keep the old ones for old
+// diaries.
+import crc
+import ./arrival { half_dressed }
+import ./cast { Animal, Thing, thing_count }
+import ./family { Family }
+import ./grudges { Grudge }
+import ./life { Life }
+
+// Where all the dye is, and how green.
+fn fingerprint(family: Family) -> u32 {
+  var sum: u32 = 0
+  for index in 0..thing_count {
+    for stain in family.layer(Thing.at(index)).stains {
+      for patch in stain.patches() {
+        cells = patch.shape.cells()
+        sum = crc.crc32(
+          sum,
+          "{index} {patch.seconds_left} {cells.size} {cells.sum(cell => Int(cell))}",
+        )
+      }
+    }
+  }
+
+  sum
+}
+
+test "a diary with every garment, antic and sneeze leads where it did when diaries were first kept" {
+  set_time_limit(120s)
+  var diary = Diary()
+  for i, garment in Garment.all {
+    diary.add(:dunk(garment, List.filled(250, u8(90))))
+    diary.add(:put_on(garment, Animal.all[i % 5]))
+    diary.add(:collide(Grudge.all[i % 11]))
+    diary.add(:air)
+    if i % 5 == 4 { diary.add(:sneeze(Animal.all[i / 5])) }
+    if i % 7 == 6 { diary.add(:take_off(Garment.all[i - 5])) }
+  }
+
+  family = Life(half_dressed()).relive(diary).family
+  expect family.marks.size == 310 and fingerprint(family) == 193948704
+}
+
+const first_diary =
+  `{"kinds":[{"dunk":["socks","AP8="]},"air",{"put_on":["socks","goat"]}],"order":[0,1,1,2]}`
+
+test "a game and a page that were stored by the first version still read" {
+  sitting = `{"diary":` + first_diary + `,"playing":{"act":{"antic":"tuba"},"seconds":1.5}}`
+  game = json.decode<SavedGame>(
+    `{"diary":`
+      + first_diary
+      + `,"tied":[{"garment":"vest","ties":[{"tool":"moon","at":{"x":120.5,"y":99}}]}]`
+      + `,"over_vat":"vest","is_frozen":true,"phase":{"admiring":[7,`
+      + sitting
+      + `]}}`
+  )
+  family = Life(half_dressed()).relive(game.diary).family
+  expect family.outfit(:goat) == [:socks] and family.layer(:garment(:socks)).seconds_left() == 10
+  expect family.layer(:garment(:socks)).ink(:outside).cells().size == 255 and family.marks.size == 1
+  expect game.tied[0].ties[0].at.x == 120.5 and game.phase is :admiring(7, _)
+  page = `{"kept":{"date":"2027-01-08","sitting":` + sitting + `,"has_markings":true}}`
+  expect json.decode<SavedPage>(page) is :kept(kept) and kept.sitting.diary == game.diary
+  expect json.decode<SavedPage>(`"thrown_out"`) == :thrown_out
+}
