@@ -8,6 +8,7 @@ import ./bookshelf
 import ./game
 import ./home
 import ./keeping
+import ./locker
 import ./rules/album as album_rules { Album }
 import ./rules/family { Family }
 import ./rules/mark { Mark }
@@ -32,6 +33,10 @@ claim never uses home.welcome_back except [keeping.come_back]
 // A page leaves the album only after a yes to "Throw it out", and nothing else replaces the album.
 claim before Album.throw_out(_, _) { dialog.confirm returned true }
 claim never uses bookshelf.put_back except [keeping.come_back]
+
+// Only the locker stores anything, and not before it has looked for what others have stored.
+claim never uses Storage.set except [locker.write]
+claim before locker.write(_) { locker.take_in called }
 
 // Every mark is made by `stamp`, whose callers have to prove that its scene is really happening.
 claim never uses Mark.new except [Family.stamp]

@@ -165,11 +165,7 @@ fn put_page(number: Int, page: SavedPage) { locker.put("{page_prefix}{number}", 
 
 // The family goes last, so that it's never kept with a portrait that the album lacks.
 fn write() {
-  @is_behind = not locker.write(family_key)
-  if not @is_behind { return }
-
-  // It may be that storage has room, but no longer holds what this tab last saw.
-  catch_up()
+  if take_in() { come_back() }
   @is_behind = not locker.write(family_key)
 }
 

@@ -259,3 +259,19 @@ test "if storage is wiped or spoiled during play, the family stays and is kept a
   reload(tab)
   expect outfit(tab, "Gordon") == ["vest", "overcoat"] and not tab.is_visible(lost)
 }
+
+test "if storage can't even be read for a while, what it held doesn't undo the play since" {
+  set_time_limit(3m)
+  tab = open_game()
+  tab.click("Freeze!")
+  before = tab.stored(:unsent, family_key)
+  tab.store(:unsent, family_key, none, is_heard: false)
+  tab.set_storage_full(true)
+  smuggle_vest(tab)
+  expect tab.is_visible(not_kept)
+  tab.set_storage_full(false)
+  tab.store(:unsent, family_key, before, is_heard: false)
+  expect becomes_true(5s, () => not tab.is_visible(not_kept))
+  reload(tab)
+  expect outfit(tab, "Gordon") == ["vest", "overcoat"]
+}

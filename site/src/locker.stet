@@ -5,7 +5,7 @@ import page
 // This area is written at once, and outlasts a crash too.
 const area = page.StorageArea.unsent
 
-// What this tab last saw under a key, and what it wants there.
+// What this tab last read or wrote under a key, and what it wants there.
 pub data Slip is Json { seen: Text?, wanted: Text }
 
 fn Slip.growth(self) -> Int { @wanted.size - (@seen?.size else 0) }
@@ -28,31 +28,29 @@ pub fn adopt(others: Map<Text, Slip>) {
 }
 
 // Takes in whatever has been stored by anyone else, and returns whether there was any. A text that
-// has gone or been spoiled doesn't replace this tab's own, which is stored again by the next write.
+// has been spoiled doesn't replace this tab's own.
 pub fn take_in(is_readable: fn(Str, Str) -> Bool) -> Bool {
   var has_news = false
-  for key in Set.of(Storage.keys(area) + @slips.keys()) {
-    stored = Storage.get(area, key)
-    if stored == @slips.get(key)?.seen { continue }
-    if stored is some(text) and (not @slips.has(key) or is_readable(key, text)) {
-      @slips[key] = Slip { seen: text, wanted: text }
-      has_news = true
-    } else {
-      @slips[key].seen = stored
+  for key in Storage.keys(area) {
+    text = Storage.get(area, key) else continue
+    if @slips.get(key) is some(slip) and (slip.seen == text or not is_readable(key, text)) {
+      continue
     }
+
+    @slips[key] = Slip { seen: text, wanted: text }
+    has_news = true
   }
 
   has_news
 }
 
-// Returns whether everything is now stored. A text is stored whole or not at all, and never over
-// one that this tab hasn't seen.
+// Stores each text that's new, or has gone or been spoiled, and returns whether that was all of
+// them. A text is stored whole or not at all. Those that make room go first.
 pub fn write(last: Str) -> Bool {
-  // Those that make room go first.
-  for key in unkept().keys().sorted_by(key => (key == last, @slips[key].growth())) {
-    slip = @slips[key]
-    if not Storage.set_if_unchanged(area, key, slip.seen, slip.wanted) { return false }
-    @slips[key].seen = slip.wanted
+  for key in @slips.keys().sorted_by(key => (key == last, @slips[key].growth())) {
+    text = @slips[key].wanted
+    if Storage.get(area, key) != text and not Storage.set(area, key, text) { return false }
+    @slips[key].seen = text
   }
 
   true

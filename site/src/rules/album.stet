@@ -86,16 +86,19 @@ pub fn Album.newest_first(self) -> List<Int> {
 // Relives a page, and on the way those of the same family that lead up to it.
 pub fn Album.develop(self, number: Int, arrivals: Life) -> Map<Int, Life> {
   require @pages.has(number)
+  claim result.has(number)
   claim every shown, life in result { @pages.get(shown)?.sitting.diary == life.diary }
 
+  wanted = @pages[number].sitting.diary
   var lives = Map<Int, Life>(), life = copy arrivals
   for earlier in @pages.keys().sorted() {
     diary = @pages[earlier].sitting.diary
-    if earlier > number or not @pages[number].sitting.diary.goes_on_from(diary) { continue }
+    if earlier >= number or not wanted.goes_on_from(diary) { continue }
     life = life.relive(diary)
     lives[earlier] = copy life
   }
 
+  lives[number] = life.relive(wanted)
   lives
 }
 
