@@ -41,3 +41,5 @@ pub fn Diary.goes_on_from(self, earlier: Diary) -> Bool {
   (all, first) = (@steps(), earlier.steps())
   first.size <= all.size and all[..first.size] == first
 }
+
+pub proof fn reads_back(diary: Diary) { claim json.try_decode<Diary>(json.encode(diary)) == diary }
