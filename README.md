@@ -5,7 +5,7 @@ vat. It's a page of HTML and SVG, written in Stet. Stet's pages are experimental
 been tried only in Chromium.
 
     stet run --watch    # serves it on port 8080, with Node 22.15 or later
-    stet test           # with --scripts it checks pixels too, which needs Python 3
+    stet test           # needs Chromium. With --scripts it checks pixels too, which needs Python 3
     stet prove
     slow/much_dye.py    # and the others in slow/, which take minutes, so the gate leaves them out
 
@@ -16,7 +16,7 @@ been tried only in Chromium.
 3. It's green, and prints on what it touches, until it has had 12 seconds of air. Cloth under another
    layer gets no air, and a hugger's coat flies open.
 4. Wait for the family to settle its grudges, or poke someone. Touch a mark to see who made it.
-5. Take the portrait, which you can save, and have everybody undress.
+5. Take the portrait, and have everybody undress. Both pictures go in the album, and can be saved.
 
 A spot that a mark wholly surrounds, such as a star, counts as that mark, unless another mark shows there
 or clothes cover it. Touching a mark replays it even with a garment in hand, so to dress someone, touch
@@ -51,6 +51,12 @@ adds the markings to that page, all drawn blue. Neither picture ever changes, an
 yes to "Throw it out". "Start afresh" leaves them. Their marks replay by touch or from a list, either
 can be saved, and time stops while the album is open.
 
+**How much fits.** A browser gives the site about 5 MB, which is some 500 pages of a family with 300 marks.
+What's stored is a diary of the steps that changed the family, and each page has its own copy, up to its
+portrait. A first page takes about 1 KB, and one with 300 marks 3 to 10 KB. Each dunk that's tied in a new
+way adds up to 1 KB or so (3 KB for knots all over) to every later page of that family. So someone who
+ties five new patterns for every portrait, and never starts afresh, has room for about 40 pages.
+
 ## Its rules, and how they're checked
 
 Dye is kept in cells about a pixel wide. The proofs are about those cells, through the methods that
@@ -60,7 +66,7 @@ the page calls, and not about the picture.
 |-|-|-|
 | Only green cloth prints. | All dye is from a dunk or a mark. Every mark is from cloth that was there, was green on that side, and had nothing in the way. Only a hugger's coat is open. | Which things are cloth. That a coat is drawn open just when it prints as open. |
 | Green cloth does print. | An antic, putting on a garment that nobody has on, and pulling one out each mark every cell that they bring against green cloth, except on the bracelets. That includes the layers on either side of an open coat, and a coat's front as it's shut. | That a meeting prints only once, that each hug shuts the coat, that a sneeze's hats print, and that the page carries out each act that it shows. |
-| Blue is there for good. | No change that a handler or the clock makes to the family removes dye, moves it, or turns blue back to green. Starting afresh replaces the family, and only after a yes in a dialog. | That nothing else replaces the family, that the dye is drawn, that the dialog is the one for "Start afresh", and that the browser asks before a reload. |
+| Blue is there for good. | No change that a handler or the clock makes to the family removes dye, moves it, or turns blue back to green. Starting afresh replaces the family, and only after a yes in a dialog. | That nothing else replaces the family but coming back, that the dye is drawn, and that the dialog is the one for "Start afresh". |
 | Hidden cloth stays green. | Airing leaves dye just as it was wherever a garment lies over it, and brings all the rest one second nearer to blue. A new stain needs 12, and nothing else airs it but a sneeze. | That the page airs the family once a second. |
 | A mark matches its contact. | A mark is exactly the cells where its cloth's green touched it, in the grudge's poses if it's from an antic. Its dye has that shape for good. | Which cells of two posed animals touch, and that the animals and the mark are drawn there. |
 | Touching a mark replays it. | A mark's number leads to its own record, which never changes. That names the deed that made it, and has those who took part, dressed and dyed as they were. | The touch, on a mark or in its holes, which marks have a button, what the replay acts out, and its words. |
@@ -71,18 +77,27 @@ the page calls, and not about the picture.
 | The boa sets off sneezes. | It tickles whoever is given it, or meets its wearer in an antic. Whoever was tickled last sneezes next, and no sneeze starts while it's off. | That the page reports who has the boa, the timing, and that its wearer sneezes again now and then. |
 | A sneeze blows hats away and blues a sleeve. | All the dye on every layer of the sneezer's right arm turns blue, and no other dye is aired. Each hat moves one head along or off the end, and all else stays on, in the same order. | Which garments are hats, that they're drawn in flight, and that none prints from there. |
 | A sleeping family makes no marks. | Once they're told to nod off, nothing begins but a sneeze that's owed. Once they're asleep, the passing of time brings no act and no contact. | The three minutes, that every touch, click and key wakes them before it can dress anyone, and their eyes and the blue bar. |
+| Coming back gives just the family that was left. | A family's diary always leads to exactly that family, with its dye, air, marks, replays and clothes, and reads back from its text as it was written. | That each change is stored at once and the newest is read, the ties, the hand, the freeze and the phase, the notices, that an act is dropped and nobody is tickled, and storage that fails or is spoiled. |
+| Other tabs take no blue away. | Nothing is stored until the tab has looked, at some time, for what others have stored. | That it looks just before each write and takes in what it finds, that only one tab plays, and that what isn't kept is handed over. |
+| An album picture never changes. | Nothing that's done to the album changes a page's date, diary or poses, or takes away its markings. Throwing out removes just that page, and only after a yes in a dialog. A page is shown from its own diary. | That the dialog is that page's, that the stored album is the one that was left, and the drawing. |
+| A page's number is never used again. | A new page's number is above every one that the album has had, or was told of as it came back. The list has every page, highest first. | That pages which were thrown out or can't be read still count after a reload. |
+| The markings are all blue. | Each animal has only its fur, with the same stains in the same places, and none is green. | That it's the fur at the undressing, the percentages, and which marks each picture lists. |
 | A garment is in one place. | It's never on two animals, or on one twice. | That the one over the vat is on nobody. |
 
 The proofs say nothing of a call that panics or never ends. Indexes and `require` lines are checked at
-run time, where they aren't proved. The proof about handlers rests on Stet's experimental model of a
-page, and covers the two ways in which home.stet changes the family. That there's no third is only
-tested: those two keep a tally of the stains, and every page test checks the family against it after
+run time, where they aren't proved. The proofs about handlers rest on Stet's experimental model of a
+page, and cover the three ways in which home.stet changes the family. That there's no fourth is only
+tested: those three keep a tally of the stains, and every page test checks the family against it after
 each event. The tally sees dye go, but not blue that turns back to green.
 
 These tests do much of the rest:
 
 - home.tests finds every button on every screen and presses it, and then touches, drags and types. None
   may take any blue away, but the yes to "Start afresh". A new screen needs a line there.
+- keeping.tests and views/album.tests reload, open second tabs, and fill and spoil the storage. They compare
+  saved pictures byte for byte before and after.
+- rules/saved.tests pins what's stored, and where a long diary leads.
+- test/full_album.py kills a real browser and opens it again, and times a reload with 342 marks and 20 pages.
 - rules/family.tests compares random dunking, dressing and airing with a plain model. With antics and
   sneezes too, it checks that green cloth never lies against a clean layer.
 - views/doll.tests reads all 11 antics back from the SVG, with coats and without. Each animal has to be
@@ -116,18 +131,35 @@ These tests do much of the rest:
 - A notice of mischief takes the title's place, so it's out of sight on a page that's scrolled down.
   Those that come together take turns. An antic's noise goes beside its speech, over everyone's heads.
 - Over the vat, a touch ties the cloth, even on a mark.
+- The album is open at one page at a time, with a tab for each. A page's date is the player's own that day.
+- Every saved picture has its page's number, as in family-portrait-3.svg, wherever it's saved from.
+- Coming back forgets the tool that was chosen, any part of a second of air, and which grudge each poke
+  brings out next.
+- What storage won't take goes with the family to another tab. If an album page doesn't fit, the family
+  isn't kept either until there's room, so that the two stay in step. Throwing out a page makes room.
+- Two tabs that open at the same instant may both stop. "Bring them here" works in either.
+- If storage is wiped or spoiled during play, the next change stores everything again.
+- An unreadable page stays in storage and keeps its number. The page says so until "Oh well" is pressed.
 
 ## Limits
 
-- Neither the family nor its portraits are stored. The browser asks before a reload, but a crash or a
-  phone that drops the tab doesn't. A portrait that isn't saved is gone once the dressing goes on.
+- A reload relives the family's whole diary, so it takes longer as that grows. With 300 marks it took 1 to
+  3.5 seconds on our machine. An album page's first showing after a reload takes about as long.
+- Diaries are relived by the code of the day. A change to the rules, the poses or the patterns would change
+  every kept family and picture, so it has to keep the old ones for old diaries.
+- After a crash, an older state may show for a moment before the newest comes back.
 - Every mark is kept for its replay, so the page grows for as long as marks are made.
 
 ## The code
 
 The page is all in site/src. rules/ has the dye, the contacts and the family, with their claims.
 geometry/ turns outlines into cells and back, and patterns/ has the outlines. home.stet holds the
-family, game.stet the rest of the page's state, and views/ draws them.
+family, bookshelf.stet the album, game.stet the rest of the page's state, and views/ draws them.
+keeping.stet keeps all that through locker.stet, and talks to other tabs. saved/ is Stet's record of the
+stored types.
 
-It uses Stet's look, dialogs, toasts, tooltips and icons. It leaves extra/sortable, which could have
+It uses Stet's look, dialogs, tabs, toasts, tooltips and icons. It leaves extra/zoomable, since an album
+picture fits its page and a touch on it is for its marks, and storage's slots and records, since the
+family and its pages have to be written in order, by one tab.
+It also leaves extra/sortable, which could have
 reordered an outfit, because layers may change places only by coming off and going on, which prints.
