@@ -144,7 +144,7 @@ These tests do much of the rest:
 ## Limits
 
 - A reload relives the family's whole diary, so it takes longer as that grows. With 300 marks it took 1 to
-  3.5 seconds on our machine. An album page's first showing after a reload takes about as long.
+  4 seconds on our machine. An album page's first showing after a reload takes about as long.
 - Diaries are relived by the code of the day. A change to the rules, the poses or the patterns would change
   every kept family and picture, so it has to keep the old ones for old diaries.
 - After a crash, an older state may show for a moment before the newest comes back.
