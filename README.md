@@ -26,11 +26,24 @@ The blue bar suggests mischief to try. "Freeze!" stops both the family and the a
 the arrow keys and Enter tie the cloth, and "Marks" lists those in sight.
 
 In the markings, the laundry and "Marks", lines that read alike are one line with a count, such as "× 4".
-It replays the latest, and "Previous" and "Next" go round the others.
+It replays the latest, and "Previous" and "Next" go round the others. A count stays with the word before it.
 
 After three minutes with no touch, click or key, the family nods off. The act that's under way finishes
 first, as does a sneeze that's owed, and the air goes on working. Any touch, click or key wakes them,
 and does its usual job too.
+
+## Oops!
+
+"Oops!" takes back the last change of clothes, which is putting a garment on someone or taking one off.
+Moving one between two animals is two changes. Everyone then wears what they wore just before, in the same
+order, and whatever was in hand then is in hand again. Each further press takes back the change before, up
+to the last ten, and there's no redo. Its tip says what's next. It works frozen or not.
+
+It's disabled when there's nothing to take back, and during a sneeze. It forgets all changes when a sneeze
+ends, when the family undresses, and on coming back, by a reload or from another tab.
+
+It takes back only the clothes. Dye, marks, ties and mischief stay. A garment that goes back on meets the
+layers on either side of it afresh, so any green prints, as it does whenever two layers meet.
 
 ## What's kept
 
@@ -49,7 +62,7 @@ nobody and repeats no notice.
 Each portrait adds a page to the album, with its date and a number that's never used again. Undressing
 adds the markings to that page, all drawn blue. Neither picture ever changes, and they go only after a
 yes to "Throw it out". "Start afresh" leaves them. Their marks replay by touch or from a list, either
-can be saved, and time stops while the album is open.
+can be saved, and time stops while the album is open. In a wide window the two pictures are side by side.
 
 **How much fits.** A browser gives the site about 5 MB, which is some 500 pages of a family with 300 marks.
 What's stored is a diary of the steps that changed the family, and each page has its own copy, up to its
