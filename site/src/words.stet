@@ -34,7 +34,7 @@ pub fn summary(mark: Mark) -> Text {
   if mark.scene.deed == :coat_shut { return "The {cloth}, on {spot(mark)} as it fell shut" }
   if mark.print.onto is :garment(_) { return "The {cloth}, on {spot(mark)}" }
   match mark.scene.deed {
-    :put_on(_) | :pulled_out(_) => "From wearing the {cloth}"
+    :put_on(_) | :pulled_out(_) | :put_back(_) => "From wearing the {cloth}"
     else => "From the {cloth}, when {deed(mark)}"
   }
 }
@@ -72,6 +72,7 @@ fn deed(mark: Mark) -> Text {
   match mark.scene.deed {
     :put_on(garment) => "You put the {garment.title} on {victim}"
     :pulled_out(garment) => "You pulled the {garment.title} off {victim}"
+    :put_back(garment) => "You put the {garment.title} back on {victim}"
     :blown_on(hat, sneezer) => "{sneezer.title} sneezed the {hat.title} onto {victim}"
     :antic(grudge) => "{grudge.actor.title} {grudge.move.did} {victim}"
     :coat_shut => "{victim}'s coat fell shut after a hug"

@@ -25,6 +25,19 @@ test "putting on and pulling off are told apart, and so are the two sides of the
   ]
 }
 
+test "a garment that was put back is told apart too" {
+  var family = Family()
+  family.put_on(:overcoat, :pig)
+  family.dunk(:vest, family.layer(:garment(:vest)).cut.fabric)
+  family.put_back(:vest, :pig, :overcoat)
+  expect family.marks.map(story) == [
+    "You put the vest back on Uncle Boris, and the vest printed on his fur.",
+    "You put the vest back on Uncle Boris, and the vest printed on the inside of the overcoat.",
+  ]
+  expect family.marks.map(summary)
+    == ["From wearing the vest", "The vest, on the inside of the overcoat"]
+}
+
 test "a blown hat is blamed on the sneezer, and not on who lost it or who got it" {
   var family = Family()
   wear_wet(edit family, :top_hat, :goat)

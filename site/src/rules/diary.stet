@@ -12,6 +12,7 @@ pub type Step =
   | sneeze(Animal)
   | air
   | undress
+  | put_back(Garment, Animal, next: Garment?)
 
 Step is Json
 

@@ -121,6 +121,43 @@ pub fn Family.take_off(edit self, garment: Garment) {
   })
 }
 
+// A garment goes back to its place in the order, which is just before `next`, or last if that isn't
+// worn. It meets the layers on both sides of it, and they don't move.
+pub fn Family.put_back(edit self, garment: Garment, animal: Animal, next: Garment?) {
+  spec others = (old @worn).filter(worn => worn.garment != garment)
+  spec place = others.find_where(worn => worn.garment == next) else others.size
+  claim @worn == others[..place] + [Worn { garment, by: animal }] + others[place..]
+  claim every n in old @marks.size..@marks.size {
+    @marks[n].scene.deed == :put_back(garment) or @marks[n].scene.deed == :pulled_out(garment)
+  }
+
+  claim every spot: Spot {
+    if (old self).wearer(garment) is none
+        and Family { ..old self, worn: @worn }.figure(animal).lies_on_green(garment, spot) {
+      takes_dye(old self, self, spot)
+    }
+  }
+
+  @take_off(garment)
+  at = @worn.find_where(worn => worn.garment == next) else @worn.size
+  @worn.insert(at, Worn { garment, by: animal })
+  @rub_both_sides(garment, animal)
+}
+
+fn Family.rub_both_sides(edit self, garment: Garment, animal: Animal) {
+  claim identical(@worn, old @worn) and only_adds_dye(old self, self)
+  claim every n in old @marks.size..@marks.size { @marks[n].scene.deed == :put_back(garment) }
+  claim every spot: Spot {
+    if (old self).figure(animal).lies_on_green(garment, spot) { takes_dye(old self, self, spot) }
+  }
+
+  figure = @figure(animal)
+  at = 1 + (@outfit(animal).find(garment) else panic("a garment isn't in its wearer's outfit"))
+  fabric = figure.layers[at].cut.fabric
+  prints = figure.rub(at, fabric) + figure.rub(at + 1, fabric)
+  @stamp(prints, Scene { deed: :put_back(garment), figures: [figure] })
+}
+
 // Everyone starts with their outermost layer, so nothing new touches.
 pub fn Family.undress(edit self) {
   claim @worn.is_empty() and identical(self, Family { ..old self, worn: @worn })

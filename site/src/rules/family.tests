@@ -78,6 +78,19 @@ test "pulling out a dry layer lets a wet one reach the fur" {
   expect family.marks[1].scene.deed == :pulled_out(:overcoat)
 }
 
+test "a wet garment that's put back prints on the two layers beside it, and no others meet" {
+  var family = Family()
+  family.put_on(:jumper, :pig)
+  family.put_on(:overcoat, :pig)
+  family.dunk(:vest, family.layer(:garment(:vest)).cut.fabric)
+  family.put_back(:vest, :pig, :jumper)
+  expect family.outfit(:pig) == [:vest, :jumper, :overcoat]
+  expect family.layer(:fur(:pig)).stains[0].is_green(tummy)
+  expect family.layer(:garment(:jumper)).can_print(:lining, tummy)
+  expect not family.layer(:garment(:overcoat)).can_print(:lining, tummy)
+  expect family.marks.all(mark => mark.scene.deed == :put_back(:vest))
+}
+
 test "a sneeze blues one whole sleeve, even under a coat" {
   var family = Family()
   wear_wet(edit family, :jumper, :goat)
@@ -100,7 +113,13 @@ test "a sneeze blows each hat one head along, where a wet one prints" {
 
 // A slow, plain model follows a single cell. Each coat of dye is a countdown, and the outfits are
 // lists of the things that have any fabric there.
-type Step = dunk(Pick) | put_on(Pick, is_goat: Bool) | take_off(Pick) | air(Seconds)
+type Step =
+  | dunk(Pick)
+  | put_on(Pick, is_goat: Bool)
+  | take_off(Pick)
+  | put_back(Pick, is_goat: Bool, depth: Pick)
+  | air(Seconds)
+
 type Pick = Int where 0 <= it < 5
 type Seconds = Int where 1 <= it <= 8
 
@@ -141,6 +160,14 @@ fn Model.wear(edit self, thing: Thing, stack: Int) {
   @stacks[stack].push(thing)
 }
 
+fn Model.slip_in(edit self, thing: Thing, stack: Int, over: List<Thing>) {
+  if not @present.has(thing) { return }
+  at = @stacks[stack].count(other => not over.has(other))
+  @stacks[stack].insert(at, thing)
+  @meet(@stacks[stack][at - 1], thing)
+  if @stacks[stack].get(at + 1) is some(outer) { @meet(thing, outer) }
+}
+
 fn Model.air(edit self, seconds: Int) {
   hidden = @stacks.flat_map(stack => stack[..stack.size - 1].list())
   for edit coat in @coats {
@@ -162,6 +189,18 @@ fn take_step(edit family: Family, edit model: Model, step: Step) {
     :take_off(pick) => {
       family.take_off(picks[pick])
       model.remove(:garment(picks[pick]))
+    }
+    :put_back(pick, is_goat, depth) => {
+      (garment, animal) = (picks[pick], if is_goat { Animal.goat } else { Animal.pig })
+      others = family.outfit(animal).filter(other => other != garment)
+      over = others[depth % (others.size + 1)..].list()
+      family.put_back(garment, animal, over.first())
+      model.remove(:garment(garment))
+      model.slip_in(
+        :garment(garment),
+        if is_goat { 0 } else { 1 },
+        over.map(other => Thing.garment(other)),
+      )
     }
     :air(seconds) => {
       for _ in 0..seconds { family.air() }
@@ -267,6 +306,7 @@ type Happening =
   | dress(Garment, is_wet: Bool, is_on_actor: Bool)
   | add_coat(u8)
   | pull_out(u8)
+  | put_back(Garment, is_wet: Bool, depth: u8)
   | antic
   | sneeze
   | dry
@@ -298,6 +338,13 @@ test "whatever happens, green cloth never lies against anything clean" (
       :add_coat(pick) => family.put_on(coats[pick % coats.size], grudge.actor)
       :pull_out(depth) => if family.outfit(grudge.actor).get(depth % 3) is some(garment) {
         family.take_off(garment)
+      }
+      :put_back(garment, is_wet, depth) => {
+        if is_wet {
+          family.dunk(garment, family.layer(:garment(garment)).cut.fabric)
+        }
+
+        family.put_back(garment, grudge.actor, family.outfit(grudge.actor).get(depth % 3))
       }
       :antic => family.collide(grudge)
       :sneeze => family.sneeze(grudge.actor)

@@ -116,6 +116,15 @@ pub spec fn faces_green(under: Layer, over: Layer, spot: Spot) -> Bool {
   }
 }
 
+// The spot meets green cloth, on one side of the garment or the other.
+pub spec fn Figure.lies_on_green(self, garment: Garment, spot: Spot) -> Bool {
+  any at, layer in @layers {
+    layer.thing == :garment(garment)
+      and (@rubs_green_on(at, layer.cut.fabric, spot)
+        or @rubs_green_on(at + 1, layer.cut.fabric, spot))
+  }
+}
+
 // The layer is all that keeps the spot from green cloth.
 pub spec fn Figure.shields(self, at: Int, spot: Spot) -> Bool {
   0 <= at < @layers.size and any inner in 0..at {

@@ -26,6 +26,7 @@ fn after(take was: Family, step: Step) -> Family {
       was.dunk(garment, area_of(runs, was.layer(:garment(garment)).cut.fabric))
     :put_on(garment, animal) => was.put_on(garment, animal)
     :take_off(garment) => was.take_off(garment)
+    :put_back(garment, animal, next) => was.put_back(garment, animal, next)
     :collide(grudge) => was.collide(grudge)
     :sneeze(sneezer) => was.sneeze(sneezer)
     :air => was.air()

@@ -9,6 +9,7 @@ import ./pose { cutout }
 pub type Deed =
   | put_on(Garment)
   | pulled_out(Garment)
+  | put_back(Garment)
   | blown_on(hat: Garment, sneezer: Animal)
   | antic(Grudge)
   | coat_shut
@@ -44,6 +45,11 @@ pub spec fn Scene.explains(self, print: Print) -> Bool {
       and @pulled is some(pulled)
       and pulled.layer.thing == :garment(garment)
       and wearer.rubs_off(pulled.seam, pulled.layer.cut.fabric, print)
+    :put_back(garment) => @figures is [wearer] and any at, layer in wearer.layers {
+      layer.thing == :garment(garment)
+        and (wearer.rubs_off(at, layer.cut.fabric, print)
+          or wearer.rubs_off(at + 1, layer.cut.fabric, print))
+    }
     :antic(grudge) => @figures is [target, actor]
       and (actor.animal, actor.is_open) == (grudge.actor, grudge.move == :hug)
       and (target.animal, target.is_open) == (grudge.target, false)

@@ -63,3 +63,12 @@ test "a game and a page that were stored by the first version still read" {
   expect json.decode<SavedPage>(page) is :kept(kept) and kept.sitting.diary == game.diary
   expect json.decode<SavedPage>(`"thrown_out"`) == :thrown_out
 }
+
+test "a stored diary puts garments back where they were" {
+  diary = json.decode<Diary>(
+    `{"kinds":[{"put_back":["vest","pig","bloomers"]},{"put_back":["scarf","pig",null]}],`
+      + `"order":[0,1]}`
+  )
+  expect Life(half_dressed()).relive(diary).family.outfit(:pig)
+    == [:vest, :bloomers, :top_hat, :scarf]
+}

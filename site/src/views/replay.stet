@@ -113,7 +113,7 @@ view Layering(mark: Mark, figure: Figure, seconds: F64) {
       x: -300.0 * @apart * F64(direction(sneezer, figure.animal)),
       hop: 50.0 * @apart,
     }
-    :pulled_out(_) => Pose {}
+    :pulled_out(_) | :put_back(_) => Pose {}
     else => Pose { hop: 330.0 * @apart }
   }
 
@@ -125,6 +125,12 @@ view Layering(mark: Mark, figure: Figure, seconds: F64) {
     )
     if mark.scene.pulled is some(pulled) and not @has_met {
       posed.insert(pulled.seam, (pulled.layer, Pose { x: -500.0 * (1.0 - @apart) }))
+    }
+
+    if mark.scene.deed is :put_back(garment) and not @has_met {
+      for edit entry in posed {
+        if entry.0.thing == :garment(garment) { entry.1 = Pose { x: -500.0 * @apart } }
+      }
     }
 
     posed
