@@ -18,7 +18,7 @@ spec fn lived(arrived: Family, steps: [Step]) -> Family? {
 // To a proof, this is none if the step would panic.
 fn known_after(was: Family, step: Step) -> Family? { after(was, step) }
 
-fn after(take was: Family, step: Step) -> Family {
+pub fn after(take was: Family, step: Step) -> Family {
   claim keeps_history(old was, result)
 
   match step {
