@@ -101,11 +101,15 @@ dialog { padding: 1rem; border: var(--felt-tip); border-radius: var(--wonky); ba
   main > header button { padding-inline: .5rem; font-size: .8rem }
 }
 
-/* The four buttons stay on one row. */
-@media (max-width: 27rem) {
+/* The five buttons stay on one row. */
+@media (max-width: 31rem) {
   main > header { column-gap: .3rem }
   main > header > button { flex: auto; padding-inline: .25rem }
   main > header > button svg { display: none }
+}
+
+@media (max-width: 23rem) {
+  main > header > button.sunny { flex: 99 1 0; padding-block: 0; line-height: 1; white-space: normal }
 }
 
 @media (prefers-reduced-motion: reduce) {

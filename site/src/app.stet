@@ -23,6 +23,7 @@ import ./views/replay { Replay }
 import ./views/stage { Stage }
 import ./views/wardrobe { Wardrobe }
 import ./views/warnings { Elsewhere, NotKept, Unreadable }
+import ./words
 
 // While the page is open, the only way to lose any blue is to say yes to "Start afresh".
 // Nothing else replaces the family, but coming back to the one that's kept.
@@ -69,6 +70,7 @@ view Studio() {
     <AlbumButton/>
     if game.phase is not :undressed(_) {
       <MarksInSight/>
+      <Oops/>
       <Camera/>
       <Dares/>
     }
@@ -87,6 +89,16 @@ view Studio() {
   if bookshelf.is_open { <OpenAlbum/> }
   if @replayed is some(mark) { <Replay mark={mark}/> }
   <Notices/>
+}
+
+view Oops() {
+  <button
+    disabled={game.latest_change is none}
+    data-tip={game.latest_change.map(change => words.taking_back(change))}
+    on.click={game.take_back()}
+  >
+    <Icon name={icons.undo_2}/>"Oops!"
+  </button>
 }
 
 view Camera() {

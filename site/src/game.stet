@@ -7,6 +7,7 @@ import ./rules/album { Sitting }
 import ./rules/arrival { first_bundles }
 import ./rules/bundle { Bundle, Depth, Tie, Tool }
 import ./rules/cast { Animal, Garment }
+import ./rules/changes { Change, Changes }
 import ./rules/director { Director, release_time }
 import ./rules/family { Family }
 import ./rules/life { Life }
@@ -32,6 +33,16 @@ var bundles = first_bundles()
 var over_vat: Garment? = :vest
 
 pub live held = @over_vat.map(garment => @bundles[Int(garment)])
+
+var changes = Changes()
+
+live is_sneezing = @playing?.act is some(:sneeze(_))
+
+// What "Oops!" would take back.
+pub live latest_change = if @is_sneezing { none } else { @changes.all.last() }
+
+// Whatever else changes anyone's clothes has to forget the changes.
+tested claim @latest_change?.is_latest(home.family) else true
 
 // While this is true, nobody moves and nothing dries.
 pub var is_frozen = false
@@ -76,6 +87,7 @@ pub fn go_on_from(left: SavedGame) {
   })
 
   @over_vat = left.over_vat
+  @changes = Changes()
   @is_frozen = left.is_frozen
   @is_shedding = false
   @replaying = none
@@ -104,8 +116,7 @@ pub fn toggle_freeze() { @is_frozen = not @is_frozen }
 pub fn pick_up(garment: Garment) {
   if @over_vat == garment { return }
   if garment.is_hat() { land_hats() }
-  if home.family.wearer(garment) is some(animal) { @director.break_it_up(animal) }
-  home.change(:take_off(garment))
+  if home.family.wearer(garment) is some(animal) { change_clothes(garment, animal) }
   @over_vat = garment
 }
 
@@ -131,9 +142,23 @@ pub fn dunk(depth: Depth) {
 pub fn dress(animal: Animal) {
   garment = @over_vat else return
   if garment.is_hat() { land_hats() }
-  @director.break_it_up(animal)
-  home.change(:put_on(garment, animal))
+  change_clothes(garment, animal)
   @over_vat = none
+}
+
+fn change_clothes(garment: Garment, animal: Animal) {
+  change = Change { garment, animal, worn: home.family.worn, held: @over_vat }
+  @director.break_it_up(animal)
+  home.change(change.step())
+  @changes.add(change)
+}
+
+pub fn take_back() {
+  change = @latest_change else return
+  @director.break_it_up(change.animal)
+  home.change(change.step_back())
+  @over_vat = change.held
+  @changes.drop_latest()
 }
 
 pub fn poke(animal: Animal) { @director.poke(animal) }
@@ -155,6 +180,7 @@ pub fn undress() {
   @is_shedding = true
   bookshelf.add_markings(portrait.page)
   home.change(:undress)
+  @changes = Changes()
   @director = new_director()
   @over_vat = none
   @is_frozen = false
@@ -173,7 +199,10 @@ fn new_director(boa_wearer: Animal? = none) -> Director {
 
 fn fidget(seconds: F64) {
   @director.follow_boa(home.family.wearer(:boa))
-  act = @director.advance(seconds) else return
+  was_sneezing = @is_sneezing
+  landed = @director.advance(seconds)
+  if was_sneezing and not @is_sneezing { @changes = Changes() }
+  act = landed else return
   match act {
     :antic(grudge) => home.change(:collide(grudge))
     :sneeze(sneezer) => home.change(:sneeze(sneezer))

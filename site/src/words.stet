@@ -1,5 +1,6 @@
 // The sentences that the page builds.
 import ./rules/cast { Animal, Thing }
+import ./rules/changes { Change }
 import ./rules/mark { Mark }
 import ./rules/layer { Layer }
 
@@ -22,6 +23,15 @@ pub fn condition(layer: Layer) -> Text {
   }
 
   "The {title(layer.thing)}: {state}"
+}
+
+pub fn taking_back(change: Change) -> Text {
+  (garment, animal) = (change.garment.title, change.animal.title)
+  if change.step() is :put_on(_, _) {
+    "Take the {garment} back off {animal}"
+  } else {
+    "Put the {garment} back on {animal}"
+  }
 }
 
 pub fn story(mark: Mark) -> Text {

@@ -177,6 +177,23 @@ test "a garment that was pulled off slides out from between the two that then me
   expect outlines(tab, "#replay", 1) == outlines(tab, "#stage", 1)
 }
 
+test "a garment that was put back slides in under the others, and prints once it's there" {
+  set_time_limit(120s)
+  tab = open_game()
+  for garment in ["vest", "lace blouse"] { put_on(tab, garment, "Gordon") }
+  for button in ["Take off the vest", "Dunk it!", "Oops!"] { tab.click(button) }
+  replay_mark(tab, 0)
+  expect tab.texts(css(".story"))
+    == ["You put the vest back on Gordon, and the vest printed on his fur."]
+  expect offset(tab, "vest", "goat") is (-500..=-100, 0)
+    and offset(tab, "lace_blouse", "goat") == (0, 0)
+  expect painting_order(tab, "#replay") == painting_order(tab, "#stage [data-animal=goat]")
+  expect outlines(tab, "#replay", 0) == []
+  wait(2s)
+  expect offset(tab, "vest", "goat") == (0, 0)
+  expect outlines(tab, "#replay", 0) == outlines(tab, "#stage", 0)
+}
+
 test "a hat that was sneezed off flies in from the sneezer's side" {
   set_time_limit(120s)
   (sneezer, victim, side) = each(("Granny Bray", "sheep", -1), ("Little Pip", "pig", 1))
