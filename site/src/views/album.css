@@ -13,3 +13,10 @@ h3 { color: var(--indigo); font-size: 1.15rem }
 
 .picture { display: grid; grid-template-columns: minmax(0, 1fr); gap: .3rem; margin-bottom: 1rem }
 .picture > button { justify-self: end }
+
+/* Two pictures go side by side wherever that leaves the captions large enough to read. */
+@media (min-width: 70rem) {
+  .album { width: min(78rem, 100vw - 1rem) }
+  .pictures:not(.both) { max-width: 60rem; margin-inline: auto }
+  .both { display: grid; grid-template-columns: repeat(2, minmax(0, 1fr)); gap: 1rem; align-items: start }
+}

@@ -71,21 +71,23 @@ view Spread(number: Int, page: AlbumPage, family: Family) {
     <h3>"Page {number}, {locale.date(page.date, style: :long)}"</h3>
     <button on.click={@is_asking = true}>"Throw it out"</button>
   </div>
-  <div class="picture" role="group" aria-label="The portrait">
-    <Framed
-      id="album-portrait"
-      portrait={Portrait { page: number, family, sitting: page.sitting }}
-    />
-    <button on.click={save_portrait("album-portrait", number)}>"Save the portrait"</button>
-    <Stories marks={marks_in_portrait(family, page.sitting.playing)}/>
-  </div>
-  if page.has_markings {
-    <div class="picture" role="group" aria-label="The markings">
-      <MarkingsPicture family={family} id="album-markings"/>
-      <button on.click={save_markings("album-markings", number)}>"Save the markings"</button>
-      <Stories marks={family.marks.filter(mark => mark.print.onto is :fur(_))}/>
+  <div class="pictures" class.both={page.has_markings}>
+    <div class="picture" role="group" aria-label="The portrait">
+      <Framed
+        id="album-portrait"
+        portrait={Portrait { page: number, family, sitting: page.sitting }}
+      />
+      <button on.click={save_portrait("album-portrait", number)}>"Save the portrait"</button>
+      <Stories marks={marks_in_portrait(family, page.sitting.playing)}/>
     </div>
-  } else {
-    <p class="blank">"They kept their clothes on, so this page has no markings."</p>
-  }
+    if page.has_markings {
+      <div class="picture" role="group" aria-label="The markings">
+        <MarkingsPicture family={family} id="album-markings"/>
+        <button on.click={save_markings("album-markings", number)}>"Save the markings"</button>
+        <Stories marks={family.marks.filter(mark => mark.print.onto is :fur(_))}/>
+      </div>
+    } else {
+      <p class="blank">"They kept their clothes on, so this page has no markings."</p>
+    }
+  </div>
 }

@@ -237,6 +237,31 @@ test "the album fits a phone, and a notice covers none of it" {
   }
 }
 
+test "at 1280 by 800, both pictures show whole without scrolling, and the captions can be read" {
+  set_time_limit(3m)
+  tab = if each(true, false) { with_two_pages() } else { undressed_at_once() }
+  tab.resize(1280, 800)
+  tab.click("Album")
+  wait(1s)
+  album = tab.bounding_box(css(".album"))
+  frames = tab.bounding_boxes(css(".album .framed"))
+  expect album.y >= 0.0 and album.y + album.height <= 800.0
+  expect frames is [portrait, markings] and not portrait.overlaps(markings)
+  for frame in frames {
+    expect album.x < frame.x and frame.x + frame.width < album.x + album.width
+    expect album.y < frame.y and frame.y + frame.height < album.y + album.height
+  }
+
+  captions = tab.bounding_boxes(css("#album-markings text"))
+  expect captions.size == 10 and captions.all(caption => caption.height >= 15.0)
+}
+
+fn undressed_at_once() -> BrowserTab {
+  tab = open_game()
+  press(tab, ["Take the portrait", "Everybody undress!"])
+  tab
+}
+
 test "a page that can't be read is left out, and neither it nor the family takes the other along" {
   set_time_limit(3m)
   tab = with_two_pages()
