@@ -52,10 +52,6 @@ pub fn summary(mark: Mark) -> Text {
 // One line of a list, and the numbers of all the marks that it stands for, in order.
 pub data Entry { key text: Text, marks: List<Int> }
 
-pub fn Entry.label(self) -> Text {
-  if @marks.size > 1 { "{@text} × {@marks.size}" } else { @text }
-}
-
 // Takes each mark's number and its line, and makes one entry of those that read alike.
 pub fn entries(lines: [(Int, Text)]) -> List<Entry> {
   claim every line in lines {

@@ -25,6 +25,9 @@ li button {
 li button:has(:global(.thumbnail)) { justify-content: start; text-align: left }
 li :global(.thumbnail) { flex: none }
 
+/* A count starts with its own space, so no line can break before it either. */
+.count { white-space: nowrap }
+
 .keepsake {
   grid-area: side;
   align-self: start;

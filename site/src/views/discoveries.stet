@@ -61,7 +61,10 @@ view MarkList(lines: [(Int, Text)], has_pictures: Bool = false) {
       <li>
         <button on.click={game.replay_latest(entry.marks)}>
           if has_pictures { <MarkedSide mark={entry.marks[0]}/> }
-          {entry.label()}
+          <span>
+            {entry.text}
+            if entry.marks.size > 1 { <span class="count">" × {entry.marks.size}"</span> }
+          </span>
         </button>
       </li>
     }

@@ -96,6 +96,24 @@ test "lines that read alike become one with a count, and a keyboard can replay e
   expect tab.is_focused(hugs)
 }
 
+test "a count never wraps onto a line of its own" {
+  set_time_limit(3m)
+  tab = poke_six_times()
+  for button in ["Take the portrait", "Everybody undress!"] { tab.click(button) }
+  for width in 320..1280 by 40 {
+    tab.resize(width, 800)
+    for (list, is_centered) in [(".markings", true), (".keepsake", false)] {
+      lines = tab.bounding_boxes(css("{list} span:has(> .count)"))
+      counts = tab.bounding_boxes(css("{list} .count"))
+      expect counts.size == 2
+      for i, count in counts {
+        where_alone = if is_centered { (lines[i].width - count.width) / 2.0 } else { 0.0 }
+        expect count.height < 20.0 and count.x - lines[i].x > where_alone + 1.0
+      }
+    }
+  }
+}
+
 // Steps all the way round the replays of each line in a list, and gives their marks.
 fn replay_all(tab: BrowserTab, list: Str, step: Str) -> List<Int> {
   var reached = List<Int>(), wordings = List<Text>()
