@@ -78,7 +78,7 @@ the page calls, and not about the picture.
 | Rule | Proved | Only tested |
 |-|-|-|
 | Only green cloth prints. | All dye is from a dunk or a mark. Every mark is from cloth that was there, was green on that side, and had nothing in the way. Only a hugger's coat is open. | Which things are cloth. That a coat is drawn open just when it prints as open. |
-| Green cloth does print. | An antic, putting on a garment that nobody has on, and pulling one out each mark every cell that they bring against green cloth, except on the bracelets. That includes the layers on either side of an open coat, and a coat's front as it's shut. | That a meeting prints only once, that each hug shuts the coat, that a sneeze's hats print, and that the page carries out each act that it shows. |
+| Green cloth does print. | An antic, putting on or putting back a garment that nobody has on, and pulling one out each mark every cell that they bring against green cloth, except on the bracelets. That includes the layers on either side of an open coat, and a coat's front as it's shut. | That a meeting prints only once, that each hug shuts the coat, that a sneeze's hats print, and that the page carries out each act that it shows. |
 | Blue is there for good. | No change that a handler or the clock makes to the family removes dye, moves it, or turns blue back to green. Starting afresh replaces the family, and only after a yes in a dialog. | That nothing else replaces the family but coming back, that the dye is drawn, and that the dialog is the one for "Start afresh". |
 | Hidden cloth stays green. | Airing leaves dye just as it was wherever a garment lies over it, and brings all the rest one second nearer to blue. A new stain needs 12, and nothing else airs it but a sneeze. | That the page airs the family once a second. |
 | A mark matches its contact. | A mark is exactly the cells where its cloth's green touched it, in the grudge's poses if it's from an antic. Its dye has that shape for good. | Which cells of two posed animals touch, and that the animals and the mark are drawn there. |
@@ -95,6 +95,7 @@ the page calls, and not about the picture.
 | An album picture never changes. | Nothing that's done to the album changes a page's date, diary or poses, or takes away its markings. Throwing out removes just that page, and only after a yes in a dialog. A page is shown from its own diary. | That the dialog is that page's, that the stored album is the one that was left, and the drawing. |
 | A page's number is never used again. | A new page's number is above every one that the album has had, or was told of as it came back. The list has every page, highest first. | That pages which were thrown out or can't be read still count after a reload. |
 | The markings are all blue. | Each animal has only its fur, with the same stains in the same places, and none is green. | That it's the fur at the undressing, the percentages, and which marks each picture lists. |
+| "Oops!" gives everyone what they had before. | If they're dressed as a change left them, taking it back gives everyone just the garments that they had before it, in the same order, whatever the dye has done. The last ten changes are remembered, in order. | That the page notes each change and takes back the latest, that nothing else changes their clothes without forgetting, when it's disabled, the garment in hand, the freeze and the tip. |
 | A garment is in one place. | It's never on two animals, or on one twice. | That the one over the vat is on nobody. |
 
 The proofs say nothing of a call that panics or never ends. Indexes and `require` lines are checked at
@@ -109,6 +110,8 @@ These tests do much of the rest:
   may take any blue away, but the yes to "Start afresh". A new screen needs a line there.
 - keeping.tests and views/album.tests reload, open second tabs, and fill and spoil the storage. They compare
   saved pictures byte for byte before and after.
+- oops.tests presses "Oops!" after each kind of change, and after everything that makes it forget. Every page
+  test also checks, after each event, that the family is dressed as the change that's next to go left them.
 - rules/saved.tests pins what's stored, and where a long diary leads.
 - test/full_album.py kills a real browser and opens it again, and times a reload with 342 marks and 20 pages.
 - rules/family.tests compares random dunking, dressing and airing with a plain model. With antics and
@@ -116,7 +119,7 @@ These tests do much of the rest:
 - views/doll.tests reads all 11 antics back from the SVG, with coats and without. Each animal has to be
   marked where the other's green is drawn on it and nowhere else, to within two cells.
 - views/cloth.tests works out from the SVG which mark shows at a point or surrounds it, and touches it.
-- views/replay.tests compares each antic's replay with the stage, and follows the other three deeds.
+- views/replay.tests compares each antic's replay with the stage, and follows the other four deeds.
 - views/dares.tests and views/performer.tests measure that a notice covers no button and no hint, and
   that a noise hides none of those who make it, from a small phone to a desktop.
 - test/shades.py reads the pixels of one to five dips, on the stage and in the saved picture.
@@ -143,6 +146,8 @@ These tests do much of the rest:
   while they're undressed, since nobody fidgets then. Scrolling with a wheel wakes nobody.
 - A notice of mischief takes the title's place, so it's out of sight on a page that's scrolled down.
   Those that come together take turns. An antic's noise goes beside its speech, over everyone's heads.
+- A change that's made during a sneeze is forgotten when it ends, with the rest. "Oops!" steps an animal out
+  of an antic as any change of clothes does, and a boa that it puts back tickles again.
 - Over the vat, a touch ties the cloth, even on a mark.
 - The album is open at one page at a time, with a tab for each. A page's date is the player's own that day.
 - Every saved picture has its page's number, as in family-portrait-3.svg, wherever it's saved from.
@@ -160,6 +165,7 @@ These tests do much of the rest:
   4 seconds on our machine. An album page's first showing after a reload takes about as long.
 - Diaries are relived by the code of the day. A change to the rules, the poses or the patterns would change
   every kept family and picture, so it has to keep the old ones for old diaries.
+- Once "Oops!" has put a garment back, versions of the page from before that button can't read the diary.
 - After a crash, an older state may show for a moment before the newest comes back.
 - Every mark is kept for its replay, so the page grows for as long as marks are made.
 

@@ -33,11 +33,29 @@ pub fn Change.is_latest(self, family: Family) -> Bool {
 // whatever has happened to the dye. So the change before it is the latest again.
 pub proof fn takes_back(change: Change, was: Family, later: Family) {
   require change.worn == was.worn and change.is_latest(later)
-  claim change.is_latest(after(was, change.step()))
-  claim after(later, change.step_back()).worn == was.worn
-  claim every animal: Animal {
-    after(later, change.step_back()).outfit(animal) == was.outfit(animal)
+  claim if after(was, change.step()) returns changed { change.is_latest(changed) }
+  claim if after(later, change.step_back()) returns back {
+    back.worn == was.worn and every animal: Animal { back.outfit(animal) == was.outfit(animal) }
   }
+
+  proof if change.place() is some(at) {
+    leaves_only_its_place(was.worn, change.garment, at)
+    others = later.worn.filter(worn => worn.garment != change.garment)
+    prove others == was.worn.without(at)
+    next = was.worn.get(at + 1)?.garment
+    prove (others.find_where(worn => worn.garment == next) else others.size) == at
+    prove others[..at] + [was.worn[at]] + others[at..] == was.worn
+  } else {
+    prove later.worn.filter(worn => worn.garment != change.garment) == was.worn
+  }
+}
+
+proof fn leaves_only_its_place(all: [Worn], garment: Garment, at: Int) {
+  require 0 <= at < all.size
+  require every i, worn in all { (worn.garment == garment) == (i == at) }
+  claim all.filter(worn => worn.garment != garment) == all.without(at)
+
+  if at < all.size - 1 { leaves_only_its_place(all[..all.size - 1], garment, at) }
 }
 
 const most_changes = 10

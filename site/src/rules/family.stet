@@ -16,7 +16,11 @@ part airing, dressing, sneezing
 pub data Worn { garment: Garment, by: Animal }
 
 // There's a layer for each thing. `worn` is in the order that the clothes went on.
-pub type Family { layers: List<Layer>, pub readonly worn: List<Worn>, pub readonly marks: List<Mark> }
+pub type Family {
+  layers: List<Layer>,
+  pub readonly worn: List<Worn>,
+  pub readonly marks: List<Mark>,
+}
   claim @layers.size == thing_count
   claim every i, layer in @layers { layer.thing.index() == i }
   // A garment is only ever in one place.
