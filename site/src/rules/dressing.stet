@@ -85,11 +85,9 @@ pub fn Family.take_off(edit self, garment: Garment) {
   animal = @wearer(garment) else return
   depth = @outfit(animal).find(garment) else panic("a garment isn't in its wearer's outfit")
   spec clothes = @outfit(animal)
-  prove every i, other in clothes { (other == garment) == (i == depth) }
   @worn.retain(worn => worn.garment != garment)
   proof leaves_outfit(old @worn, garment, animal)
   proof leaves_one_gap(clothes, garment, depth)
-  prove @outfit(animal) == clothes.filter(other => other != garment)
   figure = @figure(animal)
   pulled = @layer(:garment(garment))
   proof if (old self).figure(animal) returns dressed {

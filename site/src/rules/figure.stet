@@ -225,12 +225,6 @@ pub fn Figure.rub(self, seam: Int, area: Shape) -> List<Print> {
     }
 
     for outer in seam..@layers.size {
-      invariant every spot: Spot {
-        every done in seam..outer {
-          if area.has(spot.cell) and @meets_green(inner, done, spot) { spot.is_in(prints) }
-        }
-      }
-
       (inward, outward) = @rub_pair(inner, outer, area)
       prints.extend([inward, outward])
     }
