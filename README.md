@@ -72,40 +72,47 @@ ties five new patterns for every portrait, and never starts afresh, has room for
 
 ## Its rules, and how they're checked
 
-Dye is kept in cells about a pixel wide. The proofs are about those cells, through the methods that
-the page calls, and not about the picture.
+The proofs are about the game's record of the family: who wears what, and the dye in each cell, which is
+about a pixel wide. Three things that every rule relies on are only tested:
 
-| Rule | Proved | Only tested |
+- **The picture.** That the page draws what the record says, in the right place and color.
+- **The controls and the clock.** That each press, each act on the stage and each second of air makes the
+  right change to the record, once, and that nothing else changes or replaces the family or the album.
+- **The shapes.** What each garment is made of and covers, which are hats or coats, and where two posed
+  animals touch.
+
+REVIEWS.md has the cases in which the page is known to fall short.
+
+| Rule | Proved | Also only tested |
 |-|-|-|
-| Only green cloth prints. | All dye is from a dunk or a mark. Every mark is from cloth that was there, was green on that side, and had nothing in the way. Only a hugger's coat is open. | Which things are cloth. That a coat is drawn open just when it prints as open. |
-| Green cloth does print. | An antic, putting on or putting back a garment that nobody has on, and pulling one out each mark every cell that they bring against green cloth, except on the bracelets. That includes the layers on either side of an open coat, and a coat's front as it's shut. | That a meeting prints only once, that each hug shuts the coat, that a sneeze's hats print, and that the page carries out each act that it shows. |
-| Blue is there for good. | No change that a handler or the clock makes to the family removes dye, moves it, or turns blue back to green. Starting afresh replaces the family, and only after a yes in a dialog. | That nothing else replaces the family but coming back, that the dye is drawn, and that the dialog is the one for "Start afresh". |
-| Hidden cloth stays green. | Airing leaves dye just as it was wherever a garment lies over it, and brings all the rest one second nearer to blue. A new stain needs 12, and nothing else airs it but a sneeze. | That the page airs the family once a second. |
-| A mark matches its contact. | A mark is exactly the cells where its cloth's green touched it, in the grudge's poses if it's from an antic. Its dye has that shape for good. | Which cells of two posed animals touch, and that the animals and the mark are drawn there. |
-| Touching a mark replays it. | A mark's number leads to its own record, which never changes. That names the deed that made it, and has those who took part, dressed and dyed as they were. | The touch, on a mark or in its holes, which marks have a button, what the replay acts out, and its words. |
-| Every mark in a list can be replayed from it. | Each mark that's given to a list is in the line that has its words. No line is empty or has any other mark, and no two have the same words. | Which marks each list is given, the counts, that the latest comes first, and the steps. |
-| Another dip deepens the shade. | A dunk puts fresh dye on just the cloth in the area that it's given. After a dip and a full airing of a layer, every cell that both reached has more coats of blue than before. | Which area a dunk reaches past the ties. |
-| Another coat is never paler, and never black. | The color for more coats has no more red, green or blue than that for fewer. Their sum falls by at least 5 with each coat from the second to the tenth, and goes on falling until the 40th. Its blue is always at least 60, and 30 above its red and its green. | That each cell is drawn in the color for its coats, on every screen and in the saved picture, and that one coat is deeper than none. |
-| Lace is a stencil, and bracelets block dye. | One layer can't print on another where a third lies between them. There's no dye off the fabric, and none on bracelets. | Where the holes and the bracelets are. |
-| The boa sets off sneezes. | It tickles whoever is given it, or meets its wearer in an antic. Whoever was tickled last sneezes next, and no sneeze starts while it's off. | That the page reports who has the boa, the timing, and that its wearer sneezes again now and then. |
-| A sneeze blows hats away and blues a sleeve. | All the dye on every layer of the sneezer's right arm turns blue, and no other dye is aired. Each hat moves one head along or off the end, and all else stays on, in the same order. | Which garments are hats, that they're drawn in flight, and that none prints from there. |
-| A sleeping family makes no marks. | Once they're told to nod off, nothing begins but a sneeze that's owed. Once they're asleep, the passing of time brings no act and no contact. | The three minutes, that every touch, click and key wakes them before it can dress anyone, and their eyes and the blue bar. |
-| Coming back gives just the family that was left. | A family's diary always leads to exactly that family, with its dye, air, marks, replays and clothes, and reads back from its text as it was written. | That each change is stored at once and the newest is read, the ties, the hand, the freeze and the phase, the notices, that an act is dropped and nobody is tickled, and storage that fails or is spoiled. |
-| Other tabs take no blue away. | Nothing is stored until the tab has looked, at some time, for what others have stored. | That it looks just before each write and takes in what it finds, that only one tab plays, and that what isn't kept is handed over. |
-| An album picture never changes. | Nothing that's done to the album changes a page's date, diary or poses, or takes away its markings. Throwing out removes just that page, and only after a yes in a dialog. A page is shown from its own diary. | That the dialog is that page's, that the stored album is the one that was left, and the drawing. |
-| A page's number is never used again. | A new page's number is above every one that the album has had, or was told of as it came back. The list has every page, highest first. | That pages which were thrown out or can't be read still count after a reload. |
-| The markings are all blue. | Each animal has only its fur, with the same stains in the same places, and none is green. | That it's the fur at the undressing, the percentages, and which marks each picture lists. |
-| "Oops!" gives everyone what they had before. | If they're dressed as a change left them, taking it back gives everyone just the garments that they had before it, in the same order, whatever the dye has done. The last ten changes are remembered, in order. | That the page notes each change and takes back the latest, that nothing else changes their clothes without forgetting, when it's disabled, the garment in hand, the freeze and the tip. |
-| A garment is in one place. | It's never on two animals, or on one twice. | That the one over the vat is on nobody. |
+| Only green cloth prints. | All dye is from a dunk or a mark. Every mark is from cloth that was there, was green on that side, and had nothing in the way. In an antic, only a hugger's coat is open. | |
+| Green cloth does print. | Whatever is brought against green cloth is marked, except the bracelets. That holds for an antic, for a coat that opens or shuts in a hug, and for a garment that goes on from the hand or is pulled out. | That a meeting prints only once, that each hug ends with the coat shut, and that hats print where a sneeze drops them. |
+| Blue is there for good. | No dunk, change of clothes, antic, sneeze or airing removes dye, moves it, or turns blue back to green. "Start afresh" acts only after a yes in a dialog. | That the yes was to that question. |
+| Hidden cloth stays green. | A second of air leaves covered dye as it was, and brings all the rest a second nearer to blue. Fresh dye needs 12, and nothing else dries it but a sneeze. | |
+| A mark matches its contact. | A mark has exactly the shape of the green that touched it, and keeps that shape for good. | |
+| Touching a mark replays it. | Each mark has its own record, which never changes. It says what happened and who took part, dressed and dyed as they were. | Which mark a touch finds, and what the replay acts out and says. |
+| Every mark in a list can be replayed from it. | Marks that read alike share one line. None is left out or put in the wrong line, and no line is empty or repeated. | Which marks belong in each list, the counts, and stepping through a line's marks from the latest. |
+| Another dip deepens the shade. | A dunk puts fresh dye on just the cloth that it reaches. Once that has aired, it has more coats of blue than before. | Which cloth it reaches, past the ties. |
+| Another coat is never paler, and never black. | The color that's chosen for more coats is never paler. Its red, green and blue together fall by at least 5 with each coat from the second to the tenth, and go on falling until the 40th. Its blue is always at least 60, and 30 above its red and its green. | Counting the coats to draw, and that one is deeper than none. The color is then blended with what's under it, so the screen can differ. |
+| Lace is a stencil, and bracelets block dye. | One layer can't print on another where a third lies between them. There's no dye in the holes of lace, and none on bracelets. | |
+| The boa sets off sneezes. | It tickles a new wearer, and anyone who meets its wearer in an antic. Whoever was tickled last sneezes next, and no sneeze starts while it's off. | Noticing who has it, which waits for a freeze to end. The timing, and that its wearer sneezes again now and then. |
+| A sneeze blows hats away and blues a sleeve. | All the dye on every layer of the sneezer's right arm turns blue, and no other dye dries. Each hat moves one head along or off the end, and all else stays on, in the same order. | That no hat prints while it's in the air. |
+| A sleeping family makes no marks. | Once they start to nod off, nothing begins but a sneeze that's owed. Once they're asleep, nothing does. | The three minutes, and that a touch, click or key wakes them before it can dress anyone. |
+| Coming back gives just the family that was left. | In the same version of the page, a diary always leads to exactly the family that it was written for, with its dye, air, marks, replays and clothes. A diary reads back as it was written. | That each change is stored and the newest is read, even if storage fails. All that's kept besides the diary, such as the ties and the freeze. That coming back starts no act, tickle or notice. |
+| Other tabs take no blue away. | Very little: a tab has looked at what's stored at least once before it writes. | That it looks before each write and takes in what it can read, that only one tab plays, and that what isn't kept is handed over. |
+| An album picture never changes. | Adding a page or its markings changes no page's date, diary or poses, and takes no markings away. Throwing out removes just that page, and only after a yes in a dialog. | That the yes was for that page, that each page shows the family from its own diary, and that the album comes back as it was left. |
+| A page's number is never used again. | A new page's number is above every one that the album knows of. The list has every page, highest first. | That after a reload it still knows of pages that were thrown out or can't be read. |
+| The album's markings are all blue. | Each animal has only its fur, with the same marks in the same places, all dry. | That it's the fur at the undressing, and the percentages. |
+| "Oops!" gives everyone what they had before. | Taking back the latest change gives everyone just the garments that they had before it, in the same order, so long as nothing else has changed their clothes. The last ten changes are remembered, in order. | That every change is noted, and all are forgotten if anything else moves a garment. When it's disabled, the garment in hand, the freeze and the tip. |
+| A garment is in one place. | It's never on two animals, or on one twice. | That the one in hand is on nobody. |
 
 The proofs say nothing of a call that panics or never ends. Indexes and `require` lines are checked at
-run time, where they aren't proved. The proofs about handlers rest on Stet's experimental model of a
-page, and cover the three ways in which home.stet changes the family. That there's no fourth is only
-tested: those three keep a tally of the stains, and every page test checks the family against it after
-each event. The tally sees dye go, but not blue that turns back to green.
+run time, where they aren't proved. Those about dialogs and tabs rest on Stet's experimental model of a page.
 
 These tests do much of the rest:
 
+- Every page test checks the family against a tally of its stains after each event, in case something has
+  changed it behind the rules' back. That sees dye go, but not blue that turns back to green.
 - home.tests finds every button on every screen and presses it, and then touches, drags and types. None
   may take any blue away, but the yes to "Start afresh". A new screen needs a line there.
 - keeping.tests and views/album.tests reload, open second tabs, and fill and spoil the storage. They compare
