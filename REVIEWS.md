@@ -61,3 +61,56 @@ the sneeze end, and freeze. Take it off, press "Oops!" or "Put it on Little Pip"
    28 minutes of busy dressing, and 4.8 with 398 marks. That grows until "Start afresh". An album with two
    families is slow on more than a page's first showing: after a reload, each turn from the new family's page
    to the old one's froze the page for 3.5 to 4 seconds.
+
+## 2027-01-08, second review, at a9a6a42
+
+I played the built page in Chromium, where the first review hadn't looked, and found three bugs. None loses
+anything, but the first can keep a player out for minutes. The code is the same, so the first review still stands.
+
+These held up:
+
+- Three families and 13 album pages that were kept by older versions (24ee19a and 7c219ce) came back with
+  the same dye, clothes and pictures. Storage that's blocked is reported, and storage that's wiped is refilled.
+- A whole game by keyboard, Enter held down on the camera and on both questions, 24 real drags, and tying
+  by touch at four widths. "All over" ties all 26 garments with star pegs, knots and string.
+- An actor in a bathrobe, mittens and a sun hat overlaps no bystander at the height of any of the 11 antics.
+  Each of the 96 lines in a random family's lists replays with a mark.
+- Saved pictures of a hug, a sneeze and the markings. Dark mode, forced colors, a phone on its side, four
+  other languages, and counts at 64 widths.
+
+### Bugs
+
+Each starts with nothing stored.
+
+**1. After the whole wardrobe has been piled on Gordon, coming back takes minutes.** For each garment but the
+boa, in the shelves' order, pick it and press "All over", "Dunk it!" and "Put it on Gordon". Then just watch,
+pressing a key now and then so that they stay awake, and reload.
+
+- The family should be back in seconds. README.md warns that a reload slows as the diary grows, but its
+  figure is 1 to 4 seconds, and this is one sitting with about 30 KB stored.
+- The page stays blank, with nothing to say that it's working, for this long:
+
+  | Watched for | Marks | Reload |
+  |-|-|-|
+  | 3 minutes, with no key at all | 453 | 13 s |
+  | 10 minutes | 1,135 | 44 s |
+  | 20 minutes | 2,196 | 121 s |
+
+- "Start afresh" doesn't end it. With a portrait of the 10-minute family as the newest page, a reload took
+  half a second, but "Album" then froze the page for 40 seconds. A page can't be thrown out until it's shown.
+- The first row was played in real time. The other two were played on a faster clock, and reloaded on the real one.
+  Eight wet garments with no added ties took 7 seconds after 30 minutes, which is the first review's question 4.
+
+**2. Doing just what "Stripes" asks doesn't always count.** Put the bracelets on Gordon. Pick the overcoat,
+press "All over" with the star peg, dunk it and put it on him.
+
+- "Stripes" should be done. Its hint is "Put them on first, and then a long, wet sleeve", and with the clothes
+  off, the bracelets' bands are plain on his arms.
+- There's no notice, and it stays at "Mischief: 0 of 7". The same goes for the overcoat knotted all over, and for
+  the lace blouse with no ties. A jumper with the same ties counts, as does the short-sleeved T-shirt.
+
+**3. Dropping anything on an animal dresses it.** Dunk the vest. Double-click a word in the blue bar and drag it
+onto Aunt Maud, or drop a file on her, such as a saved portrait.
+
+- Nothing should happen. README.md gives three ways to put a garment on, and the only drag is from its shelf.
+- She's given the wet vest, which prints on her fur. "Oops!" takes the vest back, but the mark is there for good.
