@@ -1,11 +1,11 @@
 #!/usr/bin/env python3
-"""Checks that a family with a long diary is soon back in the built page, which says that it's coming."""
+"""Checks that a long diary is soon back on each screen of the built page, which says that it's coming."""
 import json
 import tempfile
 import time
 
 from support.chromium import Chromium, built_site
-from support.families import diary_of, pile_on_gordon, steps_of, watched
+from support.families import diary_of, dressed_at_random, pile_on_gordon, steps_of, watched
 
 
 def work_done(browser):
@@ -29,7 +29,8 @@ def wait_for(browser, selector, since=0):
 def load(browser, address, stored):
     browser.call("Page.navigate", url=f"{address}licenses.txt")
     browser.wait_for("pre")
-    browser.value_of(f"localStorage.clear(), Object.assign(localStorage, {json.dumps(stored)}), null")
+    browser.call("Storage.clearDataForOrigin", origin=address.rstrip("/"), storageTypes="all")
+    browser.value_of(f"Object.assign(localStorage, {json.dumps(stored)}), null")
     browser.call("Page.navigate", url=address)
     return wait_for(browser, "#stage")
 
@@ -42,14 +43,48 @@ def check(name, times, first_visit, most_visits):
     assert silence < max(1, 2 * first_visit), f"{name} doesn't say that it's on its way"
 
 
+def open_album(browser):
+    since = work_done(browser)
+    browser.click("Album")
+    return since
+
+
+def check_screens(browser, address, name, key, family, first_visit, most_visits):
+    """Comes back to the family while it's dressing, and undressed, and as a page of the album."""
+    check(name, load(browser, address, {key: json.dumps(family)}), first_visit, most_visits)
+    sitting = {"diary": family["diary"]}
+    undressed = {
+        **family,
+        "diary": diary_of(steps_of(family["diary"]) + ["undress"]),
+        "phase": {"undressed": [1, sitting]},
+    }
+    check(f"{name}, undressed", load(browser, address, {key: json.dumps(undressed)}), first_visit, most_visits)
+
+    page = {"kept": {"date": "2027-01-08", "sitting": sitting, "has_markings": True}}
+    album = {key.replace("/family", "/page/1"): json.dumps(page)}
+    load(browser, address, album)
+    times = wait_for(browser, "#album-markings", open_album(browser))
+    check(f"{name}, in the album", times, first_visit, most_visits)
+
+    load(browser, address, album)
+    open_album(browser)
+    browser.click("Throw it out")
+    browser.click("Yes, throw it out")
+    assert not browser.texts("#album-portrait"), f"{name} can't be thrown out until it's shown"
+    assert "no pages yet" in browser.texts(".album")[0]
+
+
 def main():
     with built_site() as address, tempfile.TemporaryDirectory(ignore_cleanup_errors=True) as profile:
         with Chromium(profile) as browser:
             browser.call("Performance.enable", timeDomain="threadTicks")
             _, first_visit = load(browser, address, {})
             key, family = pile_on_gordon(browser)
-            family["diary"] = diary_of(watched(steps_of(family["diary"])))
-            check("The pile", load(browser, address, {key: json.dumps(family)}), first_visit, 20)
+            pile = steps_of(family["diary"])
+            kinds = [("The pile", watched(pile), 20), ("Two hours", dressed_at_random(pile, 240, 1), 12)]
+            for name, steps, most_visits in kinds:
+                family["diary"] = diary_of(steps)
+                check_screens(browser, address, name, key, family, first_visit, most_visits)
 
 
 main()

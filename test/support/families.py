@@ -1,11 +1,14 @@
 """Families with long diaries, which would take too long to play out."""
 import json
+import random
 
 PILE = [
     "vest", "long johns", "bloomers", "socks", "T-shirt", "jumper", "frock", "dungarees", "trousers",
     "tutu", "poncho", "overcoat", "cardigan", "bathrobe", "lace blouse", "lace skirt", "lace cap",
     "top hat", "bobble hat", "sun hat", "nightcap", "mittens", "scarf", "bow tie", "bracelets",
 ]
+ANIMALS = ["donkey", "pig", "goat", "sheep", "rabbit"]
+GRUDGES = "wedding_hat tuba taller teapot postcard armchair trifle ballet speech cheeks birthday".split()
 
 
 def stored_family(browser):
@@ -36,3 +39,17 @@ def watched(pile):
     """The pile's steps, and then about as many of Gordon's antics as there are in ten minutes."""
     antics = ["wedding_hat", "tuba", "wedding_hat", "taller", "wedding_hat"] * 6
     return pile + [step for antic in antics for step in [{"collide": antic}] + ["air"] * 11]
+
+
+def dressed_at_random(pile, changes, seed):
+    """Ordinary play with the pile's ties: a wet garment goes on someone, and a few antics follow."""
+    pick = random.Random(seed).choice
+    dunks, steps = [step for step in pile if "dunk" in step], []
+    for change in range(changes):
+        dunk = pick(dunks)
+        steps += [dunk, "air", {"put_on": [dunk["dunk"][0], pick(ANIMALS)]}]
+        for act in [{"collide": pick(GRUDGES)}, pick([{"collide": pick(GRUDGES)}, {"sneeze": pick(ANIMALS)}])]:
+            steps += ["air"] * 7 + [act]
+        if change % 20 == 9:
+            steps += ["undress"] + ["air"] * 12
+    return steps
