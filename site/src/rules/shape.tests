@@ -31,3 +31,12 @@ test "a shape's rim is its cells that lack a neighbor" (corner: Cell, gaps: List
       or [-columns, -1, 1, columns].any(step => not cells.any(other => other == cell + step))
   })
 }
+
+// Equal shapes have to compare as equal, however they were made.
+test "combined shapes are the shapes of their cells" (some_cells: List<Cell>, more: List<Cell>) {
+  others = more + some_cells[..some_cells.size / 2]
+  (a, b) = (Shape.of(some_cells), Shape.of(others))
+  expect a.plus(b) == Shape.of(some_cells + others)
+  expect a.within(b) == Shape.of(some_cells.filter(cell => others.has(cell)))
+  expect a.minus(b) == Shape.of(some_cells.filter(cell => not others.has(cell)))
+}
