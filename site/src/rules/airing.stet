@@ -47,25 +47,28 @@ fn Family.air_one(edit self, thing: Thing) {
 
   claim identical(@worn, old @worn) and @marks.size == old @marks.size
 
-  if not @layers[thing.index()].is_wet() { return }
-  exposed = @exposed(thing)
-  @layers[thing.index()].air(exposed)
+  damp = @layer(thing).damp
+  if damp.is_empty() { return }
+  exposed = @exposed(thing, damp)
+  if not exposed.is_empty() { @layers[thing.index()].air(exposed) }
 }
 
-// The part of a thing that no other layer hides.
-pub fn Family.exposed(self, thing: Thing) -> Shape {
+// As much of an area of a thing as no other layer hides.
+fn Family.exposed(self, thing: Thing, area: Shape) -> Shape {
   claim every cell: Cell {
-    result.has(cell) == (@layer(thing).cut.fabric.has(cell) and not @hides(thing, cell))
+    result.has(cell) == (area.has(cell) and not @hides(thing, cell))
   }
 
-  owner = match thing {
-    :fur(animal) => animal
-    :garment(garment) => @wearer(garment) else return @layer(thing).cut.fabric
+  (owner, first_over) = match thing {
+    :fur(animal) => (animal, 0)
+    :garment(garment) => {
+      at = @worn.find_where(worn => worn.garment == garment) else return area
+      (@worn[at].by, at + 1)
+    }
   }
 
-  figure = @figure(owner)
-  at = figure.layers.find_where(layer => layer.thing == thing)
-  figure.showing(at else panic("a thing isn't in its owner's figure"))
+  over = @worn[first_over..].filter(worn => worn.by == owner)
+  area.minus_all(over.map(worn => @layer(:garment(worn.garment)).cut.fabric))
 }
 
 // The marks that show on the family as it's dressed now.
@@ -74,6 +77,6 @@ pub fn Family.marks_in_sight(self) -> List<Mark> {
     is_put_away = mark.print.onto is :garment(garment) and @wearer(garment) is none
     not is_put_away
       and mark.print.side == :outside
-      and not mark.print.shape.within(@exposed(mark.print.onto)).is_empty()
+      and not @exposed(mark.print.onto, mark.print.shape).is_empty()
   })
 }

@@ -7,11 +7,19 @@ import ./stain { Side, Source, Stain, has_aired, is_same_or_bluer, seconds_to_bl
 // hug.
 pub data Cut { fabric: Shape, front: Shape }
 
+// The stains are frozen, since every scene that a layer is in has a copy. `damp` saves looking
+// through them for green where there's none.
 pub type Layer {
   pub readonly thing: Thing,
   pub readonly cut: Cut,
-  pub readonly stains: List<Stain>,
+  pub readonly stains: Frozen<List<Stain>>,
+  pub readonly damp: Shape,
 }
+  claim every stain in @stains {
+    every cell: Cell {
+      if stain.is_green(cell) { @damp.has(cell) }
+    }
+  }
   // Bracelets never take any dye.
   claim if @thing.material() == :brass { @stains.is_empty() }
   // There's no dye off the fabric, so none in the holes of lace.
@@ -30,7 +38,9 @@ pub spec fn keeps_blue(was: Layer, now: Layer) -> Bool {
     and every i in 0..was.stains.size { is_same_or_bluer(was.stains[i], now.stains[i]) }
 }
 
-pub fn Layer.new(thing: Thing, cut: Cut) -> Layer { Layer { thing, cut, stains: [] } }
+pub fn Layer.new(thing: Thing, cut: Cut) -> Layer {
+  Layer { thing, cut, stains: Frozen.of(List<Stain>()), damp: Shape.empty() }
+}
 
 // How many coats of blue show at a cell. The more there are, the deeper it's drawn.
 pub fn Layer.shade(self, side: Side, cell: Cell) -> Int {
@@ -49,6 +59,11 @@ pub fn Layer.blue_coats(self, side: Side) -> Map<Shape, Int> {
 }
 
 pub fn Layer.is_wet(self) -> Bool { @stains.any(stain => stain.is_wet()) }
+
+// The newest stains are the likeliest to be green.
+fn Layer.is_green_in(self, area: Shape) -> Bool {
+  @damp.meets(area) and @stains.last_where(stain => stain.is_green_in(area)) is not none
+}
 
 // How much more air the greenest part needs.
 pub fn Layer.seconds_left(self) -> Int { @stains.map(stain => stain.seconds_left()).max() else 0 }
@@ -89,7 +104,8 @@ pub fn Layer.dye(edit self, area: Shape, source: Source) {
 
   shape = area.within(@cut.fabric)
   if @thing.material() == :brass or shape.is_empty() { return }
-  @stains.push(Stain(shape, source))
+  @stains = Frozen.of(copy @stains.value + [Stain(shape, source)])
+  @damp = @damp.plus(shape)
 }
 
 // Gives the `exposed` cells one second of air.
@@ -108,7 +124,9 @@ pub fn Layer.air(edit self, exposed: Shape) {
     }
   }
 
-  @stains = @stains.map(stain => stain.aired(exposed))
+  if not @is_green_in(exposed) { return }
+  @stains = Frozen.of(@stains.map(stain => stain.aired(exposed)))
+  if not @is_green_in(exposed) { @damp = @damp.minus(exposed) }
 }
 
 // Gives the `exposed` cells all the air that dye ever needs.

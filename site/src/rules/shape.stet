@@ -101,6 +101,36 @@ pub fn Shape.minus(self, other: Shape) -> Shape {
   trimmed(words, @from, @to)
 }
 
+pub fn Shape.minus_all(self, others: [Shape]) -> Shape {
+  claim every cell: Cell {
+    result.has(cell) == (@has(cell) and every other in others { not other.has(cell) })
+  }
+
+  if not others.any(other => @meets(other)) { return self }
+  var first = @from
+  while first < @to and @word_minus(first, others) == 0 { first += 1 }
+  if first == @to { return no_cells }
+  var words = blank_words()
+  for i in first..@to { words[i] = @word_minus(i, others) }
+  trimmed(words, first, @to)
+}
+
+fn Shape.word_minus(self, i: Int, others: [Shape]) -> u32 {
+  proved require 0 <= i < word_count
+  claim every bit in 0..32 {
+    has_bit(result, bit)
+      == (has_bit(@words[i], bit) and every other in others { not has_bit(other.words[i], bit) })
+  }
+
+  var left = @words[i]
+  for other in others {
+    if left == 0 { break }
+    left &= ~other.words[i]
+  }
+
+  left
+}
+
 pub fn Shape.is_empty(self) -> Bool {
   claim if result {
     every cell: Cell { not @has(cell) }

@@ -39,4 +39,6 @@ test "combined shapes are the shapes of their cells" (some_cells: List<Cell>, mo
   expect a.plus(b) == Shape.of(some_cells + others)
   expect a.within(b) == Shape.of(some_cells.filter(cell => others.has(cell)))
   expect a.minus(b) == Shape.of(some_cells.filter(cell => not others.has(cell)))
+  expect a.plus(b).minus_all([b, a.within(b)]) == a.minus(b)
+  expect a.minus_all([a.minus(b), b]).is_empty()
 }

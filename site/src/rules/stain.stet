@@ -11,7 +11,7 @@ pub type Side = outside | lining
 pub type Source = dip | mark(contact: Int, side: Side)
 
 // `wet[n]` holds the cells that would still be green after n more seconds of air.
-pub type Stain { pub readonly shape: Shape, pub readonly source: Source, wet: List<Shape> }
+pub type Stain { pub readonly shape: Shape, pub readonly source: Source, wet: Frozen<List<Shape>> }
   claim @wet.size <= seconds_to_blue
   claim every cell: Cell {
     if @is_green(cell) { @shape.has(cell) }
@@ -31,7 +31,7 @@ pub fn Stain.new(shape: Shape, source: Source) -> Stain {
     }
   }
 
-  Stain { shape, source, wet: List.filled(seconds_to_blue, shape) }
+  Stain { shape, source, wet: Frozen.of(List.filled(seconds_to_blue, shape)) }
 }
 
 pub fn Stain.is_green_after(self, seconds: Int, cell: Cell) -> Bool {
@@ -42,6 +42,10 @@ pub fn Stain.is_green(self, cell: Cell) -> Bool { @is_green_after(0, cell) }
 pub fn Stain.is_blue(self, cell: Cell) -> Bool { @shape.has(cell) and not @is_green(cell) }
 
 pub fn Stain.is_wet(self) -> Bool { @wet.first() is some(green) and not green.is_empty() }
+
+pub fn Stain.is_green_in(self, area: Shape) -> Bool {
+  @wet.first() is some(green) and green.meets(area)
+}
 
 pub fn Stain.seconds_left(self) -> Int { @wet.count(green => not green.is_empty()) }
 
@@ -74,18 +78,18 @@ pub fn Stain.aired(self, exposed: Shape) -> Stain {
   }
 
   // A hidden stain keeps its shapes, so that it shares them with every mark's scene that it's in.
-  if not (@wet.first() is some(green) and green.meets(exposed)) { return self }
+  if not @is_green_in(exposed) { return self }
 
   // If it's all in the air, it needs no new shapes either.
-  if @wet[0].is_inside(exposed) { return Stain { ..self, wet: @wet[1..] } }
+  if @wet[0].is_inside(exposed) { return Stain { ..self, wet: Frozen.of(@wet[1..].list()) } }
 
   var wet = List.filled_by(@wet.size, n => {
-    finished = exposed.minus(@wet.get(n + 1) else Shape.empty())
-    @wet[n].minus(finished)
+    greener = @wet.get(n + 1) else Shape.empty()
+    if @wet[n] == greener { greener } else { greener.plus(@wet[n].minus(exposed)) }
   })
 
   if wet.last() is some(last) and last.is_empty() { _ = wet.pop() }
-  Stain { shape: @shape, source: @source, wet }
+  Stain { shape: @shape, source: @source, wet: Frozen.of(wet) }
 }
 
 // The stain hasn't moved, and whatever of it was blue still is.
