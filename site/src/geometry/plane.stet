@@ -15,6 +15,18 @@ pub fn polar(radius: F64, degrees: F64) -> Point {
 // The point that's a fraction of the way from one number to another.
 pub fn mix(from: F64, to: F64, fraction: F64) -> F64 { from + (to - from) * fraction }
 
+// The top left and the bottom right of the box round some points.
+pub fn bounds(points: [Point]) -> (Point, Point)? {
+  first = try points.first()
+  var left = first.x, top = first.y, right = first.x, bottom = first.y
+  for point in points {
+    (left, top) = (min(left, point.x), min(top, point.y))
+    (right, bottom) = (max(right, point.x), max(bottom, point.y))
+  }
+
+  (Point(left, top), Point(right, bottom))
+}
+
 // Where a step along x goes, where a step along y goes, and where the origin goes.
 pub data Transform { across: Point, down: Point, origin: Point }
 
@@ -22,7 +34,11 @@ pub fn shift(origin: Point) -> Transform {
   Transform { across: Point(1.0, 0.0), down: Point(0.0, 1.0), origin }
 }
 
-pub fn Transform.apply(self, point: Point) -> Point { @step(point) + @origin }
+// This and `undo` run for every cell in an antic, so they make no points on the way.
+pub fn Transform.apply(self, point: Point) -> Point {
+  (x, y) = (point.x, point.y)
+  Point(@across.x * x + @down.x * y + @origin.x, @across.y * x + @down.y * y + @origin.y)
+}
 
 fn Transform.step(self, by: Point) -> Point { @across * by.x + @down * by.y }
 
@@ -39,8 +55,8 @@ pub fn Transform.scaled(self, x: F64, y: F64) -> Transform {
 
 // The point that `apply` takes to this one.
 pub fn Transform.undo(self, point: Point) -> Point {
-  from = point - @origin
-  Point(cross(from, @down), cross(@across, from)) / cross(@across, @down)
+  (x, y, area) = (point.x - @origin.x, point.y - @origin.y, cross(@across, @down))
+  Point((x * @down.y - y * @down.x) / area, (@across.x * y - @across.y * x) / area)
 }
 
 pub fn cross(a: Point, b: Point) -> F64 { a.x * b.y - a.y * b.x }

@@ -1,6 +1,6 @@
 // The animals are paper dolls with four moving parts. This lays those parts out on the sheet of
 // cells.
-import ../rules/shape { Cell, Shape, cell_count, columns }
+import ../rules/shape { Cell, Shape, cell_count, columns, rows }
 import ./pen { Line }
 import ./plane { Point }
 
@@ -24,7 +24,7 @@ pub fn Part.cell(self, column: Int, row: Int) -> Cell? {
 pub fn Part.has(self, cell: Cell) -> Bool { @cell(cell % columns, cell / columns) is not none }
 
 pub fn Part.point(self, column: F64, row: F64) -> Point {
-  Point(column - @pivot_column, row - @pivot_row) * cell_size
+  Point((column - @pivot_column) * cell_size, (row - @pivot_row) * cell_size)
 }
 
 pub fn Part.middle_of(self, cell: Cell) -> Point {
@@ -34,10 +34,19 @@ pub fn Part.middle_of(self, cell: Cell) -> Point {
 pub fn Part.cell_at(self, point: Point) -> Cell? {
   column = (point.x / cell_size + @pivot_column).floor()
   row = (point.y / cell_size + @pivot_row).floor()
-  @cell(try column.to_int(), try row.to_int())
+  if not (F64(@left) <= column < F64(@right) and F64(@top) <= row < F64(@bottom)) { return none }
+  row.to_int_clamped(0, rows - 1) * columns + column.to_int_clamped(0, columns - 1)
 }
 
 pub fn Part.whole(self) -> Shape {
+  claim every cell: Cell { result.has(cell) == @has(cell) }
+
+  wholes[Int(self)]
+}
+
+const wholes = Part.all.map(part => part.gather())
+
+fn Part.gather(self) -> Shape {
   claim every cell: Cell { result.has(cell) == @has(cell) }
 
   var cells = List<Cell>()

@@ -31,13 +31,11 @@ fn clockwise_area(points: Line) -> F64 {
   twice / 2.0
 }
 
-const part_shapes = Part.all.map(part => part.whole())
-
 // For each corner on the shape's edge, the corners that come next when going round it clockwise.
 fn boundary(shape: Shape, part: Part) -> Map<Corner, List<Corner>> {
   var edges = Map<Corner, List<Corner>>()
-  if not shape.meets(part_shapes[Int(part)]) { return edges }
-  for cell in shape.within(part_shapes[Int(part)]).rim().cells() {
+  if not shape.meets(part.whole()) { return edges }
+  for cell in shape.within(part.whole()).rim().cells() {
     (x, y) = (cell % columns, cell / columns)
     at: Corner = y * corners + x
     if is_bare(shape, part, x, y - 1) { edges.get_or_insert(at, []).push(at + 1) }

@@ -65,12 +65,7 @@ fn spread(parts: [Part], frame: Transform) -> List<(Part, Transform)> {
 }
 
 fn fitting(points: [Point]) -> Transform {
-  var low = points[0], high = points[0]
-  for point in points {
-    low = Point(min(low.x, point.x), min(low.y, point.y))
-    high = Point(max(high.x, point.x), max(high.y, point.y))
-  }
-
+  (low, high) = plane.bounds(points) else panic("a thing has no outline")
   zoom = min(2.2, (flat_size - 16.0) / max(high.x - low.x, high.y - low.y))
   shift(Point(flat_size, flat_size) / 2.0).scaled(zoom, zoom).moved((low + high) * -0.5)
 }

@@ -44,9 +44,11 @@ pub fn Figure.rub_past_coats(self) -> List<Print> {
   if not @is_open { return [] }
   var prints = List<Print>()
   for inner in 0..@layers.size {
+    var between = Shape.empty()
     for outer in inner + 1..@layers.size {
-      (inward, outward) = @rub_pair(inner, outer, @fabric_between(inner, outer))
+      (inward, outward) = @rub_pair(inner, outer, between)
       prints.extend([inward, outward])
+      between = between.plus(@layers[outer].cut.fabric)
     }
   }
 

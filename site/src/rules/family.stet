@@ -187,10 +187,7 @@ fn press(grudge: Grudge, giver: Figure, taker: Figure) -> List<Print> {
     if is_due(grudge, giver, taker, spot) { spot.is_in(result) }
   }
 
-  if not giver.layers.any(layer => layer.thing.material() == :cloth and layer.is_wet()) {
-    return []
-  }
-
+  if not giver.shows_green() { return [] }
   touches = posed(taker, grudge).touches(posed(giver, grudge))
   var prints = List<Print>()
   for from in 0..giver.layers.size {

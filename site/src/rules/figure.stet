@@ -163,16 +163,15 @@ fn Figure.cover(self, at: Int) -> Shape {
   if @is_open { cut.fabric.minus(cut.front) } else { cut.fabric }
 }
 
-// All that's covered by any layer in `from..to`.
-fn Figure.cover_of(self, from: Int, to: Int) -> Shape {
+// The part of `area` that no layer in `from..to` covers.
+fn Figure.uncovered(self, area: Shape, from: Int, to: Int) -> Shape {
   require 0 <= from <= to <= @layers.size
   claim every cell: Cell {
-    result.has(cell) == any at in from..to { @covers(at, cell) }
+    result.has(cell) == (area.has(cell) and every at in from..to { not @covers(at, cell) })
   }
 
-  var covered = Shape.empty()
-  for at in from..to { covered = covered.plus(@cover(at)) }
-  covered
+  if area.is_empty() { return area }
+  area.minus_all(List.filled_by(to - from, n => @cover(from + n)))
 }
 
 // The part of a layer that the air, the eye and the relatives can reach.
@@ -180,7 +179,20 @@ pub fn Figure.showing(self, at: Int) -> Shape {
   require 0 <= at < @layers.size
   claim every cell: Cell { result.has(cell) == @shows(at, cell) }
 
-  @cover(at).minus(@cover_of(at + 1, @layers.size))
+  @uncovered(@cover(at), at + 1, @layers.size)
+}
+
+// Whether any of its cloth could print on a relative.
+pub fn Figure.shows_green(self) -> Bool {
+  claim result or every at, layer in @layers {
+    every cell: Cell { not (@shows(at, cell) and layer.can_print(:outside, cell)) }
+  }
+
+  for at, layer in @layers {
+    if not layer.ink_in(@showing(at), :outside).is_empty() { return true }
+  }
+
+  false
 }
 
 // What two layers of one outfit print on each other in `area`: inward, and then outward.
@@ -196,9 +208,8 @@ fn Figure.rub_pair(self, inner: Int, outer: Int, area: Shape) -> (Print, Print) 
   }
 
   (under, over) = (@layers[inner], @layers[outer])
-  touching = area.within(@cover(inner)).within(@cover(outer)).minus(@cover_of(inner + 1, outer))
-  inward = touching.within(over.ink(:lining))
-  outward = touching.within(under.ink(:outside))
+  touching = @uncovered(area.within(@cover(inner)).within(@cover(outer)), inner + 1, outer)
+  (inward, outward) = (over.ink_in(touching, :lining), under.ink_in(touching, :outside))
   (
     Print { from: over.thing, onto: under.thing, side: :outside, shape: inward },
     Print { from: under.thing, onto: over.thing, side: :lining, shape: outward },
@@ -260,9 +271,9 @@ pub fn Figure.pressed_by(self, giver: Figure, from: Int, touches: [Touch]) -> Li
   }
 
   cloth = giver.layers[from]
-  ink = carry(giver.showing(from).within(cloth.ink(:outside)), touches)
+  ink = carry(cloth.ink_in(giver.showing(from), :outside), touches)
   List.filled_by(@layers.size, at => {
-    shape = ink.within(@showing(at))
+    shape = @uncovered(ink.within(@cover(at)), at + 1, @layers.size)
     Print { from: cloth.thing, onto: @layers[at].thing, side: :outside, shape }
   })
 }
@@ -273,6 +284,7 @@ fn carry(ink: Shape, touches: [Touch]) -> Shape {
     result.has(cell) == any touch in touches { touch.here == cell and ink.has(touch.there) }
   }
 
+  if ink.is_empty() { return ink }
   Shape.of(touches.filter(touch => ink.has(touch.there)).map(touch => touch.here))
 }
 
@@ -290,7 +302,16 @@ pub proof fn covered_is_safe(
   claim not figure.pressed_by(giver, from, touches)[under].shape.has(cell)
 }
 
-pub fn Figure.silhouette(self) -> Shape { @cover_of(0, @layers.size) }
+pub fn Figure.silhouette(self) -> Shape {
+  claim every cell: Cell {
+    result.has(cell) == any at in 0..@layers.size { @covers(at, cell) }
+  }
+
+  var covered = Shape.empty()
+  for at in 0..@layers.size { covered = covered.plus(@cover(at)) }
+  covered
+}
+
 pub fn Figure.has(self, thing: Thing) -> Bool { @layers.any(layer => layer.thing == thing) }
 
 // Once a layer is pulled out, whatever it shielded meets the green cloth.

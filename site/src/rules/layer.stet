@@ -84,13 +84,21 @@ pub fn Layer.can_print(self, side: Side, cell: Cell) -> Bool {
 pub fn Layer.ink(self, side: Side) -> Shape {
   claim every cell: Cell { result.has(cell) == @can_print(side, cell) }
 
-  var ink = Shape.empty()
-  if @thing.material() != :cloth { return ink }
-  for stain in @stains {
-    if stain.is_on(side) and stain.is_wet() { ink = ink.plus(stain.green()) }
+  @ink_in(@cut.fabric, side)
+}
+
+pub fn Layer.ink_in(self, area: Shape, side: Side) -> Shape {
+  claim every cell: Cell {
+    result.has(cell) == (area.has(cell) and @can_print(side, cell))
   }
 
-  ink
+  var ink = Shape.empty()
+  if @thing.material() != :cloth or not @damp.meets(area) { return ink }
+  for stain in @stains {
+    if stain.is_on(side) and stain.is_green_in(area) { ink = ink.plus(stain.green()) }
+  }
+
+  ink.within(area)
 }
 
 // Puts fresh, green dye on the fabric that lies in `area`.

@@ -1,7 +1,7 @@
 // Where each part of an animal is on the stage. The picture and the dye both go by this, so a mark
 // lands where the two animals were seen to overlap.
 import ../geometry/plane { Point, Transform, mix }
-import ../geometry/sheet { Part }
+import ../geometry/sheet { Part, cell_size }
 import ./cast { Animal }
 import ./figure { Figure, Touch }
 import ./shape { Cell, Shape }
@@ -85,20 +85,42 @@ pub fn Cutout.cell_at(self, point: Point) -> Cell? {
   none
 }
 
-// Each cell of the shape, with its part and where it is.
-pub fn Cutout.spots(self) -> List<(Cell, Part, Point)> {
-  cells = @shape.cells()
-  @places.flat_map(((part, place)) => {
-    cells
-      .filter(cell => part.has(cell))
-      .map(cell => (cell, part, place.apply(part.middle_of(cell))))
+// One part of a cutout, with a box round it that saves looking there for most points.
+data Boxed { part: Part, place: Transform, shape: Shape, low: Point, high: Point }
+
+// No point of a cell is this far from its middle, on the largest animal.
+const margin = Point(2.0, 2.0) * cell_size
+
+fn Cutout.boxed(self) -> List<Boxed> {
+  @places.filter_map(((part, place)) => {
+    shape = @shape.within(part.whole())
+    (low, high) =
+      try plane.bounds(shape.rim().cells().map(cell => place.apply(part.middle_of(cell))))
+    some(Boxed { part, place, shape, low: low - margin, high: high + margin })
   })
+}
+
+fn seen_at(parts: [Boxed], point: Point) -> Cell? {
+  for box in parts {
+    if not (box.low.x < point.x < box.high.x and box.low.y < point.y < box.high.y) { continue }
+    if box.part.cell_at(box.place.undo(point)) is some(cell) and box.shape.has(cell) { return cell }
+  }
+
+  none
 }
 
 // Each cell of this cutout that lies on the other, unless one of its own parts is in the way.
 pub fn Cutout.touches(self, other: Cutout) -> List<Touch> {
-  @spots().filter_map(((here, part, point)) => {
-    there = try other.cell_at(point)
-    if part.has(try @cell_at(point)) { some(Touch { here, there }) } else { none }
-  })
+  (own, others) = (@boxed(), other.boxed())
+  var found = List<Touch>()
+  for at, box in own {
+    in_front = own[..at]
+    for here in box.shape.cells() {
+      point = box.place.apply(box.part.middle_of(here))
+      there = seen_at(others, point) else continue
+      if seen_at(in_front, point) is none { found.push(Touch { here, there }) }
+    }
+  }
+
+  found
 }
