@@ -1,20 +1,20 @@
 // Draws round a shape's cells, and softens the steps so that it looks like dye.
-import ../rules/shape { Shape, columns }
+import ../rules/shape { Shape, columns, rows }
 import ./pen { Line }
-import ./plane { cross }
-import ./sheet { Part }
+import ./plane { Point, cross }
+import ./sheet { Part, cell_size }
 
 // The cells' corners are numbered along each row of them, which has this many.
 const corners = columns + 1
 
-type Corner = Int
+type Corner = Int where 0 <= it < corners * (rows + 1)
 
 // The loops round all of the shape that's on one part, and round its holes.
 pub fn outline(shape: Shape, part: Part) -> List<Line> {
-  var edges = boundary(shape, part), loops = List<Line>()
-  for start in edges.keys() {
-    points = follow(edit edges, start, part)
-    if not points.is_empty() { loops.push(without_straights(softened(points))) }
+  if not shape.meets(part.whole()) { return [] }
+  var edges = boundary(shape.within(part.whole())), loops = List<Line>()
+  for start in copy edges.starts {
+    if edges.exits[start] != 0 { loops.push(softened(edges.follow(start), part)) }
   }
 
   loops
@@ -31,54 +31,90 @@ fn clockwise_area(points: Line) -> F64 {
   twice / 2.0
 }
 
-// For each corner on the shape's edge, the corners that come next when going round it clockwise.
-fn boundary(shape: Shape, part: Part) -> Map<Corner, List<Corner>> {
-  var edges = Map<Corner, List<Corner>>()
-  if not shape.meets(part.whole()) { return edges }
-  for cell in shape.within(part.whole()).rim().cells() {
-    (x, y) = (cell % columns, cell / columns)
-    at: Corner = y * corners + x
-    if is_bare(shape, part, x, y - 1) { edges.get_or_insert(at, []).push(at + 1) }
-    if is_bare(shape, part, x + 1, y) { edges.get_or_insert(at + 1, []).push(at + corners + 1) }
-    if is_bare(shape, part, x, y + 1) {
-      edges.get_or_insert(at + corners + 1, []).push(at + corners)
-    }
+table Heading | step: Int {
+  right       | 1
+  down        | corners
+  left        | -1
+  up          | -corners
+}
 
-    if is_bare(shape, part, x - 1, y) { edges.get_or_insert(at + corners, []).push(at) }
+// The ways on from each corner, going clockwise round a shape. At most two leave a corner, and they
+// are kept as the two halves of a byte, with the later one lower. `starts` has the corners in use.
+type Edges { exits: List<u8>, starts: List<Corner> }
+
+fn boundary(shape: Shape) -> Edges {
+  var edges = Edges { exits: List.filled(corners * (rows + 1), u8(0)), starts: [] }
+  for cell in shape.rim().cells() {
+    (x, y) = (cell % columns, cell / columns)
+    at = y * corners + x
+    if y == 0 or not shape.has(cell - columns) { edges.add(at, :right) }
+    if x == columns - 1 or not shape.has(cell + 1) { edges.add(at + 1, :down) }
+    if y == rows - 1 or not shape.has(cell + columns) { edges.add(at + corners + 1, :left) }
+    if x == 0 or not shape.has(cell - 1) { edges.add(at + corners, :up) }
   }
 
   edges
 }
 
-fn is_bare(shape: Shape, part: Part, column: Int, row: Int) -> Bool {
-  not (part.cell(column, row) is some(cell) and shape.has(cell))
+fn Edges.add(edit self, from: Corner, heading: Heading) {
+  @exits[from] = @exits[from] * 16 + u8(Int(heading) + 1)
+  @starts.push(from)
 }
 
-// Uses up the edges of one loop, and gives the middle of each.
-fn follow(edit edges: Map<Corner, List<Corner>>, start: Corner, part: Part) -> Line {
-  var points: Line = [], at = start
-  while edges[at].pop() is some(next) {
-    (x, y) = (at % corners + next % corners, at / corners + next / corners)
-    points.push(part.point(F64(x) / 2.0, F64(y) / 2.0))
-    at = next
+// Uses up the edges of one loop, and gives the corners that it goes through.
+fn Edges.follow(edit self, start: Corner) -> List<Corner> {
+  var path = List<Corner>(), at = start
+  while @exits[at] != 0 {
+    path.push(at)
+    heading = Heading.all[@exits[at] % 16 - 1]
+    @exits[at] /= 16
+    at += heading.step
   }
 
-  points
+  path
 }
 
-fn softened(points: Line) -> Line {
-  size = points.size
-  List.filled_by(size, i => (points[i] + points[(i + 1) % size] + points[(i + 2) % size]) / 3.0)
-}
+// Each point is the mean of the middles of three edges in a row. Those where the line doesn't turn
+// are left out.
+fn softened(path: [Corner], part: Part) -> Line {
+  ring = path[path.size - 1..] + path + path[..4]
+  var turns: Line = [], before = mean_at(ring, 0), here = mean_at(ring, 1)
+  for i in 2..path.size + 2 {
+    after = mean_at(ring, i)
+    if (here.0 - before.0) * (after.1 - here.1) != (here.1 - before.1) * (after.0 - here.0) {
+      turns.push(Point(F64(here.0), F64(here.1)) * grain + part.point(0.0, 0.0))
+    }
 
-// Leaves out the points where the line doesn't turn.
-fn without_straights(points: Line) -> Line {
-  var turns: Line = []
-  for i, point in points {
-    before = points[(i + points.size - 1) % points.size]
-    after = points[(i + 1) % points.size]
-    if cross(point - before, after - point).abs() > 0.001 { turns.push(point) }
+    (before, here) = (here, after)
   }
 
   turns
 }
+
+// Every point of an outline is a multiple of this.
+const grain = cell_size / 6.0
+
+// The mean of the middles of the three edges from this corner on, in grains.
+fn mean_at(ring: [Corner], i: Int) -> (Int, Int) {
+  (a, b, c, d) = (ring[i], ring[i + 1], ring[i + 2], ring[i + 3])
+  (
+    a % corners + 2 * (b % corners + c % corners) + d % corners,
+    a / corners + 2 * (b / corners + c / corners) + d / corners,
+  )
+}
+
+// No point is more grains than this from its part's pivot.
+const reach = 6 * rows
+
+const numerals = List.filled_by(2 * reach + 1, n => (F64(n - reach) * grain).to_fixed(1))
+
+// This gives what `pen.loops_svg` does, but a family has so many outlines that it looks them up.
+pub fn svg(loops: [Line]) -> Text {
+  loops
+    .map(points => {
+      "M" + points.map(point => "{written(point.x)},{written(point.y)}").join(" ") + "Z"
+    })
+    .join("")
+}
+
+fn written(x: F64) -> Str { numerals[(x / grain).to_int_clamped(-reach, reach) + reach] }

@@ -5,6 +5,7 @@ test "an outline encloses exactly its shape's cells" (part: Part, speckles: List
   cells = speckles.filter_map(n => part.cell(part.left + n % 6, part.top + n / 6 % 6))
   shape = Shape.of(cells)
   expect part.fill(outline(shape, part)) == shape
+  expect svg(outline(shape, part)) == pen.loops_svg(outline(shape, part))
 }
 
 test "a ring has a hole, even of one cell, and a ring with a gap has none" (part: Part) {
@@ -29,4 +30,5 @@ test "a shape that runs from one part on to the next is closed off at the edge o
   everything = Shape.of(List.filled_by(cell_count, n => Cell(n)))
   expect outline(everything, part).size == 1
     and part.fill(outline(everything, part)) == part.whole()
+  expect svg(outline(everything, part)) == pen.loops_svg(outline(everything, part))
 }

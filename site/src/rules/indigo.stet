@@ -34,21 +34,26 @@ pub fn color(coats: Int) -> Rgb {
 pub data Depth { key coats: Int, shape: Shape }
 
 // Where a part has more than one coat, from the palest depth that shows to the deepest.
-pub fn depths(blue_coats: Map<Shape, Int>, part: Part) -> List<Depth> {
-  if blue_coats.values().sum() < 2 { return [] }
-  var counts = List.filled(cell_count, 0), cells = List<Cell>()
-  for shape, coats in blue_coats {
-    for cell in shape.cells() {
-      if not part.has(cell) { continue }
-      if counts[cell] == 0 { cells.push(cell) }
-      counts[cell] = min(counts[cell] + coats, deepest_coat)
-    }
+pub fn depths(blue_coats: [(Shape, Int)], part: Part) -> List<Depth> {
+  on_part = blue_coats.filter(((shape, _)) => shape.meets(part.whole()))
+  if on_part.sum(((_, coats)) => coats) < 2 { return [] }
+  var counts = List.filled(cell_count, u8(0)), dyed = Shape.empty()
+  for (shape, coats) in on_part {
+    share = shape.within(part.whole())
+    for cell in share.cells() { counts[cell] = u8(min(counts[cell] + coats, deepest_coat)) }
+    dyed = dyed.plus(share)
   }
 
-  shown = Set.of(cells.map(cell => counts[cell])).keys().filter(coats => coats > 1)
-  shown.sorted().map(coats => {
-    Depth { coats, shape: Shape.of(cells.filter(cell => counts[cell] >= coats)) }
-  })
+  var by_count = List.filled(deepest_coat + 1, List<Cell>())
+  for cell in dyed.cells() { by_count[counts[cell]].push(cell) }
+  var found = List<Depth>(), deep = Shape.empty()
+  for coats in reverse 2..=deepest_coat {
+    if by_count[coats].is_empty() { continue }
+    deep = deep.plus(Shape.of(by_count[coats]))
+    found.insert(0, Depth { coats, shape: deep })
+  }
+
+  found
 }
 
 spec fn light(shown: Rgb) -> Int { shown.red + shown.green + shown.blue }

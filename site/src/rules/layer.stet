@@ -48,13 +48,18 @@ pub fn Layer.shade(self, side: Side, cell: Cell) -> Int {
 }
 
 // Each shape of blue on a side, and how many coats have it. Dips and hugs repeat their shapes.
-pub fn Layer.blue_coats(self, side: Side) -> Map<Shape, Int> {
-  var coats = Map<Shape, Int>()
+pub fn Layer.blue_coats(self, side: Side) -> List<(Shape, Int)> {
+  var coats = List<(Shape, Int)>()
   for stain in @stains {
-    if stain.is_on(side) { coats.get_or_insert(stain.blue(), 0) += 1 }
+    if not stain.is_on(side) { continue }
+    blue = stain.blue()
+    if coats.find_where(other => other.0 == blue) is some(at) {
+      coats[at].1 += 1
+    } else if not blue.is_empty() {
+      coats.push((blue, 1))
+    }
   }
 
-  coats.retain((shape, _) => not shape.is_empty())
   coats
 }
 

@@ -115,7 +115,10 @@ pub data Patch { shape: Shape, seconds_left: Int }
 pub fn Stain.patches(self) -> List<Patch> {
   var patches = List<Patch>(), rest = @shape
   for seconds_left, greener in @wet {
-    patches.push(Patch { shape: rest.minus(greener), seconds_left })
+    if greener != rest {
+      patches.push(Patch { shape: rest.minus(greener), seconds_left })
+    }
+
     rest = greener
   }
 

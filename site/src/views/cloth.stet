@@ -97,7 +97,7 @@ view Depths(layer: Layer, part: Part, side: Side) {
 }
 
 view Deep(shape: Shape, part: Part, coats: Int) {
-  live outline = pen.loops_svg(tracing.outline(shape, part))
+  live outline = tracing.svg(tracing.outline(shape, part))
   live color = indigo.color(coats)
 
   <path d={@outline} fill="rgb({@color.red}, {@color.green}, {@color.blue})"/>
@@ -105,7 +105,7 @@ view Deep(shape: Shape, part: Part, coats: Int) {
 
 // A spot that a mark surrounds, such as a star, can be touched as that mark.
 view Holes(mark: Int, shape: Shape, part: Part) {
-  live outline = pen.loops_svg(tracing.holes(shape, part))
+  live outline = tracing.svg(tracing.holes(shape, part))
 
   fn touch(event: PointerEvent) {
     game.replay(mark_seen_at(event.client_x, event.client_y) else mark)
@@ -142,7 +142,7 @@ view Dye(stain: Stain, part: Part) {
 }
 
 view Patch(shape: Shape, part: Part, seconds_left: Int) {
-  live outline = pen.loops_svg(tracing.outline(shape, part))
+  live outline = tracing.svg(tracing.outline(shape, part))
 
   if not @outline.is_empty() {
     <path

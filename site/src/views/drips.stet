@@ -8,9 +8,9 @@ const columns_apart = 27
 // The lowest wet point in each of a few columns.
 fn drip_points(wet: Shape, part: Part) -> List<Point> {
   var lowest = Map<Int, Cell>()
-  for cell in wet.cells() {
+  for cell in wet.within(part.whole()).cells() {
     column = cell % columns
-    if column % columns_apart == 0 and part.has(cell) { lowest[column] = cell }
+    if column % columns_apart == 0 { lowest[column] = cell }
   }
 
   lowest.values().map(cell => part.middle_of(cell))
