@@ -26,10 +26,14 @@ table dye_color(seconds_left: Int) -> Literal {
 
 expect indigo.color(1) == indigo.Rgb { red: 0x5f, green: 0x8b, blue: 0xe2 }
 
-// A picture that takes no touches is quicker to draw, as its marks' holes needn't be traced.
-pub view Cloth(layer: Layer, part: Part, side: Side = :outside, is_touchable: Bool = true) {
+// Each kind of picture is quicker to draw than the one before. One that takes no touches needn't
+// have its marks' holes traced. A small one has all its dry stains as one, and doesn't drip.
+pub type Detail = touchable | plain | small
+
+pub view Cloth(layer: Layer, part: Part, side: Side = :outside, detail: Detail = :touchable) {
   live thing = layer.thing
   live panel = patterns.panel(@thing, part)
+  live stains = layer.stains.filter(stain => stain.is_on(side) and stain.shape.meets(part.whole()))
 
   <g data-thing={@thing.name()}>
     for i, piece in @panel.behind key i {
@@ -39,14 +43,17 @@ pub view Cloth(layer: Layer, part: Part, side: Side = :outside, is_touchable: Bo
       <path d={pen.loops_svg(piece.loops())} fill={piece.color} fill-rule="evenodd"/>
     }
     if not @panel.pieces.is_empty() {
+      if detail == :small {
+        <Patch shape={all_dry(@stains)} part={part} seconds_left={0}/>
+      }
       <Depths layer={layer} part={part} side={side}/>
-      for i, stain in layer.stains key i {
-        if is_touchable and stain.is_on(side) and stain.source is :mark(number, _) {
+      for i, stain in @stains key i {
+        if detail == :touchable and stain.source is :mark(number, _) {
           <Holes mark={number} shape={stain.shape} part={part}/>
         }
       }
-      for i, stain in layer.stains key i {
-        if stain.is_on(side) { <Dye stain={stain} part={part}/> }
+      for i, stain in @stains key i {
+        if detail != :small or stain.is_wet() { <Dye stain={stain} part={part}/> }
       }
     }
     <g fill="none" stroke={ink} pointer-events="none">
@@ -57,28 +64,37 @@ pub view Cloth(layer: Layer, part: Part, side: Side = :outside, is_touchable: Bo
       <Doodle strokes={@panel.seams} color={ink}/>
       <Doodle strokes={@panel.trim} color={red}/>
     </g>
-    if layer.is_wet() and not @panel.pieces.is_empty() {
+    if detail != :small and layer.is_wet() and not @panel.pieces.is_empty() {
       <Drips wet={layer.ink(side)} part={part}/>
     }
   </g>
 }
 
+fn all_dry(stains: [Stain]) -> Shape {
+  var dry = Shape.empty()
+  for stain in stains {
+    if not stain.is_wet() { dry = dry.plus(stain.shape) }
+  }
+
+  dry
+}
+
 // A whole garment, with nobody in it.
-pub view Flat(layer: Layer, side: Side = :outside) {
+pub view Flat(layer: Layer, side: Side = :outside, detail: Detail = :plain) {
   live thing = layer.thing
   live places = patterns.laid_flat(@thing).reversed()
 
   for (part, place) in @places key part {
     <g transform={place.svg()} data-part={part.name}>
-      <Cloth layer={layer} part={part} side={side} is_touchable={false}/>
+      <Cloth layer={layer} part={part} side={side} detail={detail}/>
       if part == :head and @thing is :fur(_) { <Face mood={:startled} gaze={0.0}/> }
     </g>
   }
 }
 
-pub view Thumbnail(layer: Layer, side: Side = :outside) {
+pub view Thumbnail(children: view()) {
   <svg class="thumbnail" viewBox="0 0 {patterns.flat_size} {patterns.flat_size}" aria-hidden="true">
-    <Flat layer={layer} side={side}/>
+    children()
   </svg>
 }
 

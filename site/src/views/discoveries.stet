@@ -2,11 +2,10 @@
 import widgets/dialog
 import ../game { Portrait }
 import ../home
-import ../patterns/patterns { flat_size }
 import ../rules/cast { Animal }
 import ../rules/mark { Mark }
 import ../words
-import ./cloth { Flat }
+import ./cloth { Flat, Thumbnail }
 import ./lettering { Lettering }
 import ./markings { SaveMarkings }
 import ./portrait { Framed, save_portrait }
@@ -81,13 +80,13 @@ view MarkedSide(mark: Int) {
 
   live layer = home.family.layer(@print.onto)
 
-  <svg class="thumbnail" viewBox="0 0 {flat_size} {flat_size}" aria-hidden="true">
+  <Thumbnail>
     if mark == @first {
       <g id="laundry-{mark}"><Flat layer={@layer} side={@print.side}/></g>
     } else {
       <use href="#laundry-{@first}"/>
     }
-  </svg>
+  </Thumbnail>
 }
 
 pub view Keepsake(portrait: Portrait) {

@@ -25,7 +25,11 @@ pub view Doll(
             if is_hatless and layer.thing is :garment(garment) and garment.is_hat() { continue }
             is_parted = is_open and part == :trunk and layer.thing.is_coat()
             <g clip-path={if is_parted { "url(#open-coat)" } else { "none" }}>
-              <Cloth layer={layer} part={part} is_touchable={is_touchable}/>
+              <Cloth
+                layer={layer}
+                part={part}
+                detail={if is_touchable { :touchable } else { :plain }}
+              />
             </g>
             if is_parted { <Doodle strokes={open_edges(layer)} width={5.0}/> }
             if part == :head and layer.thing is :fur(_) { <Face mood={mood} gaze={gaze}/> }
@@ -55,7 +59,7 @@ pub view OpenCoatClip() {
 // Just an animal's head, for a button.
 pub view Mugshot(fur: Layer) {
   <svg viewBox="-84 -156 168 180" aria-hidden="true">
-    <Cloth layer={fur} part={:head} is_touchable={false}/>
+    <Cloth layer={fur} part={:head} detail={:small}/>
     <Face mood={:calm} gaze={0.0}/>
   </svg>
 }

@@ -10,7 +10,7 @@ import ../rules/grudges { Grudge, direction }
 import ../rules/layer { Layer }
 import ../rules/pose { Pose, at_rest, stage_height }
 import ../words
-import ./cloth { Cloth, Thumbnail }
+import ./cloth { Cloth, Flat, Thumbnail }
 import ./doll { Doll }
 import ./face { Face }
 import ./lettering { Lettering }
@@ -140,7 +140,7 @@ view Layering(mark: Mark, figure: Figure, seconds: F64) {
   for part in Part.all {
     for (layer, pose) in @stack key layer.thing.name() {
       <g transform={pose.place(figure.animal, part).svg()} data-part={part.name}>
-        <Cloth layer={layer} part={part} is_touchable={false}/>
+        <Cloth layer={layer} part={part} detail={:plain}/>
         if part == :head and layer.thing is :fur(_) {
           <Face mood={if @has_met { :startled } else { :calm }} gaze={0.0}/>
         }
@@ -162,9 +162,11 @@ view Evidence(mark: Mark) {
 
   <div class="evidence">
     if @culprit is some(culprit) {
-      <Thumbnail layer={culprit} side={if @is_from_lining { :lining } else { :outside }}/>
+      <Thumbnail>
+        <Flat layer={culprit} side={if @is_from_lining { :lining } else { :outside }}/>
+      </Thumbnail>
     }
     <span aria-hidden="true">"→"</span>
-    <Thumbnail layer={@victim} side={mark.print.side}/>
+    <Thumbnail><Flat layer={@victim} side={mark.print.side}/></Thumbnail>
   </div>
 }

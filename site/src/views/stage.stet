@@ -113,6 +113,6 @@ view Worn(garment: Garment) {
     data-tip={@label}
     on.click={game.pick_up(garment)}
   >
-    <Thumbnail layer={@layer}/>
+    <Thumbnail><use href="#shelved-{garment.name}"/></Thumbnail>
   </button>
 }

@@ -2,7 +2,7 @@
 import ../game
 import ../home
 import ../rules/cast { Garment, Shelf }
-import ./cloth { Thumbnail }
+import ./cloth { Flat, Thumbnail }
 
 pub view Wardrobe() {
   <section class="wardrobe" aria-label="Wardrobe">
@@ -29,7 +29,7 @@ view Hanger(garment: Garment) {
     on.dragstart={game.pick_up(garment)}
     on.click={game.pick_up(garment)}
   >
-    <Thumbnail layer={@layer}/>
+    <Thumbnail><g id="shelved-{garment.name}"><Flat layer={@layer} detail={:small}/></g></Thumbnail>
     {garment.title}
   </button>
 }
