@@ -22,7 +22,7 @@ import ./views/portrait { Unveiling }
 import ./views/replay { Replay }
 import ./views/stage { Stage }
 import ./views/wardrobe { Wardrobe }
-import ./views/warnings { Elsewhere, NotKept, Unreadable }
+import ./views/warnings { Elsewhere, NotKept, OnTheirWay, Unreadable }
 import ./words
 
 // While the page is open, the only way to lose any blue is to say yes to "Start afresh".
@@ -47,10 +47,10 @@ view Page() {
 
   <main class="light" class.frozen={game.is_frozen} on.mount={game.watch_for_the_player()}>
     // Each time that the game comes back, its lists and its questions are closed.
-    if keeping.whereabouts == :here {
-      <Studio key={keeping.comings}/>
-    } else if keeping.comings > 0 {
-      <Elsewhere/>
+    match keeping.whereabouts {
+      :here => <Studio key={keeping.comings}/>
+      :on_their_way => <OnTheirWay/>
+      :in_another_tab => <Elsewhere/>
     }
     <OpenCoatClip/>
     <dialog.ConfirmDialog/>

@@ -71,15 +71,14 @@ var is_stopped = true
 
 pub fn stop() { @is_stopped = true }
 
-pub fn go_on_from(left: SavedGame) {
-  var life = copy home.arrivals
+// `life` is what the game's diary leads to, and `sitters` is the family in its portrait, if any.
+pub fn go_on_from(left: SavedGame, life: Life, sitters: Family) {
   @phase = match left.phase {
     :dressing => :dressing
-    :admiring(page, sitting) => :admiring(sit_again(edit life, page, sitting))
-    :undressed(page, sitting) => :undressed(sit_again(edit life, page, sitting))
+    :admiring(page, sitting) => :admiring(Portrait { page, family: sitters, sitting })
+    :undressed(page, sitting) => :undressed(Portrait { page, family: sitters, sitting })
   }
 
-  life = life.relive(left.diary)
   home.welcome_back(life)
   @director = new_director(boa_wearer: life.family.wearer(:boa))
   @bundles = Garment.all.map(garment => {
@@ -93,11 +92,6 @@ pub fn go_on_from(left: SavedGame) {
   @replaying = none
   @unaired = 0.0
   @is_stopped = false
-}
-
-fn sit_again(edit life: Life, page: Int, sitting: Sitting) -> Portrait {
-  life = life.relive(sitting.diary)
-  Portrait { page, family: life.family, sitting }
 }
 
 pub fn replay(mark: Int) { replay_latest([mark]) }

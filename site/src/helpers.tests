@@ -42,6 +42,12 @@ pub fn smuggle_vest(tab: BrowserTab) {
   put_on(tab, "overcoat", "Gordon")
 }
 
+// Freezes the family, and dunks the vest so often that they're no longer drawn in a moment.
+pub fn dye_heavily(tab: BrowserTab) {
+  for button in ["Freeze!", "Untie"] { tab.click(button) }
+  for _ in 0..100 { tab.click("Dunk it!") }
+}
+
 // The garments on an animal's card, from the inside out.
 pub fn outfit(tab: BrowserTab, animal: Str) -> List<Text> {
   buttons = "[aria-label='{animal}'] .outfit button"

@@ -4,8 +4,11 @@ import json { Json }
 import router
 import ./bookshelf
 import ./game
+import ./home
 import ./locker { Slip }
+import ./reliving { Pace }
 import ./rules/album { Album, AlbumPage }
+import ./rules/diary { Diary }
 import ./rules/saved { SavedGame, SavedPage }
 
 const family_key = "family"
@@ -58,6 +61,7 @@ fn hear(message: Message) {
   match message {
     :taking_over => {
       bring_them_here.stop()
+      come_back.stop()
       game.stop()
       @whereabouts = :in_another_tab
       @is_behind = false
@@ -65,7 +69,7 @@ fn hear(message: Message) {
     }
     :handing_over(unkept) => {
       locker.adopt(unkept)
-      if @whereabouts == :here { arrive() }
+      if not bring_them_here.running { arrive() }
     }
   }
 }
@@ -83,8 +87,8 @@ pub action bring_them_here() {
 
 fn arrive() {
   _ = take_in()
+  @is_behind = not locker.write(family_key)
   come_back()
-  write()
 }
 
 fn take_in() -> Bool { locker.take_in(is_readable) }
@@ -100,13 +104,29 @@ pub fn catch_up() {
   if @whereabouts == :here and take_in() { come_back() }
 }
 
-fn come_back() {
-  left = stored_game()
-  @has_lost_family = left is none and locker.get(family_key) is not none
+action come_back() {
+  restart if running
+
+  game.stop()
+  @whereabouts = :on_their_way
+  loop {
+    var pace = Pace()
+    left = stored_game() else SavedGame.at_first()
+    sat = await pace.relive(copy home.arrivals, left.phase.sitting()?.diary else Diary())
+    life = await pace.relive(sat, left.diary)
+    album = await stored_album(edit pace)
+    await reliving.pause_before_drawing(life.family)
+
+    // Something newer may have been stored meanwhile.
+    if take_in() { continue }
+    game.go_on_from(left, life, sat.family)
+    bookshelf.put_back(album)
+    break
+  }
+
+  @has_lost_family = stored_game() is none and locker.get(family_key) is not none
   excused = json.try_decode<List<Int>>(locker.get(excused_key) else "[]") else []
   @lost_pages = unreadable_pages().filter(number => not excused.has(number))
-  game.go_on_from(left else SavedGame.at_first())
-  bookshelf.put_back(stored_album())
   @kept = game.saved
   @kept_album = bookshelf.book
   @whereabouts = :here
@@ -117,11 +137,12 @@ fn stored_game() -> SavedGame? { json.try_decode<SavedGame>(try locker.get(famil
 
 fn page_number(key: Str) -> Int? { key.strip_prefix(page_prefix)?.parse_digits(10) }
 
-fn stored_album() -> Album {
+fn stored_album(edit pace: Pace) -> Album {
   var used = Map<Int, AlbumPage?>()
   for key in locker.keys() {
     number = page_number(key) else continue
     used[number] = if stored_page(key) is some(:kept(page)) { page } else { none }
+    await pace.rest_if_due()
   }
 
   Album(used)
@@ -165,8 +186,9 @@ fn put_page(number: Int, page: SavedPage) { locker.put("{page_prefix}{number}", 
 
 // The family goes last, so that it's never kept with a portrait that the album lacks.
 fn write() {
-  if take_in() { come_back() }
+  has_news = take_in()
   @is_behind = not locker.write(family_key)
+  if has_news { come_back() }
 }
 
 task try_again {

@@ -30,6 +30,8 @@ pub fn Diary.new() -> Diary {
 
 pub fn Diary.steps(self) -> List<Step> { @order.map(kind => @kinds[kind]) }
 
+pub fn Diary.size(self) -> Int { @order.size }
+
 pub fn Diary.add(edit self, step: Step) {
   claim @steps() == (old self).steps() + [step]
 

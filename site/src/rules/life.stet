@@ -50,6 +50,17 @@ pub fn Life.go_through(edit self, step: Step) {
   @diary.add(step)
 }
 
+// Goes through a step that's in a diary already.
+pub fn Life.repeat(edit self, step: Step) {
+  @family = after(@family, step)
+  @diary.add(step)
+}
+
+// This life if the diary goes on from it, and otherwise the one that both began as.
+pub fn Life.start_of(self, diary: Diary) -> Life {
+  if diary.goes_on_from(@diary) { self } else { Life(@arrived.value) }
+}
+
 // The life that a diary tells of. It's quicker if this one is an earlier part of it.
 pub fn Life.relive(self, diary: Diary) -> Life {
   claim result.diary == diary
@@ -61,7 +72,7 @@ pub fn Life.relive(self, diary: Diary) -> Life {
     }
   }
 
-  start = if diary.goes_on_from(@diary) { self } else { Life(@arrived.value) }
+  start = @start_of(diary)
   steps = diary.steps()
   var now = copy start.family
   for at in start.diary.steps().size..steps.size {

@@ -9,6 +9,13 @@ import ./diary { Diary }
 pub type SavedPhase = dressing | admiring(page: Int, Sitting) | undressed(page: Int, Sitting)
 SavedPhase is Json
 
+pub fn SavedPhase.sitting(self) -> Sitting? {
+  match self {
+    :dressing => none
+    :admiring(_, sitting) | :undressed(_, sitting) => sitting
+  }
+}
+
 pub data SavedGame {
   diary: Diary,
   tied: List<Bundle>,

@@ -15,7 +15,7 @@
 
 .warning-bar button { flex: none; min-height: 1.9rem }
 
-.elsewhere {
+.away {
   grid-column: 1 / -1;
   display: grid;
   gap: 1.2rem;
@@ -26,4 +26,4 @@
   background: #fff1cf;
 }
 
-.elsewhere p { color: var(--ink); font-size: 1.4rem; font-weight: 700; text-align: center }
+.away p { color: var(--ink); font-size: 1.4rem; font-weight: 700; text-align: center }

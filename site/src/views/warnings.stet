@@ -1,4 +1,4 @@
-// What the page says when the browser isn't keeping the game as it should, or another tab has it.
+// What the page says when the browser isn't keeping the game as it should, or the family is away.
 import ../keeping
 import ../words
 import ./lettering { Lettering }
@@ -26,9 +26,15 @@ pub view Unreadable() {
 }
 
 pub view Elsewhere() {
-  <header><h1><Lettering text="Nobody Touch the Goat"/></h1></header>
-  <section class="elsewhere">
+  <Away>
     <p role="alert">"The family is in another tab"</p>
     <button class="go" on.click={keeping.bring_them_here()}>"Bring them here"</button>
-  </section>
+  </Away>
+}
+
+pub view OnTheirWay() { <Away><p role="status">"The family is on its way…"</p></Away> }
+
+view Away(children: view()) {
+  <header><h1><Lettering text="Nobody Touch the Goat"/></h1></header>
+  <section class="away">children()</section>
 }
