@@ -2,7 +2,9 @@
 import locale
 import time
 import ./home
+import ./reliving { Pace }
 import ./rules/album { Album, AlbumPage, Sitting }
+import ./rules/family { Family }
 import ./rules/life { Life }
 
 pub var book = Album(Map())
@@ -14,7 +16,8 @@ pub var turned_to: Int? = none
 // Reliving a long diary takes a moment, so these pages' families are at hand.
 var developed = Map<Int, Life>()
 
-pub live shown_family = @turned_to.map(number => @developed[number].family)
+// This is none while that page's pictures are on their way.
+pub var shown_family: Family? = none
 
 // Returns the new page's number.
 pub fn add_page(sitting: Sitting) -> Int {
@@ -31,16 +34,36 @@ pub fn open() {
   if @book.newest_first().first() is some(number) { turn_to(number) }
 }
 
-pub fn turn_to(number: Int) {
-  if not @developed.has(number) { @developed = @book.develop(number, home.arrivals) }
+pub action turn_to(number: Int) {
+  restart if running
+
   @turned_to = number
+  @shown_family = none
+  if not @developed.has(number) {
+    @developed.clear()
+    var pace = Pace(), life = copy home.arrivals
+    for (page, diary) in @book.leading_up_to(number) {
+      life = await pace.relive(life, diary)
+      @developed[page] = life
+    }
+  }
+
+  family = @developed[number].family
+  await reliving.pause_before_drawing(family)
+  @shown_family = family
+}
+
+fn turn_away() {
+  turn_to.stop()
+  @turned_to = none
+  @shown_family = none
 }
 
 // The album falls open at the page before, or else at the oldest.
 pub fn throw_out(number: Int) {
   @book.throw_out(number)
   _ = @developed.swap_remove(number)
-  @turned_to = none
+  turn_away()
   numbers = @book.newest_first()
   if (numbers.first_where(other => other < number) else numbers.last()) is some(next) {
     turn_to(next)
@@ -49,7 +72,7 @@ pub fn throw_out(number: Int) {
 
 pub fn close() {
   @is_open = false
-  @turned_to = none
+  turn_away()
 }
 
 pub fn put_back(kept: Album) {

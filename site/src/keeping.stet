@@ -114,13 +114,12 @@ action come_back() {
     left = stored_game() else SavedGame.at_first()
     sat = await pace.relive(copy home.arrivals, left.phase.sitting()?.diary else Diary())
     life = await pace.relive(sat, left.diary)
-    album = await stored_album(edit pace)
     await reliving.pause_before_drawing(life.family)
 
     // Something newer may have been stored meanwhile.
     if take_in() { continue }
     game.go_on_from(left, life, sat.family)
-    bookshelf.put_back(album)
+    bookshelf.put_back(stored_album())
     break
   }
 
@@ -137,12 +136,11 @@ fn stored_game() -> SavedGame? { json.try_decode<SavedGame>(try locker.get(famil
 
 fn page_number(key: Str) -> Int? { key.strip_prefix(page_prefix)?.parse_digits(10) }
 
-fn stored_album(edit pace: Pace) -> Album {
+fn stored_album() -> Album {
   var used = Map<Int, AlbumPage?>()
   for key in locker.keys() {
     number = page_number(key) else continue
     used[number] = if stored_page(key) is some(:kept(page)) { page } else { none }
-    await pace.rest_if_due()
   }
 
   Album(used)

@@ -10,7 +10,7 @@ pub type Pace { rested: MonotonicTime }
 
 pub fn Pace.new() -> Pace { Pace { rested: Clock.monotonic() } }
 
-pub fn Pace.rest_if_due(edit self) {
+fn Pace.rest_if_due(edit self) {
   if Clock.monotonic() - @rested < longest_stint { return }
   await sleep(1ms)
   @rested = Clock.monotonic()

@@ -7,7 +7,6 @@ import ./director { Playing }
 import ./family { Family }
 import ./figure { Figure }
 import ./layer { Layer, keeps_blue }
-import ./life { Life }
 import ./mark { Mark }
 import ./shape { Cell, Shape }
 
@@ -83,23 +82,21 @@ pub fn Album.newest_first(self) -> List<Int> {
   @pages.keys().sorted().reversed()
 }
 
-// Relives a page, and on the way those of the same family that lead up to it.
-pub fn Album.develop(self, number: Int, arrivals: Life) -> Map<Int, Life> {
+// The diary of a page, and of all that lead up to it, each with its number. The shortest is first,
+// so each can be relived from the one before.
+pub fn Album.leading_up_to(self, number: Int) -> List<(Int, Diary)> {
   require @pages.has(number)
-  claim result.has(number)
-  claim every shown, life in result { @pages.get(shown)?.sitting.diary == life.diary }
+  claim any found in result { found.0 == number }
+  claim every found in result { @pages.get(found.0)?.sitting.diary == found.1 }
 
   wanted = @pages[number].sitting.diary
-  var lives = Map<Int, Life>(), life = copy arrivals
-  for earlier in @pages.keys().sorted() {
-    diary = @pages[earlier].sitting.diary
-    if earlier >= number or not wanted.goes_on_from(diary) { continue }
-    life = life.relive(diary)
-    lives[earlier] = copy life
+  var found = List<(Int, Diary)>()
+  for other, page in @pages {
+    diary = page.sitting.diary
+    if other != number and wanted.goes_on_from(diary) { found.push((other, diary)) }
   }
 
-  lives[number] = life.relive(wanted)
-  lives
+  found.sorted_by(((_, diary)) => diary.size()) + [(number, wanted)]
 }
 
 // An animal as the markings show it: undressed, with just the marks that its fur has, and all blue.

@@ -1,5 +1,6 @@
 import ./arrival { half_dressed }
 import ./diary { Step }
+import ./life { Life }
 
 fn page_after(steps: [Step]) -> AlbumPage {
   var diary = Diary()
@@ -15,13 +16,16 @@ test "numbers go on from the highest that was ever used, and the newest page com
   expect album.add(page_after([])) == 12 and album.newest_first() == [12, 10, 9, 2]
 }
 
-test "a page is developed from its own diary, whichever families came before it" {
+test "a page is relived by way of just those that its own diary goes on from" {
   (socks, scarf) = (Step.put_on(:socks, :goat), Step.put_on(:scarf, :goat))
   var album = Album(Map())
   diaries: List<List<Step>> = [[socks], [socks, scarf], [scarf], [], [scarf, socks]]
   for steps in diaries { _ = album.add(page_after(steps)) }
-  arrivals = Life(half_dressed())
-  expect [1, 2, 3, 4, 5].map(n => album.develop(n, arrivals)[n].family.outfit(:goat))
-    == [[:socks], [:socks, :scarf], [:scarf], [], [:scarf, :socks]]
-  expect album.develop(2, arrivals).keys() == [1, 2]
+  ways = [1, 2, 3, 4, 5].map(n => album.leading_up_to(n))
+  expect ways.map(way => way.map(found => found.0)) == [[4, 1], [4, 1, 2], [4, 3], [4], [4, 3, 5]]
+  expect ways.map(way => {
+    var life = Life(half_dressed())
+    for (_, diary) in way { life = life.relive(diary) }
+    life.family.outfit(:goat)
+  }) == [[:socks], [:socks, :scarf], [:scarf], [], [:scarf, :socks]]
 }

@@ -24,7 +24,7 @@ pub view OpenAlbum() {
       <button class="sunny" autofocus on.click={bookshelf.close()}>"Close the album"</button>
       <NotKept/>
     </div>
-    if bookshelf.turned_to is some(number) and bookshelf.shown_family is some(family) {
+    if bookshelf.turned_to is some(number) {
       <tabs.Tabs
         id="album"
         aria-label="Pages"
@@ -35,7 +35,7 @@ pub view OpenAlbum() {
         view label(tab) { "Page {tab}" }
       </tabs.Tabs>
       <tabs.Panel id="album">
-        <Spread key={number} number={number} page={bookshelf.book.pages[number]} family={family}/>
+        <Spread key={number} number={number} page={bookshelf.book.pages[number]}/>
       </tabs.Panel>
     } else {
       <p class="blank">
@@ -46,7 +46,7 @@ pub view OpenAlbum() {
   </dialog.Dialog>
 }
 
-view Spread(number: Int, page: AlbumPage, family: Family) {
+view Spread(number: Int, page: AlbumPage) {
   var is_asking = false
 
   task throw_out {
@@ -71,6 +71,14 @@ view Spread(number: Int, page: AlbumPage, family: Family) {
     <h3>"Page {number}, {locale.date(page.date, style: :long)}"</h3>
     <button on.click={@is_asking = true}>"Throw it out"</button>
   </div>
+  if bookshelf.shown_family is some(family) {
+    <Pictures number={number} page={page} family={family}/>
+  } else {
+    <p class="blank" role="status">"The picture is on its way…"</p>
+  }
+}
+
+view Pictures(number: Int, page: AlbumPage, family: Family) {
   <div class="pictures" class.both={page.has_markings}>
     <div class="picture" role="group" aria-label="The portrait">
       <Framed

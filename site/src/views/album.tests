@@ -1,6 +1,6 @@
 import test_tabs { BrowserTab, css, wait }
 import ../helpers {
-  dye_in, open_game, outfit, overlaps, put_on, reload, smuggle_vest, window_widths,
+  dye_heavily, dye_in, open_game, outfit, overlaps, put_on, reload, smuggle_vest, window_widths,
 }
 import ../rules/cast { Animal, Garment }
 
@@ -309,4 +309,33 @@ test "a tab that has stopped neither loses a page nor brings one back" {
   expect first.count(css("dialog")) == 0
   press(first, ["Take the portrait", "Keep dressing", "Album"])
   expect pages(first) == ["Page 3", "Page 2"]
+}
+
+test "while a picture is on its way, the album can be turned or closed, and the page thrown out" {
+  set_time_limit(3m)
+  on_its_way = "The picture is on its way…"
+  tab = open_game()
+  press(tab, ["Take the portrait", "Keep dressing"])
+  dye_heavily(tab)
+  press(tab, ["Put it on Gordon", "Take the portrait", "Keep dressing"])
+  if each(true, false) { reload(tab) }
+  wait(100ms)
+  vest = css("#album-portrait [data-part=trunk] [data-thing=vest]")
+  press(tab, ["Album", "Page 1"])
+  wait(100ms)
+  expect tab.count(css("#album-portrait")) == 1 and tab.count(vest) == 0
+  press(tab, ["Page 2", "Close the album"])
+  wait(100ms)
+  expect tab.count(css("dialog")) == 0
+  tab.click("Album")
+  expect tab.is_visible(on_its_way) and tab.count(css("#album-portrait")) == 0
+  wait(100ms)
+  expect not tab.is_visible(on_its_way) and tab.count(vest) == 1
+  press(tab, ["Page 1", "Page 2", "Throw it out"])
+  expect tab.is_visible(on_its_way)
+  tab.click("Yes, throw it out")
+  wait(100ms)
+  expect pages(tab) == ["Page 1"]
+    and tab.count(css("#album-portrait")) == 1
+    and tab.count(vest) == 0
 }

@@ -32,7 +32,9 @@ pub view Elsewhere() {
   </Away>
 }
 
-pub view OnTheirWay() { <Away><p role="status">"The family is on its way…"</p></Away> }
+pub view OnTheirWay() {
+  <Away><p role="status">"The family is on its way…"</p></Away>
+}
 
 view Away(children: view()) {
   <header><h1><Lettering text="Nobody Touch the Goat"/></h1></header>
