@@ -3,7 +3,7 @@ import ./rules/diary { Diary }
 import ./rules/family { Family }
 import ./rules/life { Life }
 
-const longest_stint = 80ms
+const longest_stint = 100ms
 
 // When the browser last had a turn.
 pub type Pace { rested: MonotonicTime }

@@ -12,9 +12,10 @@ type Corner = Int where 0 <= it < corners * (rows + 1)
 // The loops round all of the shape that's on one part, and round its holes.
 pub fn outline(shape: Shape, part: Part) -> List<Line> {
   if not shape.meets(part.whole()) { return [] }
-  var edges = boundary(shape.within(part.whole())), loops = List<Line>()
-  for start in copy edges.starts {
-    if edges.exits[start] != 0 { loops.push(softened(edges.follow(start), part)) }
+  share = shape.within(part.whole())
+  var exits = List.filled(corners * (rows + 1), u8(0)), loops = List<Line>()
+  for start in boundary(share, edit exits) {
+    if exits[start] != 0 { loops.push(softened(follow(edit exits, start), part)) }
   }
 
   loops
@@ -38,36 +39,40 @@ table Heading | step: Int {
   up          | -corners
 }
 
-// The ways on from each corner, going clockwise round a shape. At most two leave a corner, and they
-// are kept as the two halves of a byte, with the later one lower. `starts` has the corners in use.
-type Edges { exits: List<u8>, starts: List<Corner> }
-
-fn boundary(shape: Shape) -> Edges {
-  var edges = Edges { exits: List.filled(corners * (rows + 1), u8(0)), starts: [] }
+// Notes the ways on from each corner, going clockwise round a shape, and gives the corners in use.
+fn boundary(shape: Shape, edit exits: [u8]) -> List<Corner> {
+  var used = List<Corner>()
   for cell in shape.rim().cells() {
     (x, y) = (cell % columns, cell / columns)
     at = y * corners + x
-    if y == 0 or not shape.has(cell - columns) { edges.add(at, :right) }
-    if x == columns - 1 or not shape.has(cell + 1) { edges.add(at + 1, :down) }
-    if y == rows - 1 or not shape.has(cell + columns) { edges.add(at + corners + 1, :left) }
-    if x == 0 or not shape.has(cell - 1) { edges.add(at + corners, :up) }
+    if y == 0 or not shape.has(cell - columns) { used.push(add_exit(edit exits, at, :right)) }
+    if x == columns - 1 or not shape.has(cell + 1) {
+      used.push(add_exit(edit exits, at + 1, :down))
+    }
+
+    if y == rows - 1 or not shape.has(cell + columns) {
+      used.push(add_exit(edit exits, at + corners + 1, :left))
+    }
+
+    if x == 0 or not shape.has(cell - 1) { used.push(add_exit(edit exits, at + corners, :up)) }
   }
 
-  edges
+  used
 }
 
-fn Edges.add(edit self, from: Corner, heading: Heading) {
-  @exits[from] = @exits[from] * 16 + u8(Int(heading) + 1)
-  @starts.push(from)
+// At most two edges leave a corner. They're the two halves of its byte, with the later one lower.
+fn add_exit(edit exits: [u8], from: Corner, heading: Heading) -> Corner {
+  exits[from] = exits[from] * 16 + u8(Int(heading) + 1)
+  from
 }
 
 // Uses up the edges of one loop, and gives the corners that it goes through.
-fn Edges.follow(edit self, start: Corner) -> List<Corner> {
+fn follow(edit exits: [u8], start: Corner) -> List<Corner> {
   var path = List<Corner>(), at = start
-  while @exits[at] != 0 {
+  while exits[at] != 0 {
     path.push(at)
-    heading = Heading.all[@exits[at] % 16 - 1]
-    @exits[at] /= 16
+    heading = Heading.all[exits[at] % 16 - 1]
+    exits[at] /= 16
     at += heading.step
   }
 

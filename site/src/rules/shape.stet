@@ -22,9 +22,7 @@ spec fn is_blank_outside(words: [u32], from: Int, to: Int) -> Bool {
   from <= to and every i, word in words { from <= i < to or word == 0 }
 }
 
-fn blank_words() -> List<u32> { List.filled(word_count, u32(0)) }
-
-const no_cells = Shape { from: 0, to: 0, words: Frozen.of(blank_words()) }
+const no_cells = Shape { from: 0, to: 0, words: Frozen.of(List.filled(word_count, u32(0))) }
 
 fn trimmed(take words: List<u32>, from: Place, to: Place) -> Shape {
   proved require words.size == word_count and is_blank_outside(words, from, to)
@@ -64,7 +62,7 @@ pub fn Shape.empty() -> Shape {
 pub fn Shape.of(cells: [Cell]) -> Shape {
   claim every cell: Cell { result.has(cell) == cells.has(cell) }
 
-  var words = blank_words()
+  var words = List.filled(word_count, u32(0))
   for cell in cells { words[cell / 32] |= u32(1) << (cell % 32) }
   trimmed(words, 0, word_count)
 }
@@ -76,7 +74,7 @@ pub fn Shape.plus(self, other: Shape) -> Shape {
   if other.is_inside(self) { return self }
   if @is_inside(other) { return other }
   (from, to) = (min(@from, other.from), max(@to, other.to))
-  var words = blank_words()
+  var words = List.filled(word_count, u32(0))
   for i in from..to { words[i] = @words[i] | other.words[i] }
   trimmed(words, from, to)
 }
@@ -86,7 +84,7 @@ pub fn Shape.within(self, other: Shape) -> Shape {
 
   if not @meets(other) { return no_cells }
   if @is_inside(other) { return self }
-  var words = blank_words()
+  var words = List.filled(word_count, u32(0))
   for i in @from..@to { words[i] = @words[i] & other.words[i] }
   trimmed(words, @from, @to)
 }
@@ -96,7 +94,7 @@ pub fn Shape.minus(self, other: Shape) -> Shape {
 
   if @is_inside(other) { return no_cells }
   if not @meets(other) { return self }
-  var words = blank_words()
+  var words = List.filled(word_count, u32(0))
   for i in @from..@to { words[i] = @words[i] & ~other.words[i] }
   trimmed(words, @from, @to)
 }
@@ -110,7 +108,7 @@ pub fn Shape.minus_all(self, others: [Shape]) -> Shape {
   var first = @from
   while first < @to and @word_minus(first, others) == 0 { first += 1 }
   if first == @to { return no_cells }
-  var words = blank_words()
+  var words = List.filled(word_count, u32(0))
   for i in first..@to { words[i] = @word_minus(i, others) }
   trimmed(words, first, @to)
 }
@@ -166,7 +164,7 @@ pub fn Shape.is_inside(self, other: Shape) -> Bool {
 // The cells that lack a neighbor on some side. The sheet's edges count as missing neighbors.
 pub fn Shape.rim(self) -> Shape {
   across = columns / 32
-  var words = blank_words()
+  var words = List.filled(word_count, u32(0))
   for i in @from..@to {
     word = @words[i]
     if word == 0 { continue }
