@@ -35,8 +35,9 @@ def load(browser, address, stored):
     return wait_for(browser, "#stage")
 
 
-def check(name, times, first_visit, most_visits):
-    """Machines differ, so a wait is measured in first visits, which have nothing to bring back."""
+def check(browser, address, name, times, most_visits):
+    """Machines differ, and from moment to moment, so a wait is measured in first visits made just after it."""
+    first_visit = max(load(browser, address, {})[1] for _ in range(2))
     silence, whole = times
     print(f"{name}: {whole:.1f} s, or {whole / first_visit:.0f} first visits, and silent for {silence:.1f} s")
     assert whole < most_visits * first_visit, f"{name} takes too long"
@@ -49,22 +50,23 @@ def open_album(browser):
     return since
 
 
-def check_screens(browser, address, name, key, family, first_visit, most_visits):
+def check_screens(browser, address, name, key, family, most_visits):
     """Comes back to the family while it's dressing, and undressed, and as a page of the album."""
-    check(name, load(browser, address, {key: json.dumps(family)}), first_visit, most_visits)
+    check(browser, address, name, load(browser, address, {key: json.dumps(family)}), most_visits)
     sitting = {"diary": family["diary"]}
     undressed = {
         **family,
         "diary": diary_of(steps_of(family["diary"]) + ["undress"]),
         "phase": {"undressed": [1, sitting]},
     }
-    check(f"{name}, undressed", load(browser, address, {key: json.dumps(undressed)}), first_visit, most_visits)
+    times = load(browser, address, {key: json.dumps(undressed)})
+    check(browser, address, f"{name}, undressed", times, most_visits)
 
     page = {"kept": {"date": "2027-01-08", "sitting": sitting, "has_markings": True}}
     album = {key.replace("/family", "/page/1"): json.dumps(page)}
     load(browser, address, album)
     times = wait_for(browser, "#album-markings", open_album(browser))
-    check(f"{name}, in the album", times, first_visit, most_visits)
+    check(browser, address, f"{name}, in the album", times, most_visits)
 
     load(browser, address, album)
     open_album(browser)
@@ -78,13 +80,13 @@ def main():
     with built_site() as address, tempfile.TemporaryDirectory(ignore_cleanup_errors=True) as profile:
         with Chromium(profile) as browser:
             browser.call("Performance.enable", timeDomain="threadTicks")
-            _, first_visit = load(browser, address, {})
+            load(browser, address, {})
             key, family = pile_on_gordon(browser)
             pile = steps_of(family["diary"])
             kinds = [("The pile", watched(pile), 20), ("Two hours", dressed_at_random(pile, 240, 1), 12)]
             for name, steps, most_visits in kinds:
                 family["diary"] = diary_of(steps)
-                check_screens(browser, address, name, key, family, first_visit, most_visits)
+                check_screens(browser, address, name, key, family, most_visits)
 
 
 main()

@@ -82,7 +82,7 @@ view MarkedSide(mark: Int) {
 
   <Thumbnail>
     if mark == @first {
-      <g id="laundry-{mark}"><Flat layer={@layer} side={@print.side}/></g>
+      <g id="laundry-{mark}"><Flat layer={@layer} side={@print.side} detail={:small}/></g>
     } else {
       <use href="#laundry-{@first}"/>
     }
