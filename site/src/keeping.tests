@@ -316,3 +316,56 @@ test "a game that's stored while the family is on its way is the one that comes"
   wait(100ms)
   expect outfit(tab, "Gordon") == ["scarf"]
 }
+
+const cant_read = "The kept family can't be read, so this one isn't being kept."
+
+fn kept_text(tab: BrowserTab, key: Str = family_key) -> Text {
+  tab.stored(:unsent, key) else panic("nothing is stored there")
+}
+
+// As a newer version might have kept it.
+fn with_unknown_step(text: Str) -> Text { text.replace(`],"order":`, `,"tango"],"order":`) }
+
+fn press(tab: BrowserTab, buttons: [Str]) {
+  for button in buttons { tab.click(button) }
+}
+
+test "a family with an unknown step outlasts play and a fresh start, and comes back once it's mended" {
+  set_time_limit(3m)
+  tab = open_game()
+  press(tab, ["Freeze!", "Dunk it!", "Put it on Gordon"])
+  whole = kept_text(tab)
+  tab.store(:unsent, family_key, with_unknown_step(whole), is_heard: false)
+  reload(tab)
+  put_on(tab, "jumper", "Little Pip")
+  expect kept_text(tab) == with_unknown_step(whole) and tab.is_visible(cant_read)
+  press(tab, ["Take the portrait", "Everybody undress!", "Start afresh", "Fetch them"])
+  reload(tab)
+  expect kept_text(tab) == with_unknown_step(whole) and tab.is_visible(cant_read)
+  tab.click("Album")
+  expect tab.texts(css(".album [role=tab]")) == ["Page 1"]
+  tab.store(:unsent, family_key, whole, is_heard: false)
+  reload(tab)
+  expect outfit(tab, "Gordon") == ["vest"] and not tab.is_visible(cant_read)
+  expect dye_in(tab, on_stage("goat")) == (1, 0)
+}
+
+test "an old tab leaves a family that it can't read, until a yes to keeping its own instead" {
+  set_time_limit(3m)
+  first = open_game()
+  second = open_game()
+  press(second, ["Dunk it!", "Put it on Gordon", "Freeze!"])
+  newer = with_unknown_step(kept_text(second))
+  second.close()
+  first.store(:unsent, family_key, newer, is_heard: false)
+  bring_them(first)
+  expect kept_text(first) == newer and first.is_visible(cant_read)
+  put_on(first, "scarf", "Granny Bray")
+  press(first, ["Keep this one instead", "No, leave it", "Keep this one instead"])
+  first.press("escape")
+  expect kept_text(first) == newer and first.is_visible(cant_read)
+  press(first, ["Keep this one instead", "Yes, replace it"])
+  expect not first.is_visible(cant_read)
+  reload(first)
+  expect outfit(first, "Granny Bray") == ["frock", "scarf"] and not first.is_visible(cant_read)
+}
