@@ -369,3 +369,37 @@ test "an old tab leaves a family that it can't read, until a yes to keeping its 
   reload(first)
   expect outfit(first, "Granny Bray") == ["frock", "scarf"] and not first.is_visible(cant_read)
 }
+
+type Spoiling = before_a_reload | heard | unheard | while_stopped | while_refused
+
+// The first two keys are in use, and the third is the one that the next portrait would take.
+test "whatever can't be read is left as it is, however it turns up and whatever is played next" {
+  set_time_limit(5m)
+  (at, key) = each((0, family_key), (1, "page/1"), (2, "page/2"))
+  spoiling = Spoiling.all[each(0..Spoiling.all.size)]
+  tab = open_game()
+  press(tab, ["Freeze!", "Dunk it!", "Put it on Gordon", "Take the portrait"])
+  whole = kept_text(tab, key: if at == 0 { key } else { "page/1" })
+  ways = spoiled(whole) + [with_unknown_step(whole)]
+  text = ways[(at + Int(spoiling)) % ways.size]
+  if spoiling == :while_stopped { open_game().close() }
+  tab.set_storage_full(spoiling == :while_refused)
+  if spoiling == :while_refused { press(tab, ["Keep dressing", "socks"]) }
+  tab.set_storage_full(false)
+  tab.store(:unsent, key, text, is_heard: spoiling == :heard)
+  if spoiling == :before_a_reload { reload(tab) }
+  if spoiling == :while_stopped { bring_them(tab) }
+
+  if not tab.is_visible("Everybody undress!") { tab.click("Take the portrait") }
+  press(tab, ["Everybody undress!", "Dress them again", "Take the portrait", "Everybody undress!"])
+  press(tab, ["Start afresh", "Fetch them"])
+  wait(2s)
+  expect kept_text(tab, key: key) == text and not tab.is_visible(not_kept)
+  expect tab.is_visible(cant_read) == (key == family_key)
+  tab.click("Album")
+  newest = tab.texts(css(".album [role=tab]"))[0]
+  second = open_game()
+  second.click("Album")
+  expect kept_text(second, key: key) == text and second.is_visible(newest)
+  expect second.count(css("#album-markings")) == 1
+}
