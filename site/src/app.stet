@@ -22,7 +22,7 @@ import ./views/portrait { Unveiling }
 import ./views/replay { Replay }
 import ./views/stage { Stage }
 import ./views/wardrobe { Wardrobe }
-import ./views/warnings { Elsewhere, NotKept, OnTheirWay, Unreadable }
+import ./views/warnings { Elsewhere, NotKept, OnTheirWay, UnreadableFamily, UnreadablePages }
 import ./words
 
 // While the page is open, the only way to lose any blue is to say yes to "Start afresh".
@@ -38,6 +38,9 @@ claim never uses bookshelf.put_back except [keeping.come_back]
 // Only the locker stores anything, and not before it has looked for what others have stored.
 claim never uses Storage.set except [locker.write]
 claim before locker.write(_) { locker.take_in called }
+
+// What can't be read is given up only after a yes to "Keep this one instead".
+claim before locker.give_up(_, _) { dialog.confirm returned true }
 
 // Every mark is made by `stamp`, whose callers have to prove that its scene is really happening.
 claim never uses Mark.new except [Family.stamp]
@@ -75,7 +78,8 @@ view Studio() {
       <Dares/>
     }
     <NotKept/>
-    <Unreadable/>
+    <UnreadableFamily/>
+    <UnreadablePages/>
   </header>
   <Stage/>
   if game.phase is :undressed(portrait) {

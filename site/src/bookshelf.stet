@@ -2,6 +2,7 @@
 import locale
 import time
 import ./home
+import ./keeping
 import ./reliving { Pace }
 import ./rules/album { Album, AlbumPage, Sitting }
 import ./rules/family { Family }
@@ -22,7 +23,8 @@ pub var shown_family: Family? = none
 // Returns the new page's number.
 pub fn add_page(sitting: Sitting) -> Int {
   now = Clock.now()
-  number = @book.add(AlbumPage { date: locale.local_date(now) else time.date(now), sitting })
+  page = AlbumPage { date: locale.local_date(now) else time.date(now), sitting }
+  number = @book.add(page, taken: keeping.highest_page())
   @developed[number] = home.life
   number
 }

@@ -31,9 +31,17 @@ var kept_album = Album(Map())
 // The browser has refused to store something.
 pub var is_behind = false
 
-// What was stored couldn't be read, and the player has yet to take that in.
-pub var has_lost_family = false
-pub var lost_pages: List<Int> = []
+// The family in storage can't be read, so the one on the page isn't being kept.
+pub live is_family_unreadable = locker.unreadable.has(family_key)
+
+// They're left in storage, where they still hold on to their numbers.
+live unreadable_pages = locker.unreadable.filter_map(page_number).sorted()
+
+// The unreadable pages that the player has yet to take in.
+pub live lost_pages = {
+  excused = json.try_decode<List<Int>>(locker.get(excused_key) else "[]") else []
+  @unreadable_pages.filter(number => not excused.has(number))
+}
 
 // Tabs talk directly, since storage may be refusing them. One that stops hands over what isn't
 // kept.
@@ -68,7 +76,7 @@ fn hear(message: Message) {
       if not locker.unkept().is_empty() { tell(:handing_over(locker.unkept())) }
     }
     :handing_over(unkept) => {
-      locker.adopt(unkept)
+      locker.adopt(unkept, is_readable)
       if not bring_them_here.running { arrive() }
     }
   }
@@ -95,8 +103,9 @@ fn take_in() -> Bool { locker.take_in(is_readable) }
 
 fn is_readable(key: Str, text: Str) -> Bool {
   if key == family_key { return json.try_decode<SavedGame>(text) is not none }
-  if key == excused_key { return json.try_decode<List<Int>>(text) is not none }
-  json.try_decode<SavedPage>(text) is not none
+
+  // If the excuses are spoiled, there are none.
+  key == excused_key or json.try_decode<SavedPage>(text) is not none
 }
 
 // The other tab's last write may land after this one has arrived, as may what a crash had taken.
@@ -123,9 +132,6 @@ action come_back() {
     break
   }
 
-  @has_lost_family = stored_game() is none and locker.get(family_key) is not none
-  excused = json.try_decode<List<Int>>(locker.get(excused_key) else "[]") else []
-  @lost_pages = unreadable_pages().filter(number => not excused.has(number))
   @kept = game.saved
   @kept_album = bookshelf.book
   @whereabouts = :here
@@ -148,16 +154,15 @@ fn stored_album() -> Album {
 
 fn stored_page(key: Str) -> SavedPage? { json.try_decode<SavedPage>(try locker.get(key)) }
 
-// They're left in storage, where they still hold on to their numbers.
-fn unreadable_pages() -> List<Int> {
-  locker.keys().filter(key => stored_page(key) is none).filter_map(page_number).sorted()
+pub fn highest_page() -> Int { locker.keys_in_use().filter_map(page_number).max() else 0 }
+
+pub fn excuse_lost_pages() {
+  locker.put(excused_key, json.encode(@unreadable_pages))
+  write()
 }
 
-pub fn accept_the_loss() {
-  @has_lost_family = false
-  if @lost_pages.is_empty() { return }
-  @lost_pages = []
-  locker.put(excused_key, json.encode(unreadable_pages()))
+pub fn keep_this_one_instead() {
+  locker.give_up(family_key, json.encode(game.saved))
   write()
 }
 

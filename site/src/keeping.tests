@@ -5,7 +5,7 @@ with test_tabs
 
 const tummy = "#stage [data-part=trunk] [data-thing=sheep]"
 const not_kept = "The game isn't being kept, as this browser's storage is full or switched off."
-const lost = "The family that was kept couldn't be read, so here's a new one."
+const cant_read = "The kept family can't be read, so this one isn't being kept."
 
 fn was_asked(tab: BrowserTab) -> Bool { tab.browser_messages().has("Leave site?") }
 
@@ -141,24 +141,24 @@ fn spoiled(text: Str) -> List<Text> {
   ]
 }
 
-test "if the family can't be read, the page says so, and a new one can be dressed" {
+test "if the family can't be read, the page says so, and a new one can be kept instead" {
   set_time_limit(3m)
   tab = open_game()
   tab.click("Freeze!")
   smuggle_vest(tab)
-  expect not tab.is_visible(lost)
+  expect not tab.is_visible(cant_read)
   way = each(0..5)
   for key in tab.stored_keys(:unsent) {
     tab.store(:unsent, key, spoiled(tab.stored(:unsent, key) else "")[way], is_heard: false)
   }
 
   reload(tab)
-  expect tab.is_visible(lost) and outfit(tab, "Gordon") == []
+  expect tab.is_visible(cant_read) and outfit(tab, "Gordon") == []
   put_on(tab, "jumper", "Gordon")
-  tab.click("Oh well")
-  expect not tab.is_visible(lost)
+  press(tab, ["Keep this one instead", "Yes, replace it"])
+  expect not tab.is_visible(cant_read)
   reload(tab)
-  expect not tab.is_visible(lost) and outfit(tab, "Gordon") == ["jumper"]
+  expect not tab.is_visible(cant_read) and outfit(tab, "Gordon") == ["jumper"]
 }
 
 fn has_stopped(tab: BrowserTab) -> Bool {
@@ -248,16 +248,20 @@ test "a newer game that turns up in storage is taken in, and never written over"
   expect outfit(tab, "Gordon") == ["vest", "overcoat"]
 }
 
-test "if storage is wiped or spoiled during play, the family stays and is kept again" {
+test "if storage is wiped during play, or spoiled and then given up, the family is kept again" {
   set_time_limit(3m)
   tab = open_game()
   tab.click("Freeze!")
   smuggle_vest(tab)
-  tab.store(:unsent, family_key, if each(true, false) { "rubbish" } else { none })
+  (is_spoiled, is_wiped) = each((false, true), (true, false), (true, true))
+  if is_spoiled { tab.store(:unsent, family_key, "rubbish") }
+  expect tab.is_visible(cant_read) == is_spoiled
+  if is_wiped { tab.store(:unsent, family_key, none) }
   put_on(tab, "jumper", "Little Pip")
+  if not is_wiped { press(tab, ["Keep this one instead", "Yes, replace it"]) }
   expect not tab.is_visible(not_kept)
   reload(tab)
-  expect outfit(tab, "Gordon") == ["vest", "overcoat"] and not tab.is_visible(lost)
+  expect outfit(tab, "Gordon") == ["vest", "overcoat"] and not tab.is_visible(cant_read)
 }
 
 test "if storage can't even be read for a while, what it held doesn't undo the play since" {
@@ -316,8 +320,6 @@ test "a game that's stored while the family is on its way is the one that comes"
   wait(100ms)
   expect outfit(tab, "Gordon") == ["scarf"]
 }
-
-const cant_read = "The kept family can't be read, so this one isn't being kept."
 
 fn kept_text(tab: BrowserTab, key: Str = family_key) -> Text {
   tab.stored(:unsent, key) else panic("nothing is stored there")
@@ -402,4 +404,21 @@ test "whatever can't be read is left as it is, however it turns up and whatever 
   second.click("Album")
   expect kept_text(second, key: key) == text and second.is_visible(newest)
   expect second.count(css("#album-markings")) == 1
+}
+
+test "a family that isn't being kept goes from tab to tab, and yields once the kept one can be read" {
+  set_time_limit(3m)
+  first = open_game()
+  press(first, ["Freeze!", "Dunk it!", "Put it on Gordon"])
+  whole = kept_text(first)
+  first.store(:unsent, family_key, with_unknown_step(whole))
+  put_on(first, "scarf", "Gordon")
+  second = open_game()
+  expect has_stopped(first) and outfit(second, "Gordon") == ["vest", "scarf"]
+  second.click("Keep this one instead")
+  is_heard = each(true, false)
+  second.store(:unsent, family_key, whole, is_heard: is_heard)
+  if not is_heard { second.click("Yes, replace it") }
+  expect outfit(second, "Gordon") == ["vest"] and kept_text(second) == whole
+  expect second.count(css("dialog")) == 0 and not second.is_visible(cant_read)
 }

@@ -49,11 +49,12 @@ pub fn Album.new(used: Map<Int, AlbumPage?>) -> Album {
   Album { pages, last_number }
 }
 
-pub fn Album.add(edit self, page: AlbumPage) -> Int {
-  claim result > old @last_number and identical(@pages.get(result), some(page))
+// Numbers up to `taken` may be in use elsewhere.
+pub fn Album.add(edit self, page: AlbumPage, taken: Int = 0) -> Int {
+  claim result > max(old @last_number, taken) and identical(@pages.get(result), some(page))
   claim @pages.size == old @pages.size + 1
 
-  @last_number += 1
+  @last_number = max(@last_number, taken) + 1
   @pages[@last_number] = page
   @last_number
 }

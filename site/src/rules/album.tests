@@ -14,6 +14,7 @@ test "numbers go on from the highest that was ever used, and the newest page com
   used[11] = none
   var album = Album(used)
   expect album.add(page_after([])) == 12 and album.newest_first() == [12, 10, 9, 2]
+  expect album.add(page_after([]), taken: 20) == 21 and album.add(page_after([]), taken: 5) == 22
 }
 
 test "a page is relived by way of just those that its own diary goes on from" {

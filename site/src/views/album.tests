@@ -274,7 +274,7 @@ test "a page that can't be read is left out, and neither it nor the family takes
   tab.store(:unsent, "family", "rubbish", is_heard: false)
   reload(tab)
   expect tab.texts(css("[role=alert] p"))
-    == ["The family that was kept couldn't be read, so here's a new one."]
+    == ["The kept family can't be read, so this one isn't being kept."]
   press(tab, ["Take the portrait", "Keep dressing", "Album"])
   expect pages(tab) == ["Page 3", "Page 1"]
   tab.click("Page 1")

@@ -1,4 +1,5 @@
 // What the page says when the browser isn't keeping the game as it should, or the family is away.
+import widgets/dialog
 import ../keeping
 import ../words
 import ./lettering { Lettering }
@@ -11,16 +12,39 @@ pub view NotKept() {
   }
 }
 
-pub view Unreadable() {
-  if keeping.has_lost_family or not keeping.lost_pages.is_empty() {
+pub view UnreadableFamily() {
+  if keeping.is_family_unreadable { <OfferToReplace/> }
+}
+
+view OfferToReplace() {
+  var is_asking = false
+
+  // A task ends with its view, so the question goes if the kept family can be read after all.
+  task replace {
+    run while @is_asking
+
+    is_sure = await dialog.confirm(
+      "Replace the kept family with this one?",
+      detail: "The kept one goes for good, though a newer version of this page might read it. "
+        + "The album stays.",
+      accept: "Yes, replace it",
+      decline: "No, leave it",
+    )
+    @is_asking = false
+    if is_sure { keeping.keep_this_one_instead() }
+  }
+
+  <div class="warning-bar">
+    <div role="alert"><p>"The kept family can't be read, so this one isn't being kept."</p></div>
+    <button on.click={@is_asking = true}>"Keep this one instead"</button>
+  </div>
+}
+
+pub view UnreadablePages() {
+  if not keeping.lost_pages.is_empty() {
     <div class="warning-bar">
-      <div role="alert">
-        if keeping.has_lost_family {
-          <p>"The family that was kept couldn't be read, so here's a new one."</p>
-        }
-        if not keeping.lost_pages.is_empty() { <p>{words.unreadable(keeping.lost_pages)}</p> }
-      </div>
-      <button on.click={keeping.accept_the_loss()}>"Oh well"</button>
+      <div role="alert"><p>{words.unreadable(keeping.lost_pages)}</p></div>
+      <button on.click={keeping.excuse_lost_pages()}>"Oh well"</button>
     </div>
   }
 }
