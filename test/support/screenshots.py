@@ -39,10 +39,10 @@ class Picture:
         self.left, self.top, pixels = map(float, box)
         self.scale = pixels / width
 
-    def color_near(self, x, y):
+    def color_near(self, x, y, across=36, down=10):
         """The commonest color round a point of the drawing, which leaves out seams and buttons."""
         column, row = round(self.left + x * self.scale), round(self.top + y * self.scale)
-        across, down = round(36 * self.scale), round(10 * self.scale)
+        across, down = round(across * self.scale), round(down * self.scale)
         lines = self.rows[row - down : row + down]
         patch = [color for line in lines for color in line[column - across : column + across]]
         return Counter(patch).most_common(1)[0][0]
