@@ -92,9 +92,10 @@ dialog { padding: 1rem; border: var(--felt-tip); border-radius: var(--wonky); ba
 .dye path { transition: fill .7s }
 .frozen svg * { animation-play-state: paused !important }
 
-/* Blue blends only with its own cloth. Otherwise each coat gets a layer as large as the stage. */
-.dye .blue, .depths { mix-blend-mode: darken }
-[data-thing] { isolation: isolate }
+/* Blue blends only with other dye, so the color of the cloth or fur can't change it. Lines blend only
+   with their own cloth, or each would get a layer as large as the stage. */
+.dye .blue, .lines-behind { mix-blend-mode: darken }
+.dyed, [data-thing] { isolation: isolate }
 
 @media (max-width: 56rem) {
   main { grid-template: "top" "stage" "wardrobe" "side" / minmax(0, 1fr); padding-inline: .5rem }

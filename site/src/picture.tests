@@ -31,7 +31,7 @@ pub fn read_drawing(tab: BrowserTab, picture: Str, animal: Str) -> Drawing {
 fn read_scrap(tab: BrowserTab, layer: Str, part: Str, matrix: [F64]) -> Scrap {
   cloth = "{layer} > [data-thing]"
   var dye = List<Splash>()
-  for stain in children(tab, cloth, ".dye") {
+  for stain in children(tab, "{cloth} > .dyed", ".dye") {
     mark = tab.attribute(css(stain), "data-mark")?.to_int()
     for path in children(tab, stain, "path") {
       is_green = attribute(tab, path, "class") == "green"

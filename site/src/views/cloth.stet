@@ -4,6 +4,7 @@ import ../game
 import ../geometry/pen { Line }
 import ../geometry/sheet { Part }
 import ../geometry/tracing
+import ../patterns/panel { Panel }
 import ../patterns/patterns
 import ../rules/indigo
 import ../rules/layer { Layer }
@@ -15,7 +16,7 @@ import ./face { Face }
 pub const ink: Literal = "#26213a"
 pub const red: Literal = "#ee5a4f"
 
-// The style sheet keeps blue from lightening what's under it, so a stain shows its one coat only
+// The style sheet keeps blue from lightening other dye, so a stain shows its one coat only
 // where there aren't more. Green is painted on top, so that it shows even on the darkest cloth.
 table dye_color(seconds_left: Int) -> Literal {
   0     => "#5f8be2"
@@ -42,19 +43,22 @@ pub view Cloth(layer: Layer, part: Part, side: Side = :outside, detail: Detail =
     for i, piece in @panel.pieces key i {
       <path d={pen.loops_svg(piece.loops())} fill={piece.color} fill-rule="evenodd"/>
     }
-    if not @panel.pieces.is_empty() {
-      if detail == :small {
-        <Patch shape={all_dry(@stains)} part={part} seconds_left={0}/>
-      }
-      <Depths layer={layer} part={part} side={side}/>
-      for i, stain in @stains key i {
-        if detail == :touchable and stain.source is :mark(number, _) {
-          <Holes mark={number} shape={stain.shape} part={part}/>
+    if not @stains.is_empty() {
+      <g class="dyed">
+        if detail == :small {
+          <Patch shape={all_dry(@stains)} part={part} seconds_left={0}/>
         }
-      }
-      for i, stain in @stains key i {
-        if detail != :small or stain.is_wet() { <Dye stain={stain} part={part}/> }
-      }
+        <Depths layer={layer} part={part} side={side}/>
+        for i, stain in @stains key i {
+          if detail == :touchable and stain.source is :mark(number, _) {
+            <Holes mark={number} shape={stain.shape} part={part}/>
+          }
+        }
+        for i, stain in @stains key i {
+          if detail != :small or stain.is_wet() { <Dye stain={stain} part={part}/> }
+        }
+      </g>
+      if not @panel.behind.is_empty() { <LinesBehind panel={@panel}/> }
     }
     <g fill="none" stroke={ink} pointer-events="none">
       for i, piece in @panel.pieces key i {
@@ -67,6 +71,17 @@ pub view Cloth(layer: Layer, part: Part, side: Side = :outside, detail: Detail =
     if detail != :small and layer.is_wet() and not @panel.pieces.is_empty() {
       <Drips wet={layer.ink(side)} part={part}/>
     }
+  </g>
+}
+
+// Dye covers the lines round ears and tails, so they're drawn again. The white in this darkens
+// nothing, and only hides the lines that pass behind another piece.
+view LinesBehind(panel: Panel) {
+  <g class="lines-behind" fill="white" pointer-events="none">
+    for i, piece in panel.behind key i {
+      <path d={pen.loops_svg(piece.loops())} stroke={ink} stroke-width="5"/>
+    }
+    for i, piece in panel.pieces key i { <path d={pen.loops_svg([piece.outline])}/> }
   </g>
 }
 

@@ -56,7 +56,7 @@ fn markup_of(selector: Str) -> Text {
 pub fn save(id: Str, height: F64, name: Str) {
   picture = `<svg xmlns="http://www.w3.org/2000/svg" stroke-linecap="round" stroke-linejoin="round"`
     + " viewBox='0 0 {stage_width} {height}'>"
-    + `<style>.blue, .depths { mix-blend-mode: darken }</style>`
+    + `<style>.blue, .lines-behind { mix-blend-mode: darken } .dyed { isolation: isolate }</style>`
     + "{markup_of("#open-coat")}{markup_of("#{id}")}</svg>"
   Files.download(File([picture], name, type: "image/svg+xml"))
 }
