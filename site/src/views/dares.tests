@@ -1,5 +1,5 @@
 import test_tabs { becomes_true, css, wait }
-import ../helpers { open_game, overlaps, put_on, smuggle_vest, window_widths }
+import ../helpers { open_game, overlaps, put_on, reload, smuggle_vest, window_widths }
 
 with test_tabs
 
@@ -64,4 +64,31 @@ test "notices that come together are all shown, and cover nothing at any width o
       }
     }
   }
+}
+
+test "a wet sleeve over the bracelets earns Stripes, with ties or holes, and a reload doesn't cheer" {
+  set_time_limit(3m)
+  (garment, tool) = each(("overcoat", "Star peg"), ("overcoat", "Knot"), ("lace blouse", ""))
+  tab = open_game()
+  tab.click("Freeze!")
+  put_on(tab, "bracelets", "Gordon")
+  tab.click(garment)
+  if not tool.is_empty() {
+    for button in [tool, "All over"] { tab.click(button) }
+  }
+
+  put_on(tab, garment, "Gordon", is_dunked: true)
+  expect tab.is_visible("Mischief: 1 of 7") and tab.is_visible("Mischief done: Stripes!")
+  reload(tab)
+  wait(1s)
+  expect tab.is_visible("Mischief: 1 of 7") and tab.count(css(".toast")) == 0
+}
+
+test "a vest over the bracelets doesn't earn it, and nor do bracelets over a sleeve" {
+  set_time_limit(3m)
+  (inner, outer) = each(("bracelets", "vest"), ("overcoat", "bracelets"))
+  tab = open_game()
+  tab.click("Freeze!")
+  for garment in [inner, outer] { put_on(tab, garment, "Gordon", is_dunked: true) }
+  expect tab.count(css("#stage [data-mark]")) > 0 and tab.is_visible("Mischief: 0 of 7")
 }
