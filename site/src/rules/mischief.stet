@@ -5,8 +5,10 @@ import ../patterns/patterns
 import ./cast { Animal, Garment, Thing }
 import ./family { Family }
 import ./figure { Figure }
-import ./layer { Layer }
+import ./grudges { Grudge }
+import ./layer { Cut, Layer }
 import ./mark { Mark }
+import ./pose { Cutout, cutout }
 import ./shape { Shape }
 
 pub table Dare | title: Str           | hint: Str {
@@ -19,14 +21,16 @@ pub table Dare | title: Str           | hint: Str {
   everyone     | "Family resemblance" | "Get dye on the fur of all five."
 }
 
-pub fn Dare.is_done(self, family: Family) -> Bool {
+// The marks before `first_mark` are left out.
+pub fn Dare.is_done(self, family: Family, first_mark: Int = 0) -> Bool {
+  marks = family.marks[first_mark..]
   match self {
-    :smuggle => family.marks.any(was_smuggled)
-    :stencil => family.marks.any(was_stenciled)
-    :bands => family.marks.any(is_banded)
-    :hat => family.marks.any(mark => mark.scene.deed is :blown_on(_, _))
+    :smuggle => marks.any(was_smuggled)
+    :stencil => marks.any(was_stenciled)
+    :bands => marks.any(mark => lies_between_bracelets(mark) or was_held_off(mark))
+    :hat => marks.any(mark => mark.scene.deed is :blown_on(_, _))
     :midnight => Garment.all.any(garment => has_three_dips(family.layer(:garment(garment))))
-    :revenge => family.marks.any(backfired_on_goat)
+    :revenge => marks.any(backfired_on_goat)
     :everyone => Animal.all.all(animal => not family.layer(:fur(animal)).stains.is_empty())
   }
 }
@@ -65,11 +69,75 @@ fn was_stenciled(mark: Mark) -> Bool {
   obstacles(mark).any(thing => not patterns.holes(thing).within(mark.print.shape).is_empty())
 }
 
-fn is_banded(mark: Mark) -> Bool {
+// Any cloth will do for this, such as a hugger's vest.
+fn lies_between_bracelets(mark: Mark) -> Bool {
   between_bracelets = [Point(0.0, 37.0), Point(0.0, 59.0)]
   obstacles(mark).has(:garment(:bracelets)) and [Part.left_arm, Part.right_arm].any(arm => {
     between_bracelets.any(point => arm.cell_at(point) is some(cell) and mark.print.shape.has(cell))
   })
+}
+
+const arms = Part.left_arm.whole().plus(Part.right_arm.whole())
+
+// A sleeve printed on an arm, and would have printed more but for the bracelets on that arm.
+fn was_held_off(mark: Mark) -> Bool {
+  figures = mark.scene.figures
+  if mark.print.from == :garment(:mittens) or not mark.print.shape.meets(arms) { return false }
+  wearer = figures.first_where(figure => figure.has(:garment(:bracelets))) else return false
+  if not wearer.has(mark.print.onto) { return false }
+  printed = from_sleeve(mark, figures)
+  unguarded = from_sleeve(mark, figures.map(without_bracelets))
+  printed.any(shape => not shape.is_empty()) and unguarded != printed
+}
+
+// They keep their place among the layers, but cover nothing.
+fn without_bracelets(figure: Figure) -> Figure {
+  Figure {
+    ..figure,
+    layers: figure.layers.map(layer => if layer.thing == :garment(:bracelets) {
+      Layer(layer.thing, Cut { fabric: Shape.empty(), front: Shape.empty() })
+    } else {
+      layer
+    }),
+  }
+}
+
+// What the sleeves of a mark's cloth would put on each layer of an arm, if these figures did its
+// deed.
+fn from_sleeve(mark: Mark, figures: [Figure]) -> List<Shape> {
+  cloth = mark.print.from
+  giver =
+    figures.first_where(figure => figure.has(cloth)) else panic("a mark's cloth isn't in its scene")
+  prints = match mark.scene.deed {
+    :antic(grudge) => {
+      taker = figures[if giver.animal == grudge.actor { 0 } else { 1 }]
+      touches = posed_arms(taker, grudge).touches(posed_arms(giver, grudge))
+      taker.pressed_by(giver, place_of(cloth, giver), touches)
+    }
+    :put_on(garment) | :put_back(garment) | :blown_on(garment, _) => {
+      at = place_of(:garment(garment), giver)
+      sleeves = arms.within(giver.layers[at].cut.fabric)
+      giver.rub(at, sleeves) + giver.rub(at + 1, sleeves)
+    }
+    :pulled_out(_) | :coat_shut => {
+      pulled = mark.scene.pulled else return []
+      giver.rub(pulled.seam, arms.within(pulled.layer.cut.fabric))
+    }
+  }
+
+  prints
+    .filter(print => print.from == cloth and print.onto.material() != :brass)
+    .map(print => print.shape)
+}
+
+fn place_of(thing: Thing, figure: Figure) -> Int {
+  figure.layers.find_where(layer => layer.thing == thing) else panic("a layer isn't in its figure")
+}
+
+// The arms are in front of all the rest, so they touch just as they do on the whole animal.
+fn posed_arms(figure: Figure, grudge: Grudge) -> Cutout {
+  whole = cutout(figure, grudge.pose(figure.animal))
+  Cutout { ..whole, shape: whole.shape.within(arms) }
 }
 
 fn backfired_on_goat(mark: Mark) -> Bool {

@@ -1,5 +1,4 @@
 import ./bundle { Bundle, Tool }
-import ./grudges { Grudge }
 
 fn done(family: Family) -> List<Dare> { Dare.all.filter(dare => dare.is_done(family)) }
 
@@ -125,7 +124,7 @@ test "Stripes counts just when the bracelets keep some of a sleeve's dye off an 
   expect not Dare.bands.is_done(bare)
 }
 
-test "it counts for a relative's sleeve too, whichever of them has the bracelets on" {
+test "it counts for a relative's sleeve too, but not for bracelets that are worn over that sleeve" {
   set_time_limit(120s)
   grudge = Grudge.all[each(0..Grudge.all.size)]
   wearer = each(grudge.actor, grudge.target)
@@ -142,8 +141,8 @@ test "it counts for a relative's sleeve too, whichever of them has the bracelets
     on_arms(family.layer(:fur(grudge.target)).stains.first()?.shape else Shape.empty())
   }) else panic("there are two families")
 
-  expect Dare.bands.is_done(guarded)
-    == (not printed.is_empty() and not unguarded.is_inside(printed))
+  is_held_off = not printed.is_empty() and not unguarded.is_inside(printed)
+  expect Dare.bands.is_done(guarded) == (is_held_off and wearer == grudge.target)
 }
 
 // Mittens aren't sleeves, though they reach the lowest bracelet.

@@ -9,13 +9,11 @@ import ./lettering { Lettering }
 
 const how_to_wake = "They've nodded off. Touch, click or press a key to wake them."
 
-live done = Dare.all.filter(dare => dare.is_done(home.family))
-
 const notice_time = 5s
 
 // Mischief that was done before this appeared has had its notice.
 pub view Notices() {
-  var cheered = @done
+  var cheered = home.dares_done
 
   // There's room for just one notice, so each waits for the one before it.
   action announce(dare: Dare) {
@@ -26,19 +24,19 @@ pub view Notices() {
   }
 
   task cheer {
-    restart on @done
+    restart on home.dares_done
 
-    for dare in @done {
+    for dare in home.dares_done {
       if not @cheered.has(dare) { announce(dare) }
     }
 
-    @cheered = @done
+    @cheered = home.dares_done
   }
 }
 
 pub view Dares() {
   var is_listing = false
-  live hint = mischief.hint(home.family, @done)
+  live hint = mischief.hint(home.family, home.dares_done)
 
   <div class="dares">
     <p class="hint" role="status">
@@ -49,13 +47,15 @@ pub view Dares() {
     <p class="room">
       if game.is_asleep { {@hint} } else { {how_to_wake} }
     </p>
-    <button on.click={@is_listing = true}>"Mischief: {@done.size} of {Dare.all.size}"</button>
+    <button on.click={@is_listing = true}>
+      "Mischief: {home.dares_done.size} of {Dare.all.size}"
+    </button>
   </div>
   if @is_listing {
     <dialog.Dialog aria-label="Mischief" on.close={@is_listing = false}>
       <h2><Lettering text="Mischief"/></h2>
       <ul>
-        for dare in Dare.all { <Entry dare={dare} is_done={@done.has(dare)}/> }
+        for dare in Dare.all { <Entry dare={dare} is_done={home.dares_done.has(dare)}/> }
       </ul>
       <button class="sunny" on.click={@is_listing = false}>"Back to the vat"</button>
     </dialog.Dialog>
