@@ -1,4 +1,4 @@
-import test_tabs { BrowserTab, css, wait }
+import test_tabs { BrowserTab, becomes_true, css, wait }
 import ../helpers { dye_in, on_stage, open_game, outfit, put_on, smuggle_vest }
 
 with test_tabs
@@ -246,4 +246,52 @@ test "each line of the laundry has a picture of its garment's marked side" {
     == ["The vest, on the inside of the overcoat", "The poncho, on the overcoat"]
   expect laundry_picture(tab, 1) == ("overcoat", [1])
     and laundry_picture(tab, 2) == ("overcoat", [3])
+}
+
+fn marks_listed(tab: BrowserTab) -> List<Text> {
+  tab.click("Marks")
+  lines = tab.texts(css(".in-sight li"))
+  expect tab.is_visible("None are showing.") == lines.is_empty()
+  tab.click("Back to the vat")
+  lines
+}
+
+// The garment leaves a mark on Gordon, and then both of them dry.
+fn marked_by(garment: Str) -> BrowserTab {
+  tab = open_game()
+  put_on(tab, garment, "Gordon", is_dunked: true)
+  tab.click("Take off the {garment}")
+  wait(13s)
+  tab
+}
+
+test "Marks lists the stars that an open coat bares, for as long as it's open" {
+  set_time_limit(3m)
+  story = "You put the vest on Gordon, and the vest printed on his fur."
+  tab = marked_by("vest")
+  put_on(tab, "overcoat", "Gordon")
+  tab.click("Freeze!")
+  expect marks_listed(tab) == []
+  for button in ["Freeze!", "Poke Gordon"] { tab.click(button) }
+  expect becomes_true(10s, () => tab.texts(css(".noise")) == ["SQUISH!"])
+  tab.click("Freeze!")
+  expect marks_listed(tab) == [story]
+  tab.click("Marks")
+  tab.press_in(story, "enter")
+  expect tab.texts(css(".story")) == [story]
+  for button in ["I knew it", "Back to the vat", "Freeze!", "Marks"] { tab.click(button) }
+  wait(2500ms)
+  expect tab.is_visible("None are showing.")
+}
+
+test "Marks lists a mark that a flying hat bares" {
+  set_time_limit(3m)
+  tab = marked_by("bobble hat")
+  tab.click("Put it on Gordon")
+  expect marks_listed(tab) == []
+  put_on(tab, "feather boa", "Little Pip")
+  expect becomes_true(10s, () => tab.count(css(".flying")) > 0)
+  tab.click("Freeze!")
+  expect marks_listed(tab)
+    == ["You put the bobble hat on Gordon, and the bobble hat printed on his fur."]
 }
