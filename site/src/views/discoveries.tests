@@ -1,5 +1,6 @@
 import test_tabs { BrowserTab, becomes_true, css, wait }
 import ../helpers { dye_in, on_stage, open_game, outfit, put_on, smuggle_vest }
+import ../picture { grid_over, read_drawing }
 
 with test_tabs
 
@@ -294,4 +295,56 @@ test "Marks lists a mark that a flying hat bares" {
   tab.click("Freeze!")
   expect marks_listed(tab)
     == ["You put the bobble hat on Gordon, and the bobble hat printed on his fur."]
+}
+
+// The marks that can be seen on Gordon, going by the picture alone.
+fn marks_drawn(tab: BrowserTab) -> List<Int> {
+  drawing = read_drawing(tab, "#stage", "goat")
+  var seen = Set<Int>()
+  for at, scrap in drawing.scraps {
+    for splash in scrap.dye {
+      mark = splash.mark else continue
+      points = grid_over([splash.area]).filter(point => splash.area.has(point))
+      if points.any(point => drawing.seen_at(point) == at) { _ = seen.add(mark) }
+    }
+  }
+
+  seen.keys().sorted()
+}
+
+test "at any moment of an act, Marks lists just the marks that are drawn in view" {
+  set_time_limit(5m)
+  tab = open_game()
+  tab.click("Freeze!")
+  for garment in ["vest", "nightcap"] { put_on(tab, garment, "Gordon", is_dunked: true) }
+  tab.click("Take off the vest")
+  put_on(tab, "cardigan", "Gordon")
+  for button in ["bow tie", "Dip half", "Put it on Gordon", "Take off the bow tie"] {
+    tab.click(button)
+  }
+
+  for button in ["Take the portrait", "Everybody undress!"] { tab.click(button) }
+  wait(13s)
+  tab.click("Dress them again")
+  for garment in ["cardigan", "nightcap"] { put_on(tab, garment, "Gordon") }
+
+  // They're on his tummy, on his head and on the front of his cardigan.
+  lines = [
+    "You put the vest on Gordon, and the vest printed on his fur.",
+    "You put the nightcap on Gordon, and the nightcap printed on his fur.",
+    "You put the bow tie on Gordon, and the bow tie printed on the cardigan.",
+  ]
+  is_hug = each(true, false)
+  if is_hug { tab.click("Poke Gordon") } else { put_on(tab, "feather boa", "Little Pip") }
+  var seen = Set<List<Int>>()
+  for _ in 0..4 {
+    wait(1s)
+    tab.click("Freeze!")
+    drawn = marks_drawn(tab)
+    expect marks_listed(tab) == drawn.map(mark => Text(lines[mark]))
+    _ = seen.add(drawn)
+    tab.click("Freeze!")
+  }
+
+  expect seen.has([2]) and seen.has(if is_hug { [0] } else { [1, 2] })
 }
