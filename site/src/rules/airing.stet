@@ -1,4 +1,4 @@
-// What the air and the eye reach, and what stays hidden from them.
+// What the air reaches, and what stays hidden from it.
 part of family
 
 // Some garment that went on the same animal later has cloth at this cell.
@@ -69,14 +69,4 @@ fn Family.exposed(self, thing: Thing, area: Shape) -> Shape {
 
   over = @worn[first_over..].filter(worn => worn.by == owner)
   area.minus_all(over.map(worn => @layer(:garment(worn.garment)).cut.fabric))
-}
-
-// The marks that show on the family as it's dressed now.
-pub fn Family.marks_in_sight(self) -> List<Mark> {
-  @marks.filter(mark => {
-    is_put_away = mark.print.onto is :garment(garment) and @wearer(garment) is none
-    not is_put_away
-      and mark.print.side == :outside
-      and not @exposed(mark.print.onto, mark.print.shape).is_empty()
-  })
 }

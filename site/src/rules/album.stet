@@ -1,14 +1,13 @@
 // The album. Each page has the diary of its own portrait, so it owes nothing to the family's.
 import json { Json }
 import time { Date }
-import ./cast { Animal, Thing }
+import ./cast { Animal }
 import ./diary { Diary }
 import ./director { Playing }
 import ./family { Family }
 import ./figure { Figure }
-import ./layer { Layer, keeps_blue }
-import ./mark { Mark }
-import ./shape { Cell, Shape }
+import ./layer { keeps_blue }
+import ./shape { Cell }
 
 // The moment of a portrait.
 pub data Sitting is Json { diary: Diary, playing: Playing? }
@@ -113,26 +112,3 @@ pub fn marked_fur(family: Family, animal: Animal) -> Figure {
   fur.air_fully(copy fur.cut.fabric)
   Figure { animal, layers: [fur] }
 }
-
-// The marks that show in a portrait, where a coat may be open and the hats may be in the air.
-pub fn marks_in_portrait(family: Family, playing: Playing?) -> List<Mark> {
-  var showing = Map<Thing, Shape>()
-  for animal in Animal.all {
-    var figure = family.figure(animal)
-    figure.is_open = playing?.opens_coat(animal) else false
-    if playing?.is_blowing() else false {
-      for hat in figure.layers.filter(is_hat) { showing[hat.thing] = hat.cut.fabric }
-      figure.layers.retain(layer => not is_hat(layer))
-    }
-
-    for at, layer in figure.layers { showing[layer.thing] = figure.showing(at) }
-  }
-
-  family.marks.filter(mark => {
-    mark.print.side == :outside
-      and showing.get(mark.print.onto) is some(shown)
-      and shown.meets(mark.print.shape)
-  })
-}
-
-fn is_hat(layer: Layer) -> Bool { layer.thing is :garment(garment) and garment.is_hat() }

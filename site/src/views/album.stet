@@ -5,8 +5,9 @@ import widgets/dialog
 import widgets/tabs
 import ../bookshelf
 import ../game { Portrait }
-import ../rules/album { AlbumPage, marks_in_portrait }
+import ../rules/album { AlbumPage }
 import ../rules/family { Family }
+import ../rules/sight { marks_in_sight }
 import ./discoveries { Stories }
 import ./lettering { Lettering }
 import ./markings { MarkingsPicture, save_markings }
@@ -86,7 +87,7 @@ view Pictures(number: Int, page: AlbumPage, family: Family) {
         portrait={Portrait { page: number, family, sitting: page.sitting }}
       />
       <button on.click={save_portrait("album-portrait", number)}>"Save the portrait"</button>
-      <Stories marks={marks_in_portrait(family, page.sitting.playing)}/>
+      <Stories marks={marks_in_sight(family, page.sitting.playing)}/>
     </div>
     if page.has_markings {
       <div class="picture" role="group" aria-label="The markings">

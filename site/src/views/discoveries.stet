@@ -4,6 +4,7 @@ import ../game { Portrait }
 import ../home
 import ../rules/cast { Animal }
 import ../rules/mark { Mark }
+import ../rules/sight { marks_in_sight }
 import ../words
 import ./cloth { Flat, Thumbnail }
 import ./lettering { Lettering }
@@ -16,16 +17,21 @@ pub view MarksInSight() {
 
   <button on.click={@is_listing = true}>"Marks"</button>
   if @is_listing {
-    marks = home.family.marks_in_sight()
-    <dialog.Dialog aria-label="Marks in sight" on.close={@is_listing = false}>
-      <div class="in-sight">
-        <h2><Lettering text="Marks in sight"/></h2>
-        if marks.is_empty() { <p>"None are showing."</p> }
-        <Stories marks={marks}/>
-        <button class="sunny" on.click={@is_listing = false}>"Back to the vat"</button>
-      </div>
-    </dialog.Dialog>
+    <InSight on.close={@is_listing = false}/>
   }
+}
+
+view InSight(on.close) {
+  live marks = marks_in_sight(home.family, game.playing)
+
+  <dialog.Dialog aria-label="Marks in sight" on.close={on.close()}>
+    <div class="in-sight">
+      <h2><Lettering text="Marks in sight"/></h2>
+      if @marks.is_empty() { <p>"None are showing."</p> }
+      <Stories marks={@marks}/>
+      <button class="sunny" on.click={on.close()}>"Back to the vat"</button>
+    </div>
+  </dialog.Dialog>
 }
 
 pub view Markings() {

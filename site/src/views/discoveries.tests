@@ -1,4 +1,5 @@
 import test_tabs { BrowserTab, becomes_true, css, wait }
+import ../geometry/plane { polar }
 import ../helpers { dye_in, on_stage, open_game, outfit, put_on, smuggle_vest }
 import ../picture { grid_over, read_drawing }
 
@@ -305,7 +306,12 @@ fn marks_drawn(tab: BrowserTab) -> List<Int> {
     for splash in scrap.dye {
       mark = splash.mark else continue
       points = grid_over([splash.area]).filter(point => splash.area.has(point))
-      if points.any(point => drawing.seen_at(point) == at) { _ = seen.add(mark) }
+
+      // The pen's line round a garment hides whatever only just pokes out from under it.
+      around = List.filled_by(4, i => polar(2.0, 90.0 * F64(i)))
+      if points.any(point => around.all(step => drawing.seen_at(point + step) == at)) {
+        _ = seen.add(mark)
+      }
     }
   }
 
