@@ -41,10 +41,18 @@ pub fn Part.cell_at(self, point: Point) -> Cell? {
 pub fn Part.whole(self) -> Shape {
   claim every cell: Cell { result.has(cell) == @has(cell) }
 
-  wholes[Int(self)]
+  wholes.shapes[Int(self)]
 }
 
-const wholes = Part.all.map(part => part.gather())
+// A proof knows a constant only by its type.
+type Wholes { shapes: List<Shape> }
+  claim @shapes.size == Part.all.size and every part: Part {
+    every cell: Cell { @shapes[Int(part)].has(cell) == part.has(cell) }
+  }
+
+const wholes = gather_wholes()
+
+fn gather_wholes() -> Wholes { Wholes { shapes: Part.all.map(part => part.gather()) } }
 
 fn Part.gather(self) -> Shape {
   claim every cell: Cell { result.has(cell) == @has(cell) }

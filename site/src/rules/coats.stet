@@ -46,6 +46,10 @@ pub fn Figure.rub_past_coats(self) -> List<Print> {
   for inner in 0..@layers.size {
     var between = Shape.empty()
     for outer in inner + 1..@layers.size {
+      invariant every cell: Cell {
+        between.has(cell) == any at in inner + 1..outer { @layers[at].cut.fabric.has(cell) }
+      }
+
       (inward, outward) = @rub_pair(inner, outer, between)
       prints.extend([inward, outward])
       between = between.plus(@layers[outer].cut.fabric)

@@ -99,7 +99,13 @@ pub fn Layer.ink_in(self, area: Shape, side: Side) -> Shape {
 
   var ink = Shape.empty()
   if @thing.material() != :cloth or not @damp.meets(area) { return ink }
-  for stain in @stains {
+  for at, stain in @stains {
+    invariant every cell: Cell {
+      if area.has(cell) {
+        ink.has(cell) == any n in 0..at { @stains[n].is_on(side) and @stains[n].is_green(cell) }
+      }
+    }
+
     if stain.is_on(side) and stain.is_green_in(area) { ink = ink.plus(stain.green()) }
   }
 

@@ -106,10 +106,16 @@ pub fn Shape.minus_all(self, others: [Shape]) -> Shape {
 
   if not others.any(other => @meets(other)) { return self }
   var first = @from
-  while first < @to and @word_minus(first, others) == 0 { first += 1 }
+  while first < @to and @word_minus(first, others) == 0 {
+    invariant every i in @from..first { @word_minus(i, others) == 0 }
+
+    first += 1
+  }
+
   if first == @to { return no_cells }
   var words = List.filled(word_count, u32(0))
   for i in first..@to { words[i] = @word_minus(i, others) }
+  prove every i in @from..@to { words[i] == @word_minus(i, others) }
   trimmed(words, first, @to)
 }
 

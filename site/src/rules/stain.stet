@@ -44,6 +44,8 @@ pub fn Stain.is_blue(self, cell: Cell) -> Bool { @shape.has(cell) and not @is_gr
 pub fn Stain.is_wet(self) -> Bool { @wet.first() is some(green) and not green.is_empty() }
 
 pub fn Stain.is_green_in(self, area: Shape) -> Bool {
+  claim result or every cell: Cell { not (area.has(cell) and @is_green(cell)) }
+
   @wet.first() is some(green) and green.meets(area)
 }
 
