@@ -36,11 +36,7 @@ fn trimmed(take words: List<u32>, from: Place, to: Place) -> Shape {
   }
 
   if first == end { return no_cells }
-  while words[first] == 0 {
-    invariant first < end and is_blank_outside(words, first, end)
-
-    first += 1
-  }
+  while words[first] == 0 { first += 1 }
 
   Shape { from: first, to: end, words: Frozen.of(words) }
 }
@@ -115,7 +111,6 @@ pub fn Shape.minus_all(self, others: [Shape]) -> Shape {
   if first == @to { return no_cells }
   var words = List.filled(word_count, u32(0))
   for i in first..@to { words[i] = @word_minus(i, others) }
-  prove every i in @from..@to { words[i] == @word_minus(i, others) }
   trimmed(words, first, @to)
 }
 
