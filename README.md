@@ -23,7 +23,11 @@ or clothes cover it. Touching a mark replays it even with a garment in hand, so 
 them elsewhere.
 
 The blue bar suggests mischief to try. "Freeze!" stops both the family and the air. With a keyboard,
-the arrow keys and Enter tie the cloth, and "Marks" lists those in sight.
+the arrow keys and Enter tie the cloth, and "Marks" lists those in sight at that moment. A coat that's open
+and a hat that's in the air hide nothing.
+
+"Stripes" counts whenever a wet sleeve prints on an arm, or on what's worn there, and the bracelets on that
+arm keep some of its dye off, whatever the ties. So does any print that lands between two bracelets.
 
 In the markings, the laundry and "Marks", lines that read alike are one line with a count, such as "× 4".
 It replays the latest, and "Previous" and "Next" go round the others. A count stays with the word before it.
@@ -56,8 +60,12 @@ nobody and repeats no notice.
 - Only one tab plays. Opening another stops it, and "Bring them here" goes on from the newest state.
 - If storage is full or refused, play goes on and the page says so. What was kept stays whole, and the
   rest is kept once there's room. Only until then does the browser ask before leaving.
-- If something that's stored can't be read, the page says so, and goes on with a new family or without
-  that album page.
+- A kept family that can't be read is left in storage, untouched, even if that happens during play. Play
+  goes on with the tab's own family, or a new one, and the page says that it isn't being kept. Only a yes to
+  "Keep this one instead" replaces the kept one. New album pages are still kept.
+- An album page that can't be read is never written over. The page says so, and goes on without it.
+- While a long diary is relived, the page says that the family or the picture is on its way. Meanwhile the
+  album can be turned or closed, and that page thrown out.
 
 Each portrait adds a page to the album, with its date and a number that's never used again. Undressing
 adds the markings to that page, all drawn blue. Neither picture ever changes, and they go only after a
@@ -93,15 +101,16 @@ REVIEWS.md has the cases in which the page is known to fall short.
 | Touching a mark replays it. | Each mark has its own record, which never changes. It says what happened and who took part, dressed and dyed as they were. | Which mark a touch finds, and what the replay acts out and says. |
 | Every mark in a list can be replayed from it. | Marks that read alike share one line. None is left out or put in the wrong line, and no line is empty or repeated. | Which marks belong in each list, the counts, and stepping through a line's marks from the latest. |
 | Another dip deepens the shade. | A dunk puts fresh dye on just the cloth that it reaches. Once that has aired, it has more coats of blue than before. | Which cloth it reaches, past the ties. |
-| Another coat is never paler, and never black. | The color that's chosen for more coats is never paler. Its red, green and blue together fall by at least 5 with each coat from the second to the tenth, and go on falling until the 40th. Its blue is always at least 60, and 30 above its red and its green. | Counting the coats to draw, and that one is deeper than none. The color is then blended with what's under it, so the screen can differ. |
+| Another coat is never paler, and never black. | The color that's chosen for more coats is never paler. Its red, green and blue together fall by at least 5 with each coat from the second to the tenth, and go on falling until the 40th. Its blue is always at least 60, and 30 above its red and its green. | Counting the coats to draw, and that one is deeper than none. That the screen has that color, whatever the dye is on. |
 | Lace is a stencil, and bracelets block dye. | One layer can't print on another where a third lies between them. There's no dye in the holes of lace, and none on bracelets. | |
 | The boa sets off sneezes. | It tickles a new wearer, and anyone who meets its wearer in an antic. Whoever was tickled last sneezes next, and no sneeze starts while it's off. | Noticing who has it, which waits for a freeze to end. The timing, and that its wearer sneezes again now and then. |
 | A sneeze blows hats away and blues a sleeve. | All the dye on every layer of the sneezer's right arm turns blue, and no other dye dries. Each hat moves one head along or off the end, and all else stays on, in the same order. | That no hat prints while it's in the air. |
 | A sleeping family makes no marks. | Once they start to nod off, nothing begins but a sneeze that's owed. Once they're asleep, nothing does. | The three minutes, and that a touch, click or key wakes them before it can dress anyone. |
 | Coming back gives just the family that was left. | In the same version of the page, a diary always leads to exactly the family that it was written for, with its dye, air, marks, replays and clothes. A diary reads back as it was written. | That each change is stored and the newest is read, even if storage fails. All that's kept besides the diary, such as the ties and the freeze. That coming back starts no act, tickle or notice. |
 | Other tabs take no blue away. | Very little: a tab has looked at what's stored at least once before it writes. | That it looks before each write and takes in what it can read, that only one tab plays, and that what isn't kept is handed over. |
+| What can't be read isn't written over. | Each write is made only after the locker's check has passed for that key. A text is given up only after a yes in a dialog. | That the check passes only for nothing, or for a text that can be read or was given up. That the yes was to that question, and the warning. |
 | An album picture never changes. | Adding a page or its markings changes no page's date, diary or poses, and takes no markings away. Throwing out removes just that page, and only after a yes in a dialog. | That the yes was for that page, that each page shows the family from its own diary, and that the album comes back as it was left. |
-| A page's number is never used again. | A new page's number is above every one that the album knows of. The list has every page, highest first. | That after a reload it still knows of pages that were thrown out or can't be read. |
+| A page's number is never used again. | A new page's number is above every one that the album knows of or is told of. The list has every page, highest first. | That it knows of all those in storage, even pages that were thrown out or can't be read. |
 | The album's markings are all blue. | Each animal has only its fur, with the same marks in the same places, all dry. | That it's the fur at the undressing, and the percentages. |
 | "Oops!" gives everyone what they had before. | Taking back the latest change gives everyone just the garments that they had before it, in the same order, so long as nothing else has changed their clothes. The last ten changes are remembered, in order. | That every change is noted, and all are forgotten if anything else moves a garment. When it's disabled, the garment in hand, the freeze and the tip. |
 | A garment is in one place. | It's never on two animals, or on one twice. | That the one in hand is on nobody. |
@@ -116,10 +125,13 @@ These tests do much of the rest:
 - home.tests finds every button on every screen and presses it, and then touches, drags and types. None
   may take any blue away, but the yes to "Start afresh". A new screen needs a line there.
 - keeping.tests and views/album.tests reload, open second tabs, and fill and spoil the storage. They compare
-  saved pictures byte for byte before and after.
+  saved pictures, and whatever can't be read, byte for byte before and after.
 - oops.tests presses "Oops!" after each kind of change, and after everything that makes it forget. Every page
   test also checks, after each event, that the family is dressed as the change that's next to go left them.
-- rules/saved.tests pins what's stored, and where a long diary leads.
+- rules/saved.tests pins what's stored, and the dye, marks and outlines that four long diaries lead to.
+- test/long_wait.py times two long-lived families on each screen, and checks that the page says they're coming.
+- rules/mischief.tests checks "Stripes" against the same dressing without the bracelets.
+- views/discoveries.tests compares "Marks" with what's drawn on Gordon, through a hug and a sneeze.
 - test/full_album.py kills a real browser and opens it again, and times a reload with 342 marks and 20 pages.
 - rules/family.tests compares random dunking, dressing and airing with a plain model. With antics and
   sneezes too, it checks that green cloth never lies against a clean layer.
@@ -130,6 +142,8 @@ These tests do much of the rest:
 - views/dares.tests and views/performer.tests measure that a notice covers no button and no hint, and
   that a noise hides none of those who make it, from a small phone to a desktop.
 - test/shades.py reads the pixels of one to five dips, on the stage and in the saved picture.
+- test/blue_on_anything.py reads the pixels of dry dye on every fur and garment, and again with those
+  repainted in other colors. test/blue_horns.py does so for Gordon's horns, in each picture.
 - test/never_black.py looks for black on every screen after 20 coats. slow/sixty_dips.py and
   slow/forty_hugs.py follow the shades of cloth and fur much further.
 - slow/much_dye.py checks that no screen has a blank patch after 60 dips.
@@ -163,13 +177,30 @@ These tests do much of the rest:
 - What storage won't take goes with the family to another tab. If an album page doesn't fit, the family
   isn't kept either until there's room, so that the two stay in step. Throwing out a page makes room.
 - Two tabs that open at the same instant may both stop. "Bring them here" works in either.
-- If storage is wiped or spoiled during play, the next change stores everything again.
-- An unreadable page stays in storage and keeps its number. The page says so until "Oh well" is pressed.
+- If storage is wiped during play, the next change stores everything again.
+- An unreadable page stays in storage and keeps its number. The page says so until "Oh well" is pressed. If
+  it's spoiled during play, the tab shows its own copy until a reload, but can't keep any change to it.
+- A family that's played in place of an unreadable one goes from tab to tab, but is lost on a reload, and the
+  browser doesn't ask first. If the kept one can be read again, it comes back in that one's place.
+- Only clothes hide a mark from "Marks" or an album's list, and not a relative who's standing in front.
+- Mittens aren't sleeves, and bracelets that are worn over the wet sleeve earn no "Stripes" from a relative.
+- Dye fades with the control that it's on, such as a disabled button or the shelf of a garment that's worn.
 
 ## Limits
 
-- A reload relives the family's whole diary, so it takes longer as that grows. With 300 marks it took 1 to
-  4 seconds on our machine. An album page's first showing after a reload takes about as long.
+- A reload relives the family's whole diary, so it takes longer as that grows. So does an album page's first
+  showing, and turning back to it from another family's page. These are the seconds on our machine, whose
+  speed varies by about a third. The pile is every garment but the boa on Gordon, tied all over and wet.
+
+  | Family | Wait | Seconds |
+  |-|-|-|
+  | The pile, after 3 minutes | A reload | 1.2 |
+  | The pile, after 10 minutes | A reload | 2.4 |
+  | The pile, after 10 minutes | Its album page | 2.5 |
+  | Ordinary dressing, 480 garments put on | A reload | 2.4 |
+  | Ordinary dressing, 480 garments put on | A reload while they're undressed | 3.3 |
+
+  The last half second or more of each is drawing, during which a press has to wait.
 - Diaries are relived by the code of the day. A change to the rules, the poses or the patterns would change
   every kept family and picture, so it has to keep the old ones for old diaries.
 - Once "Oops!" has put a garment back, versions of the page from before that button can't read the diary.
@@ -181,8 +212,8 @@ These tests do much of the rest:
 The page is all in site/src. rules/ has the dye, the contacts and the family, with their claims.
 geometry/ turns outlines into cells and back, and patterns/ has the outlines. home.stet holds the
 family, bookshelf.stet the album, game.stet the rest of the page's state, and views/ draws them.
-keeping.stet keeps all that through locker.stet, and talks to other tabs. saved/ is Stet's record of the
-stored types.
+keeping.stet keeps all that through locker.stet, and talks to other tabs. reliving.stet brings a diary back
+without holding up the page. saved/ is Stet's record of the stored types.
 
 It uses Stet's look, dialogs, tabs, toasts, tooltips and icons. It leaves extra/zoomable, since an album
 picture fits its page and a touch on it is for its marks, and storage's slots and records, since the
