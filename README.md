@@ -89,8 +89,6 @@ about a pixel wide. Three things that every rule relies on are only tested:
 - **The shapes.** What each garment is made of and covers, which are hats or coats, and where two posed
   animals touch.
 
-REVIEWS.md has the cases in which the page is known to fall short.
-
 | Rule | Proved | Also only tested |
 |-|-|-|
 | Only green cloth prints. | All dye is from a dunk or a mark. Every mark is from cloth that was there, was green on that side, and had nothing in the way. In an antic, only a hugger's coat is open. | |
@@ -204,6 +202,9 @@ These tests do much of the rest:
 - Diaries are relived by the code of the day. A change to the rules, the poses or the patterns would change
   every kept family and picture, so it has to keep the old ones for old diaries.
 - Once "Oops!" has put a garment back, versions of the page from before that button can't read the diary.
+- A tab that still runs an older version can write over a family that it can't read.
+- A boa that comes off and goes back on the same animal during a freeze doesn't tickle.
+- Dropping text or a file on an animal puts the garment in hand on it.
 - After a crash, an older state may show for a moment before the newest comes back.
 - Every mark is kept for its replay, so the page grows for as long as marks are made.
 
