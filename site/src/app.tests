@@ -1,5 +1,5 @@
 import test_tabs { BrowserTab, css, open_tab, wait }
-import ./helpers { open_game, put_on, smuggle_vest }
+import ./helpers { open_game, press, put_on, smuggle_vest, undressing }
 
 test "the whole family and the whole wardrobe are there" with test_tabs {
   set_time_limit(120s)
@@ -14,8 +14,7 @@ test "on a phone, the family and the vat's buttons are on one screen" with test_
   expect not tab.overflows_horizontally(css("html"))
   button = tab.bounding_box("Put it on Gordon")
   expect button.y + button.height <= 800.0
-  tab.click("Take the portrait")
-  tab.click("Everybody undress!")
+  press(tab, undressing)
   expect not tab.overflows_horizontally(css("html"))
 }
 
@@ -46,8 +45,6 @@ test "a mark takes little memory, however much green is hidden on whoever made i
   expect tab.memory() - before < 1_500_000
 }
 
-const undressing: List<Text> = ["Take the portrait", "Everybody undress!"]
-
 // Some buttons to press before a reload.
 const visits: List<List<Text>> = [
   ["Poke Gordon", "socks", "Knot"],
@@ -71,7 +68,7 @@ fn kept_part(tab: BrowserTab) -> (List<Text>, List<Int>) {
 test "a reload loses nothing, so the browser doesn't ask" with test_tabs {
   set_time_limit(3m)
   tab = open_game()
-  for button in visits[each(0..visits.size)] { tab.click(button) }
+  press(tab, visits[each(0..visits.size)])
   wait(3s)
   before = kept_part(tab)
   tab.reload()

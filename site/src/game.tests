@@ -1,5 +1,5 @@
 import test_tabs { BrowserTab, becomes_true, css, open_blank_tab, role, wait }
-import ./helpers { dye_in, on_stage, open_game, outfit, put_on, smuggle_vest }
+import ./helpers { dye_in, on_stage, open_game, outfit, press, put_on, smuggle_vest }
 
 with test_tabs
 
@@ -62,7 +62,7 @@ test "however the game is left, nothing more happens once the family has had tim
   tab.set_frame_rate(2)
   put_on(tab, "nightcap", "Gordon", is_dunked: true)
   put_on(tab, "bobble hat", "Gordon")
-  for button in last_things[each(0..last_things.size)] { tab.click(button) }
+  press(tab, last_things[each(0..last_things.size)])
   wait(179s)
   expect tab.count(css(".hint", text: how_to_wake)) == 0
 

@@ -13,6 +13,13 @@ pub fn reload(tab: BrowserTab) {
   tab.set_frame_rate(4)
 }
 
+// Presses these buttons in turn.
+pub fn press(tab: BrowserTab, buttons: [Str]) {
+  for button in buttons { tab.click(button) }
+}
+
+pub const undressing: List<Text> = ["Take the portrait", "Everybody undress!"]
+
 // How many green patches and how many blue ones are drawn inside an element.
 pub fn dye_in(tab: BrowserTab, selector: Str) -> (Int, Int) {
   (tab.count(css("{selector} .green")), tab.count(css("{selector} .blue")))
@@ -42,9 +49,19 @@ pub fn smuggle_vest(tab: BrowserTab) {
   put_on(tab, "overcoat", "Gordon")
 }
 
+// Gordon hugs Aunt Maud in a smuggled vest, and then they all undress.
+pub fn hug_and_undress() -> BrowserTab {
+  tab = open_game()
+  smuggle_vest(tab)
+  tab.click("Poke Gordon")
+  wait(4s)
+  press(tab, undressing)
+  tab
+}
+
 // Freezes the family, and dunks the vest so often that they're no longer drawn in a moment.
 pub fn dye_heavily(tab: BrowserTab) {
-  for button in ["Freeze!", "Untie"] { tab.click(button) }
+  press(tab, ["Freeze!", "Untie"])
   for _ in 0..100 { tab.click("Dunk it!") }
 }
 

@@ -1,10 +1,8 @@
 // Presses every button on every screen. It finds them on the page, so a new one is pressed too.
 import test_tabs { BrowserTab, css, wait }
-import ./helpers { dye_in, open_game, put_on }
+import ./helpers { dye_in, open_game, press, put_on, undressing }
 
 with test_tabs
-
-const undressing: List<Text> = ["Take the portrait", "Everybody undress!"]
 
 // The buttons that lead to each screen.
 const screens: List<List<Text>> = [
@@ -31,7 +29,7 @@ fn controls(tab: BrowserTab) -> List<Text> {
 
 // The name may be followed by what the control shows. In the album, a line may be under both
 // pictures.
-fn press(tab: BrowserTab, control: Str) {
+fn press_control(tab: BrowserTab, control: Str) {
   under_portrait = css("[aria-label='The portrait'] li button", text: control)
   if tab.count(under_portrait) > 0 {
     tab.click(under_portrait)
@@ -50,7 +48,7 @@ fn whereabouts(tab: BrowserTab) -> (Int, Int) {
 fn go_to(tab: BrowserTab, screen: [Text]) {
   while tab.count(css("dialog")) > 0 { tab.press("escape") }
   if tab.count(css(".markings")) > 0 { tab.click("Dress them again") }
-  for button in screen { tab.click(button) }
+  press(tab, screen)
 }
 
 // He has two starry marks, and the vest is over the vat.
@@ -75,7 +73,7 @@ test "no button but the yes to a fresh start takes any blue away, and nor does E
   here = whereabouts(tab)
   var pressed: List<Text> = ["Fetch them"]
   while controls(tab).first_where(control => not pressed.has(control)) is some(control) {
-    press(tab, control)
+    press_control(tab, control)
     pressed.push(control)
     wait(250ms)
     expect blue_on_gordon(tab) >= 2

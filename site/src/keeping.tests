@@ -1,5 +1,7 @@
 import test_tabs { BrowserTab, becomes_true, css, wait }
-import ./helpers { dye_heavily, dye_in, on_stage, open_game, outfit, put_on, reload, smuggle_vest }
+import ./helpers {
+  dye_heavily, dye_in, on_stage, open_game, outfit, press, put_on, reload, smuggle_vest,
+}
 
 with test_tabs
 
@@ -27,7 +29,7 @@ test "a reload keeps the freeze, the clothes, the marks, the mischief and the un
   expect not becomes_true(6s, () => tab.count(css(".toast")) > 0)
   tab.click(css("{tummy} [data-mark]"))
   expect tab.texts(css(".story")) == ["Gordon hugged Aunt Maud, and the vest printed on her fur."]
-  for button in ["I knew it", "Take the portrait", "Everybody undress!"] { tab.click(button) }
+  press(tab, ["I knew it", "Take the portrait", "Everybody undress!"])
   reload(tab)
   expect tab.texts(css("article strong"))
     == ["Spotless", "Spotless", "28% indigo", "18% indigo", "Spotless"]
@@ -98,12 +100,12 @@ test "a portrait comes back just as it was, and a list or a replay comes back cl
   smuggle_vest(tab)
   tab.click("Poke Gordon")
   wait(2s)
-  for button in ["Take the portrait", "Save the picture"] { tab.click(button) }
+  press(tab, ["Take the portrait", "Save the picture"])
   before = tab.downloads().last()?.text()
   reload(tab)
   tab.click("Save the picture")
   expect tab.downloads().last()?.text() == before and before is not none
-  for button in ["Keep dressing", "Marks"] { tab.click(button) }
+  press(tab, ["Keep dressing", "Marks"])
   tab.click(css(".in-sight li button"))
   expect tab.count(css("dialog")) == 2
   reload(tab)
@@ -178,7 +180,7 @@ test "only one tab plays, and each goes on from the newest state" {
   smuggle_vest(first)
   second = open_game()
   expect has_stopped(first) and outfit(second, "Gordon") == ["vest", "overcoat"]
-  for button in ["Freeze!", "Poke Gordon"] { second.click(button) }
+  press(second, ["Freeze!", "Poke Gordon"])
   wait(4s)
   second.click("Freeze!")
   bring_them(first)
@@ -205,12 +207,12 @@ test "a question that was open in a tab that has stopped can't be answered" {
   set_time_limit(3m)
   first = open_game()
   smuggle_vest(first)
-  for button in ["Take the portrait", "Everybody undress!", "Start afresh"] { first.click(button) }
+  press(first, ["Take the portrait", "Everybody undress!", "Start afresh"])
   _ = open_game()
   expect has_stopped(first)
   bring_them(first)
   expect first.count(css("dialog")) == 0 and first.is_visible("28% indigo")
-  for button in ["Start afresh", "Cancel"] { first.click(button) }
+  press(first, ["Start afresh", "Cancel"])
   expect first.count(css("dialog")) == 0 and first.is_visible("28% indigo")
 }
 
@@ -327,10 +329,6 @@ fn kept_text(tab: BrowserTab, key: Str = family_key) -> Text {
 
 // As a newer version might have kept it.
 fn with_unknown_step(text: Str) -> Text { text.replace(`],"order":`, `,"tango"],"order":`) }
-
-fn press(tab: BrowserTab, buttons: [Str]) {
-  for button in buttons { tab.click(button) }
-}
 
 test "a family with an unknown step outlasts play and a fresh start, and comes back once it's mended" {
   set_time_limit(3m)

@@ -1,5 +1,5 @@
 import test_tabs { BrowserTab, becomes_true, css, role, wait }
-import ./helpers { dye_in, on_stage, open_game, outfit, put_on, reload, smuggle_vest }
+import ./helpers { dye_in, on_stage, open_game, outfit, press, put_on, reload, smuggle_vest }
 
 with test_tabs
 
@@ -16,7 +16,7 @@ test "a garment that was put on comes back off, into the hand, and they stay fro
   set_time_limit(120s)
   tab = open_game()
   expect tab.is_disabled("Oops!")
-  for button in ["Freeze!", "jumper"] { tab.click(button) }
+  press(tab, ["Freeze!", "jumper"])
   expect tab.is_disabled("Oops!")
   tab.click("Put it on Little Pip")
   expect tip(tab) == "Take the jumper back off Little Pip"
@@ -55,7 +55,7 @@ test "a change is taken back past a portrait, which stays as it was" {
   set_time_limit(120s)
   tab = frozen_game()
   put_on(tab, "scarf", "Granny Bray")
-  for button in ["mittens", "Take the portrait", "Keep dressing", "Oops!"] { tab.click(button) }
+  press(tab, ["mittens", "Take the portrait", "Keep dressing", "Oops!"])
   expect outfit(tab, "Granny Bray") == ["frock"] and in_hand(tab) == ["scarf"]
   expect tab.texts(css(".hanger:not(.worn)")).has("mittens")
   tab.click("Album")
@@ -109,16 +109,14 @@ test "a change that's made during a sneeze is forgotten too, even once the hats 
 test "a reload keeps what was taken back and forgets the changes, as does undressing" {
   set_time_limit(120s)
   tab = frozen_game()
-  for button in ["Take off the bloomers", "Oops!"] { tab.click(button) }
+  press(tab, ["Take off the bloomers", "Oops!"])
   put_on(tab, "scarf", "Gordon")
   reload(tab)
   expect outfit(tab, "Uncle Boris") == ["bloomers", "top hat"]
   expect outfit(tab, "Gordon") == ["scarf"] and tab.is_disabled("Oops!")
   put_on(tab, "mittens", "Gordon")
   expect tab.is_enabled("Oops!")
-  for button in ["Take the portrait", "Everybody undress!", "Dress them again"] {
-    tab.click(button)
-  }
+  press(tab, ["Take the portrait", "Everybody undress!", "Dress them again"])
 
   expect tab.is_disabled("Oops!")
 }
@@ -138,13 +136,11 @@ test "ties, dunks, antics, lists and a sleep aren't changes, and it works unfroz
   set_time_limit(5m)
   tab = open_game()
   smuggle_vest(tab)
-  for button in ["socks", "All over", "Dunk it!", "Poke Gordon", "Marks", "Back to the vat"] {
-    tab.click(button)
-  }
+  press(tab, ["socks", "All over", "Dunk it!", "Poke Gordon", "Marks", "Back to the vat"])
 
   tab.set_frame_rate(1)
   wait(190s)
-  for button in ["Album", "Close the album", "Oops!"] { tab.click(button) }
+  press(tab, ["Album", "Close the album", "Oops!"])
   expect outfit(tab, "Gordon") == ["vest"] and in_hand(tab) == ["overcoat"]
   expect tab.attribute("Freeze!", "aria-pressed") == "false"
   (_, blue) = dye_in(tab, on_stage("sheep"))
@@ -170,9 +166,7 @@ test "a wet garment that goes back on prints, and its marks come back after a re
   set_time_limit(120s)
   tab = frozen_game()
   smuggle_vest(tab)
-  for button in ["Take off the vest", "Oops!", "Take the portrait", "Everybody undress!"] {
-    tab.click(button)
-  }
+  press(tab, ["Take off the vest", "Oops!", "Take the portrait", "Everybody undress!"])
 
   // While the vest was out, the coat's green lining printed on his fur.
   lines: List<Text> = [

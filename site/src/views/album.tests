@@ -1,16 +1,13 @@
 import test_tabs { BrowserTab, css, wait }
 import ../helpers {
-  dye_heavily, dye_in, open_game, outfit, overlaps, put_on, reload, smuggle_vest, window_widths,
+  dye_heavily, dye_in, hug_and_undress, open_game, outfit, overlaps, press, put_on, reload,
+  smuggle_vest, undressing, window_widths,
 }
 import ../rules/cast { Animal, Garment }
 
 with test_tabs
 
 const hug = "Gordon hugged Aunt Maud, and the vest printed on her fur."
-
-fn press(tab: BrowserTab, buttons: [Str]) {
-  for button in buttons { tab.click(button) }
-}
 
 fn pages(tab: BrowserTab) -> List<Text> { tab.texts(css(".album [role=tab]")) }
 
@@ -93,20 +90,11 @@ fn findings(tab: BrowserTab) -> List<Text> { tab.texts(css("#album-markings .fin
 const after_the_hug: List<Text> = ["Spotless", "Spotless", "28% indigo", "18% indigo", "Spotless"]
 const after_pip: List<Text> = ["Spotless", "Spotless", "28% indigo", "18% indigo", "36% indigo"]
 
-fn hug_and_undress() -> BrowserTab {
-  tab = open_game()
-  smuggle_vest(tab)
-  tab.click("Poke Gordon")
-  wait(4s)
-  press(tab, ["Take the portrait", "Everybody undress!"])
-  tab
-}
-
 fn with_two_pages() -> BrowserTab {
   tab = hug_and_undress()
   wait(14s)
   press(tab, ["Dress them again", "vest", "Untie", "Dunk it!", "Put it on Little Pip"])
-  press(tab, ["Take the portrait", "Everybody undress!"])
+  press(tab, undressing)
   tab
 }
 
@@ -258,7 +246,7 @@ test "at 1280 by 800, both pictures show whole without scrolling, and the captio
 
 fn undressed_at_once() -> BrowserTab {
   tab = open_game()
-  press(tab, ["Take the portrait", "Everybody undress!"])
+  press(tab, undressing)
   tab
 }
 

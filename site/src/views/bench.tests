@@ -1,5 +1,5 @@
 import test_tabs { BrowserTab, css, wait }
-import ../helpers { dye_in, open_game }
+import ../helpers { dye_in, open_game, press }
 
 with test_tabs
 
@@ -103,7 +103,7 @@ test "each garment keeps its own ties until they're changed" {
   errand = errands[each(0..errands.size)]
   tab = open_game()
   on_vest = ties(tab)
-  for button in ["top hat", "Heart peg", "All over"] { tab.click(button) }
+  press(tab, ["top hat", "Heart peg", "All over"])
   var on_hat = ties(tab)
   for button in errand {
     tab.click(button)
@@ -135,9 +135,7 @@ const stops: List<(Text, Int, Int)> = [
 test "the keys tie and untie just as touches do, wherever they are and with any mix of tools" {
   set_time_limit(3m)
   (keys, mouse) = (open_game(browser: "keys"), open_game(browser: "mouse"))
-  for tab in [keys, mouse] {
-    for button in ["Freeze!", "Untie"] { tab.click(button) }
-  }
+  for tab in [keys, mouse] { press(tab, ["Freeze!", "Untie"]) }
 
   var was = (0, 0)
   for (choice, x, y) in stops {

@@ -1,7 +1,7 @@
 // Checks, from the picture alone, which mark a touch belongs to.
 import test_tabs { BrowserTab, css }
 import ../geometry/plane { Point, polar }
-import ../helpers { open_game }
+import ../helpers { open_game, press }
 import ../picture { Drawing, grid_over, read_drawing }
 
 with test_tabs
@@ -64,7 +64,7 @@ test "a touch replays the mark that shows there, or else the one that surrounds 
   tab = open_game()
   tab.set_reduced_motion(true)
   tab.click("Freeze!")
-  for button in histories[each(0..histories.size)] { tab.click(button) }
+  press(tab, histories[each(0..histories.size)])
   drawing = read_drawing(tab, "#stage", "goat")
 
   // The points are sorted by what's seen there and why, and each kind is touched at both its ends.

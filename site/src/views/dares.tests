@@ -1,5 +1,5 @@
 import test_tabs { becomes_true, css, wait }
-import ../helpers { open_game, overlaps, put_on, reload, smuggle_vest, window_widths }
+import ../helpers { open_game, overlaps, press, put_on, reload, smuggle_vest, window_widths }
 
 with test_tabs
 
@@ -73,9 +73,7 @@ test "a wet sleeve over the bracelets earns Stripes, with ties or holes, and a r
   tab.click("Freeze!")
   put_on(tab, "bracelets", "Gordon")
   tab.click(garment)
-  if not tool.is_empty() {
-    for button in [tool, "All over"] { tab.click(button) }
-  }
+  if not tool.is_empty() { press(tab, [tool, "All over"]) }
 
   put_on(tab, garment, "Gordon", is_dunked: true)
   expect tab.is_visible("Mischief: 1 of 7") and tab.is_visible("Mischief done: Stripes!")

@@ -1,19 +1,11 @@
 import test_tabs { BrowserTab, becomes_true, css, wait }
 import ../geometry/plane { polar }
-import ../helpers { dye_in, on_stage, open_game, outfit, put_on, smuggle_vest }
+import ../helpers {
+  dye_in, hug_and_undress, on_stage, open_game, outfit, press, put_on, smuggle_vest, undressing,
+}
 import ../picture { grid_over, read_drawing }
 
 with test_tabs
-
-fn hug_and_undress() -> BrowserTab {
-  tab = open_game()
-  smuggle_vest(tab)
-  tab.click("Poke Gordon")
-  wait(4s)
-  tab.click("Take the portrait")
-  tab.click("Everybody undress!")
-  tab
-}
 
 test "after the portrait, everyone undresses and each mark is listed under its owner" {
   set_time_limit(120s)
@@ -70,8 +62,7 @@ fn replayed(tab: BrowserTab) -> Int {
 test "lines that read alike become one with a count, and a keyboard can replay each" {
   set_time_limit(3m)
   tab = poke_six_times()
-  tab.click("Take the portrait")
-  tab.click("Everybody undress!")
+  press(tab, undressing)
   hugs = "From the vest, when Gordon hugged Aunt Maud × 2"
   expect tab.texts(css("article[data-animal=sheep] li")) == [hugs]
   expect tab.texts(css("article[data-animal=pig] li"))
@@ -101,7 +92,7 @@ test "lines that read alike become one with a count, and a keyboard can replay e
 test "a count never wraps onto a line of its own" {
   set_time_limit(3m)
   tab = poke_six_times()
-  for button in ["Take the portrait", "Everybody undress!"] { tab.click(button) }
+  press(tab, undressing)
   for width in 320..1280 by 40 {
     tab.resize(width, 800)
     for (list, is_centered) in [(".markings", true), (".keepsake", false)] {
@@ -151,7 +142,7 @@ test "no list has two lines alike, and between them they replay every mark once"
 
   // Those that are missing are under Gordon's coat, or on its lining.
   expect replay_all(tab, ".in-sight", "Next").sorted() == [2, 4, 5, 7, 9, 10]
-  for button in ["Back to the vat", "Take the portrait", "Everybody undress!"] { tab.click(button) }
+  press(tab, ["Back to the vat", "Take the portrait", "Everybody undress!"])
   lists = Animal.all.map(animal => "article[data-animal={animal.name}]") + [".keepsake"]
   expect lists.flat_map(list => replay_all(tab, list, "Previous")).sorted()
     == List.filled_by(12, number => number)
@@ -162,11 +153,9 @@ test "one line can stand for different deeds, and each step tells its own" {
   tab = open_game()
   put_on(tab, "jumper", "Aunt Maud")
   put_on(tab, "vest", "Aunt Maud", is_dunked: true)
-  for button in ["vest", "Put it on Gordon", "Poke Gordon"] { tab.click(button) }
+  press(tab, ["vest", "Put it on Gordon", "Poke Gordon"])
   wait(4s)
-  for button in ["Take the portrait", "Everybody undress!", "The vest, on the jumper × 2"] {
-    tab.click(button)
-  }
+  press(tab, ["Take the portrait", "Everybody undress!", "The vest, on the jumper × 2"])
 
   expect tab.has_text(css(".story"), "Gordon hugged") and tab.count(css("#replay .doll")) == 2
   tab.click("Previous")
@@ -179,8 +168,7 @@ test "markings last into the next round, and only a fresh family is without them
   tab = hug_and_undress()
   tab.click("Dress them again")
   expect outfit(tab, "Gordon") == [] and dye_in(tab, on_stage("goat")) == (1, 0)
-  tab.click("Take the portrait")
-  tab.click("Everybody undress!")
+  press(tab, undressing)
   tab.click("Start afresh")
   tab.click("Cancel")
   expect dye_in(tab, on_stage("goat")) == (1, 0)
@@ -243,7 +231,7 @@ test "each line of the laundry has a picture of its garment's marked side" {
   tab.click("Freeze!")
   smuggle_vest(tab)
   put_on(tab, "poncho", "Gordon", is_dunked: true)
-  for button in ["Take the portrait", "Everybody undress!"] { tab.click(button) }
+  press(tab, undressing)
   expect tab.texts(css(".keepsake li"))
     == ["The vest, on the inside of the overcoat", "The poncho, on the overcoat"]
   expect laundry_picture(tab, 1) == ("overcoat", [1])
@@ -274,14 +262,14 @@ test "Marks lists the stars that an open coat bares, for as long as it's open" {
   put_on(tab, "overcoat", "Gordon")
   tab.click("Freeze!")
   expect marks_listed(tab) == []
-  for button in ["Freeze!", "Poke Gordon"] { tab.click(button) }
+  press(tab, ["Freeze!", "Poke Gordon"])
   expect becomes_true(10s, () => tab.texts(css(".noise")) == ["SQUISH!"])
   tab.click("Freeze!")
   expect marks_listed(tab) == [story]
   tab.click("Marks")
   tab.press_in(story, "enter")
   expect tab.texts(css(".story")) == [story]
-  for button in ["I knew it", "Back to the vat", "Freeze!", "Marks"] { tab.click(button) }
+  press(tab, ["I knew it", "Back to the vat", "Freeze!", "Marks"])
   wait(2500ms)
   expect tab.is_visible("None are showing.")
 }
@@ -325,11 +313,9 @@ test "at any moment of an act, Marks lists just the marks that are drawn in view
   for garment in ["vest", "nightcap"] { put_on(tab, garment, "Gordon", is_dunked: true) }
   tab.click("Take off the vest")
   put_on(tab, "cardigan", "Gordon")
-  for button in ["bow tie", "Dip half", "Put it on Gordon", "Take off the bow tie"] {
-    tab.click(button)
-  }
+  press(tab, ["bow tie", "Dip half", "Put it on Gordon", "Take off the bow tie"])
 
-  for button in ["Take the portrait", "Everybody undress!"] { tab.click(button) }
+  press(tab, undressing)
   wait(13s)
   tab.click("Dress them again")
   for garment in ["cardigan", "nightcap"] { put_on(tab, garment, "Gordon") }

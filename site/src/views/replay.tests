@@ -1,7 +1,8 @@
 import test_tabs { BrowserTab, css, role, wait }
 import ../geometry/plane { Point }
 import ../helpers {
-  act_out, dye_in, open_game, outfit, put_on, ready_for, smuggle_vest, soak_actor,
+  act_out, dye_in, hug_and_undress, open_game, outfit, press, put_on, ready_for, smuggle_vest,
+  soak_actor, undressing,
 }
 import ../picture { grid_over, painting_order, read_drawing }
 import ../rules/grudges { Grudge }
@@ -181,7 +182,7 @@ test "a garment that was put back slides in under the others, and prints once it
   set_time_limit(120s)
   tab = open_game()
   for garment in ["vest", "lace blouse"] { put_on(tab, garment, "Gordon") }
-  for button in ["Take off the vest", "Dunk it!", "Oops!"] { tab.click(button) }
+  press(tab, ["Take off the vest", "Dunk it!", "Oops!"])
   replay_mark(tab, 0)
   expect tab.texts(css(".story"))
     == ["You put the vest back on Gordon, and the vest printed on his fur."]
@@ -227,8 +228,7 @@ test "the evidence shows the side of the cloth that printed, and the side that w
   tab = open_game()
   smuggle_vest(tab)
   put_on(tab, "overcoat", "Aunt Maud")
-  tab.click("Take the portrait")
-  tab.click("Everybody undress!")
+  press(tab, undressing)
   tab.click(each("From wearing the overcoat", "The vest, on the inside of the overcoat"))
   expect dye_in(tab, ".evidence > :first-child") == (1, 0)
   expect dye_in(tab, ".evidence > :last-child") == (1, 0)
@@ -242,8 +242,7 @@ test "the evidence shows the outside of a garment that passed a mark on, in a hu
   tab.click("Take off the vest")
   put_on(tab, "overcoat", "Gordon")
   _ = act_out(tab, :wedding_hat)
-  tab.click("Take the portrait")
-  tab.click("Everybody undress!")
+  press(tab, undressing)
   tab.click(
     each(
       "From the jumper, when Gordon hugged Aunt Maud",
@@ -306,9 +305,7 @@ test "the marks that have a button are just those in sight, and each replays as 
 
   // These hide the aunt's marks, show them through lace, or leave them bare.
   put_on(tab, each("bathrobe", "lace blouse", "socks"), "Aunt Maud")
-  if each(false, true) {
-    for garment in ["overcoat", "vest", "bow tie"] { tab.click(garment) }
-  }
+  if each(false, true) { press(tab, ["overcoat", "vest", "bow tie"]) }
 
   seen = (marks_seen_on(tab, "goat") + marks_seen_on(tab, "sheep")).sorted()
   tab.press_in("Marks", "enter")
@@ -340,8 +337,7 @@ test "a replay of a change of clothes stacks every layer and limb as the stage d
   for garment in stack[..layers] { put_on(tab, garment, "Gordon", is_dunked: garment == "vest") }
   staged = painting_order(tab, "#stage [data-animal=goat]")
   if is_pulled { tab.click("overcoat") }
-  tab.click("Take the portrait")
-  tab.click("Everybody undress!")
+  press(tab, undressing)
   tab.click(css(".keepsake li:last-child button"))
   expect tab.has_text(css(".story"), if is_pulled { "You pulled" } else { "You put" })
   expect painting_order(tab, "#replay") == staged
@@ -355,8 +351,7 @@ test "a lining that printed past an open coat replays the hug, and shows that si
   for garment in ["bathrobe", "poncho"] { put_on(tab, garment, "Gordon") }
   tab.click("Poke Gordon")
   wait(2s)
-  tab.click("Take the portrait")
-  tab.click("Everybody undress!")
+  press(tab, undressing)
   tab.click("From the poncho, when Gordon hugged Aunt Maud")
   wait(2s)
   expect stance(tab, "#replay", "goat").1 == 1
@@ -366,12 +361,7 @@ test "a lining that printed past an open coat replays the hug, and shows that si
 
 test "a coat that fell shut on green cloth is replayed doing that" {
   set_time_limit(120s)
-  tab = open_game()
-  smuggle_vest(tab)
-  tab.click("Poke Gordon")
-  wait(4s)
-  tab.click("Take the portrait")
-  tab.click("Everybody undress!")
+  tab = hug_and_undress()
   tab.click("The vest, on the inside of the overcoat as it fell shut")
   expect tab.texts(css(".story"))
     == ["Gordon's coat fell shut after a hug, and the vest printed on the inside of the overcoat."]

@@ -1,5 +1,5 @@
 import test_tabs { becomes_true, css, wait }
-import ../helpers { dye_in, on_stage, open_game, outfit, put_on, smuggle_vest }
+import ../helpers { dye_in, on_stage, open_game, outfit, press, put_on, smuggle_vest, undressing }
 import ../picture { grid_over, read_drawing }
 
 with test_tabs
@@ -147,16 +147,16 @@ test "a wet hat in mid-air doesn't print on the head that it has left" {
 // Everyone's outfit and marks, if some buttons are pressed this long after the hats take off.
 fn after_meddling(delay: Duration, buttons: [Text]) -> (List<List<Text>>, List<Text>) {
   tab = open_game(browser: "after {delay.ms()}")
-  for button in ["bobble hat", "Dunk it!"] { tab.click(button) }
+  press(tab, ["bobble hat", "Dunk it!"])
   put_on(tab, "nightcap", "Uncle Boris", is_dunked: true)
   put_on(tab, "feather boa", "Gordon")
   tab.click("bobble hat")
   expect becomes_true(3s, () => tab.count(css(".flying")) == 3)
   wait(delay)
-  for button in buttons { tab.click(button) }
+  press(tab, buttons)
   wait(2s - delay)
   outfits = Animal.all.map(animal => outfit(tab, animal.title))
-  for button in ["Take the portrait", "Everybody undress!"] { tab.click(button) }
+  press(tab, undressing)
   marks = tab.texts(css("article, .keepsake li"))
   tab.close()
   (outfits, marks)
