@@ -1,5 +1,5 @@
 import test_tabs { BrowserTab, becomes_true, css, open_blank_tab, role, wait }
-import ./helpers { dye_in, on_stage, open_game, outfit, press, put_on, smuggle_vest }
+import ./helpers { dye_in, on_stage, open_game, outfit, press, put_on, smuggle_vest, undressing }
 
 with test_tabs
 
@@ -127,4 +127,27 @@ test "a slow press that wakes the family still lands, and nobody else gets in fi
   tab.pointer_up()
   wait(1s)
   expect tab.is_visible("Sorry I ate your wedding hat!")
+}
+
+fn is_as_at_first(tab: BrowserTab) -> Bool {
+  tab.is_visible("The vest: not dyed yet")
+    and tab.count(css(".tie")) == 9
+    and tab.is_visible("Mischief: 0 of 7")
+    and tab.texts(css(".hint")) == ["Start with the vest: dunk it in the indigo vat."]
+    and Animal.all.map(animal => outfit(tab, animal.title))
+      == [["frock"], ["bloomers", "top hat"], [], ["sun hat"], ["tutu"]]
+}
+
+test "a fresh start is just like a first visit" {
+  set_time_limit(3m)
+  tab = open_game()
+  expect is_as_at_first(tab)
+  press(tab, ["Untie", "socks", "Knot", "All over", "Dip half", "Dip half", "Dip half"])
+  expect tab.is_visible("Mischief: 0 of 7")
+  wait(13s)
+  expect tab.is_visible("Mischief done: Midnight!")
+  press(tab, undressing + ["Start afresh", "Fetch them"])
+  expect is_as_at_first(tab)
+  tab.click("socks")
+  expect tab.is_visible("The socks: not dyed yet") and tab.count(css(".tie")) == 0
 }

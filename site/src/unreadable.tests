@@ -1,7 +1,9 @@
 // What can't be read in storage is left there, until the player gives it up.
 import test_tabs { css, wait }
 import ./helpers { dye_in, on_stage, open_game, outfit, press, put_on, reload, smuggle_vest }
-import ./keeping_helpers { bring_them, cant_read, family_key, has_stopped, kept_text, not_kept }
+import ./keeping_helpers {
+  bring_them, cant_read, family_key, has_stopped, kept_text, not_kept, was_asked,
+}
 
 with test_tabs
 
@@ -128,4 +130,40 @@ test "a family that isn't being kept goes from tab to tab, and yields once the k
   if not is_heard { second.click("Yes, replace it") }
   expect outfit(second, "Gordon") == ["vest"] and kept_text(second) == whole
   expect second.count(css("dialog")) == 0 and not second.is_visible(cant_read)
+}
+
+test "a reload loses a family that isn't being kept, without asking, and the kept one can still return" {
+  set_time_limit(3m)
+  first = open_game()
+  press(first, ["Freeze!", "Dunk it!", "Put it on Gordon"])
+  whole = kept_text(first)
+  first.store(:unsent, family_key, "rubbish")
+  put_on(first, "scarf", "Gordon")
+  second = open_game()
+  expect outfit(second, "Gordon") == ["vest", "scarf"] and second.is_visible(cant_read)
+  reload(second)
+  expect not was_asked(second) and outfit(second, "Gordon") == []
+  expect second.is_visible(cant_read) and kept_text(second) == "rubbish"
+  second.store(:unsent, family_key, whole)
+  expect outfit(second, "Gordon") == ["vest"] and not second.is_visible(cant_read)
+}
+
+test "pages that can't be read keep their numbers, and the page tells of each until it's excused" {
+  set_time_limit(3m)
+  warnings = css("[role=alert] p")
+  tab = open_game()
+  tab.click("Freeze!")
+  for _ in 0..3 { press(tab, ["Take the portrait", "Keep dressing"]) }
+  for key in ["page/1", "page/3"] { tab.store(:unsent, key, "rubbish", is_heard: false) }
+  reload(tab)
+  expect tab.texts(warnings) == ["Pages 1, 3 of the album couldn't be read."]
+  tab.click("Oh well")
+  reload(tab)
+  expect tab.texts(warnings).is_empty()
+  press(tab, ["Take the portrait", "Keep dressing", "Album"])
+  expect tab.texts(css(".album [role=tab]")) == ["Page 4", "Page 2"]
+  tab.store(:unsent, "page/2", "rubbish", is_heard: false)
+  reload(tab)
+  expect tab.texts(warnings) == ["Page 2 of the album couldn't be read."]
+  for number in 1..=3 { expect kept_text(tab, key: "page/{number}") == "rubbish" }
 }

@@ -1,4 +1,4 @@
-import test_tabs { BrowserTab, css, wait }
+import test_tabs { BrowserTab, becomes_true, css, wait }
 import ../helpers {
   dye_heavily, dye_in, hug_and_undress, open_game, outfit, overlaps, press, put_on, reload,
   smuggle_vest, undressing, window_widths,
@@ -166,6 +166,47 @@ test "a portrait's list has the marks that an open coat or a flying hat lays bar
   expect lines_under(tab, "portrait").size == 1
   tab.click("Page 1")
   expect lines_under(tab, "portrait").is_empty()
+}
+
+test "a page that caught the hats in the air still lists what they bared, after a reload" {
+  set_time_limit(3m)
+  tab = open_game()
+  put_on(tab, "bobble hat", "Gordon", is_dunked: true)
+  tab.click("Take off the bobble hat")
+  wait(13s)
+  press(tab, ["Put it on Gordon", "Take the portrait", "Keep dressing"])
+  put_on(tab, "feather boa", "Little Pip")
+  expect becomes_true(10s, () => tab.count(css(".flying")) > 0)
+  press(tab, ["Take the portrait", "Keep dressing"])
+  reload(tab)
+  tab.click("Album")
+  expect tab.count(css("#album-portrait .flying")) == 3
+  expect lines_under(tab, "portrait")
+    == ["You put the bobble hat on Gordon, and the bobble hat printed on his fur."]
+  tab.click("Page 1")
+  expect tab.count(css("#album-portrait .flying")) == 0 and lines_under(tab, "portrait").is_empty()
+}
+
+test "each page shows its own family, in whatever order the pages of two families are turned" {
+  set_time_limit(3m)
+  tab = open_game()
+  press(tab, ["Freeze!", "Dunk it!", "Put it on Gordon"])
+  press(tab, undressing + ["Start afresh", "Fetch them"])
+  press(tab, ["Freeze!", "Untie", "Dunk it!", "Put it on Little Pip"])
+  press(tab, undressing + ["Dress them again"])
+  press(tab, ["Freeze!", "top hat", "Dunk it!", "Put it on Gordon"])
+  press(tab, undressing)
+  reload(tab)
+  tab.click("Album")
+  for (number, gordon, pip) in [
+    (3, "8% indigo", "22% indigo"),
+    (1, "28% indigo", "Spotless"),
+    (2, "Spotless", "22% indigo"),
+    (3, "8% indigo", "22% indigo"),
+  ] {
+    tab.click("Page {number}")
+    expect findings(tab) == ["Spotless", "Spotless", gordon, "Spotless", pip]
+  }
 }
 
 test "a page goes only after a yes, which changes nothing else and doesn't free its number" {

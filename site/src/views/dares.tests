@@ -82,11 +82,40 @@ test "a wet sleeve over the bracelets earns Stripes, with ties or holes, and a r
   expect tab.is_visible("Mischief: 1 of 7") and tab.count(css(".toast")) == 0
 }
 
-test "a vest over the bracelets doesn't earn it, and nor do bracelets over a sleeve" {
+test "a vest or mittens over the bracelets don't earn it, and nor do bracelets over a sleeve" {
   set_time_limit(3m)
-  (inner, outer) = each(("bracelets", "vest"), ("overcoat", "bracelets"))
+  (inner, outer) = each(("bracelets", "vest"), ("bracelets", "mittens"), ("overcoat", "bracelets"))
   tab = open_game()
   tab.click("Freeze!")
   for garment in [inner, outer] { put_on(tab, garment, "Gordon", is_dunked: true) }
   expect tab.count(css("#stage [data-mark]")) > 0 and tab.is_visible("Mischief: 0 of 7")
+}
+
+test "pulling a dry jumper out from between the bracelets and a wet sleeve earns it" {
+  set_time_limit(3m)
+  tab = open_game()
+  tab.click("Freeze!")
+  for garment in ["bracelets", "jumper"] { put_on(tab, garment, "Gordon") }
+  put_on(tab, "long johns", "Gordon", is_dunked: true)
+  expect tab.is_visible("Mischief: 0 of 7")
+  tab.click("Take off the jumper")
+  expect tab.is_visible("Mischief: 1 of 7") and tab.is_visible("Mischief done: Stripes!")
+  reload(tab)
+  wait(1s)
+  expect tab.is_visible("Mischief: 1 of 7") and tab.count(css(".toast")) == 0
+}
+
+test "a hugger's wet sleeve earns it on the aunt's bracelets, but not under his own" {
+  set_time_limit(3m)
+  is_on_maud = each(true, false)
+  tab = open_game()
+  tab.click("Freeze!")
+  if is_on_maud { put_on(tab, "bracelets", "Aunt Maud") }
+  put_on(tab, "jumper", "Gordon", is_dunked: true)
+  if not is_on_maud { put_on(tab, "bracelets", "Gordon") }
+  press(tab, ["Poke Gordon", "Freeze!"])
+  wait(4s)
+  done: List<Text> = if is_on_maud { ["Stripes"] } else { [] }
+  tab.click("Mischief: {done.size} of 7")
+  expect tab.texts(css(".done strong")) == done
 }

@@ -369,4 +369,6 @@ test "a coat that fell shut on green cloth is replayed doing that" {
   expect stance(tab, "#replay", "goat").1 == 1
   wait(2s)
   expect stance(tab, "#replay", "goat").1 == 0
+  tab.click("Again!")
+  expect stance(tab, "#replay", "goat").1 == 1
 }
