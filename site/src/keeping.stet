@@ -5,11 +5,12 @@ import router
 import ./bookshelf
 import ./game
 import ./home
-import ./locker { Slip }
+import ./locker
 import ./reliving { Pace }
 import ./rules/album { Album, AlbumPage }
 import ./rules/diary { Diary }
 import ./rules/saved { SavedGame, SavedPage }
+import ./rules/slot { Slip }
 
 const family_key = "family"
 const page_prefix = "page/"

@@ -167,3 +167,18 @@ test "pages that can't be read keep their numbers, and the page tells of each un
   expect tab.texts(warnings) == ["Page 2 of the album couldn't be read."]
   for number in 1..=3 { expect kept_text(tab, key: "page/{number}") == "rubbish" }
 }
+
+test "a family goes to another tab and back, even if storage refused it after a yes" {
+  set_time_limit(3m)
+  first = open_game()
+  first.click("Freeze!")
+  first.store(:unsent, family_key, "rubbish")
+  put_on(first, "scarf", "Gordon")
+  first.set_storage_full(true)
+  press(first, ["Keep this one instead", "Yes, replace it"])
+  second = open_game()
+  expect has_stopped(first) and outfit(second, "Gordon") == ["scarf"]
+  bring_them(first)
+  expect outfit(first, "Gordon") == ["scarf"]
+  expect first.is_visible(cant_read) and kept_text(first) == "rubbish"
+}
