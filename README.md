@@ -213,8 +213,8 @@ These tests do much of the rest:
 The page is all in site/src. rules/ has the dye, the contacts and the family, with their claims.
 geometry/ turns outlines into cells and back, and patterns/ has the outlines. home.stet holds the
 family, bookshelf.stet the album, game.stet the rest of the page's state, and views/ draws them.
-keeping.stet keeps all that through locker.stet, and talks to other tabs. reliving.stet brings a diary back
-without holding up the page. saved/ is Stet's record of the stored types.
+keeping.stet keeps all that, as stored.stet's texts in locker.stet, and other_tabs.stet talks to other tabs.
+coming_back.stet brings it back, and reliving.stet sees that a long diary doesn't hold up the page. saved/ is Stet's record of the stored types.
 
 It uses Stet's look, dialogs, tabs, toasts, tooltips and icons. It leaves extra/zoomable, since an album
 picture fits its page and a touch on it is for its marks, and storage's slots and records, since the

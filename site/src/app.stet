@@ -5,6 +5,7 @@ import widgets/dialog
 import widgets/toasts
 import widgets/tooltips
 import ./bookshelf
+import ./coming_back
 import ./game
 import ./home
 import ./keeping
@@ -29,11 +30,11 @@ import ./words
 // Nothing else replaces the family, but coming back to the one that's kept.
 claim before home.fetch_fresh_family() { dialog.confirm returned true }
 claim never uses home.fetch_fresh_family except [game.start_afresh]
-claim never uses home.welcome_back except [keeping.come_back]
+claim never uses home.welcome_back except [coming_back.come_back]
 
 // A page leaves the album only after a yes to "Throw it out", and nothing else replaces the album.
 claim before Album.throw_out(_, _) { dialog.confirm returned true }
-claim never uses bookshelf.put_back except [keeping.come_back]
+claim never uses bookshelf.put_back except [coming_back.come_back]
 
 // Only the locker stores anything, and not before it has looked for what others have stored.
 claim never uses Storage.set except [locker.write]
@@ -50,8 +51,8 @@ view Page() {
 
   <main class="light" class.frozen={game.is_frozen} on.mount={game.watch_for_the_player()}>
     // Each time that the game comes back, its lists and its questions are closed.
-    match keeping.whereabouts {
-      :here => <Studio key={keeping.comings}/>
+    match coming_back.whereabouts {
+      :here => <Studio key={coming_back.comings}/>
       :on_their_way => <OnTheirWay/>
       :in_another_tab => <Elsewhere/>
     }

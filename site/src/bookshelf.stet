@@ -2,11 +2,11 @@
 import locale
 import time
 import ./home
-import ./keeping
 import ./reliving { Pace }
 import ./rules/album { Album, AlbumPage, Sitting }
 import ./rules/family { Family }
 import ./rules/life { Life }
+import ./stored
 
 pub var book = Album(Map())
 pub var is_open = false
@@ -24,7 +24,7 @@ pub var shown_family: Family? = none
 pub fn add_page(sitting: Sitting) -> Int {
   now = Clock.now()
   page = AlbumPage { date: locale.local_date(now) else time.date(now), sitting }
-  number = @book.add(page, taken: keeping.highest_page())
+  number = @book.add(page, taken: stored.highest_page())
   @developed[number] = home.life
   number
 }

@@ -1,7 +1,7 @@
 // Storage that's full, wiped, or written by someone else.
 import test_tabs { becomes_true }
 import ./helpers { open_game, outfit, press, put_on, reload, smuggle_vest }
-import ./keeping_helpers { cant_read, not_kept }
+import ./keeping_helpers { cant_read, family_key, not_kept }
 
 with test_tabs
 

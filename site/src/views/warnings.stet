@@ -1,6 +1,8 @@
 // What the page says when the browser isn't keeping the game as it should, or the family is away.
 import widgets/dialog
 import ../keeping
+import ../other_tabs
+import ../stored
 import ../words
 import ./lettering { Lettering }
 
@@ -13,7 +15,7 @@ pub view NotKept() {
 }
 
 pub view UnreadableFamily() {
-  if keeping.is_family_unreadable { <OfferToReplace/> }
+  if stored.is_family_unreadable { <OfferToReplace/> }
 }
 
 view OfferToReplace() {
@@ -41,10 +43,10 @@ view OfferToReplace() {
 }
 
 pub view UnreadablePages() {
-  if not keeping.lost_pages.is_empty() {
+  if not stored.unexcused_pages.is_empty() {
     <div class="warning-bar">
-      <div role="alert"><p>{words.unreadable(keeping.lost_pages)}</p></div>
-      <button on.click={keeping.excuse_lost_pages()}>"Oh well"</button>
+      <div role="alert"><p>{words.unreadable(stored.unexcused_pages)}</p></div>
+      <button on.click={keeping.excuse_unreadable_pages()}>"Oh well"</button>
     </div>
   }
 }
@@ -52,7 +54,7 @@ pub view UnreadablePages() {
 pub view Elsewhere() {
   <Away>
     <p role="alert">"The family is in another tab"</p>
-    <button class="go" on.click={keeping.bring_them_here()}>"Bring them here"</button>
+    <button class="go" on.click={other_tabs.bring_them_here()}>"Bring them here"</button>
   </Away>
 }
 
