@@ -15,7 +15,7 @@ pub var is_open = false
 pub var turned_to: Int? = none
 
 // Reliving a long diary takes a moment, so these pages' families are at hand.
-var developed = Map<Int, Life>()
+var relived = Map<Int, Life>()
 
 // This is none while that page's pictures are on their way.
 pub var shown_family: Family? = none
@@ -25,7 +25,7 @@ pub fn add_page(sitting: Sitting) -> Int {
   now = Clock.now()
   page = AlbumPage { date: locale.local_date(now) else time.date(now), sitting }
   number = @book.add(page, taken: stored.highest_page())
-  @developed[number] = home.life
+  @relived[number] = home.life
   number
 }
 
@@ -41,16 +41,16 @@ pub action turn_to(number: Int) {
 
   @turned_to = number
   @shown_family = none
-  if not @developed.has(number) {
-    @developed.clear()
+  if not @relived.has(number) {
+    @relived.clear()
     var pace = Pace(), life = copy home.arrivals
     for (page, diary) in @book.leading_up_to(number) {
       life = await pace.relive(life, diary)
-      @developed[page] = life
+      @relived[page] = life
     }
   }
 
-  family = @developed[number].family
+  family = @relived[number].family
   await reliving.pause_before_drawing(family)
   @shown_family = family
 }
@@ -64,7 +64,7 @@ fn turn_away() {
 // The album falls open at the page before, or else at the oldest.
 pub fn throw_out(number: Int) {
   @book.throw_out(number)
-  _ = @developed.swap_remove(number)
+  _ = @relived.swap_remove(number)
   turn_away()
   numbers = @book.newest_first()
   if (numbers.first_where(other => other < number) else numbers.last()) is some(next) {
@@ -80,5 +80,5 @@ pub fn close() {
 pub fn put_back(kept: Album) {
   close()
   @book = kept
-  @developed.clear()
+  @relived.clear()
 }

@@ -1,7 +1,7 @@
 // Relives a diary a little at a time, so that the page can say who's on the way, and take a press.
 import ./rules/diary { Diary }
 import ./rules/family { Family }
-import ./rules/life { Life }
+import ./rules/life { Life, comes_back_whole }
 
 const longest_stint = 100ms
 
@@ -18,15 +18,9 @@ fn Pace.rest_if_due(edit self) {
 
 // It's quicker if `from` is an earlier part of the same life.
 pub fn Pace.relive(edit self, from: Life, diary: Diary) -> Life {
-  claim result.diary == diary
+  claim result.diary == diary and comes_back_whole(from, diary, result)
 
-  var life = from.start_of(diary)
-  for step in diary.steps()[life.diary.size()..] {
-    life.repeat(step)
-    await @rest_if_due()
-  }
-
-  life.relive(diary)
+  await from.relive(diary, after_each_step: () => @rest_if_due())
 }
 
 // With no more stains than this, a family is drawn in a moment.

@@ -50,36 +50,32 @@ pub fn Life.go_through(edit self, step: Step) {
   @diary.add(step)
 }
 
-// Goes through a step that's in a diary already.
-pub fn Life.repeat(edit self, step: Step) {
-  @family = after(@family, step)
-  @diary.add(step)
-}
-
-// This life if the diary goes on from it, and otherwise the one that both began as.
-pub fn Life.start_of(self, diary: Diary) -> Life {
-  if diary.goes_on_from(@diary) { self } else { Life(@arrived.value) }
-}
-
-// The life that a diary tells of. It's quicker if this one is an earlier part of it.
-pub fn Life.relive(self, diary: Diary) -> Life {
-  claim result.diary == diary
-
-  // Coming back gives just the family that was left.
-  claim every left: Life {
-    if left.diary == diary and identical(left.arrived, @arrived) {
-      identical(result.family, left.family)
+// Coming back gives just the family that was left, if that began as `from` did.
+pub spec fn comes_back_whole(from: Life, diary: Diary, returning: Life) -> Bool {
+  every left: Life {
+    if left.diary == diary and identical(left.arrived, from.arrived) {
+      identical(returning.family, left.family)
     }
   }
+}
 
-  start = @start_of(diary)
+// The life that a diary tells of. It's quicker if this one is an earlier part of it. A long one
+// takes seconds, so the caller gets a turn after each step.
+pub fn Life.relive(self, diary: Diary, after_each_step: fn() = carry_on) -> Life {
+  claim result.diary == diary and comes_back_whole(self, diary, result)
+
+  start = if diary.goes_on_from(@diary) { self } else { Life(@arrived.value) }
   steps = diary.steps()
   var now = copy start.family
   for at in start.diary.steps().size..steps.size {
     invariant identical(some(now), lived(@arrived.value, steps[..at]))
 
     now = after(now, steps[at])
+    after_each_step()
   }
 
   Life { arrived: @arrived, family: now, diary }
 }
+
+// For a caller who has no use for a turn.
+pub fn carry_on() {}
