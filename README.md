@@ -128,7 +128,7 @@ These tests do much of the rest:
   test also checks, after each event, that the family is dressed as the change that's next to go left them.
 - rules/saved.tests pins what's stored, and the dye, marks and outlines that four long diaries lead to.
 - test/long_wait.py times two long-lived families on each screen, and checks that the page says they're coming.
-- rules/mischief.tests checks "Stripes" against the same dressing without the bracelets.
+- rules/stripes.tests checks "Stripes" against the same dressing without the bracelets.
 - views/discoveries.tests compares "Marks" with what's drawn on Gordon, through a hug and a sneeze.
 - test/full_album.py kills a real browser and opens it again, and times a reload with 342 marks and 20 pages.
 - rules/family.tests compares random dunking, dressing and airing with a plain model. With antics and

@@ -1,5 +1,6 @@
 // The wardrobe's drawings. A garment has a panel for each part of the body that it covers.
 import ../geometry/pen { Line, both_sides, cloud, line, lines, oval, symmetric }
+import ../geometry/plane { Point }
 import ../rules/cast { Garment }
 import ./panel { Panel, Piece }
 
@@ -142,15 +143,27 @@ pub fn sleeve(garment: Garment) -> Panel {
       ],
       trim: lines("M -14 76 L 14 76"),
     }
-    :bracelets => Panel { pieces: [20, 42, 64].map(bracelet) }
+    :bracelets => Panel { pieces: bracelet_tops.map(bracelet) }
     else => Panel {}
   }
 }
 
+// These are measured down the arm, from the shoulder.
+const bracelet_tops = [20, 42, 64]
+const bracelet_height = 12
+
 fn bracelet(top: Int) -> Piece {
-  outline = symmetric("M 0 {top} L 14 {top} Q 21 {top + 6} 14 {top + 12} L 0 {top + 12}")
+  (middle, bottom) = (top + bracelet_height / 2, top + bracelet_height)
+  outline = symmetric("M 0 {top} L 14 {top} Q 21 {middle} 14 {bottom} L 0 {bottom}")
   Piece(outline, color: "#ffc531")
 }
+
+// The middle of each gap between one bracelet and the next.
+pub const bracelet_gaps = List.filled_by(bracelet_tops.size - 1, i => {
+  Point(0.0, F64(bracelet_tops[i] + bracelet_height + bracelet_tops[i + 1]) / 2.0)
+})
+
+expect bracelet_gaps == [Point(0.0, 37.0), Point(0.0, 59.0)]
 
 pub fn hat(garment: Garment) -> Panel {
   match garment {

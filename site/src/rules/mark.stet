@@ -1,5 +1,5 @@
 // The record of one contact: what was printed, and the scene that accounts for it.
-import ./cast { Animal, Garment }
+import ./cast { Animal, Garment, Thing }
 import ./figure { Figure, Print, Touch }
 import ./grudges { Grudge }
 import ./layer { Layer }
@@ -33,6 +33,18 @@ pub fn Mark.new(number: Int, take print: Print, take scene: Frozen<Scene>) -> Ma
   proved require scene.explains(print)
 
   Mark { number, print, scene }
+}
+
+// The layers that lay between the wet cloth and what it marked.
+pub fn Mark.obstacles(self) -> List<Thing> {
+  @scene.figures.flat_map(figure => {
+    things = figure.layers.map(layer => layer.thing)
+    onto = things.find(@print.onto) else return List<Thing>()
+
+    // A relative's cloth comes from outside them all.
+    from = things.find(@print.from) else things.size
+    things[min(from, onto) + 1..max(from, onto)].list()
+  })
 }
 
 pub spec fn Scene.explains(self, print: Print) -> Bool {
