@@ -1,8 +1,8 @@
 // Which marks show at a moment, on the stage or in a portrait.
 import ./cast { Animal, Thing }
 import ./director { Playing }
+import ./disarray { Disarray }
 import ./family { Family }
-import ./layer { Layer }
 import ./mark { Mark }
 import ./shape { Shape }
 
@@ -10,14 +10,14 @@ import ./shape { Shape }
 pub fn marks_in_sight(family: Family, playing: Playing?) -> List<Mark> {
   var showing = Map<Thing, Shape>()
   for animal in Animal.all {
-    var figure = family.figure(animal)
-    figure.is_open = playing?.opens_coat(animal) else false
-    if playing?.is_blowing() else false {
-      for hat in figure.layers.filter(is_hat) { showing[hat.thing] = hat.cut.fabric }
-      figure.layers.retain(layer => not is_hat(layer))
-    }
-
+    dressed = family.figure(animal)
+    figure = Disarray(playing, animal).applied_to(dressed)
     for at, layer in figure.layers { showing[layer.thing] = figure.showing(at) }
+
+    // Nothing covers a hat that has flown off.
+    for layer in dressed.layers {
+      if not figure.has(layer.thing) { showing[layer.thing] = layer.cut.fabric }
+    }
   }
 
   family.marks.filter(mark => {
@@ -26,5 +26,3 @@ pub fn marks_in_sight(family: Family, playing: Playing?) -> List<Mark> {
       and shown.meets(mark.print.shape)
   })
 }
-
-fn is_hat(layer: Layer) -> Bool { layer.thing is :garment(garment) and garment.is_hat() }

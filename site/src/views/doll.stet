@@ -5,7 +5,7 @@ import ../patterns/clothes { coat_front }
 import ../rules/figure { Figure }
 import ../rules/layer { Layer }
 import ../rules/pose { Pose }
-import ./cloth { Cloth, Doodle }
+import ./cloth { Cloth, Detail, Doodle }
 import ./face { Face, Mood }
 
 pub view Doll(
@@ -13,23 +13,16 @@ pub view Doll(
   pose: Pose,
   mood: Mood = :calm,
   gaze: F64 = 0.0,
-  is_open: Bool = false,
-  is_hatless: Bool = false,
-  is_touchable: Bool = true,
+  detail: Detail = :touchable,
 ) {
   <g class="doll" data-animal={figure.animal.name}>
     for part in Part.all {
       <g transform={pose.place(figure.animal, part).svg()}>
         <g data-part={part.name}>
           for layer in figure.layers key layer.thing.name() {
-            if is_hatless and layer.thing is :garment(garment) and garment.is_hat() { continue }
-            is_parted = is_open and part == :trunk and layer.thing.is_coat()
+            is_parted = figure.is_open and part == :trunk and layer.thing.is_coat()
             <g clip-path={if is_parted { "url(#open-coat)" } else { "none" }}>
-              <Cloth
-                layer={layer}
-                part={part}
-                detail={if is_touchable { :touchable } else { :plain }}
-              />
+              <Cloth layer={layer} part={part} detail={detail}/>
             </g>
             if is_parted { <Doodle strokes={open_edges(layer)} width={5.0}/> }
             if part == :head and layer.thing is :fur(_) { <Face mood={mood} gaze={gaze}/> }

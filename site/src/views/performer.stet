@@ -1,9 +1,11 @@
 // An animal who is playing its part in an act, and the words that go with it.
 import ../rules/cast { Animal }
 import ../rules/director { Playing, contact_time }
+import ../rules/disarray { Disarray }
 import ../rules/figure { Figure }
 import ../rules/grudges { direction }
 import ../rules/pose { Pose, at_rest, stage_width }
+import ./cloth { Detail }
 import ./doll { Doll }
 import ./face { Mood }
 import ./lettering { Lettering }
@@ -46,18 +48,20 @@ pub view Performer(
   figure: Figure,
   playing: Playing?,
   resting_mood: Mood = :calm,
-  is_touchable: Bool = true,
+  detail: Detail = :touchable,
 ) {
   live animal = figure.animal
 
+  // An act changes with every frame, but this seldom does, so the figure isn't dressed each time.
+  live disarray = Disarray(playing, @animal)
+  live dressed = @disarray.applied_to(figure)
+
   <Doll
-    figure={figure}
+    figure={@dressed}
     pose={playing?.pose(@animal) else at_rest(@animal)}
     mood={playing.map(now => mood(now, @animal)) else resting_mood}
     gaze={playing.map(now => gaze(now, @animal)) else 0.0}
-    is_hatless={playing?.is_blowing() else false}
-    is_open={playing?.opens_coat(@animal) else false}
-    is_touchable={is_touchable}
+    detail={detail}
   />
 }
 

@@ -67,7 +67,11 @@ pub view Replay(mark: Mark) {
       if mark.scene.deed is :antic(grudge) {
         <Collision grudge={grudge} figures={@figures} seconds={@seconds}/>
       } else if mark.scene.deed == :coat_shut {
-        <Doll figure={@figures[0]} pose={Pose {}} is_open={not @has_met} is_touchable={false}/>
+        <Doll
+          figure={Figure { ..@figures[0], is_open: not @has_met }}
+          pose={Pose {}}
+          detail={:plain}
+        />
       } else {
         <Layering mark={mark} figure={@figures[0]} seconds={@seconds}/>
       }
@@ -95,7 +99,7 @@ view Collision(grudge: Grudge, figures: [Figure], seconds: F64) {
       <Performer
         figure={figure}
         playing={Playing { act: :antic(grudge), seconds }}
-        is_touchable={false}
+        detail={:plain}
       />
     }
   </g>
