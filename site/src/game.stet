@@ -4,7 +4,6 @@ import ./bookshelf
 import ./geometry/plane { Point }
 import ./home
 import ./rules/album { Sitting }
-import ./rules/arrival { first_bundles }
 import ./rules/bundle { Bundle, Depth, Tie, Tool }
 import ./rules/cast { Animal, Garment }
 import ./rules/changes { Change, Changes }
@@ -12,12 +11,15 @@ import ./rules/director { Director, release_time }
 import ./rules/family { Family }
 import ./rules/life { Life }
 import ./rules/runs { runs_of }
-import ./rules/saved { SavedGame }
+import ./rules/saved { SavedGame, SavedPhase }
 
 pub data Portrait { page: Int, family: Family, sitting: Sitting }
 pub type Phase = dressing | admiring(Portrait) | undressed(Portrait)
 
-pub var phase = Phase.dressing
+// How every game begins, on a first visit or a fresh start.
+live beginning = SavedGame.at_first()
+
+pub var phase = restored(@beginning.phase, home.family)
 
 // They undressed during this visit, so their clothes are seen to fly off.
 pub var is_shedding = false
@@ -29,8 +31,8 @@ pub live poked = @director.poked
 pub live is_asleep = @director.is_asleep()
 
 // Every garment has a bundle, which keeps its ties wherever the garment goes.
-var bundles = first_bundles()
-var over_vat: Garment? = :vest
+var bundles = @beginning.bundles()
+var over_vat = @beginning.over_vat
 
 pub live held = @over_vat.map(garment => @bundles[Int(garment)])
 
@@ -45,7 +47,7 @@ pub live latest_change = if @is_sneezing { none } else { @changes.all.last() }
 tested claim @latest_change?.is_latest(home.family) else true
 
 // While this is true, nobody moves and nothing dries.
-pub var is_frozen = false
+pub var is_frozen = @beginning.is_frozen
 
 // The numbers of some marks that read alike, and the place among them of the one that's showing.
 pub data Replays { marks: List<Int>, at: Int } where 0 <= at < marks.size
@@ -73,25 +75,30 @@ pub fn stop() { @is_stopped = true }
 
 // `life` is what the game's diary leads to, and `sitters` is the family in its portrait, if any.
 pub fn go_on_from(left: SavedGame, life: Life, sitters: Family) {
-  @phase = match left.phase {
-    :dressing => :dressing
-    :admiring(page, sitting) => :admiring(Portrait { page, family: sitters, sitting })
-    :undressed(page, sitting) => :undressed(Portrait { page, family: sitters, sitting })
-  }
-
   home.welcome_back(life)
+  set_out(left, sitters)
   @director = new_director(boa_wearer: life.family.wearer(:boa))
-  @bundles = Garment.all.map(garment => {
-    left.tied.first_where(bundle => bundle.garment == garment) else Bundle { garment }
-  })
-
-  @over_vat = left.over_vat
   @changes = Changes()
-  @is_frozen = left.is_frozen
   @is_shedding = false
   @replaying = none
   @unaired = 0.0
   @is_stopped = false
+}
+
+// Sets all that's kept, apart from the family.
+fn set_out(kept: SavedGame, sitters: Family) {
+  @phase = restored(kept.phase, sitters)
+  @bundles = kept.bundles()
+  @over_vat = kept.over_vat
+  @is_frozen = kept.is_frozen
+}
+
+fn restored(kept: SavedPhase, sitters: Family) -> Phase {
+  match kept {
+    :dressing => :dressing
+    :admiring(page, sitting) => :admiring(Portrait { page, family: sitters, sitting })
+    :undressed(page, sitting) => :undressed(Portrait { page, family: sitters, sitting })
+  }
 }
 
 pub fn replay(mark: Int) { replay_latest([mark]) }
@@ -182,9 +189,7 @@ pub fn undress() {
 
 pub fn start_afresh() {
   home.fetch_fresh_family()
-  @bundles = first_bundles()
-  @over_vat = :vest
-  @phase = :dressing
+  set_out(@beginning, home.family)
 }
 
 fn new_director(boa_wearer: Animal? = none) -> Director {

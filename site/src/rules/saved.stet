@@ -36,6 +36,13 @@ pub fn SavedGame.at_first() -> SavedGame {
   }
 }
 
+// There's one for every garment, in order, though only those with ties need be stored.
+pub fn SavedGame.bundles(self) -> List<Bundle> {
+  Garment.all.map(garment => {
+    @tied.first_where(bundle => bundle.garment == garment) else Bundle { garment }
+  })
+}
+
 // What's stored under a page's number. One that's thrown out still holds on to its number.
 pub type SavedPage = kept(AlbumPage) | thrown_out
 SavedPage is Json { is_saved = true }
