@@ -8,6 +8,7 @@ import ../game { Portrait }
 import ../rules/album { AlbumPage }
 import ../rules/family { Family }
 import ../rules/sight { marks_in_sight }
+import ./asking { AskingButton }
 import ./discoveries { Stories }
 import ./lettering { Lettering }
 import ./markings { MarkingsPicture, save_markings }
@@ -48,29 +49,9 @@ pub view OpenAlbum() {
 }
 
 view Spread(number: Int, page: AlbumPage) {
-  var is_asking = false
-
-  task throw_out {
-    run while @is_asking
-
-    question = "Throw out page {number}?"
-    detail = "Its pictures go for good. The family and the other pages stay as they are."
-    is_sure = await dialog.confirm(
-      question,
-      detail: detail,
-      accept: "Yes, throw it out",
-      decline: "No, keep it",
-    )
-    @is_asking = false
-    if is_sure {
-      bookshelf.throw_out(number)
-      Window.focus_match(".album [aria-selected=true]", 0)
-    }
-  }
-
   <div class="top">
     <h3>"Page {number}, {locale.date(page.date, style: :long)}"</h3>
-    <button on.click={@is_asking = true}>"Throw it out"</button>
+    <AskingButton request={:throw_out(number)}>"Throw it out"</AskingButton>
   </div>
   if bookshelf.shown_family is some(family) {
     <Pictures number={number} page={page} family={family}/>

@@ -6,6 +6,7 @@ import ../rules/cast { Animal }
 import ../rules/mark { Mark }
 import ../rules/sight { marks_in_sight }
 import ../words
+import ./asking { AskingButton }
 import ./cloth { Flat, Thumbnail }
 import ./lettering { Lettering }
 import ./markings { SaveMarkings }
@@ -97,18 +98,6 @@ view MarkedSide(mark: Int) {
 
 pub view Keepsake(portrait: Portrait) {
   live laundry = home.family.marks.filter(mark => mark.print.onto is :garment(_))
-  var is_asking = false
-
-  // A task ends with its view, so the question goes if another tab takes the family.
-  task start_afresh {
-    run while @is_asking
-
-    question = "Start afresh?"
-    detail = "Blue never washes out, so this sends the family home and fetches an undyed one. "
-      + "The ties and the mischief start over too. The album and its replays stay."
-    if await dialog.confirm(question, detail: detail, accept: "Fetch them") { game.start_afresh() }
-    @is_asking = false
-  }
 
   <section class="keepsake" aria-label="After the portrait">
     <h2><Lettering text="Oh dear"/></h2>
@@ -117,7 +106,7 @@ pub view Keepsake(portrait: Portrait) {
     <button class="go" on.click={game.go_on_dressing()}>"Dress them again"</button>
     <button on.click={save_portrait("portrait", portrait.page)}>"Save the picture"</button>
     <SaveMarkings family={portrait.family} page={portrait.page}/>
-    <button on.click={@is_asking = true}>"Start afresh"</button>
+    <AskingButton request={:start_afresh}>"Start afresh"</AskingButton>
     if not @laundry.is_empty() {
       <h3>"And in the laundry"</h3>
       <MarkList lines={summaries(@laundry)} has_pictures={true}/>

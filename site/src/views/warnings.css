@@ -13,7 +13,7 @@
   line-height: 1.25;
 }
 
-.warning-bar button { flex: none; min-height: 1.9rem }
+.warning-bar :global(button) { flex: none; min-height: 1.9rem }
 
 .away {
   grid-column: 1 / -1;

@@ -1,9 +1,9 @@
 // What the page says when the browser isn't keeping the game as it should, or the family is away.
-import widgets/dialog
 import ../keeping
 import ../other_tabs
 import ../stored
 import ../words
+import ./asking { AskingButton }
 import ./lettering { Lettering }
 
 pub view NotKept() {
@@ -15,31 +15,12 @@ pub view NotKept() {
 }
 
 pub view UnreadableFamily() {
-  if stored.is_family_unreadable { <OfferToReplace/> }
-}
-
-view OfferToReplace() {
-  var is_asking = false
-
-  // A task ends with its view, so the question goes if the kept family can be read after all.
-  task replace {
-    run while @is_asking
-
-    is_sure = await dialog.confirm(
-      "Replace the kept family with this one?",
-      detail: "The kept one goes for good, though a newer version of this page might read it. "
-        + "The album stays.",
-      accept: "Yes, replace it",
-      decline: "No, leave it",
-    )
-    @is_asking = false
-    if is_sure { keeping.keep_this_one_instead() }
+  if stored.is_family_unreadable {
+    <div class="warning-bar">
+      <div role="alert"><p>"The kept family can't be read, so this one isn't being kept."</p></div>
+      <AskingButton request={:replace_kept_family}>"Keep this one instead"</AskingButton>
+    </div>
   }
-
-  <div class="warning-bar">
-    <div role="alert"><p>"The kept family can't be read, so this one isn't being kept."</p></div>
-    <button on.click={@is_asking = true}>"Keep this one instead"</button>
-  </div>
 }
 
 pub view UnreadablePages() {
