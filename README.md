@@ -129,7 +129,7 @@ These tests do much of the rest:
 - rules/saved.tests pins what's stored, and the dye, marks and outlines that four long diaries lead to.
 - test/long_wait.py times two long-lived families on each screen, and checks that the page says they're coming.
 - rules/stripes.tests checks "Stripes" against the same dressing without the bracelets.
-- views/discoveries.tests compares "Marks" with what's drawn on Gordon, through a hug and a sneeze.
+- views/marks_in_sight.tests compares "Marks" with what's drawn on Gordon, through a hug and a sneeze.
 - test/full_album.py kills a real browser and opens it again, and times a reload with 342 marks and 20 pages.
 - rules/family.tests compares random dunking, dressing and airing with a plain model. With antics and
   sneezes too, it checks that green cloth never lies against a clean layer.

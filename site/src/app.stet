@@ -16,12 +16,13 @@ import ./rules/mark { Mark }
 import ./views/album { AlbumButton, OpenAlbum }
 import ./views/bench { Bench }
 import ./views/dares { Dares, Notices }
-import ./views/discoveries { Keepsake, Markings, MarksInSight }
 import ./views/doll { OpenCoatClip }
 import ./views/lettering { Lettering }
+import ./views/marks_in_sight { MarksInSight }
 import ./views/portrait { Unveiling }
 import ./views/replay { Replay }
 import ./views/stage { Stage }
+import ./views/undressed { Findings, Keepsake }
 import ./views/wardrobe { Wardrobe }
 import ./views/warnings { Elsewhere, NotKept, OnTheirWay, UnreadableFamily, UnreadablePages }
 import ./words
@@ -84,7 +85,7 @@ view Studio() {
   </header>
   <Stage/>
   if game.phase is :undressed(portrait) {
-    <Markings/>
+    <Findings/>
     <Keepsake portrait={portrait}/>
   } else {
     <Wardrobe/>

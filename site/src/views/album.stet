@@ -9,8 +9,8 @@ import ../rules/album { AlbumPage }
 import ../rules/family { Family }
 import ../rules/sight { marks_in_sight }
 import ./asking { AskingButton }
-import ./discoveries { Stories }
 import ./lettering { Lettering }
+import ./mark_list { Stories }
 import ./markings { MarkingsPicture, save_markings }
 import ./portrait { Framed, save_portrait }
 import ./warnings { NotKept }

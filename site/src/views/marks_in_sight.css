@@ -1,0 +1,1 @@
+.in-sight { display: grid; gap: .6rem }
