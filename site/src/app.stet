@@ -76,6 +76,7 @@ view Studio() {
     if game.phase is not :undressed(_) {
       <MarksInSight/>
       <Oops/>
+      <Freeze/>
       <Camera/>
       <Dares/>
     }
@@ -107,7 +108,7 @@ view Oops() {
   </button>
 }
 
-view Camera() {
+view Freeze() {
   <button
     aria-pressed={game.is_frozen}
     data-tip="Nobody moves and nothing dries"
@@ -115,6 +116,9 @@ view Camera() {
   >
     <Icon name={icons.snowflake}/>"Freeze!"
   </button>
+}
+
+view Camera() {
   <button class="sunny" on.click={game.take_portrait()}>
     <Icon name={icons.camera}/>"Take the portrait"
   </button>

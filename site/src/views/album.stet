@@ -12,7 +12,7 @@ import ./asking { AskingButton }
 import ./lettering { Lettering }
 import ./mark_list { Stories }
 import ./markings { MarkingsPicture, save_markings }
-import ./portrait { Framed, save_portrait }
+import ./portrait { PortraitPicture, save_portrait }
 import ./warnings { NotKept }
 
 pub view AlbumButton() {
@@ -63,7 +63,7 @@ view Spread(number: Int, page: AlbumPage) {
 view Pictures(number: Int, page: AlbumPage, family: Family) {
   <div class="pictures" class.both={page.has_markings}>
     <div class="picture" role="group" aria-label="The portrait">
-      <Framed
+      <PortraitPicture
         id="album-portrait"
         portrait={Portrait { page: number, family, sitting: page.sitting }}
       />

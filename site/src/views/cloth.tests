@@ -1,8 +1,8 @@
 // Checks, from the picture alone, which mark a touch belongs to.
 import test_tabs { BrowserTab, css }
+import ../drawing_helpers { Drawing, grid_over, read_drawing }
 import ../geometry/plane { Point, polar }
 import ../helpers { open_game, press }
-import ../picture { Drawing, grid_over, read_drawing }
 
 with test_tabs
 

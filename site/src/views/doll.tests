@@ -1,8 +1,8 @@
 // Checks, from the picture alone, that marks land where the animals are seen to touch.
 import test_tabs { BrowserTab, css, wait }
+import ../drawing_helpers { Drawing, Scrap, grid_over, read_drawing }
 import ../geometry/plane { Point }
 import ../helpers { act_out, open_game, put_on, ready_for, smuggle_vest, soak_actor }
-import ../picture { Drawing, Scrap, grid_over, read_drawing }
 import ../rules/grudges { Grudge }
 
 with test_tabs

@@ -1,7 +1,7 @@
 import test_tabs { BrowserTab, becomes_true, css, wait }
+import ../drawing_helpers { grid_over, read_drawing }
 import ../geometry/plane { polar }
 import ../helpers { open_game, press, put_on, undressing }
-import ../picture { grid_over, read_drawing }
 
 with test_tabs
 

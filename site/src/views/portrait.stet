@@ -18,7 +18,7 @@ pub view Frame(id: Literal, height: F64, label: Str, children: view()) {
   </div>
 }
 
-pub view Framed(portrait: Portrait, id: Literal = "portrait") {
+pub view PortraitPicture(portrait: Portrait, id: Literal = "portrait") {
   live playing = portrait.sitting.playing
 
   <Frame id={id} height={stage_height} label="The family portrait">
@@ -38,7 +38,7 @@ pub view Unveiling(portrait: Portrait) {
   <dialog.Dialog class="unveiling" aria-label="The portrait" on.close={game.go_on_dressing()}>
     <h2><Lettering text="What a lovely family"/></h2>
     <NotKept/>
-    <Framed portrait={portrait}/>
+    <PortraitPicture portrait={portrait}/>
     <div class="choices">
       <button on.click={save_portrait("portrait", portrait.page)}>"Save the picture"</button>
       <button on.click={game.go_on_dressing()}>"Keep dressing"</button>

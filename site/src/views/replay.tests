@@ -1,10 +1,10 @@
 import test_tabs { BrowserTab, css, role, wait }
+import ../drawing_helpers { grid_over, painting_order, read_drawing }
 import ../geometry/plane { Point }
 import ../helpers {
   act_out, dye_in, hug_and_undress, open_game, outfit, press, put_on, ready_for, smuggle_vest,
   soak_actor, undressing,
 }
-import ../picture { grid_over, painting_order, read_drawing }
 import ../rules/grudges { Grudge }
 
 with test_tabs

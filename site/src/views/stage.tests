@@ -1,6 +1,6 @@
 import test_tabs { becomes_true, css, wait }
+import ../drawing_helpers { grid_over, read_drawing }
 import ../helpers { dye_in, on_stage, open_game, outfit, press, put_on, smuggle_vest, undressing }
-import ../picture { grid_over, read_drawing }
 
 with test_tabs
 

@@ -7,7 +7,7 @@ import ./asking { AskingButton }
 import ./lettering { Lettering }
 import ./mark_list { Summaries }
 import ./markings { SaveMarkings }
-import ./portrait { Framed, save_portrait }
+import ./portrait { PortraitPicture, save_portrait }
 
 pub view Findings() {
   <section class="markings" aria-label="New markings">
@@ -33,7 +33,7 @@ pub view Keepsake(portrait: Portrait) {
   <section class="keepsake" aria-label="After the portrait">
     <h2><Lettering text="Oh dear"/></h2>
     <p>"Touch any mark to see who did it."</p>
-    <Framed portrait={portrait}/>
+    <PortraitPicture portrait={portrait}/>
     <button class="go" on.click={game.go_on_dressing()}>"Dress them again"</button>
     <button on.click={save_portrait("portrait", portrait.page)}>"Save the picture"</button>
     <SaveMarkings family={portrait.family} page={portrait.page}/>
