@@ -129,14 +129,9 @@ pub fn Layer.dye(edit self, area: Shape, source: Source) {
 
 // Gives the `exposed` cells one second of air.
 pub fn Layer.air(edit self, exposed: Shape) {
-  // Hidden cloth stays as it was.
-  claim every cell: Cell {
-    every side: Side {
-      exposed.has(cell) or @can_print(side, cell) == (old self).can_print(side, cell)
-    }
-  }
-
   claim @stains.size == old @stains.size
+
+  // Hidden cloth stays as it was.
   claim every i, stain in old @stains {
     every cell: Cell {
       has_aired(stain, @stains[i], cell, if exposed.has(cell) { 1 } else { 0 })

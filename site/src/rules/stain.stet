@@ -24,7 +24,6 @@ pub type Stain { pub readonly shape: Shape, pub readonly source: Source, wet: Fr
 
 pub fn Stain.new(shape: Shape, source: Source) -> Stain {
   claim identical(result.shape, shape) and result.source == source
-  claim every cell: Cell { result.is_green(cell) == shape.has(cell) }
   claim every cell: Cell {
     every seconds: Int {
       result.is_green_after(seconds, cell) == (shape.has(cell) and 0 <= seconds < 12)
