@@ -1,12 +1,11 @@
 #!/usr/bin/env python3
 """Checks that dry dye is the same blue on every fur and garment, whatever color they're given."""
 import base64
-import json
 import tempfile
 from pathlib import Path
 
 from support.chromium import Chromium, built_site
-from support.families import ANIMALS, PILE, diary_of, steps_of, stored_family
+from support.families import ANIMALS, PILE, diary_of, steps_of, store, stored_family
 from support.screenshots import read_png
 
 # The first three coats, from rules/indigo.stet.
@@ -25,7 +24,7 @@ def dye_everything(browser, address):
         for garment in [hat, "lace_cap", "long_johns", "tutu", "mittens"]:
             steps += [{"put_on": [garment, animal]}, {"take_off": garment}]
     family["diary"] = diary_of(steps + ["air"] * 12)
-    browser.value_of(f"localStorage[{key!r}] = {json.dumps(json.dumps(family))}")
+    store(browser, {key: family})
     browser.open(address)
 
 

@@ -1,10 +1,10 @@
 #!/usr/bin/env python3
 """Checks that the built page outlasts a crash, and is soon ready with 300 marks and 20 pages."""
-import json
 import tempfile
 import time
 
 from support.chromium import Chromium, built_site
+from support.families import album_page, page_key, steps_of, store, stored_family, undressed
 
 SMUGGLE = ["Freeze!", "Dunk it!", "Put it on Gordon", "overcoat", "Put it on Gordon"]
 
@@ -24,23 +24,13 @@ def check_crash(address, profile):
 
 def grow(browser):
     """Rewrites what's stored as if the smuggling had gone on for 20 portraits, with seven hugs to each."""
-    stored = browser.value_of("({...localStorage})")
-    family_key = next(key for key in stored if key.endswith("/family"))
-    page_key = family_key.replace("/family", "/page/")
-    family, page = json.loads(stored[family_key]), json.loads(stored[f"{page_key}1"])
-
-    # So far the kinds are a dunk, two garments going on, and the undressing.
-    kinds = family["diary"]["kinds"] + ["air", {"collide": "wedding_hat"}, {"collide": "tuba"}]
-    sitting = [0, 1, 2] + [step for hug in range(7) for step in [5 + hug % 2] + [4] * 7]
-    order, grown = [], {}
-    for number in range(1, 21):
-        page["kept"]["sitting"] = {"diary": {"kinds": kinds, "order": order + sitting}}
-        grown[f"{page_key}{number}"] = json.dumps(page)
-        order += sitting + [3]
-    family["diary"] = {"kinds": kinds, "order": order}
-    family["phase"] = {"undressed": [20, page["kept"]["sitting"]]}
-    grown[family_key] = json.dumps(family)
-    browser.value_of(f"Object.assign(localStorage, {json.dumps(grown)}), null")
+    key, family = stored_family(browser)
+    *smuggling, undressing = steps_of(family["diary"])
+    hugs = ["wedding_hat", "tuba"] * 3 + ["wedding_hat"]
+    sitting = smuggling + [step for hug in hugs for step in [{"collide": hug}] + ["air"] * 7]
+    portraits = {number: (sitting + [undressing]) * (number - 1) + sitting for number in range(1, 21)}
+    pages = {page_key(key, number): album_page(steps) for number, steps in portraits.items()}
+    store(browser, {**pages, key: undressed(family, portraits[20], page=20)})
 
 
 def check_reload(address, profile):
@@ -48,12 +38,9 @@ def check_reload(address, profile):
         browser.open(address)
         browser.click(*SMUGGLE, "Take the portrait", "Everybody undress!", "Album")
         grow(browser)
-
-        # This counts the page's own work, so other tests that run meanwhile don't add to it.
-        browser.call("Performance.enable", timeDomain="threadTicks")
+        browser.count_work()
         browser.open(address)
-        metrics = browser.call("Performance.getMetrics")["metrics"]
-        seconds = next(metric["value"] for metric in metrics if metric["name"] == "TaskDuration")
+        seconds = browser.work_done()
         marks = sum(int(line.partition(" × ")[2] or 1) for line in browser.texts("li"))
         browser.click("Album")
         pages = browser.texts("[role=tab]")

@@ -1,17 +1,12 @@
 #!/usr/bin/env python3
 """Checks that a long diary is soon back on each screen of the built page, which says that it's coming."""
-import json
 import tempfile
 import time
 
 from support.chromium import Chromium, built_site
-from support.families import diary_of, dressed_at_random, pile_on_gordon, steps_of, watched
-
-
-def work_done(browser):
-    """This counts the page's own work, so other tests that run meanwhile don't add to it."""
-    metrics = browser.call("Performance.getMetrics")["metrics"]
-    return next(metric["value"] for metric in metrics if metric["name"] == "TaskDuration")
+from support.families import (
+    album_page, diary_of, dressed_at_random, page_key, pile_on_gordon, steps_of, store, undressed, watched,
+)
 
 
 def wait_for(browser, selector, since=0):
@@ -19,10 +14,10 @@ def wait_for(browser, selector, since=0):
     silence = None
     while not browser.texts(selector):
         if silence is None and "on its way" in "".join(browser.texts("[role=status]")):
-            silence = work_done(browser) - since
+            silence = browser.work_done() - since
         time.sleep(0.02)
     browser.wait_for(selector)
-    whole = work_done(browser) - since
+    whole = browser.work_done() - since
     return whole if silence is None else silence, whole
 
 
@@ -30,7 +25,7 @@ def load(browser, address, stored):
     browser.call("Page.navigate", url=f"{address}licenses.txt")
     browser.wait_for("pre")
     browser.call("Storage.clearDataForOrigin", origin=address.rstrip("/"), storageTypes="all")
-    browser.value_of(f"Object.assign(localStorage, {json.dumps(stored)}), null")
+    store(browser, stored)
     browser.call("Page.navigate", url=address)
     return wait_for(browser, "#stage")
 
@@ -45,25 +40,19 @@ def check(browser, address, name, times, most_visits):
 
 
 def open_album(browser):
-    since = work_done(browser)
+    since = browser.work_done()
     browser.click("Album")
     return since
 
 
 def check_screens(browser, address, name, key, family, most_visits):
     """Comes back to the family while it's dressing, and undressed, and as a page of the album."""
-    check(browser, address, name, load(browser, address, {key: json.dumps(family)}), most_visits)
-    sitting = {"diary": family["diary"]}
-    undressed = {
-        **family,
-        "diary": diary_of(steps_of(family["diary"]) + ["undress"]),
-        "phase": {"undressed": [1, sitting]},
-    }
-    times = load(browser, address, {key: json.dumps(undressed)})
+    check(browser, address, name, load(browser, address, {key: family}), most_visits)
+    steps = steps_of(family["diary"])
+    times = load(browser, address, {key: undressed(family, steps, page=1)})
     check(browser, address, f"{name}, undressed", times, most_visits)
 
-    page = {"kept": {"date": "2027-01-08", "sitting": sitting, "has_markings": True}}
-    album = {key.replace("/family", "/page/1"): json.dumps(page)}
+    album = {page_key(key, 1): album_page(steps)}
     load(browser, address, album)
     times = wait_for(browser, "#album-markings", open_album(browser))
     check(browser, address, f"{name}, in the album", times, most_visits)
@@ -79,7 +68,7 @@ def check_screens(browser, address, name, key, family, most_visits):
 def main():
     with built_site() as address, tempfile.TemporaryDirectory(ignore_cleanup_errors=True) as profile:
         with Chromium(profile) as browser:
-            browser.call("Performance.enable", timeDomain="threadTicks")
+            browser.count_work()
             load(browser, address, {})
             key, family = pile_on_gordon(browser)
             pile = steps_of(family["diary"])

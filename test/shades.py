@@ -1,18 +1,14 @@
 #!/usr/bin/env python3
 """Checks that each dip looks deeper than the last, on the stage and in the saved picture."""
-from pathlib import Path
-
-from support.screenshots import Picture, evaluate, open_saved
+from support.screenshots import Picture, play_and_save_portrait
 
 TUMMIES = [(110 + 220 * place, 335) for place in range(5)]
 
 # From left to right, the family wears clothes that have had one to five dips. After 15 seconds those
 # are blue, and everyone is at rest between two antics.
 PLAY = """
-import codec
 tab = open_game(); tab.set_reduced_motion(true); {dips}; wait(15s); {dress}; tab.screenshot("shades"); \
-box = tab.bounding_box(css("#stage")); tab.click("Take the portrait"); tab.click("Save the picture"); \
-"{{box.x}} {{box.y}} {{box.width}} {{codec.base64(tab.downloads()[0].body)}}"
+box = tab.bounding_box(css("#stage"))
 """
 OUTFITS = [
     ("T-shirt", "Granny Bray"),
@@ -41,9 +37,9 @@ def main():
         for count, (garment, _) in enumerate(OUTFITS, 1)
     )
     dress = "; ".join(f'helpers.put_on(tab, "{garment}", "{animal}")' for garment, animal in OUTFITS)
-    *box, saved = evaluate(Path("."), PLAY.format(dips=dips, dress=dress))
+    box, saved = play_and_save_portrait(PLAY.format(dips=dips, dress=dress))
     check("On the stage", tummy_colors(Picture("shades", box)))
-    check("In the saved picture", tummy_colors(open_saved(saved)))
+    check("In the saved picture", tummy_colors(saved))
 
 
 main()

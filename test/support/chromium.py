@@ -77,6 +77,14 @@ class Chromium:
         assert "exceptionDetails" not in answer, answer
         return answer["result"].get("value")
 
+    def count_work(self):
+        self.call("Performance.enable", timeDomain="threadTicks")
+
+    def work_done(self):
+        """These are seconds of the page's own work, so other tests that run meanwhile don't add to them."""
+        metrics = self.call("Performance.getMetrics")["metrics"]
+        return next(metric["value"] for metric in metrics if metric["name"] == "TaskDuration")
+
     def texts(self, selector):
         return self.value_of(f"[...document.querySelectorAll({selector!r})].map(it => it.textContent)")
 

@@ -18,6 +18,12 @@ def stored_family(browser):
     return key, json.loads(stored[key])
 
 
+def store(browser, stored):
+    """Puts each value in storage under its key, as the page would."""
+    texts = {key: json.dumps(value) for key, value in stored.items()}
+    browser.value_of(f"Object.assign(localStorage, {json.dumps(texts)}), null")
+
+
 def steps_of(diary):
     return [diary["kinds"][kind] for kind in diary["order"]]
 
@@ -25,6 +31,24 @@ def steps_of(diary):
 def diary_of(steps):
     kinds = list({json.dumps(step): step for step in steps}.values())
     return {"kinds": kinds, "order": [kinds.index(step) for step in steps]}
+
+
+def page_key(family_key, number):
+    return family_key.replace("/family", f"/page/{number}")
+
+
+def album_page(steps):
+    """The page of a portrait that was taken after these steps, with its markings."""
+    return {"kept": {"date": "2027-01-08", "sitting": {"diary": diary_of(steps)}, "has_markings": True}}
+
+
+def undressed(family, steps, page):
+    """The family, once it has gone through these steps, sat for that page's portrait and undressed."""
+    return {
+        **family,
+        "diary": diary_of(steps + ["undress"]),
+        "phase": {"undressed": [page, {"diary": diary_of(steps)}]},
+    }
 
 
 def pile_on_gordon(browser):

@@ -31,6 +31,17 @@ def evaluate(project, lines):
     return results[-1].strip('"').split()
 
 
+def play_and_save_portrait(steps):
+    """Plays some steps, which name a drawing's bounding box as `box`, and then saves the portrait.
+
+    Gives that box, as Picture takes it, and the saved portrait as a Picture.
+    """
+    save = 'helpers.press(tab, ["Take the portrait", "Save the picture"])'
+    answer = '"{box.x} {box.y} {box.width} {codec.base64(tab.downloads()[0].body)}"'
+    *box, saved = evaluate(Path("."), f"import codec\n{steps.strip()}; {save}; {answer}\n")
+    return box, open_saved(saved)
+
+
 class Picture:
     """A drawing in a screenshot. `box` is its left, top and width there, and `width` is its own."""
 
