@@ -1,87 +1,201 @@
 # Nobody Touch the Goat
 
-Dress a fidgety family of animals for their portrait, in clothes that are still wet from the indigo
-vat. It's a page of HTML and SVG, written in Stet. Stet's pages are experimental, and this one has
-been tried only in Chromium.
+Nobody Touch the Goat is a dressing-up game. You dress a fidgety family of five animals for their
+portrait, in clothes that are still wet from the indigo vat. Wet cloth is green, and it prints on whatever
+it touches until the air turns it blue. So you can hide a wet vest under a coat, wait for the goat to hug
+his aunt, and see where the dye ends up.
 
-    stet run --watch    # serves it on port 8080, with Node 22.15 or later
-    stet test           # needs Chromium. With --scripts it checks pixels too, which needs Python 3
+The game is a web page of HTML and SVG, written in Stet. To start it, you need Stet, and Node 22.15 or
+later. Run this in the project's folder, and open the address that it prints, which is on port 8080.
+
+    stet run --watch
+
+Stet's pages are experimental, and this one has been tried only in Chromium.
+
+## A first game
+
+The browser keeps your game, so use a private window if you've played before. You begin with a vest
+hanging over the vat, with nine star pegs on it. The goat in the middle of the row is Gordon.
+
+1. Press **Freeze!**, which stops both the family and the air, so that you can take your time. If that
+   catches someone in the middle of an antic, reload the page. They go back to their places, still frozen.
+2. Press **Dunk it!** The vest comes up green, except under its pegs. The line below the vat says
+   "The vest: green for 12 more seconds".
+3. Press Gordon's face, which is the middle one of the five under the vat. He now has the vest on, and the
+   blue bar says "Quick, put a coat over it before the air turns it blue!"
+4. Press **overcoat** on the shelves, and then press Gordon's face again. The coat hides the vest, and the
+   bar says "Hidden cloth stays green. Now wait for a hug, or touch the goat."
+5. Press the name **Gordon** on the card under him, which pokes him. Nothing moves yet.
+6. Read step 7 first, and then press **Freeze!** again. Gordon says "Sorry I ate your wedding hat!", his
+   coat flies open, and he hugs Aunt Maud. A notice says "Mischief done: Smuggler!"
+7. Press **Take the portrait** as soon as he's back in his place, because the next antic begins about three
+   seconds later. The portrait shows a green, starry print on Aunt Maud.
+8. Press **Everybody undress!** Gordon is "28% indigo", Aunt Maud is "18% indigo", and the other three are
+   "Spotless". Their marks turn blue within 12 seconds.
+9. Press **From the vest, when Gordon hugged Aunt Maud**. The hug is replayed, under the words "Gordon
+   hugged Aunt Maud, and the vest printed on her fur." Press **I knew it** to close it.
+10. Press **Album**. Page 1 has the portrait and the markings, and you can save either one.
+11. Press **Close the album**, and then **Dress them again**. Their marks stay, and the bar suggests the
+    next mischief: "Lace is a stencil. Put some on bare fur, and something wet on top."
+
+## What is proved, and what is only tested
+
+The proofs are about the game's record of the family, which says who wears what and where the dye is. In
+that record, only green cloth prints, hidden cloth stays green, and blue is there for good. A mark has
+just the shape of its contact, and another dip always deepens the shade. The game is stored as a diary
+of steps, which in the same version of the page leads back to just the family that it was written for.
+
+It's only tested that the page draws that record, and that each press and each second changes it in the
+right way. The shapes of the clothes and the poses are only tested too, as are the mischief and nearly
+all that's done with storage and other tabs. [The details](#how-each-rule-is-checked) are further down.
+
+## The rules
+
+### Tying and dyeing
+
+- There are 26 garments. Touch the one over the vat to add pegs, knots or string. A touch there always ties
+  the cloth, even on a mark. With a keyboard, the arrow keys aim and Enter ties.
+- A garment keeps its ties until they're undone, even after it has been worn. They act only in the vat.
+- Dye is green until it has had 12 seconds of air. Cloth under another layer gets no air, even while a coat
+  flies open.
+- Each of the first ten coats of blue is plainly deeper than the last, and later ones only a little. The
+  screen stops changing at the 40th coat, which is (10, 22, 78) in red, green and blue.
+- Dye fades with the control that it's on, such as a disabled button or the shelf of a garment that's worn.
+
+### Dressing and printing
+
+- To put a garment on someone, touch them, press their face under the vat, or drag it from its shelf.
+- Green cloth prints on what it touches. A mark is green at first too, so one on cloth can be passed on.
+  Fur takes dye but never prints.
+- A dip soaks through, but a mark stays on the side that was touched. A wet vest marks the inside of a
+  coat, and the outside gives nothing away.
+- Two layers print once each time that they meet, however long one lies hidden on the other.
+- Nothing is printed by an arm on its own wet vest, a face in a wet sleeve, walking past someone, or drips.
+
+### Antics, sneezes and sleep
+
+- The family settles its grudges in antics, by itself or when you poke someone. Two animals print once, at
+  the height of an antic. Its noise is shown beside its speech, over everyone's heads.
+- A hugger's coat flies open. As it falls shut, it takes dye but gives none.
+- Any change of clothes, even by "Oops!", steps an animal out of an antic that has already printed.
+- The boa tickles whoever is given it, or is given it back by "Oops!", and sets off a sneeze.
+- A sneeze blues every layer on the arm that it goes into. It blows each hat one head further away, or off
+  the end of the row and back to the wardrobe. Changing a hat meanwhile brings them all down at once.
+- "Freeze!" stops both the family and the air.
+- After three minutes with no touch, click or key, the family nods off, and the air goes on working. The act
+  that's under way finishes first, as does a sneeze that's owed. The minutes count during a freeze too,
+  though a frozen act can't finish. Nobody fidgets while they're undressed, so nobody nods off then.
+- Any touch, click or key wakes them, and does its usual job too. Scrolling with a wheel wakes nobody.
+
+### Marks and replays
+
+- Touching a mark replays who made it, even with a garment in hand, so to dress someone, touch them
+  elsewhere. A spot that a mark wholly surrounds, such as a star, counts as that mark, unless another mark
+  shows there or clothes cover it.
+- "Marks" lists those in sight at that moment, so that a keyboard can replay them. Only clothes hide a mark
+  from that list or an album's. An open coat, a hat in the air and a relative in front hide nothing.
+- In the markings, the laundry and "Marks", lines that read alike are one line with a count, such as "× 4",
+  which stays with the word before it. The line replays the latest mark, and "Previous" and "Next" go round
+  the others.
+
+### Mischief
+
+- The blue bar suggests mischief to try. When some is done, a notice takes the title's place, so it's out
+  of sight on a page that's scrolled down. Notices that come together take turns.
+- "Stripes" counts whenever a wet sleeve prints on an arm, or on what's worn there, and the bracelets on
+  that arm keep some of its dye off, whatever the ties. So does any print that lands between two bracelets.
+  Mittens aren't sleeves, and bracelets that are worn over the wet sleeve earn nothing from a relative.
+
+### "Oops!"
+
+- "Oops!" takes back the last change of clothes, frozen or not, and its tip says which that is. A change is
+  putting a garment on someone or taking one off, so moving one between two animals is two changes.
+- Everyone then wears what they wore just before, in the same order, and whatever was in hand then is in
+  hand again. Each further press takes back the change before, up to the last ten, and there's no redo.
+- It takes back only the clothes, so dye, marks, ties and mischief stay. A garment that goes back on meets
+  the layers on either side of it afresh, and any green prints.
+- It's disabled during a sneeze, and when there's nothing to take back. It forgets all changes when a sneeze
+  ends, even those made during the sneeze. It also forgets them when the family undresses or comes back.
+
+### Portraits and the album
+
+- Each portrait adds a page to the album, with the player's own date and a number that's never used again.
+  Undressing adds the markings to that page, all drawn blue.
+- Neither picture ever changes. They go only after a yes to "Throw it out", and "Start afresh" leaves them.
+- The album is open at one page at a time, with a tab for each, and time stops while it's open. In a wide
+  window the two pictures are side by side. Their marks replay by touch or from a list.
+- Either picture can be saved. Its file has the page's number, as in family-portrait-3.svg, wherever it's
+  saved from.
+
+### Coming back
+
+The family comes back after a reload, or from another tab.
+
+- The browser keeps all dye and the air that it needs, every mark and its replay, who wears what, the ties,
+  the garment in hand, the mischief, the freeze, and whether they're dressing, admiring or undressed. No
+  time passes while the page is shut.
+- Coming back closes lists, replays and the album, and wakes the family. It prints nothing, tickles nobody
+  and repeats no notice. It forgets any act that was under way or owed, the tool that was chosen, any part
+  of a second of air, and which grudge each poke brings out next.
+- While a long diary is relived, the page says that the family or the picture is on its way. Meanwhile the
+  album can be turned or closed, and that page can be thrown out.
+- Only one tab plays. Opening another stops it, and "Bring them here" goes on from the newest state. Two
+  tabs that open at the same instant may both stop, and then that button works in either.
+
+### When storage goes wrong
+
+- If storage is full or refused, play goes on and the page says so. What was kept stays whole. The rest
+  goes with the family from tab to tab, and is kept once there's room. Only until then does the browser ask
+  before leaving.
+- If an album page doesn't fit, the family isn't kept either until there's room, so that the two stay in
+  step. Throwing out a page makes room.
+- If storage is wiped during play, the next change stores everything again.
+- A kept family that can't be read is left in storage, untouched, even if that happens during play. Only a
+  yes to "Keep this one instead" replaces it. If it can be read again, it comes back.
+- In its place, play goes on with the tab's own family, or a new one, and the page says that this one isn't
+  being kept. It goes from tab to tab, but it's lost on a reload, and the browser doesn't ask first. New
+  album pages are still kept.
+- An album page that can't be read is never written over, and keeps its number. The album goes on without
+  it, and the page says so until "Oh well" is pressed. If it's spoiled during play, the tab shows its own
+  copy until a reload, but can't keep any change to it.
+
+## Limits
+
+- A boa that comes off and goes back on the same animal during a freeze doesn't tickle.
+- Dropping text or a file on an animal puts the garment in hand on it.
+- A tab that still runs an older version can write over a family that it can't read. Once "Oops!" has put a
+  garment back, versions from before that button can't read the diary.
+- After a crash, an older state may show for a moment before the newest comes back.
+- Every mark is kept for its replay, so the page grows for as long as marks are made.
+- A browser gives the site about 5 MB, which is some 500 pages of a family with 300 marks. What's stored is
+  a diary of the steps that changed the family, and each page has its own copy, up to its portrait. A first
+  page takes about 1 KB, and one with 300 marks takes 3 to 10 KB. Each dunk that's tied in a new way adds up
+  to 1 KB or so (3 KB for knots all over) to every later page of that family. So someone who ties five new
+  patterns for every portrait, and never starts afresh, has room for about 40 pages.
+- A reload relives the family's whole diary, so it takes longer as that grows. So does an album page's first
+  showing, and turning back to it from another family's page. These are the seconds on our machine, whose
+  speed varies by about a third. The pile is every garment but the boa on Gordon, tied all over and wet.
+
+  | Family | Wait | Seconds |
+  |-|-|-|
+  | The pile, after 3 minutes | A reload | 1.2 |
+  | The pile, after 10 minutes | A reload | 2.4 |
+  | The pile, after 10 minutes | Its album page | 2.5 |
+  | Ordinary dressing, 480 garments put on | A reload | 2.4 |
+  | Ordinary dressing, 480 garments put on | A reload while they're undressed | 3.3 |
+
+  The last half second or more of each is drawing, during which a press has to wait.
+- Diaries are relived by the code of the day. A change to the rules, the poses or the patterns would change
+  every kept family and picture, so it has to keep the old ones for old diaries.
+
+## How each rule is checked
+
     stet prove
+    stet test           # needs Chromium. With --scripts it checks pixels too, which needs Python 3
     slow/much_dye.py    # and the others in slow/, which take minutes, so the gate leaves them out
 
-## How to play
-
-1. Pick one of the 26 garments. Touch it to add pegs, knots or string, and dunk it.
-2. Put it on someone: touch them, press their face under the vat, or drag it from its shelf.
-3. It's green, and prints on what it touches, until it has had 12 seconds of air. Cloth under another
-   layer gets no air, and a hugger's coat flies open.
-4. Wait for the family to settle its grudges, or poke someone. Touch a mark to see who made it.
-5. Take the portrait, and have everybody undress. Both pictures go in the album, and can be saved.
-
-A spot that a mark wholly surrounds, such as a star, counts as that mark, unless another mark shows there
-or clothes cover it. Touching a mark replays it even with a garment in hand, so to dress someone, touch
-them elsewhere.
-
-The blue bar suggests mischief to try. "Freeze!" stops both the family and the air. With a keyboard,
-the arrow keys and Enter tie the cloth, and "Marks" lists those in sight at that moment. A coat that's open
-and a hat that's in the air hide nothing.
-
-"Stripes" counts whenever a wet sleeve prints on an arm, or on what's worn there, and the bracelets on that
-arm keep some of its dye off, whatever the ties. So does any print that lands between two bracelets.
-
-In the markings, the laundry and "Marks", lines that read alike are one line with a count, such as "× 4".
-It replays the latest, and "Previous" and "Next" go round the others. A count stays with the word before it.
-
-After three minutes with no touch, click or key, the family nods off. The act that's under way finishes
-first, as does a sneeze that's owed, and the air goes on working. Any touch, click or key wakes them,
-and does its usual job too.
-
-## Oops!
-
-"Oops!" takes back the last change of clothes, which is putting a garment on someone or taking one off.
-Moving one between two animals is two changes. Everyone then wears what they wore just before, in the same
-order, and whatever was in hand then is in hand again. Each further press takes back the change before, up
-to the last ten, and there's no redo. Its tip says what's next. It works frozen or not.
-
-It's disabled when there's nothing to take back, and during a sneeze. It forgets all changes when a sneeze
-ends, when the family undresses, and on coming back, by a reload or from another tab.
-
-It takes back only the clothes. Dye, marks, ties and mischief stay. A garment that goes back on meets the
-layers on either side of it afresh, so any green prints, as it does whenever two layers meet.
-
-## What's kept
-
-The browser keeps the game by itself: all dye and the air that it needs, every mark and its replay, who
-wears what, the ties, the garment in hand, the mischief, the freeze, and whether they're dressing,
-admiring or undressed. No time passes while the page is shut. Coming back closes lists, replays and the
-album, wakes the family, and drops any act that was under way or owed. It prints nothing, tickles
-nobody and repeats no notice.
-
-- Only one tab plays. Opening another stops it, and "Bring them here" goes on from the newest state.
-- If storage is full or refused, play goes on and the page says so. What was kept stays whole, and the
-  rest is kept once there's room. Only until then does the browser ask before leaving.
-- A kept family that can't be read is left in storage, untouched, even if that happens during play. Play
-  goes on with the tab's own family, or a new one, and the page says that it isn't being kept. Only a yes to
-  "Keep this one instead" replaces the kept one. New album pages are still kept.
-- An album page that can't be read is never written over. The page says so, and goes on without it.
-- While a long diary is relived, the page says that the family or the picture is on its way. Meanwhile the
-  album can be turned or closed, and that page thrown out.
-
-Each portrait adds a page to the album, with its date and a number that's never used again. Undressing
-adds the markings to that page, all drawn blue. Neither picture ever changes, and they go only after a
-yes to "Throw it out". "Start afresh" leaves them. Their marks replay by touch or from a list, either
-can be saved, and time stops while the album is open. In a wide window the two pictures are side by side.
-
-**How much fits.** A browser gives the site about 5 MB, which is some 500 pages of a family with 300 marks.
-What's stored is a diary of the steps that changed the family, and each page has its own copy, up to its
-portrait. A first page takes about 1 KB, and one with 300 marks 3 to 10 KB. Each dunk that's tied in a new
-way adds up to 1 KB or so (3 KB for knots all over) to every later page of that family. So someone who
-ties five new patterns for every portrait, and never starts afresh, has room for about 40 pages.
-
-## Its rules, and how they're checked
-
-The proofs are about the game's record of the family: who wears what, and the dye in each cell, which is
-about a pixel wide. Three things that every rule relies on are only tested:
+The record that the proofs are about has the dye in each cell, which is about a pixel wide. Three things
+that every rule relies on are only tested:
 
 - **The picture.** That the page draws what the record says, in the right place and color.
 - **The controls and the clock.** That each press, each act on the stage and each second of air makes the
@@ -118,106 +232,38 @@ run time, where they aren't proved. Those about dialogs and tabs rest on Stet's 
 
 These tests do much of the rest:
 
-- Every page test checks the family against a tally of its stains after each event, in case something has
-  changed it behind the rules' back. That sees dye go, but not blue that turns back to green.
-- home.tests finds every button on every screen and presses it, and then touches, drags and types. None
-  may take any blue away, but the yes to "Start afresh". A new screen needs a line there.
-- keeping.tests and views/album.tests reload, open second tabs, and fill and spoil the storage. They compare
-  saved pictures, and whatever can't be read, byte for byte before and after.
-- oops.tests presses "Oops!" after each kind of change, and after everything that makes it forget. Every page
-  test also checks, after each event, that the family is dressed as the change that's next to go left them.
-- rules/saved.tests pins what's stored, and the dye, marks and outlines that four long diaries lead to.
-- test/long_wait.py times two long-lived families on each screen, and checks that the page says they're coming.
-- rules/stripes.tests checks "Stripes" against the same dressing without the bracelets.
-- views/marks_in_sight.tests compares "Marks" with what's drawn on Gordon, through a hug and a sneeze.
-- test/full_album.py kills a real browser and opens it again, and times a reload with 342 marks and 20 pages.
-- rules/family.tests compares random dunking, dressing and airing with a plain model. With antics and
-  sneezes too, it checks that green cloth never lies against a clean layer.
-- views/doll.tests reads all 11 antics back from the SVG, with coats and without. Each animal has to be
-  marked where the other's green is drawn on it and nowhere else, to within two cells.
-- views/cloth.tests works out from the SVG which mark shows at a point or surrounds it, and touches it.
-- views/replay.tests compares each antic's replay with the stage, and follows the other four deeds.
-- views/dares.tests and views/performer.tests measure that a notice covers no button and no hint, and
-  that a noise hides none of those who make it, from a small phone to a desktop.
-- test/shades.py reads the pixels of one to five dips, on the stage and in the saved picture.
-- test/blue_on_anything.py reads the pixels of dry dye on every fur and garment, and again with those
-  repainted in other colors. test/blue_horns.py does so for Gordon's horns, in each picture.
-- test/never_black.py looks for black on every screen after 20 coats. slow/sixty_dips.py and
-  slow/forty_hugs.py follow the shades of cloth and fur much further.
-- slow/much_dye.py checks that no screen has a blank patch after 60 dips.
-
-## Where the brief was silent
-
-- A mark is green at first too, so one on cloth can be passed on. Fur takes dye but never prints.
-- Each of the first ten coats is plainly deeper than the last, and later ones only a little. The screen
-  stops changing at the 40th coat, which is (10, 22, 78) in red, green and blue.
-- A dip soaks through, but a mark stays on the side that was touched. A wet vest marks the inside of a
-  coat, and the outside gives nothing away.
-- Two layers print once each time that they meet, however long one lies hidden on the other. Two
-  animals print once, at the height of an antic.
-- An arm on its own wet vest, a face in a wet sleeve, walking past someone and drips print nothing.
-- A coat that flies open lets no air in, and as it falls shut it takes dye but gives none.
-- A change of clothes steps an animal out of an antic that has already printed.
-- A sneeze blues every layer on the arm that it goes into. It blows each hat one head further away, or
-  off the end of the row and back to the wardrobe. Changing a hat meanwhile brings them down at once.
-- A garment keeps its ties until they're undone, even after it has been worn. They only act in the vat.
-- The three minutes count during a freeze too, though an act that's frozen can't finish. Nobody nods off
-  while they're undressed, since nobody fidgets then. Scrolling with a wheel wakes nobody.
-- A notice of mischief takes the title's place, so it's out of sight on a page that's scrolled down.
-  Those that come together take turns. An antic's noise goes beside its speech, over everyone's heads.
-- A change that's made during a sneeze is forgotten when it ends, with the rest. "Oops!" steps an animal out
-  of an antic as any change of clothes does, and a boa that it puts back tickles again.
-- Over the vat, a touch ties the cloth, even on a mark.
-- The album is open at one page at a time, with a tab for each. A page's date is the player's own that day.
-- Every saved picture has its page's number, as in family-portrait-3.svg, wherever it's saved from.
-- Coming back forgets the tool that was chosen, any part of a second of air, and which grudge each poke
-  brings out next.
-- What storage won't take goes with the family to another tab. If an album page doesn't fit, the family
-  isn't kept either until there's room, so that the two stay in step. Throwing out a page makes room.
-- Two tabs that open at the same instant may both stop. "Bring them here" works in either.
-- If storage is wiped during play, the next change stores everything again.
-- An unreadable page stays in storage and keeps its number. The page says so until "Oh well" is pressed. If
-  it's spoiled during play, the tab shows its own copy until a reload, but can't keep any change to it.
-- A family that's played in place of an unreadable one goes from tab to tab, but is lost on a reload, and the
-  browser doesn't ask first. If the kept one can be read again, it comes back in that one's place.
-- Only clothes hide a mark from "Marks" or an album's list, and not a relative who's standing in front.
-- Mittens aren't sleeves, and bracelets that are worn over the wet sleeve earn no "Stripes" from a relative.
-- Dye fades with the control that it's on, such as a disabled button or the shelf of a garment that's worn.
-
-## Limits
-
-- A reload relives the family's whole diary, so it takes longer as that grows. So does an album page's first
-  showing, and turning back to it from another family's page. These are the seconds on our machine, whose
-  speed varies by about a third. The pile is every garment but the boa on Gordon, tied all over and wet.
-
-  | Family | Wait | Seconds |
-  |-|-|-|
-  | The pile, after 3 minutes | A reload | 1.2 |
-  | The pile, after 10 minutes | A reload | 2.4 |
-  | The pile, after 10 minutes | Its album page | 2.5 |
-  | Ordinary dressing, 480 garments put on | A reload | 2.4 |
-  | Ordinary dressing, 480 garments put on | A reload while they're undressed | 3.3 |
-
-  The last half second or more of each is drawing, during which a press has to wait.
-- Diaries are relived by the code of the day. A change to the rules, the poses or the patterns would change
-  every kept family and picture, so it has to keep the old ones for old diaries.
-- Once "Oops!" has put a garment back, versions of the page from before that button can't read the diary.
-- A tab that still runs an older version can write over a family that it can't read.
-- A boa that comes off and goes back on the same animal during a freeze doesn't tickle.
-- Dropping text or a file on an animal puts the garment in hand on it.
-- After a crash, an older state may show for a moment before the newest comes back.
-- Every mark is kept for its replay, so the page grows for as long as marks are made.
+- After each event, every page test checks a tally of the family's stains, and that "Oops!" has the right
+  change next. The tally sees dye go, but not blue that turns back to green.
+- app.tests plays the first game above. home.tests presses every button on every screen, and none may take
+  any blue away but the yes to "Start afresh". A new screen needs a line there.
+- coming_back.tests, other_tabs.tests, keeping.tests, unreadable.tests and views/album.tests reload, open
+  second tabs, and fill and spoil the storage. They compare saved pictures and unreadable texts byte for byte.
+- rules/family.tests compares random play with a plain model. rules/saved.tests pins what's stored, and what
+  four long diaries lead to. rules/stripes.tests tries each dressing with the bracelets and without.
+- The tests in views/ read the SVG back. They check where all 11 antics print, to within two cells, which
+  mark a touch finds, what "Marks" lists, and that each replay matches the stage. They also measure that
+  notices and noises cover nothing that matters, from a small phone to a desktop.
+- The scripts in test/ and slow/ read the pixels of dye on every fur and garment and after up to 60 dips.
+  They also kill a real browser and time long reloads. Each one's first lines say what it checks.
 
 ## The code
 
-The page is all in site/src. rules/ has the dye, the contacts and the family, with their claims.
-geometry/ turns outlines into cells and back, and patterns/ has the outlines. home.stet holds the
-family, bookshelf.stet the album, game.stet the rest of the page's state, and views/ draws them.
-keeping.stet keeps all that, as stored.stet's texts in locker.stet, and other_tabs.stet talks to other tabs.
-coming_back.stet brings it back, and reliving.stet sees that a long diary doesn't hold up the page. saved/ is Stet's record of the stored types.
+The page is all in site/src, and saved/ is Stet's record of the stored types.
 
-It uses Stet's look, dialogs, tabs, toasts, tooltips and icons. It leaves extra/zoomable, since an album
-picture fits its page and a touch on it is for its marks, and storage's slots and records, since the
-family and its pages have to be written in order, by one tab.
-It also leaves extra/sortable, which could have
-reordered an outfit, because layers may change places only by coming off and going on, which prints.
+| Where | What it has |
+|-|-|
+| rules/ | The dye, the contacts, the family, its diary and the mischief, with their claims. |
+| geometry/ and patterns/ | The code that turns outlines into cells and back, and the outlines themselves. |
+| home.stet, bookshelf.stet and game.stet | The family, the album, and the rest of the page's state. |
+| views/ | All that draws that state. |
+| other_tabs.stet | The task that fetches the family when the page opens, and the talk between tabs. |
+| coming_back.stet and reliving.stet | How a stored game comes back, without holding up the page. |
+| keeping.stet | When the game is stored, and what happens if the browser refuses. |
+| stored.stet | How the game and the album become texts, and are read from them. |
+| locker.stet | The only code that writes to storage. rules/slot.stet lists the states of a key. |
+| The files whose names end in helpers.tests | What the page tests share. |
+
+The page uses Stet's look, dialogs, tabs, toasts, tooltips and icons. It leaves extra/zoomable, since an
+album picture fits its page and a touch on it is for its marks. It leaves storage's slots and records, since
+the family and its pages have to be written in order, by one tab. It also leaves extra/sortable, which could
+have reordered an outfit, because layers may change places only by coming off and going on, which prints.
